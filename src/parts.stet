@@ -1,0 +1,70 @@
+// What parts and adapters are: where they mount, what they measure and what they put up with.
+import json { Json }
+
+// Prices and measures stop at a billion only so that their totals can't overflow.
+pub type Money = Decimal(2)
+pub type Price = Money where 0 <= it <= 1_000_000_000
+pub type Amount = Decimal(3)
+pub type Measure = Amount where -1_000_000_000 <= it <= 1_000_000_000
+
+// An adapter never takes anything off a measure, so it can't bring a part back within a limit.
+pub type Addition = Amount where 0 <= it <= 1_000_000_000
+
+// Names are shown and printed as they are, so none may hold an escape or a line break.
+pub type Name = Text where is_name(it), "can't be blank or have control characters"
+
+// Where a spare is kept, what one costs and how many there are.
+pub data Shelf { bin: Name, price: Price, quantity: Size }
+
+// The range that a measure has to be in. Both ends are allowed.
+pub data Limit { measure: Name, min: Measure? = none, max: Measure? = none }
+  where is_range(min, max), "needs a min or a max, and the min can't be above the max"
+
+// A mounting point. Its limits are on the part at the other end of the connection.
+pub data Mount { standards: List<Name>, limits: List<Limit> = [] }
+  where not standards.is_empty(), "needs a standard"
+
+pub data Part {
+  name: Name,
+  // Only a part of the same kind can replace this one.
+  kind: Name,
+  // The points that it's mounted by, which all have to be connected.
+  fits: Map<Text, Mount> = Map(),
+  // The points that it has for other parts, which may go unused.
+  offers: Map<Text, Mount> = Map(),
+  measures: Map<Text, Measure> = Map(),
+  // None for a part that came with the bike.
+  shelf: Shelf? = none,
+}
+
+pub data Adapter {
+  name: Name,
+  // A 31.8 mm seatpost shim is no use on a 31.8 mm handlebar, so an adapter is for one point.
+  point: Name,
+  fits: Name,
+  offers: Name,
+  // The adapters that this one may sit directly on.
+  stacks_on: List<Name> = [],
+  // What it adds to the measures of the part that it carries, and its limits on that part.
+  adds: Map<Text, Addition> = Map(),
+  limits: List<Limit> = [],
+  // None for an adapter that came with the bike.
+  shelf: Shelf? = none,
+}
+
+pub Shelf is Json
+pub Limit is Json
+pub Part is Json { skip shelf }
+pub Adapter is Json { skip shelf }
+
+fn is_name(text: Str) -> Bool {
+  not text.is_blank() and not text.chars.any(char => char.is_unsafe_to_print())
+}
+
+fn is_range(min: Measure?, max: Measure?) -> Bool {
+  match (min, max) {
+    (none, none) => false
+    (some(low), some(high)) => low <= high
+    else => true
+  }
+}
