@@ -57,6 +57,8 @@ pub Limit is Json
 pub Part is Json { skip shelf }
 pub Adapter is Json { skip shelf }
 
+pub fn Adapter.addition(self, measure: Str) -> Addition { @adds.get(measure) else 0 }
+
 fn is_name(text: Str) -> Bool {
   not text.is_blank() and not text.chars.any(char => char.is_unsafe_to_print())
 }

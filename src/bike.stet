@@ -1,0 +1,88 @@
+// A rider's bike, and the file that describes it.
+import format { Flat }
+import json { Json }
+import ./parts { Adapter, Limit, Name, Part }
+
+// The guest is mounted on the host, at a point that both call by the same name. Each is a position
+// in the bike's components.
+pub data Connection { point: Name, host: Size, guest: Size }
+
+// A limit that stays with the bike, whichever parts are changed.
+pub data BikeLimit { component: Size, limit: Limit }
+
+// The adapters on one connection, from the host's end to the guest's.
+pub type Stack = List<Frozen<Adapter>>
+
+// One way to put a bike together: a part for each component, and a stack for each connection.
+pub data Build { parts: List<Frozen<Part>>, stacks: List<Stack> }
+
+pub data Bike {
+  name: Name,
+  // The places that hold a part, such as "front rotor".
+  components: List<Name>,
+  connections: List<Connection>,
+  limits: List<BikeLimit>,
+  // The bike as it arrived. It may not be sound, since riders fit what they like.
+  fitted: Build,
+}
+  where fitted.parts.size == components.size,
+    fitted.stacks.size == connections.size,
+    connections.all(each => each.host < components.size and each.guest < components.size),
+    limits.all(each => each.component < components.size)
+
+pub fn Bike.has_shape_of(self, build: Build) -> Bool {
+  build.parts.size == @components.size and build.stacks.size == @connections.size
+}
+
+pub type Mistake = no_such_component(Text) | mounted_on_itself(Text)
+
+pub Mistake is Shown {
+  fn text(self) -> LogLine {
+    match self {
+      :no_such_component(name) => "the bike has no component called {name}"
+      :mounted_on_itself(name) => "{name} is mounted on itself"
+    }
+  }
+}
+
+data BikeFile is Json {
+  name: Name,
+  components: Map<Name, Part>,
+  connections: List<ConnectionEntry>,
+  limits: List<LimitEntry> = [],
+}
+
+data ConnectionEntry { point: Name, host: Name, guest: Name, adapters: List<Adapter> = [] }
+data LimitEntry { component: Name, limit: Flat<Limit> }
+
+// Reads a bike's file. Unknown fields are refused, as they are in the stock.
+pub fn Bike.read(source: [u8]) -> Bike {
+  file = json.decode_strict<BikeFile>(source)
+  components = file.components.keys()
+  Bike {
+    name: file.name,
+    components,
+    connections: file.connections.map(entry => entry.connection(components)),
+    limits: file.limits.map(entry => BikeLimit {
+      component: position(components, entry.component),
+      limit: entry.limit.value,
+    }),
+    fitted: Build {
+      parts: file.components.map((_, part) => Frozen.of(part)),
+      stacks: file.connections.map(entry => entry.adapters.map(adapter => Frozen.of(adapter))),
+    },
+  }
+}
+
+fn ConnectionEntry.connection(self, components: [Name]) -> Connection {
+  if @host == @guest { fail Mistake.mounted_on_itself(@guest) }
+  Connection {
+    point: @point,
+    host: position(components, @host),
+    guest: position(components, @guest),
+  }
+}
+
+fn position(components: [Name], name: Name) -> Size {
+  components.find(name) else fail Mistake.no_such_component(name)
+}

@@ -1,0 +1,89 @@
+// A bike that's just a fork, a wheel and a rotor, and short ways to write spares for it.
+import ./bike { Bike, BikeLimit, Build, Connection }
+import ./parts { Adapter, Limit, Measure, Mount, Part, Price, Shelf }
+
+// The components.
+pub const the_fork = 0
+pub const the_wheel = 1
+pub const the_rotor = 2
+
+// The connections.
+pub const axle = 0
+pub const hub = 1
+pub const brake = 2
+
+pub fn mounts(standards: [(Text, Text)]) -> Map<Text, Mount> {
+  Map.of(standards, ((point, standard)) => (point, Mount { standards: [standard] }))
+}
+
+pub fn fork(axle_size: Str, brake_mount: Str) -> Part {
+  Part {
+    name: "{axle_size} {brake_mount} fork",
+    kind: "fork",
+    offers: mounts([("axle", axle_size), ("brake", brake_mount)]),
+  }
+}
+
+pub fn wheel(axle_size: Str, rotor_mount: Str) -> Part {
+  Part {
+    name: "{axle_size} {rotor_mount} wheel",
+    kind: "wheel",
+    fits: mounts([("axle", axle_size)]),
+    offers: mounts([("hub", rotor_mount)]),
+  }
+}
+
+pub fn rotor(diameter: Int, rotor_mount: Str) -> Part {
+  Part {
+    name: "{diameter} {rotor_mount} rotor",
+    kind: "rotor",
+    fits: mounts([("hub", rotor_mount), ("brake", "PM{diameter}")]),
+    measures: Map.of_pairs([("diameter", Measure.units(diameter * 1000))]),
+  }
+}
+
+pub fn adapter(point: Str, fits: Str, offers: Str, stacks_on: List<Text> = []) -> Adapter {
+  Adapter {
+    name: "{fits} to {offers}",
+    point,
+    fits,
+    offers,
+    stacks_on: stacks_on.map(name => name),
+  }
+}
+
+pub fn shelf(price: Price, quantity: Size = 1) -> Shelf { Shelf { bin: "A1", price, quantity } }
+
+pub fn diameter_up_to(max: Measure) -> Limit { Limit { measure: "diameter", max } }
+
+// It has a 160 mm 6-bolt rotor, and is limited to 203 mm.
+pub fn front_end() -> Bike {
+  Bike {
+    name: "Front end",
+    components: ["fork", "wheel", "rotor"],
+    connections: [
+      Connection { point: "axle", host: the_fork, guest: the_wheel },
+      Connection { point: "hub", host: the_wheel, guest: the_rotor },
+      Connection { point: "brake", host: the_fork, guest: the_rotor },
+    ],
+    limits: [BikeLimit { component: the_rotor, limit: diameter_up_to(203) }],
+    fitted: Build {
+      parts: [fork("boost", "PM160"), wheel("boost", "6-bolt"), rotor(160, "6-bolt")].map(
+        part => Frozen.of(part)
+      ),
+      stacks: [[], [], []],
+    },
+  }
+}
+
+pub fn with_part(bike: Bike, component: Size, part: Part) -> Bike {
+  var fitted = copy bike.fitted
+  fitted.parts[component] = Frozen.of(part)
+  Bike { ..bike, fitted }
+}
+
+pub fn with_stack(bike: Bike, connection: Size, stack: [Adapter]) -> Bike {
+  var fitted = copy bike.fitted
+  fitted.stacks[connection] = stack.map(each => Frozen.of(each))
+  Bike { ..bike, fitted }
+}

@@ -1,0 +1,154 @@
+// Judges one way of putting a bike together. The search proposes, and this module decides.
+import ./bike { Bike, Build, Connection }
+import ./parts { Adapter, Amount, Limit, Mount, Part, Shelf }
+
+pub type Fault =
+  | unmounted(component: Size, point: Text)
+  | mismatch(connection: Size)
+  | beyond_limit(Breach)
+  | too_few(name: Text)
+
+// A limit that a component's part doesn't meet.
+pub data Breach { component: Size, limit: Limit, stated_by: Source }
+
+pub type Source = bike | part(component: Size) | adapter(connection: Size, level: Size)
+
+// One item to take from a bin.
+pub data Pick { name: Text, shelf: Shelf }
+
+// Returns the first thing that's wrong with the build, or none if it's sound.
+pub fn first_fault(bike: Bike, build: Build) -> Fault? {
+  require bike.has_shape_of(build)
+
+  unmounted_part(bike, build)
+    else mismatch(bike, build)
+    else breach(bike, build)
+    else shortage(build)
+}
+
+fn unmounted_part(bike: Bike, build: Build) -> Fault? {
+  for component, part in build.parts {
+    for point, _ in part.fits {
+      if not bike.connections.any(each => each.guest == component and each.point == point) {
+        return :unmounted(component, point)
+      }
+    }
+  }
+
+  none
+}
+
+fn mismatch(bike: Bike, build: Build) -> Fault? {
+  for at, connection in bike.connections {
+    if not is_joined(connection, build.parts, build.stacks[at]) { return :mismatch(at) }
+  }
+
+  none
+}
+
+// Says whether this stack, which may be empty, joins the two parts of a connection.
+pub fn is_joined(connection: Connection, parts: [Frozen<Part>], stack: [Frozen<Adapter>]) -> Bool {
+  host = parts[connection.host].offers.get(connection.point) else return false
+  guest = parts[connection.guest].fits.get(connection.point) else return false
+  if stack.is_empty() { return shared_standard(host, guest) is not none }
+
+  for level in 1..stack.size {
+    if not may_stack(stack[level], stack[level - 1]) { return false }
+  }
+
+  stack.all(adapter => adapter.point == connection.point)
+    and host.standards.has(stack[0].fits)
+    and guest.standards.has(stack[stack.size - 1].offers)
+}
+
+pub fn shared_standard(host: Mount, guest: Mount) -> Str? {
+  try host.standards.first_where(standard => guest.standards.has(standard))
+}
+
+pub fn may_stack(upper: Adapter, lower: Adapter) -> Bool {
+  upper.fits == lower.offers and upper.stacks_on.has(lower.name)
+}
+
+fn breach(bike: Bike, build: Build) -> Fault? {
+  for stated in bike.limits {
+    if not meets(bike, build, stated.component, stated.limit) {
+      return :beyond_limit(Breach {
+        component: stated.component,
+        limit: stated.limit,
+        stated_by: :bike,
+      })
+    }
+  }
+
+  for at in 0..bike.connections.size {
+    if breach_across(bike, build, at) is some(found) { return :beyond_limit(found) }
+  }
+
+  none
+}
+
+// Checks the limits that the parts and adapters of one connection put on each other.
+fn breach_across(bike: Bike, build: Build, at: Size) -> Breach? {
+  Connection { point, host, guest } = bike.connections[at]
+  if build.parts[host].offers.get(point) is some(mount)
+      and first_unmet(bike, build, guest, mount.limits) is some(limit) {
+    return Breach { component: guest, limit, stated_by: :part(host) }
+  }
+
+  if build.parts[guest].fits.get(point) is some(mount)
+      and first_unmet(bike, build, host, mount.limits) is some(limit) {
+    return Breach { component: host, limit, stated_by: :part(guest) }
+  }
+
+  for level, adapter in build.stacks[at] {
+    if first_unmet(bike, build, guest, adapter.limits) is some(limit) {
+      return Breach { component: guest, limit, stated_by: :adapter(at, level) }
+    }
+  }
+
+  none
+}
+
+fn first_unmet(bike: Bike, build: Build, component: Size, limits: [Limit]) -> Limit? {
+  try limits.first_where(limit => not meets(bike, build, component, limit))
+}
+
+// A limit has to hold for the part alone, and again with what its adapters add. A part that doesn't
+// state the measure can't be shown to meet it.
+fn meets(bike: Bike, build: Build, component: Size, limit: Limit) -> Bool {
+  alone = build.parts[component].measures.get(limit.measure) else return false
+  allows(limit, alone) and allows(limit, alone + added(bike, build, component, limit.measure))
+}
+
+pub fn allows(limit: Limit, amount: Amount) -> Bool {
+  if limit.min is some(low) and amount < low { return false }
+  if limit.max is some(high) and amount > high { return false }
+  true
+}
+
+// Returns what the adapters that carry a component add to one of its measures.
+pub fn added(bike: Bike, build: Build, component: Size, measure: Str) -> Amount {
+  var total: Amount = 0
+  for at, connection in bike.connections {
+    if connection.guest == component {
+      total += build.stacks[at].sum(adapter => adapter.addition(measure))
+    }
+  }
+
+  total
+}
+
+fn shortage(build: Build) -> Fault? {
+  taken = picks(build)
+  short =
+    try taken.first_where(pick => taken.count(each => each.name == pick.name) > pick.shelf.quantity)
+  :too_few(short.name)
+}
+
+// Lists what the build takes from stock. Something that's used twice is listed twice.
+pub fn picks(build: Build) -> List<Pick> {
+  build.parts.filter_map(part => pick(part.name, part.shelf))
+    + build.stacks.flat_map(stack => stack.filter_map(adapter => pick(adapter.name, adapter.shelf)))
+}
+
+fn pick(name: Str, shelf: Shelf?) -> Pick? { Pick { name, shelf: try shelf } }
