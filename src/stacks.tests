@@ -1,0 +1,46 @@
+import ./fixtures { adapter, shelf }
+import ./parts { Price }
+
+fn step(fits: Str, offers: Str, price: Price, stacks_on: List<Text> = []) -> Adapter {
+  Adapter { ..adapter("brake", fits, offers, stacks_on), shelf: shelf(price) }
+}
+
+fn from_a_to_d(choices: [Adapter], banned: Size? = none) -> List<Size>? {
+  frozen = choices.map(choice => Frozen.of(choice))
+  cheapest(Mount { standards: ["a"] }, Mount { standards: ["d"] }, frozen, at => at != banned)
+}
+
+test "mounts that match need no adapter" {
+  mount = Mount { standards: ["a"] }
+  expect cheapest(mount, mount, [Frozen.of(step("a", "a", 0))], _ => true) == []
+}
+
+test "nothing joins them if no adapter does" {
+  expect from_a_to_d([]) is none
+  expect from_a_to_d([step("d", "a", 1), step("a", "b", 1)]) is none
+}
+
+test "adapters aren't stacked without permission" {
+  expect from_a_to_d([step("a", "b", 1), step("b", "d", 1)]) is none
+  expect from_a_to_d([step("a", "b", 1), step("b", "d", 1, ["a to b"])]) == [0, 1]
+}
+
+test "the cheapest stack wins, and then the shortest" {
+  pair = [step("a", "b", 1), step("b", "d", 1, ["a to b"])].map(each => each)
+  expect from_a_to_d(pair + [step("a", "d", 2.01)]) == [0, 1]
+  expect from_a_to_d(pair + [step("a", "d", 2)]) == [2]
+  expect from_a_to_d(pair + [step("a", "d", 2)], banned: 2) == [0, 1]
+}
+
+test "a dearer adapter is used if only that one may be stacked on" {
+  sturdy = Adapter { ..step("a", "b", 9), name: "sturdy" }
+  expect from_a_to_d([step("a", "b", 1), sturdy, step("b", "d", 1, ["sturdy"])]) == [1, 2]
+}
+
+test "the rider's own adapter beats a free one from stock" {
+  expect from_a_to_d([step("a", "d", 0), adapter("brake", "a", "d")]) == [1]
+}
+
+test "adapters that go round in a circle end the search" {
+  expect from_a_to_d([step("a", "b", 0, ["b to a"]), step("b", "a", 0, ["a to b"])]) is none
+}
