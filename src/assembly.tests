@@ -1,0 +1,95 @@
+import ./fixtures {
+  adapter, brake, diameter_up_to, front_end, hub, rotor, shelf, the_fork, the_rotor, with_part,
+  with_stack,
+}
+import ./parts { Adapter, Shelf }
+
+// Returns the names of the adapters on each connection, once the bike has this rotor.
+fn adapters_for(bike: Bike, spare: Part, adapters: [(Adapter, Shelf)]) -> List<List<Text>> {
+  assembler = Assembler.new(Frozen.of(bike), Stock.of([], adapters))
+  offer = assembler.assemble(with_part(bike, the_rotor, spare).fitted.parts)
+  offer.build.stacks.map(stack => stack.map(each => "{each.name}"))
+}
+
+fn adding(amount: Int, plain: Adapter) -> Adapter {
+  Adapter { ..plain, adds: Map.of_pairs([("diameter", parts.Addition.units(amount * 1000))]) }
+}
+
+test "each connection gets the adapter that it needs" {
+  lockring = (adapter("hub", "6-bolt", "centerlock"), shelf(15))
+  plus_20 = (adapter("brake", "PM160", "PM180"), shelf(12))
+  expect adapters_for(front_end(), rotor(160, "6-bolt"), [lockring, plus_20]) == [[], [], []]
+  expect adapters_for(front_end(), rotor(180, "centerlock"), [lockring, plus_20])
+    == [[], ["6-bolt to centerlock"], ["PM160 to PM180"]]
+}
+
+test "a refusal says what's wrong, and which components might cure it" {
+  expect adapters_for(front_end(), rotor(180, "6-bolt"), []) fails Refusal {
+    fault: :mismatch(brake),
+    suspects: Set.of([the_fork, the_rotor]),
+  }
+}
+
+test "the rider's own adapter is kept, taken off or stacked on, as needed" {
+  bike = with_stack(front_end(), brake, [adapter("brake", "PM160", "PM180")])
+  plus_23 = (adapter("brake", "PM180", "PM203", stacks_on: ["PM160 to PM180"]), shelf(12))
+  expect adapters_for(bike, rotor(180, "6-bolt"), [plus_23])[brake] == ["PM160 to PM180"]
+  expect adapters_for(bike, rotor(160, "6-bolt"), [plus_23])[brake] == []
+  expect adapters_for(bike, rotor(203, "6-bolt"), [plus_23])[brake]
+    == ["PM160 to PM180", "PM180 to PM203"]
+}
+
+test "a spacer stays on, unless it breaks a limit" {
+  bike = with_stack(front_end(), hub, [adding(30, adapter("hub", "6-bolt", "6-bolt"))])
+  plus_20 = (adapter("brake", "PM160", "PM180"), shelf(12))
+  expect adapters_for(bike, rotor(160, "6-bolt"), [plus_20])[hub] == ["6-bolt to 6-bolt"]
+  expect adapters_for(bike, rotor(180, "6-bolt"), [plus_20])[hub] == []
+}
+
+test "a dearer adapter stands in for one that's sold out, too weak or too long" {
+  plain = adapter("brake", "PM160", "PM180")
+  cheap = each(
+    (plain, shelf(5, quantity: 0)),
+    (Adapter { ..plain, limits: [diameter_up_to(170)] }, shelf(5)),
+    (adding(24, plain), shelf(5)),
+  )
+  dear = (Adapter { ..plain, name: "dear" }, shelf(50))
+  expect adapters_for(front_end(), rotor(180, "6-bolt"), [cheap, dear])[brake] == ["dear"]
+  expect adapters_for(front_end(), rotor(180, "6-bolt"), [cheap]) fails Refusal { .. }
+}
+
+test "when two adapters add too much between them, the cheaper one to swap is swapped" {
+  lockring = adapter("hub", "6-bolt", "centerlock")
+  plus_20 = adapter("brake", "PM160", "PM180")
+  adapters = [
+    (adding(15, lockring), shelf(1)),
+    (adding(15, plus_20), shelf(1)),
+    (Adapter { ..lockring, name: "slim lockring" }, shelf(9)),
+    (Adapter { ..plus_20, name: "slim +20" }, shelf(8)),
+  ]
+  expect adapters_for(front_end(), rotor(180, "centerlock"), adapters)
+    == [[], ["6-bolt to centerlock"], ["slim +20"]]
+}
+
+test "two connections can't share the last adapter" {
+  // The rotor is held by two brakes.
+  single = front_end()
+  twin = Bike {
+    ..single,
+    connections: single.connections + [single.connections[brake]],
+    fitted: Build { ..single.fitted, stacks: [[], [], [], []] },
+  }
+
+  plus_20 = adapter("brake", "PM160", "PM180")
+  dear = (Adapter { ..plus_20, name: "dear" }, shelf(50))
+  large = rotor(180, "6-bolt")
+  expect adapters_for(twin, large, [(plus_20, shelf(5))]) fails Refusal {
+    fault: :too_few("PM160 to PM180"),
+    ..,
+  }
+
+  expect adapters_for(twin, large, [(plus_20, shelf(5)), dear])[brake..].sorted()
+    == [["PM160 to PM180"], ["dear"]]
+  expect adapters_for(twin, large, [(plus_20, shelf(5, quantity: 2)), dear])[brake..]
+    == [["PM160 to PM180"], ["PM160 to PM180"]]
+}
