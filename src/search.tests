@@ -1,0 +1,106 @@
+import ./fixtures {
+  adapter, brake, diameter_up_to, fork, front_end, rotor, shelf, the_fork, the_rotor, the_wheel,
+  wheel, with_part, with_stack,
+}
+import ./parts { Adapter, Mount, Shelf }
+import ./rules
+
+// Returns a line for each way to replace the component, with its group and what it takes from
+// stock.
+fn ways(
+  bike: Bike,
+  broken: Size,
+  spares: [(Part, Shelf)],
+  adapters: [(Adapter, Shelf)] = [],
+) -> List<Text> {
+  findings = find(Frozen.of(bike), Stock.of(spares, adapters), broken)
+  findings.replacements.flat_map(found => found.ways.map(way => {
+    names = rules.picks(way.build).map(pick => pick.name)
+    "{found.group.name} {way.cost().price}: {names.join(", ")}"
+  }))
+}
+
+test "spares are grouped by what they need, and the cheapest comes first" {
+  spares = [
+    (rotor(160, "centerlock"), shelf(20)),
+    (rotor(180, "6-bolt"), shelf(30)),
+    (rotor(160, "6-bolt"), shelf(25)),
+    (wheel("boost", "centerlock"), shelf(200)),
+  ]
+  expect ways(front_end(), the_rotor, spares, [(adapter("brake", "PM160", "PM180"), shelf(12))])
+    == [
+      "direct 25.00: 160 6-bolt rotor",
+      "with_adapters 42.00: 180 6-bolt rotor, PM160 to PM180",
+      "forces_change 220.00: boost centerlock wheel, 160 centerlock rotor",
+    ]
+}
+
+test "a second part isn't offered if an adapter will do, even a dear one" {
+  spares = [(rotor(180, "6-bolt"), shelf(30)), (fork("boost", "PM180"), shelf(1))]
+  expect ways(front_end(), the_rotor, spares, [(adapter("brake", "PM160", "PM180"), shelf(99))])
+    == ["with_adapters 129.00: 180 6-bolt rotor, PM160 to PM180"]
+}
+
+test "each second part that works is a way, with any adapters that it needs" {
+  spares = [
+    (rotor(180, "6-bolt"), shelf(30)),
+    (fork("boost", "PM180"), shelf(500)),
+    (fork("20mm", "PM180"), shelf(300)),
+    (fork("QR", "PM180"), shelf(100)),
+  ]
+  expect ways(front_end(), the_rotor, spares, [(adapter("axle", "20mm", "boost"), shelf(9))]) == [
+    "forces_change 339.00: 20mm PM180 fork, 180 6-bolt rotor, 20mm to boost",
+    "forces_change 530.00: boost PM180 fork, 180 6-bolt rotor",
+  ]
+}
+
+test "a third part is never changed" {
+  spares = [
+    (rotor(180, "centerlock"), shelf(30)),
+    (fork("boost", "PM180"), shelf(500)),
+    (wheel("boost", "centerlock"), shelf(200)),
+  ]
+  expect ways(front_end(), the_rotor, spares) == []
+}
+
+test "changing a part lifts its own limit, but never the bike's" {
+  var light_fork = fork("boost", "PM160")
+  light_fork.offers["brake"] = Mount { standards: ["PM160"], limits: [diameter_up_to(160)] }
+  spares = [
+    (rotor(203, "6-bolt"), shelf(30)),
+    (rotor(220, "6-bolt"), shelf(30)),
+    (fork("boost", "PM160"), shelf(500)),
+  ]
+  adapters = [
+    (adapter("brake", "PM160", "PM203"), shelf(10)),
+    (adapter("brake", "PM160", "PM220"), shelf(10)),
+  ]
+  expect ways(with_part(front_end(), the_fork, light_fork), the_rotor, spares, adapters)
+    == ["forces_change 540.00: boost PM160 fork, 203 6-bolt rotor, PM160 to PM203"]
+}
+
+test "reusing the rider's adapter is a direct fit" {
+  bike = with_stack(front_end(), brake, [adapter("brake", "PM160", "PM180")])
+  expect ways(bike, the_rotor, [(rotor(180, "6-bolt"), shelf(30))])
+    == ["direct 30.00: 180 6-bolt rotor"]
+}
+
+test "a fault that the bike came with has to be put right too" {
+  oversized = with_part(front_end(), the_rotor, rotor(220, "6-bolt"))
+  spare_wheel = (wheel("boost", "6-bolt"), shelf(200))
+  expect ways(oversized, the_wheel, [spare_wheel]) == []
+  expect ways(oversized, the_wheel, [spare_wheel, (rotor(160, "6-bolt"), shelf(25))])
+    == ["forces_change 225.00: boost 6-bolt wheel, 160 6-bolt rotor"]
+}
+
+test "a spare that's sold out is ruled out, as a replacement and as a second part" {
+  spares = [
+    (rotor(160, "6-bolt"), shelf(25, quantity: 0)),
+    (rotor(160, "centerlock"), shelf(20)),
+    (wheel("boost", "centerlock"), shelf(200, quantity: 0)),
+  ]
+  findings = find(Frozen.of(front_end()), Stock.of(spares, []), the_rotor)
+  expect findings.replacements.is_empty()
+  expect findings.ruled_out.map(each => each.refusal.fault)
+    == [:too_few("160 6-bolt rotor"), :mismatch(fixtures.hub)]
+}
