@@ -2,8 +2,10 @@ import ./fixtures {
   adapter, brake, diameter_up_to, fork, front_end, rotor, shelf, the_fork, the_rotor, the_wheel,
   wheel, with_part, with_stack,
 }
+import ./model
 import ./parts { Adapter, Mount, Shelf }
 import ./rules
+import ./worlds
 
 // Returns a line for each way to replace the component, with its group and what it takes from
 // stock.
@@ -103,4 +105,45 @@ test "a spare that's sold out is ruled out, as a replacement and as a second par
   expect findings.replacements.is_empty()
   expect findings.ruled_out.map(each => each.refusal.fault)
     == [:too_few("160 6-bolt rotor"), :mismatch(fixtures.hub)]
+}
+
+// Compares the search with the model for each component, and counts the kinds of answer.
+fn compare_with_model(seed: u64, edit met: Map<Text, Int>) {
+  (bike, stock) = worlds.random_workshop(seed)
+  expect (rules.first_fault(bike, bike.fitted) is none) == model.is_sound(bike, bike.fitted)
+
+  for broken, fitted in bike.fitted.parts {
+    findings = find(Frozen.of(bike), stock, broken)
+    spares = stock.parts.filter(part => part.kind == fitted.kind)
+    expect findings.replacements.size + findings.ruled_out.size == spares.size
+
+    for spare in spares {
+      expected = model.verdict(bike, stock, broken, spare)
+      found = findings.replacements.first_where(each => each.part.name == spare.name) else {
+        expect expected is none
+        met.increment("ruled out")
+        continue
+      }
+
+      costs = found.ways.map(way => (way.cost().price, way.cost().items))
+      expect expected == ("{found.group.name}", costs)
+      met.increment(found.group.name)
+      for way in found.ways {
+        expect model.is_sound(bike, way.build) and way.build.parts[broken].name == spare.name
+        if way.build.stacks.any(stack => stack.size > 1) { met.increment("stacked") }
+      }
+    }
+  }
+}
+
+test "the search agrees with trying everything" (seed: u64) {
+  var met = Map<Text, Int>()
+  compare_with_model(seed, edit met)
+}
+
+test "the same holds in a thousand fixed workshops, which have every kind of answer" {
+  set_time_limit(120s)
+  var met = Map<Text, Int>()
+  for seed in 0..1000 { compare_with_model(u64(seed), edit met) }
+  expect met.size == 5 and met.all((_, count) => count >= 100)
 }

@@ -1,0 +1,136 @@
+// A slow model that tries every build of a tiny bike. It's written from SPEC.md and NOTES.md, and
+// mustn't call the program's own rules or search.
+import ./bike { Bike, Build, Stack }
+import ./parts { Amount, Limit, Money, Part, Shelf }
+import ./stock { Stock }
+
+fn is_chain(bike: Bike, parts: [Frozen<Part>], at: Size, stack: Stack) -> Bool {
+  connection = bike.connections[at]
+  host = parts[connection.host].offers.get(connection.point) else return false
+  guest = parts[connection.guest].fits.get(connection.point) else return false
+  var exposed = copy host.standards
+  for level, adapter in stack {
+    if adapter.point != connection.point or not exposed.has(adapter.fits) { return false }
+    if level > 0 and not adapter.stacks_on.has(stack[level - 1].name) { return false }
+    exposed = [adapter.offers]
+  }
+
+  exposed.any(standard => guest.standards.has(standard))
+}
+
+fn holds(bike: Bike, build: Build, component: Size, limit: Limit) -> Bool {
+  var amount: Amount = build.parts[component].measures.get(limit.measure) else return false
+  var amounts: List<Amount> = [amount]
+  for at, connection in bike.connections {
+    for adapter in build.stacks[at] {
+      if connection.guest == component and adapter.adds.get(limit.measure) is some(more) {
+        amount += more
+        amounts.push(amount)
+      }
+    }
+  }
+
+  amounts.all(each => (limit.min else each) <= each <= (limit.max else each))
+}
+
+fn shelves(build: Build) -> List<(Text, Shelf)> {
+  var taken = List<(Text, Shelf)>()
+  for part in build.parts {
+    if part.shelf is some(shelf) { taken.push((part.name, shelf)) }
+  }
+
+  for stack in build.stacks {
+    for adapter in stack {
+      if adapter.shelf is some(shelf) { taken.push((adapter.name, shelf)) }
+    }
+  }
+
+  taken
+}
+
+pub fn is_sound(bike: Bike, build: Build) -> Bool {
+  var limits = bike.limits.map(stated => (stated.component, stated.limit))
+  var unmounted = build.parts.map(part => part.fits.keys())
+  for at, connection in bike.connections {
+    if not is_chain(bike, build.parts, at, build.stacks[at]) { return false }
+    unmounted[connection.guest].retain(point => point != connection.point)
+    on_guest = build.parts[connection.host].offers[connection.point].limits
+      + build.stacks[at].flat_map(adapter => adapter.limits)
+    on_host = build.parts[connection.guest].fits[connection.point].limits
+    limits += on_guest.map(limit => (connection.guest, limit))
+    limits += on_host.map(limit => (connection.host, limit))
+  }
+
+  var taken = Map<Text, Int>()
+  for (name, shelf) in shelves(build) {
+    taken.increment(name)
+    if taken[name] > shelf.quantity { return false }
+  }
+
+  unmounted.all(points => points.is_empty())
+    and limits.all(((component, limit)) => holds(bike, build, component, limit))
+}
+
+// Lists every stack that starts with `below` and goes on with some of `left`, in any order.
+fn stacks_from(below: Stack, left: Stack) -> List<Stack> {
+  var stacks: List<Stack> = [below]
+  for at, next in left {
+    if below.last() is some(top)
+        and not (next.stacks_on.has(top.name) and next.fits == top.offers) {
+      continue
+    }
+
+    stacks += stacks_from(below + [next], left[..at] + left[at + 1..])
+  }
+
+  stacks
+}
+
+// Returns the lowest price of a sound build with these parts, and how few items it can take.
+fn best_cost(bike: Bike, stock: Stock, parts: [Frozen<Part>]) -> (Money, Int)? {
+  var builds: List<Build> = [Build { parts: copy parts, stacks: [] }]
+  for at, connection in bike.connections {
+    var every_unit = copy bike.fitted.stacks[at]
+    for adapter in stock.adapters.filter(each => each.point == connection.point) {
+      every_unit.grow_by(adapter.shelf?.quantity else panic("it's in stock"), adapter)
+    }
+
+    stacks = stacks_from([], every_unit).filter(stack => is_chain(bike, parts, at, stack))
+    builds = builds.flat_map(build => stacks.map(stack => Build {
+      ..build,
+      stacks: build.stacks + [stack],
+    }))
+  }
+
+  costs = builds.filter(build => is_sound(bike, build)).map(build => {
+    taken = shelves(build)
+    (taken.sum(((_, shelf)) => shelf.price), Int(taken.size))
+  })
+
+  costs.min()
+}
+
+// Returns the group that a spare belongs in and the costs of its ways, or none if it can't be used.
+pub fn verdict(
+  bike: Bike,
+  stock: Stock,
+  broken: Size,
+  spare: Frozen<Part>,
+) -> (Text, List<(Money, Int)>)? {
+  var parts = copy bike.fitted.parts
+  parts[broken] = spare
+  if best_cost(bike, stock, parts) is some(cost) {
+    return (if cost.1 == 1 { "direct" } else { "with_adapters" }, [cost])
+  }
+
+  var costs = List<(Money, Int)>()
+  for other, fitted in bike.fitted.parts {
+    for second in stock.parts.filter(part => other != broken and part.kind == fitted.kind) {
+      var changed = copy parts
+      changed[other] = second
+      if best_cost(bike, stock, changed) is some(cost) { costs.push(cost) }
+    }
+  }
+
+  if costs.is_empty() { none } else { ("forces_change", costs.sorted()) }
+}

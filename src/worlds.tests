@@ -1,0 +1,93 @@
+// Makes tiny random workshops, with so few standards and so little stock that things often clash.
+import random { Rng }
+import ./bike { Bike, BikeLimit, Build, Connection }
+import ./parts { Adapter, Addition, Limit, Measure, Mount, Part, Price, Shelf }
+import ./stock { Stock }
+
+const standards = ["a", "b", "c"]
+const adapter_count = 7
+
+// A frame holds two arms by the same kind of point, and the first arm holds a tip.
+pub fn random_workshop(seed: u64) -> (Bike, Stock) {
+  var rng = random.new(seed)
+  kinds = ["frame", "arm", "arm", "tip"]
+  connections: List<Connection> = [
+    Connection { point: "pivot", host: 0, guest: 1 },
+    Connection { point: "pivot", host: 0, guest: 2 },
+    Connection { point: "end", host: 1, guest: 3 },
+  ]
+  bike = Bike {
+    name: "Bike {seed}",
+    components: ["frame", "left arm", "right arm", "tip"],
+    connections,
+    limits: limits(edit rng, 0.7).map(limit => BikeLimit { component: rng.below(4), limit }),
+    fitted: Build {
+      parts: kinds.map(kind => Frozen.of(part(edit rng, "old {kind}", kind, usual: 0.95))),
+      stacks: connections.map(
+        each => List.filled_by(
+          if rng.chance(0.1) { rng.between(1, 2) } else { 0 },
+          _ => Frozen.of(adapter(edit rng, rng.below(adapter_count), each.point, usual: 0.7)),
+        )
+      ),
+    },
+  }
+
+  spares = List.filled_by(7, n => {
+    (part(edit rng, "part {n}", kinds[rng.below(4)], usual: 0.3), shelf(edit rng))
+  })
+
+  adapters = List.filled_by(adapter_count, n => {
+    point = if rng.chance(0.8) { "pivot" } else { "end" }
+    (adapter(edit rng, n, point, usual: 0.1), shelf(edit rng))
+  })
+
+  (bike, Stock.of(spares, adapters))
+}
+
+// `usual` is the chance of choosing the first standard outright.
+fn standard(edit rng: Rng, usual: F64) -> Text {
+  standards[if rng.chance(usual) { 0 } else { rng.below(standards.size) }]
+}
+
+fn limits(edit rng: Rng, chance: F64) -> List<Limit> {
+  if not rng.chance(chance) { return [] }
+  min: Measure? = if rng.chance(0.2) { 1 } else { none }
+  [Limit { measure: "size", min, max: Measure.units(rng.between(1, 4) * 1000) }]
+}
+
+fn mount(edit rng: Rng, usual: F64) -> Mount {
+  Mount {
+    standards: List.filled_by(if rng.chance(0.1) { 2 } else { 1 }, _ => standard(edit rng, usual)),
+    limits: limits(edit rng, 0.15),
+  }
+}
+
+fn part(edit rng: Rng, name: Str, kind: Str, usual: F64) -> Part {
+  var made = Part { name, kind }
+  if kind == "frame" { made.offers["pivot"] = mount(edit rng, usual) }
+  if kind == "arm" { made.fits["pivot"] = mount(edit rng, usual) }
+  if kind == "arm" and rng.chance(0.97) { made.offers["end"] = mount(edit rng, usual) }
+  if kind == "tip" or rng.chance(0.02) { made.fits["end"] = mount(edit rng, usual) }
+  if rng.chance(0.97) { made.measures["size"] = Measure.units(rng.below(3) * 1000) }
+  made
+}
+
+fn adapter(edit rng: Rng, number: Int, point: Str, usual: F64) -> Adapter {
+  Adapter {
+    name: "adapter {number}",
+    point,
+    fits: standard(edit rng, usual),
+    offers: standard(edit rng, usual),
+    stacks_on: List.filled_by(rng.below(6), _ => "adapter {rng.below(adapter_count)}"),
+    adds: Map.of_pairs([("size", Addition.units(rng.below(3) * 1000))]),
+    limits: limits(edit rng, 0.2),
+  }
+}
+
+fn shelf(edit rng: Rng) -> Shelf {
+  Shelf {
+    bin: "A{rng.below(3)}",
+    price: Price.units(rng.below(4) * 100),
+    quantity: [0, 1, 1, 1, 1, 2][rng.below(6)],
+  }
+}
