@@ -75,6 +75,7 @@ pub fn is_sound(bike: Bike, build: Build) -> Bool {
 fn stacks_from(below: Stack, left: Stack) -> List<Stack> {
   var stacks: List<Stack> = [below]
   for at, next in left {
+    if left[..at].has(next) { continue }
     if below.last() is some(top)
         and not (next.stacks_on.has(top.name) and next.fits == top.offers) {
       continue
@@ -95,7 +96,11 @@ fn best_cost(bike: Bike, stock: Stock, parts: [Frozen<Part>]) -> (Money, Int)? {
       every_unit.grow_by(adapter.shelf?.quantity else panic("it's in stock"), adapter)
     }
 
-    stacks = stacks_from([], every_unit).filter(stack => is_chain(bike, parts, at, stack))
+    // Once a stack matches, its order makes no difference to the limits, the stock or the price.
+    matching = stacks_from([], every_unit).filter(stack => is_chain(bike, parts, at, stack))
+    stacks = Map
+      .of(matching, stack => (every_unit.map(unit => stack.count(each => each == unit)), stack))
+      .values()
     builds = builds.flat_map(build => stacks.map(stack => Build {
       ..build,
       stacks: build.stacks + [stack],
