@@ -1,4 +1,5 @@
-// A bike that's just a fork, a wheel and a rotor, and short ways to write spares for it.
+// A bike that is just a fork, a wheel and a rotor, short ways to write spares for it, and the
+// samples.
 import ./bike { Bike, BikeLimit, Build, Connection }
 import ./parts { Adapter, Limit, Measure, Mount, Part, Price, Shelf }
 
@@ -87,3 +88,8 @@ pub fn with_stack(bike: Bike, connection: Size, stack: [Adapter]) -> Bike {
   fitted.stacks[connection] = stack.map(each => Frozen.of(each))
   Bike { ..bike, fitted }
 }
+
+// The files in samples/.
+pub const stock_file: [u8] = embed "../samples/stock.json"
+pub const trail_file: [u8] = embed "../samples/trail.json"
+pub const downhill_file: [u8] = embed "../samples/downhill.json"

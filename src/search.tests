@@ -147,3 +147,14 @@ test "the same holds in a thousand fixed workshops, which have every kind of ans
   for seed in 0..1000 { compare_with_model(u64(seed), edit met) }
   expect met.size == 5 and met.all((_, count) => count >= 100)
 }
+
+test "the sample bikes are sound, and so is all that they're offered" {
+  bike = Bike.read(each(fixtures.trail_file, fixtures.downhill_file))
+  stock = Stock.read(fixtures.stock_file)
+  expect model.is_sound(bike, bike.fitted)
+  for broken in 0..bike.components.size {
+    for found in find(Frozen.of(bike), stock, broken).replacements {
+      expect found.ways.all(way => model.is_sound(bike, way.build))
+    }
+  }
+}
