@@ -19,7 +19,8 @@ pub type Assembler {
 
 // Why no adapters will do.
 pub data Refusal {
-  // What's wrong with the cheapest build.
+  // The cheapest build, and what's wrong with it.
+  build: Build,
   fault: Fault,
   // The components that had a hand in any fault. Changing another one can't help.
   suspects: Set<Size>,
@@ -44,11 +45,11 @@ pub fn Assembler.new(bike: Frozen<Bike>, stock: Stock) -> Assembler {
 // Fails with a Refusal if there's no sound build with these parts.
 pub fn Assembler.assemble(self, parts: [Frozen<Part>]) -> Offer {
   var open = Heap<Candidate>(), seen = Set<List<Use>>()
-  var first: Fault? = none, suspects = Set<Size>()
+  var first: (Build, Fault)? = none, suspects = Set<Size>()
   open.push(@candidate(parts, []), is_cheaper)
   while open.pop(is_cheaper) is some(candidate) {
     return Offer.check(@bike, candidate.build) catch fault {
-      if first is none { first = fault }
+      if first is none { first = (candidate.build, fault) }
       suspects.extend(components_in(@bike, fault))
       for culprit in culprits(@bike, candidate, fault) {
         banned = (candidate.banned + [culprit]).sorted()
@@ -61,7 +62,8 @@ pub fn Assembler.assemble(self, parts: [Frozen<Part>]) -> Offer {
     }
   }
 
-  fail Refusal { fault: first else panic("the first candidate had a fault"), suspects }
+  (build, fault) = first else panic("the first candidate had a fault")
+  fail Refusal { build, fault, suspects }
 }
 
 fn is_cheaper(a: Candidate, b: Candidate) -> Bool { a.cost < b.cost }

@@ -27,6 +27,7 @@ test "a refusal says what's wrong, and which components might cure it" {
   expect adapters_for(front_end(), rotor(180, "6-bolt"), []) fails Refusal {
     fault: :mismatch(brake),
     suspects: Set.of([the_fork, the_rotor]),
+    ..,
   }
 }
 

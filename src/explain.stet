@@ -1,0 +1,129 @@
+// Puts offers and faults in a mechanic's words.
+import ./bike { Bike, Build }
+import ./offer { Offer }
+import ./parts { Amount, Limit, Mount }
+import ./rules { Breach, Fault }
+
+// One connection, from the host through any adapters to the guest.
+pub data Chain { point: Text, host: Piece, links: List<Link> }
+
+// A piece, and the standard by which it's joined to the one before it.
+pub data Link { standard: Text, piece: Piece }
+pub data Piece { name: Text, is_from_stock: Bool }
+
+// Returns each connection that has a new part or different adapters. The rest stay as they are.
+pub fn chains(offer: Offer) -> List<Chain> {
+  var found = List<Chain>()
+  for at, connection in offer.bike.connections {
+    host = component_piece(offer, connection.host)
+    guest = component_piece(offer, connection.guest)
+    stack = offer.build.stacks[at]
+    if not host.is_from_stock
+        and not guest.is_from_stock
+        and stack == offer.bike.fitted.stacks[at] {
+      continue
+    }
+
+    var links = stack.map(adapter => Link {
+      standard: adapter.fits,
+      piece: Piece { name: adapter.name, is_from_stock: adapter.shelf is not none },
+    })
+
+    links.push(Link { standard: guest_standard(offer, at), piece: guest })
+    found.push(Chain { point: connection.point, host, links })
+  }
+
+  found
+}
+
+fn component_piece(offer: Offer, component: Size) -> Piece {
+  Piece {
+    name: offer.bike.components[component],
+    is_from_stock: offer.build.parts[component].shelf is not none,
+  }
+}
+
+fn guest_standard(offer: Offer, at: Size) -> Text {
+  if offer.build.stacks[at].last() is some(top) { return top.offers }
+  connection = offer.bike.connections[at]
+  host = offer.build.parts[connection.host].offers[connection.point]
+  guest = offer.build.parts[connection.guest].fits[connection.point]
+  rules.shared_standard(host, guest) else panic("an offer's connections match")
+}
+
+// Returns a sentence for each thing to do besides fitting the replacement.
+pub fn other_work(offer: Offer, broken: Size) -> List<Text> {
+  var work = List<Text>()
+  for component, part in offer.build.parts {
+    if component != broken and part.shelf is not none {
+      work.push("Change the {offer.bike.components[component]} to {part.name}.")
+    }
+  }
+
+  for at, stack in offer.build.stacks {
+    var unused = copy offer.bike.fitted.stacks[at], added = List<Text>()
+    for adapter in stack {
+      match unused.find(adapter) {
+        some(level) => _ = unused.remove(level)
+        none => added.push("Add {adapter.name}.")
+      }
+    }
+
+    work += unused.map(adapter => "Take off {adapter.name}.") + added
+  }
+
+  work
+}
+
+pub fn fault(bike: Bike, build: Build, found: Fault) -> Text {
+  match found {
+    :unmounted(component, point) =>
+      "The {bike.components[component]} has nothing to mount on at its {point}."
+    :mismatch(at) => mismatch(bike, build, at)
+    :beyond_limit(breach) => beyond_limit(bike, build, breach)
+    :too_few(name) => "Not enough in stock: {name}."
+  }
+}
+
+fn mismatch(bike: Bike, build: Build, at: Size) -> Text {
+  connection = bike.connections[at]
+  host = standards(build.parts[connection.host].offers.get(connection.point))
+  guest = standards(build.parts[connection.guest].fits.get(connection.point))
+  ends = "the {bike.components[connection.host]} has {host}"
+    + " and the {bike.components[connection.guest]} has {guest}"
+  adapters = if build.stacks[at].is_empty() { "" } else { ", and the adapters don't join them" }
+  "At the {connection.point}, {ends}{adapters}."
+}
+
+fn standards(mount: Mount?) -> Text {
+  if mount is some(found) { found.standards.join(" or ") } else { "none" }
+}
+
+fn beyond_limit(bike: Bike, build: Build, breach: Breach) -> Text {
+  Breach { component, limit, stated_by } = breach
+  source = match stated_by {
+    :bike => "the bike"
+    :part(owner) => "the {bike.components[owner]}"
+    :adapter(at, level) => "{build.stacks[at][level].name}"
+  }
+
+  added = rules.added(bike, build, component, limit.measure)
+  value = match build.parts[component].measures.get(limit.measure) {
+    none => "isn't stated"
+    some(alone) if rules.allows(limit, alone) => "is {number(alone + added)} with adapters"
+    some(alone) => "is {number(alone)}"
+  }
+
+  "The {bike.components[component]}'s {limit.measure} {value}, and {source} allows {range(limit)}."
+}
+
+fn range(limit: Limit) -> Text {
+  match (limit.min, limit.max) {
+    (some(low), some(high)) => "{number(low)} to {number(high)}"
+    (some(low), none) => "no less than {number(low)}"
+    (none, some(high)) => "up to {number(high)}"
+    (none, none) => panic("a limit has a min or a max")
+  }
+}
+
+fn number(amount: Amount) -> Text { amount.text().without_trailing_zeros() }

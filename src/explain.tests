@@ -1,0 +1,70 @@
+import ./fixtures {
+  adapter, brake, diameter_up_to, fork, front_end, rotor, shelf, the_fork, the_rotor, the_wheel,
+  wheel, with_part, with_stack,
+}
+import ./parts { Adapter, Part }
+
+fn spare(part: Part) -> Part { Part { ..part, shelf: shelf(1) } }
+
+fn drawn(before: Bike, after: Bike) -> List<Text> {
+  chains(Offer.check(Frozen.of(before), after.fitted)).map(chain => {
+    links = chain.links.map(link => " [{link.standard}] {link.piece.name}")
+    "{chain.point}: {chain.host.name}{links.join("")}"
+  })
+}
+
+fn first_fault(bike: Bike) -> Text {
+  fault(bike, bike.fitted, rules.first_fault(bike, bike.fitted) else panic("it's sound"))
+}
+
+test "a chain runs from host to guest, for each connection that's touched" {
+  stack = [
+    adapter("brake", "PM160", "PM180"),
+    adapter("brake", "PM180", "PM203", ["PM160 to PM180"]),
+  ]
+  after = with_stack(with_part(front_end(), the_rotor, spare(rotor(203, "6-bolt"))), brake, stack)
+  expect drawn(front_end(), after) == [
+    "hub: wheel [6-bolt] rotor",
+    "brake: fork [PM160] PM160 to PM180 [PM180] PM180 to PM203 [PM203] rotor",
+  ]
+}
+
+test "the other work is the second part, and the adapters that come off and go on" {
+  before = with_stack(front_end(), brake, [adapter("brake", "PM160", "PM180")])
+  plus_43 = Adapter { ..adapter("brake", "PM160", "PM203"), shelf: shelf(1) }
+  new_rotor = with_part(before, the_rotor, spare(rotor(203, "centerlock")))
+  new_wheel = with_part(new_rotor, the_wheel, spare(wheel("boost", "centerlock")))
+  offer = Offer.check(Frozen.of(before), with_stack(new_wheel, brake, [plus_43]).fitted)
+  expect other_work(offer, the_rotor) == [
+    "Change the wheel to boost centerlock wheel.",
+    "Take off PM160 to PM180.",
+    "Add PM160 to PM203.",
+  ]
+}
+
+test "a connection's fault names both ends" {
+  expect first_fault(with_part(front_end(), the_wheel, wheel("QR", "6-bolt")))
+    == "At the axle, the fork has boost and the wheel has QR."
+  expect first_fault(with_part(front_end(), the_rotor, wheel("QR", "6-bolt")))
+    == "The rotor has nothing to mount on at its axle."
+  expect first_fault(with_part(front_end(), the_fork, Part {
+    ..fork("boost", "PM160"),
+    offers: Map(),
+  })) == "At the axle, the fork has none and the wheel has boost."
+
+  expect first_fault(with_stack(front_end(), brake, [adapter("brake", "PM160", "PM180")]))
+    == "At the brake, the fork has PM160 and the rotor has PM160, and the adapters don't join them."
+}
+
+test "a limit's fault gives the measure, the range and who states it" {
+  washer = adapter("brake", "PM160", "PM160")
+  thick = Adapter { ..washer, adds: Map.of_pairs([("diameter", 43.5)]) }
+  weak = Adapter { ..washer, limits: [diameter_up_to(140)] }
+  unmeasured = Part { ..rotor(160, "6-bolt"), measures: Map() }
+  expect first_fault(with_stack(front_end(), brake, [thick]))
+    == "The rotor's diameter is 203.5 with adapters, and the bike allows up to 203."
+  expect first_fault(with_stack(front_end(), brake, [weak]))
+    == "The rotor's diameter is 160, and PM160 to PM160 allows up to 140."
+  expect first_fault(with_part(front_end(), the_rotor, unmeasured))
+    == "The rotor's diameter isn't stated, and the bike allows up to 203."
+}
