@@ -1,8 +1,12 @@
 // Where the mechanic is, and how they move about. This module knows nothing about the terminal.
 import ./bike { Bike }
+import ./search { Findings, Group, Replacement, RuledOut }
 import ./stock { Stock }
 
-pub type Screen = bikes | components
+pub type Screen = bikes | components | spares
+
+// A line of the list of spares. A heading with no group is over those that are ruled out.
+pub type Row = heading(group: Group?, count: Size) | fits(Replacement) | ruled_out(RuledOut)
 
 // The state is copied for each key, so whatever is large is Frozen.
 pub data App {
@@ -12,6 +16,9 @@ pub data App {
   // What's selected on each screen.
   bike_at: Size = 0,
   component_at: Size = 0,
+  row_at: Size = 0,
+  // The spares for the component that was opened last. It's empty if there are none of its kind.
+  rows: Frozen<List<Row>>,
 }
 
 pub fn App.new(take stock: Stock, bikes: [Bike]) -> App {
@@ -21,6 +28,7 @@ pub fn App.new(take stock: Stock, bikes: [Bike]) -> App {
     stock: Frozen.of(stock),
     bikes: bikes.map(bike => Frozen.of(bike)),
     screen: if bikes.size == 1 { :components } else { :bikes },
+    rows: Frozen.of([]),
   }
 }
 
@@ -31,8 +39,42 @@ pub fn App.open_bike(edit self) {
   @screen = :components
 }
 
+pub fn App.open_component(edit self) {
+  @rows = Frozen.of(rows_of(search.find(@bike(), @stock, @component_at)))
+  @row_at = 0
+  @select_row(0)
+  @screen = :spares
+}
+
+fn rows_of(findings: Findings) -> List<Row> {
+  var rows = List<Row>()
+  if findings.replacements.is_empty() and findings.ruled_out.is_empty() { return rows }
+
+  for group in Group.all {
+    members = findings.replacements.filter(replacement => replacement.group == group)
+    rows.push(:heading(group, members.size))
+    for member in members { rows.push(:fits(member)) }
+  }
+
+  if not findings.ruled_out.is_empty() { rows.push(:heading(none, findings.ruled_out.size)) }
+  for spare in findings.ruled_out { rows.push(:ruled_out(spare)) }
+  rows
+}
+
+// Headings can't be selected, so this goes on the same way to a spare, or else to the nearest one.
+pub fn App.select_row(edit self, wanted: Size) {
+  if @rows.is_empty() { return }
+  above = @rows.value[..=wanted].find_last_where(is_spare)
+  below = @rows.value[wanted..].find_where(is_spare).map(steps => wanted + steps)
+  nearest = if wanted < @row_at { above else below } else { below else above }
+  @row_at = nearest else panic("there are no headings without a spare")
+}
+
+fn is_spare(row: Row) -> Bool { row is not :heading(_, _) }
+
 pub fn App.go_back(edit self) {
   @screen = match @screen {
     :bikes | :components => :bikes
+    :spares => :components
   }
 }

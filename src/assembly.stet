@@ -52,7 +52,7 @@ pub fn Assembler.assemble(self, parts: [Frozen<Part>]) -> Offer {
       if first is none { first = (candidate.build, fault) }
       suspects.extend(components_in(@bike, fault))
       for culprit in culprits(@bike, candidate, fault) {
-        banned = (candidate.banned + [culprit]).sorted()
+        banned = (copy candidate.banned + [culprit]).sorted()
         if seen.has(banned) { continue }
         seen.add(banned)
         open.push(@candidate(parts, banned), is_cheaper)

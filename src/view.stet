@@ -1,11 +1,14 @@
 // What the screen shows, and what each key does.
 import extra/term_ui as ui
 import extra/tui { Style }
-import ./app { App }
+import ./app { App, Row }
 import ./explain
+import ./parts { Money }
 import ./rules
+import ./search { Group }
 
 const warning = Style { color: :red, bold: true }
+const muted = Style { dim: true }
 
 const component_columns = [
   ui.TableColumn { title: "Component", width: :percent(30) },
@@ -17,6 +20,7 @@ pub fn show(edit app: App) {
   match app.screen {
     :bikes => bikes(edit app)
     :components => components(edit app)
+    :spares => spares(edit app)
   }
 
   if app.screen != :bikes and ui.is_pressed(:escape, help: "back") { app.go_back() }
@@ -50,5 +54,61 @@ fn components(edit app: App) {
         if column == 0 { bike.components[at] } else { bike.fitted.parts[at].name }
       ),
     )
+    if not bike.components.is_empty() and ui.is_pressed(:enter, help: "find spares") {
+      app.open_component()
+    }
   })
+}
+
+fn spares(edit app: App) {
+  bike = app.bike()
+  broken = bike.fitted.parts[app.component_at]
+  page("{bike.name}: {bike.components[app.component_at]}", () => {
+    ui.label("Replacing {broken.name}")
+    if app.rows.is_empty() { return ui.text("\nThe stock has no {broken.kind}.") }
+
+    wanted = ui.list("spares", app.rows.size, app.row_at, at => spare_row(app, app.rows[at]))
+    if wanted != app.row_at { app.select_row(wanted) }
+  })
+}
+
+fn spare_row(app: App, row: Row) {
+  match row {
+    :heading(group, count) => {
+      ui.label("")
+      ui.label("{group?.title else "Ruled out"} ({count})", style: heading_style(group))
+    }
+    :fits(replacement) => {
+      cheapest = replacement.ways[0]
+      work = explain.other_work(cheapest, app.component_at)
+      ui.column(padding: (2, 0), () => {
+        priced(replacement.part.name, cheapest.cost().price)
+        if not work.is_empty() { note(work.join(" ")) }
+      })
+    }
+    :ruled_out(spare) => ui.column(padding: (2, 0), () => {
+      ui.label(spare.part.name, style: muted)
+      note(explain.fault(app.bike(), spare.refusal.build, spare.refusal.fault))
+    })
+  }
+}
+
+table heading_style(group: Group?) -> Style {
+  some(:direct)        => Style { color: :green, bold: true }
+  some(:with_adapters) => Style { color: :yellow, bold: true }
+  some(:forces_change) => Style { color: :magenta, bold: true }
+  none                 => warning
+}
+
+// A long name wraps, so that the price is always whole.
+fn priced(name: Str, price: Money) {
+  amount = price.text().with_commas()
+  ui.row(gap: 2, () => {
+    ui.text(name, width: :fill)
+    ui.label(amount, width: :fixed(amount.size))
+  })
+}
+
+fn note(text: Str) {
+  ui.column(padding: (2, 0), () => ui.text(text, style: muted))
 }

@@ -3,6 +3,8 @@ import ./bike { Bike }
 import ./fixtures { downhill_file, stock_file, trail_file }
 import ./stock { Stock }
 
+const up = "\x1b[A"
+const end = "\x1b[F"
 const down = "\x1b[B"
 const escape = "\x1b"
 
@@ -44,4 +46,56 @@ test "a bike that arrives beyond its limits is flagged" {
     .text()
     .contains("The fork's axle to crown is 581")
   expect not screen_after(["\r"]).contains("put this right")
+}
+
+// Opens the trail bike's component at this position, and then types the keys.
+fn trail_frame(component: Size, groups: [Str]) -> tui.Frame {
+  moves = down.repeat(component)
+  frame_after(sample_app(), ["\r", moves[..], "\r"] + groups)
+}
+
+// Returns the lines inside the border, without the scroll bar, blank lines or runs of spaces.
+fn content(frame: tui.Frame) -> List<Text> {
+  inside = frame.text().replace("│", "").replace("┃", "")
+  lines = inside.lines().map(line => line.words().list().join(" "))
+  lines[1..lines.size - 2].filter(line => not line.is_empty())
+}
+
+const front_rotor = 3
+const rear_rotor = 5
+
+test "spares are listed under their groups" {
+  expect content(trail_frame(front_rotor, []))[..14] == [
+    "Replacing 180 mm 6-bolt rotor",
+    "Direct fits (1)",
+    "180 mm 6-bolt rotor 28.00",
+    "Fits with adapters (1)",
+    "203 mm 6-bolt rotor 48.00",
+    "Add +23 mm brake adapter.",
+    "Fits that force another change (1)",
+    "180 mm Center Lock rotor 174.50",
+    "Change the front wheel to Front wheel, 15x100, Center Lock. Add",
+    "Front Boost spacer kit.",
+    "Ruled out (3)",
+    "160 mm 6-bolt rotor",
+    "The front rotor's diameter is 160, and the bike allows 180 to 203.",
+    "220 mm 6-bolt rotor",
+  ]
+}
+
+test "the selection steps over headings, and stays on a spare at either end" {
+  expect ui.highlighted_text(trail_frame(rear_rotor, [])).contains("160 mm 6-bolt rotor")
+  expect ui.highlighted_text(trail_frame(rear_rotor, [up])).contains("160 mm 6-bolt rotor")
+  expect ui.highlighted_text(trail_frame(rear_rotor, [down])).contains("180 mm 6-bolt rotor")
+  expect ui.highlighted_text(trail_frame(rear_rotor, [down, up])).contains("160 mm 6-bolt rotor")
+  expect ui.highlighted_text(trail_frame(rear_rotor, [end, down])).contains("203 mm Center Lock")
+  expect trail_frame(rear_rotor, [end, up.repeat(20)]).text().contains("Direct fits")
+}
+
+test "it says so if the stock has nothing of the kind" {
+  expect trail_frame(0, [down, "\r"]).text().contains("The stock has no frame.")
+}
+
+test "going back keeps the place" {
+  expect ui.highlighted_text(trail_frame(rear_rotor, [escape])).contains("rear rotor")
 }
