@@ -1,9 +1,10 @@
 // Where the mechanic is, and how they move about. This module knows nothing about the terminal.
 import ./bike { Bike }
+import ./offer { Offer }
 import ./search { Findings, Group, Replacement, RuledOut }
 import ./stock { Stock }
 
-pub type Screen = bikes | components | spares
+pub type Screen = bikes | components | spares | offer
 
 // A line of the list of spares. A heading with no group is over those that are ruled out.
 pub type Row = heading(group: Group?, count: Size) | fits(Replacement) | ruled_out(RuledOut)
@@ -17,6 +18,7 @@ pub data App {
   bike_at: Size = 0,
   component_at: Size = 0,
   row_at: Size = 0,
+  way_at: Size = 0,
   // The spares for the component that was opened last. It's empty if there are none of its kind.
   rows: Frozen<List<Row>>,
 }
@@ -72,9 +74,31 @@ pub fn App.select_row(edit self, wanted: Size) {
 
 fn is_spare(row: Row) -> Bool { row is not :heading(_, _) }
 
+pub fn App.can_open_row(self) -> Bool { @rows.get(@row_at) is some(:fits(_)) }
+
+pub fn App.open_row(edit self) {
+  require @can_open_row()
+
+  @way_at = 0
+  @screen = :offer
+}
+
+// These three are for the offer's screen.
+pub fn App.replacement(self) -> read Replacement {
+  :fits(replacement) = @rows[@row_at] else panic("only a spare that fits can be opened")
+  replacement
+}
+
+pub fn App.offer(self) -> read Offer { @replacement().ways[@way_at] }
+
+pub fn App.change_way(edit self, steps: Int) {
+  @way_at = (@way_at + steps).floor_mod(@replacement().ways.size)
+}
+
 pub fn App.go_back(edit self) {
   @screen = match @screen {
     :bikes | :components => :bikes
     :spares => :components
+    :offer => :spares
   }
 }

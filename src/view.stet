@@ -1,13 +1,16 @@
 // What the screen shows, and what each key does.
 import extra/term_ui as ui
-import extra/tui { Style }
+import extra/tui { Run, Style }
 import ./app { App, Row }
-import ./explain
+import ./explain { Chain, Piece }
 import ./parts { Money }
+import ./pick_list
 import ./rules
 import ./search { Group }
 
 const warning = Style { color: :red, bold: true }
+const strong = Style { bold: true }
+const from_stock = Style { color: :cyan, bold: true }
 const muted = Style { dim: true }
 
 const component_columns = [
@@ -21,6 +24,7 @@ pub fn show(edit app: App) {
     :bikes => bikes(edit app)
     :components => components(edit app)
     :spares => spares(edit app)
+    :offer => offer(edit app)
   }
 
   if app.screen != :bikes and ui.is_pressed(:escape, help: "back") { app.go_back() }
@@ -69,6 +73,7 @@ fn spares(edit app: App) {
 
     wanted = ui.list("spares", app.rows.size, app.row_at, at => spare_row(app, app.rows[at]))
     if wanted != app.row_at { app.select_row(wanted) }
+    if app.can_open_row() and ui.is_pressed(:enter, help: "open") { app.open_row() }
   })
 }
 
@@ -90,6 +95,58 @@ fn spare_row(app: App, row: Row) {
       ui.label(spare.part.name, style: muted)
       note(explain.fault(app.bike(), spare.refusal.build, spare.refusal.fault))
     })
+  }
+}
+
+fn offer(edit app: App) {
+  page("{app.bike().name}: {app.bike().components[app.component_at]}", () => {
+    ways = app.replacement().ways.size
+    ui.label("Total price {app.offer().cost().price.text().with_commas()}", style: strong)
+    if ways > 1 {
+      ui.label("Way {app.way_at + 1} of {ways}, each with a different second part", style: muted)
+      if ui.is_pressed(:left, help: "previous way") { app.change_way(-1) }
+      if ui.is_pressed(:right, help: "next way") { app.change_way(1) }
+    }
+
+    ui.scroll("way {app.way_at}", () => offer_details(app))
+  })
+}
+
+fn offer_details(app: App) {
+  ui.label("")
+  ui.text("Fit {app.replacement().part.name}.")
+  for sentence in explain.other_work(app.offer(), app.component_at) { ui.text(sentence) }
+
+  section(
+    "Bins to visit",
+    () => for line in pick_list.lines(app.offer()) {
+      priced("{line.pick.shelf.bin.pad_end(4)}  {line.count} x {line.pick.name}", line.price())
+    },
+  )
+  section("Connections", () => for each in explain.chains(app.offer()) { chain(each) })
+}
+
+fn section(title: Str, content: fn()) {
+  ui.label("")
+  ui.label(title, style: strong)
+  ui.column(padding: (2, 0), content)
+}
+
+fn chain(shown: Chain) {
+  ui.styled_text([Run { text: "At the {shown.point}: " }, piece(shown.host)])
+  ui.column(
+    padding: (2, 0),
+    () => for link in shown.links {
+      ui.styled_text([Run { text: "└─ {link.standard} ─ ", style: muted }, piece(link.piece)])
+    },
+  )
+}
+
+fn piece(shown: Piece) -> Run {
+  if shown.is_from_stock {
+    Run { text: "new {shown.name}", style: from_stock }
+  } else {
+    Run { text: shown.name }
   }
 }
 

@@ -5,6 +5,8 @@ import ./stock { Stock }
 
 const up = "\x1b[A"
 const end = "\x1b[F"
+const left = "\x1b[D"
+const right = "\x1b[C"
 const down = "\x1b[B"
 const escape = "\x1b"
 
@@ -98,4 +100,57 @@ test "it says so if the stock has nothing of the kind" {
 
 test "going back keeps the place" {
   expect ui.highlighted_text(trail_frame(rear_rotor, [escape])).contains("rear rotor")
+}
+
+test "opening a spare shows its price, its bins and its chain of connections" {
+  expect content(trail_frame(front_rotor, [down, "\r"])) == [
+    "Total price 48.00",
+    "Fit 203 mm 6-bolt rotor.",
+    "Add +23 mm brake adapter.",
+    "Bins to visit",
+    "A2 1 x +23 mm brake adapter 14.00",
+    "B2 1 x 203 mm 6-bolt rotor 34.00",
+    "Connections",
+    "At the rotor mount: front wheel",
+    "└─ 6-bolt ─ new front rotor",
+    "At the brake mount: fork",
+    "└─ PM 160 ─ +20 mm brake adapter",
+    "└─ PM 180 ─ new +23 mm brake adapter",
+    "└─ PM 203 ─ new front rotor",
+  ]
+}
+
+test "Left and Right go round the second parts that would do" {
+  expect content(trail_frame(front_rotor, [down, down, "\r"]))[0] == "Total price 174.50"
+  expect content(trail_frame(front_rotor, [down, down, "\r", each(left, right)]))[0]
+    == "Total price 190.50"
+  expect content(trail_frame(front_rotor, [down, down, "\r", right, right]))[0]
+    == "Total price 174.50"
+  expect content(trail_frame(front_rotor, [down, down, "\r", right, escape, up, "\r"]))[0]
+    == "Total price 48.00"
+}
+
+test "a spare that's ruled out can't be opened" {
+  expect not trail_frame(front_rotor, [end, "\r"]).text().contains("Total price")
+}
+
+test "keys that arrive together each count" {
+  keys = "\r{down}{down}{down}\r{down}\r"
+  expect frame_after(sample_app(), [keys[..]]).text().contains("Total price 48.00")
+}
+
+test "no keys, at any size, leave a heading selected" (choices: List<u8>, columns: u8, rows: u8) {
+  var app = sample_app(), session = ui.Session.new((Int(columns), Int(rows)))
+  _ = render(edit session, edit app)
+  for choice in choices.first_items(60) {
+    events = session.active_events()
+    if choice % 3 == 0 {
+      session.send_keys("\r")
+    } else {
+      session.send_event(events[choice % events.size])
+    }
+
+    _ = render(edit session, edit app)
+    expect app.rows.get(app.row_at) is not some(:heading(_, _))
+  }
 }
