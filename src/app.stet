@@ -1,6 +1,7 @@
 // Where the mechanic is, and how they move about. This module knows nothing about the terminal.
 import ./bike { Bike }
 import ./offer { Offer }
+import ./pick_list
 import ./search { Findings, Group, Replacement, RuledOut }
 import ./stock { Stock }
 
@@ -21,6 +22,8 @@ pub data App {
   way_at: Size = 0,
   // The spares for the component that was opened last. It's empty if there are none of its kind.
   rows: Frozen<List<Row>>,
+  // What to print once the screen has closed.
+  printout: Text? = none,
 }
 
 pub fn App.new(take stock: Stock, bikes: [Bike]) -> App {
@@ -83,7 +86,7 @@ pub fn App.open_row(edit self) {
   @screen = :offer
 }
 
-// These three are for the offer's screen.
+// These four are for the offer's screen.
 pub fn App.replacement(self) -> read Replacement {
   :fits(replacement) = @rows[@row_at] else panic("only a spare that fits can be opened")
   replacement
@@ -94,6 +97,8 @@ pub fn App.offer(self) -> read Offer { @replacement().ways[@way_at] }
 pub fn App.change_way(edit self, steps: Int) {
   @way_at = (@way_at + steps).floor_mod(@replacement().ways.size)
 }
+
+pub fn App.print_bins(edit self) { @printout = pick_list.printout(@offer(), @component_at) }
 
 pub fn App.go_back(edit self) {
   @screen = match @screen {

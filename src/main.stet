@@ -53,8 +53,14 @@ fn run_on_screen(edit app: App) -> ui.Ending {
 fn main() -> u8 {
   options = cli.read<Options>("willitfit") catch e { return cli.report(e) }
   var app = load(options) catch failure { return io.report(1, "willitfit: {failure.message}") }
-  ending = run_on_screen(edit app) catch e {
+
+  // Standard output may be a pipe to a printer, so the screen mustn't go there.
+  ending = terminal.take_over_output(() => run_on_screen(edit app)) catch e {
     return io.report(1, "willitfit: can't use the terminal: {e}")
+  }
+
+  if app.printout is some(slip) {
+    io.write_stdout(slip) catch e { return io.report(1, "willitfit: can't print the bins: {e}") }
   }
 
   match ending {

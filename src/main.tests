@@ -29,6 +29,24 @@ test "q quits, and the terminal is put back" {
   expect Stdout.out.contains("front rotor")
 }
 
+test "p prints the bins of the open spare, once the screen has closed" {
+  run_as_written()
+  down = "\x1b[B"
+  Stdin.after(1s, "p\r{down.repeat(3)}\rp{down}\r")
+  Stdin.after(2s, "p")
+  expect main() == 0 and Terminal.mode is :normal
+  slip = """
+    Ana's trail bike: front rotor
+
+    Bin  Qty  Item                  Price
+    A2     1  +23 mm brake adapter  14.00
+    B2     1  203 mm 6-bolt rotor   34.00
+              Total                 48.00
+
+    """
+  expect Stdout.out.ends_with(slip)
+}
+
 test "Ctrl-C isn't a success" {
   run_as_written()
   Stdin.after(1s, "\x03")

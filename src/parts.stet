@@ -59,6 +59,8 @@ pub Adapter is Json { skip shelf }
 
 pub fn Adapter.addition(self, measure: Str) -> Addition { @adds.get(measure) else 0 }
 
+pub fn price_text(price: Money) -> Text { price.text().with_commas() }
+
 fn is_name(text: Str) -> Bool {
   not text.is_blank() and not text.chars.any(char => char.is_unsafe_to_print())
 }

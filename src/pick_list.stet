@@ -1,6 +1,7 @@
 // The walk round the bins for one offer.
+import unicode
 import ./offer { Offer }
-import ./parts { Money }
+import ./parts { Money, price_text }
 import ./rules { Pick }
 
 pub data Line { pick: Pick, count: Size }
@@ -10,6 +11,17 @@ pub fn Line.price(self) -> Money { @pick.shelf.price * @count }
 // Returns a line for each different item, in the order of their bins.
 pub fn lines(offer: Offer) -> List<Line> {
   tally(rules.picks(offer.build)).sorted_by(line => walking_order(line.pick.shelf.bin))
+}
+
+// Returns the list as a slip to carry round.
+pub fn printout(offer: Offer, broken: Size) -> Text {
+  var rows: List<List<Text>> = [["Bin", "Qty", "Item", "Price"]]
+  for line in lines(offer) {
+    rows.push([line.pick.shelf.bin, "{line.count}", line.pick.name, price_text(line.price())])
+  }
+
+  rows.push(["", "", "Total", price_text(offer.cost().price)])
+  "{offer.bike.name}: {offer.bike.components[broken]}\n\n{unicode.format_table(rows, [:left, :right, :left, :right])}"
 }
 
 fn tally(picks: [Pick]) -> List<Line> {

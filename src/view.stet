@@ -3,7 +3,7 @@ import extra/term_ui as ui
 import extra/tui { Run, Style }
 import ./app { App, Row }
 import ./explain { Chain, Piece }
-import ./parts { Money }
+import ./parts { Money, price_text }
 import ./pick_list
 import ./rules
 import ./search { Group }
@@ -101,7 +101,7 @@ fn spare_row(app: App, row: Row) {
 fn offer(edit app: App) {
   page("{app.bike().name}: {app.bike().components[app.component_at]}", () => {
     ways = app.replacement().ways.size
-    ui.label("Total price {app.offer().cost().price.text().with_commas()}", style: strong)
+    ui.label("Total price {price_text(app.offer().cost().price)}", style: strong)
     if ways > 1 {
       ui.label("Way {app.way_at + 1} of {ways}, each with a different second part", style: muted)
       if ui.is_pressed(:left, help: "previous way") { app.change_way(-1) }
@@ -109,6 +109,10 @@ fn offer(edit app: App) {
     }
 
     ui.scroll("way {app.way_at}", () => offer_details(app))
+    if ui.is_pressed(:char('p'), help: "print bins and quit") {
+      app.print_bins()
+      ui.quit()
+    }
   })
 }
 
@@ -159,7 +163,7 @@ table heading_style(group: Group?) -> Style {
 
 // A long name wraps, so that the price is always whole.
 fn priced(name: Str, price: Money) {
-  amount = price.text().with_commas()
+  amount = price_text(price)
   ui.row(gap: 2, () => {
     ui.text(name, width: :fill)
     ui.label(amount, width: :fixed(amount.size))

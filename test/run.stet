@@ -1,6 +1,6 @@
 // Types into the built program, PROGRAM, on a terminal of its own, and checks what it draws.
 //
-// Keep this to starting, a key or two and quitting. Test whole screens with a ui.Session.
+// Whole screens are tested in src/view.tests.
 import exec
 import io
 import net
@@ -36,7 +36,12 @@ fn main() {
   terminal = Exec.stream(child, :input) else panic("it has no terminal")
   var screen = tui.Pane.new(80, 24, 0)
   wait_for(terminal, edit screen, "what's broken?")
-  terminal.add("q".bytes)
+  terminal.add("\x1b[B\x1b[B\x1b[B\r".bytes)
+  wait_for(terminal, edit screen, "Fits with adapters (1)")
+  terminal.add("\x1b[B\r".bytes)
+  wait_for(terminal, edit screen, "Total price 48.00")
+  terminal.add("p".bytes)
+  wait_for(terminal, edit screen, "A2     1  +23 mm brake adapter")
 
   // Read to the end, since it can't end while the terminal's buffer is full.
   while tasks.limit_waits(10s, () => terminal.next()) is not none {}
