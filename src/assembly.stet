@@ -1,14 +1,14 @@
 // Given a part for each component, finds the cheapest adapters that make the bike sound.
 //
-// Each connection first gets its own cheapest stack. Those can clash, as when two want the last of
-// an adapter, or together add too much to a measure. More adapters never cure such a fault, so a
-// sound build has to go without one of those that caused it. The search bans each of them in turn,
-// and always carries on with the cheapest build that it has.
+// Each connection first gets its own cheapest stack. That can leave a fault, as when two want the
+// last of an adapter, or together add too much to a measure. More adapters never cure such a fault,
+// so a sound build has to go without one that caused it, or add less on one of the connections. The
+// search tries each such restriction, and always carries on with the cheapest build that it has.
 import ./bike { Bike, Build, Stack }
 import ./offer { Cost, Offer }
-import ./parts { Part }
+import ./parts { Part, added_by }
 import ./rules { Breach, Fault }
-import ./stacks
+import ./stacks { Cap }
 import ./stock { Stock }
 
 pub type Assembler {
@@ -26,11 +26,16 @@ pub data Refusal {
   suspects: Set<Size>,
 }
 
-// One adapter on one connection, as positions in `Assembler.choices`.
-type Use = (Size, Size)
+// What one connection's stack may not do. `banned` has positions in its list of choices.
+data Restrictions { banned: List<Size> = [], caps: List<Cap> = [] }
 
-// `levels` has the same shape as the build's stacks, and says which choice each adapter is.
-data Candidate { banned: List<Use>, levels: List<List<Size>>, build: Build, cost: Cost }
+// Both lists have an item for each connection. `levels` says which choice each adapter is.
+data Candidate {
+  restrictions: List<Restrictions>,
+  levels: List<List<Size>>,
+  build: Build,
+  cost: Cost,
+}
 
 pub fn Assembler.new(bike: Frozen<Bike>, stock: Stock) -> Assembler {
   var choices = List<Stack>()
@@ -44,18 +49,19 @@ pub fn Assembler.new(bike: Frozen<Bike>, stock: Stock) -> Assembler {
 
 // Fails with a Refusal if there's no sound build with these parts.
 pub fn Assembler.assemble(self, parts: [Frozen<Part>]) -> Offer {
-  var open = Heap<Candidate>(), seen = Set<List<Use>>()
+  var open = Heap<Candidate>(), seen = Set<List<Restrictions>>()
   var first: (Build, Fault)? = none, suspects = Set<Size>()
-  open.push(@candidate(parts, []), is_cheaper)
+  open.push(@candidate(parts, List.filled(@choices.size, Restrictions {})), is_cheaper)
   while open.pop(is_cheaper) is some(candidate) {
     return Offer.check(@bike, candidate.build) catch fault {
       if first is none { first = (candidate.build, fault) }
       suspects.extend(components_in(@bike, fault))
-      for culprit in culprits(@bike, candidate, fault) {
-        banned = (copy candidate.banned + [culprit]).sorted()
-        if seen.has(banned) { continue }
-        seen.add(banned)
-        open.push(@candidate(parts, banned), is_cheaper)
+      for (at, tighter) in ways_round(@bike, candidate, fault) {
+        var restrictions = copy candidate.restrictions
+        restrictions[at] = tighter
+        if seen.has(restrictions) { continue }
+        seen.add(copy restrictions)
+        open.push(@candidate(parts, restrictions), is_cheaper)
       }
 
       continue
@@ -68,50 +74,79 @@ pub fn Assembler.assemble(self, parts: [Frozen<Part>]) -> Offer {
 
 fn is_cheaper(a: Candidate, b: Candidate) -> Bool { a.cost < b.cost }
 
-fn Assembler.candidate(self, parts: [Frozen<Part>], banned: [Use]) -> Candidate {
+fn Assembler.candidate(
+  self,
+  parts: [Frozen<Part>],
+  take restrictions: List<Restrictions>,
+) -> Candidate {
   // A connection that nothing joins is left bare, for the rules to report.
-  levels = List.filled_by(@choices.size, at => @best_stack(parts, at, banned) else [])
+  levels = List.filled_by(@choices.size, at => @best_stack(parts, at, restrictions[at]) else [])
   build = Build {
     parts: copy parts,
     stacks: List.filled_by(levels.size, at => levels[at].map(choice => @choices[at][choice])),
   }
 
-  Candidate { banned: copy banned, levels, build, cost: Cost.of(build) }
+  Candidate { restrictions, levels, build, cost: Cost.of(build) }
 }
 
 // A connection that still works is left as it is, spacers and all.
-fn Assembler.best_stack(self, parts: [Frozen<Part>], at: Size, banned: [Use]) -> List<Size>? {
+fn Assembler.best_stack(
+  self,
+  parts: [Frozen<Part>],
+  at: Size,
+  restrictions: Restrictions,
+) -> List<Size>? {
   connection = @bike.connections[at]
   fitted = @bike.fitted.stacks[at]
-  is_intact = not banned.any(((on, choice)) => on == at and choice < fitted.size)
-  if is_intact and rules.is_joined(connection, parts, fitted) {
+  Restrictions { banned, caps } = restrictions
+  is_allowed = banned.all(choice => choice >= fitted.size)
+    and caps.all(cap => added_by(fitted, cap.measure) < cap.below)
+  if is_allowed and rules.is_joined(connection, parts, fitted) {
     return List.filled_by(fitted.size, level => level)
   }
 
   host = try parts[connection.host].offers.get(connection.point)
   guest = try parts[connection.guest].fits.get(connection.point)
-  stacks.cheapest(host, guest, @choices[at], choice => not banned.has((at, choice)))
+  stacks.cheapest(host, guest, @choices[at], caps, choice => not banned.has(choice))
 }
 
-// Returns the adapters that together cause the fault. There are none if the parts cause it.
-fn culprits(bike: Bike, candidate: Candidate, fault: Fault) -> List<Use> {
-  var found = List<Use>()
+// Returns a connection and its new restrictions, for each way to avoid the fault. Every sound build
+// meets one of them, and there are none if the parts themselves cause the fault.
+fn ways_round(bike: Bike, candidate: Candidate, fault: Fault) -> List<(Size, Restrictions)> {
+  var ways = List<(Size, Restrictions)>()
   for at, stack in candidate.build.stacks {
+    restrictions = candidate.restrictions[at]
     for level, adapter in stack {
       is_culprit = match fault {
         :unmounted(_, _) | :mismatch(_) => false
         :too_few(name) => adapter.name == name and adapter.shelf is not none
         :beyond_limit(breach) => breach.stated_by == :adapter(at, level)
-          or (bike.connections[at].guest == breach.component
-            and adapter.addition(breach.limit.measure) > 0
-            and is_met_without_adapters(candidate.build, breach))
       }
 
-      if is_culprit { found.push((at, candidate.levels[at][level])) }
+      if is_culprit {
+        ways.push((at, restrictions.with_ban(candidate.levels[at][level])))
+      }
+    }
+
+    :beyond_limit(breach) = fault else continue
+    added = added_by(stack, breach.limit.measure)
+    carries_it = bike.connections[at].guest == breach.component
+    if carries_it and added > 0 and is_met_without_adapters(candidate.build, breach) {
+      ways.push((at, restrictions.with_cap(Cap { measure: breach.limit.measure, below: added })))
     }
   }
 
-  found
+  ways
+}
+
+// Both lists are kept sorted, so that restrictions that were added in another order are seen again.
+fn Restrictions.with_ban(self, choice: Size) -> Restrictions {
+  Restrictions { ..self, banned: (@banned + [choice]).sorted() }
+}
+
+fn Restrictions.with_cap(self, cap: Cap) -> Restrictions {
+  caps = @caps.filter(looser => looser.measure != cap.measure) + [cap]
+  Restrictions { ..self, caps: caps.sorted_by(each => each.measure[..]) }
 }
 
 fn is_met_without_adapters(build: Build, breach: Breach) -> Bool {

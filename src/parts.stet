@@ -59,6 +59,10 @@ pub Adapter is Json { skip shelf }
 
 pub fn Adapter.addition(self, measure: Str) -> Addition { @adds.get(measure) else 0 }
 
+pub fn added_by(stack: [Frozen<Adapter>], measure: Str) -> Amount {
+  stack.sum(adapter => adapter.addition(measure))
+}
+
 pub fn price_text(price: Money) -> Text { price.text().with_commas() }
 
 fn is_name(text: Str) -> Bool {

@@ -1,6 +1,6 @@
 // Judges one way of putting a bike together. The search proposes, and this module decides.
 import ./bike { Bike, Build, Connection }
-import ./parts { Adapter, Amount, Limit, Mount, Part, Shelf }
+import ./parts { Adapter, Amount, Limit, Mount, Part, Shelf, added_by }
 
 pub type Fault =
   | unmounted(component: Size, point: Text)
@@ -130,9 +130,7 @@ pub fn allows(limit: Limit, amount: Amount) -> Bool {
 pub fn added(bike: Bike, build: Build, component: Size, measure: Str) -> Amount {
   var total: Amount = 0
   for at, connection in bike.connections {
-    if connection.guest == component {
-      total += build.stacks[at].sum(adapter => adapter.addition(measure))
-    }
+    if connection.guest == component { total += added_by(build.stacks[at], measure) }
   }
 
   total

@@ -5,14 +5,14 @@ fn step(fits: Str, offers: Str, price: Price, stacks_on: List<Text> = []) -> Ada
   Adapter { ..adapter("brake", fits, offers, stacks_on), shelf: shelf(price) }
 }
 
-fn from_a_to_d(choices: [Adapter], banned: Size? = none) -> List<Size>? {
+fn from_a_to_d(choices: [Adapter], banned: Size? = none, caps: List<Cap> = []) -> List<Size>? {
   frozen = choices.map(choice => Frozen.of(choice))
-  cheapest(Mount { standards: ["a"] }, Mount { standards: ["d"] }, frozen, at => at != banned)
+  cheapest(Mount { standards: ["a"] }, Mount { standards: ["d"] }, frozen, caps, at => at != banned)
 }
 
 test "mounts that match need no adapter" {
   mount = Mount { standards: ["a"] }
-  expect cheapest(mount, mount, [Frozen.of(step("a", "a", 0))], _ => true) == []
+  expect cheapest(mount, mount, [Frozen.of(step("a", "a", 0))], [], _ => true) == []
 }
 
 test "nothing joins them if no adapter does" {
@@ -43,4 +43,17 @@ test "the rider's own adapter beats a free one from stock" {
 
 test "adapters that go round in a circle end the search" {
   expect from_a_to_d([step("a", "b", 0, ["b to a"]), step("b", "a", 0, ["a to b"])]) is none
+}
+
+test "a dearer start is used if the cheap one leaves too little room for the rest" {
+  one_more: Map<Text, parts.Addition> = Map.of_pairs([("length", 1)])
+  choices = [
+    Adapter { ..step("a", "b", 1), adds: one_more },
+    Adapter { ..step("a", "b", 9), name: "flush" },
+    step("b", "c", 1, ["a to b", "flush"]),
+    Adapter { ..step("c", "d", 1, ["b to c"]), adds: one_more },
+  ]
+  expect from_a_to_d(choices, caps: [Cap { measure: "length", below: 2.001 }]) == [0, 2, 3]
+  expect from_a_to_d(choices, caps: [Cap { measure: "length", below: 2 }]) == [1, 2, 3]
+  expect from_a_to_d(choices, caps: [Cap { measure: "length", below: 1 }]) is none
 }
