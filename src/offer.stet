@@ -2,8 +2,10 @@
 import ./bike { Bike, Build }
 import ./parts { Money }
 import ./rules
+import ./soundness
 
 pub type Offer { pub readonly bike: Frozen<Bike>, pub readonly build: Build }
+  claim soundness.is_sound(@bike, @build)
 
 // What a build takes from stock. The lower price is better, and then the fewer items.
 pub data Cost is Ordered { price: Money, items: Int }
@@ -11,14 +13,30 @@ pub data Cost is Ordered { price: Money, items: Int }
 // Fails with the build's first fault.
 pub fn Offer.check(bike: Frozen<Bike>, build: Build) -> Offer {
   require bike.has_shape_of(build)
+  claim succeeds == soundness.is_sound(bike, build)
+  claim if succeeds {
+    identical(result.bike, bike) and identical(result.build, build)
+  }
 
   if rules.first_fault(bike, build) is some(fault) { fail fault }
   Offer { bike, build }
 }
 
-pub fn Offer.cost(self) -> Cost { Cost.of(@build) }
+pub fn Offer.cost(self) -> Cost {
+  claim result.price.units == soundness.price(@build)
+
+  Cost.of(@build)
+}
 
 pub fn Cost.of(build: Build) -> Cost {
   picks = rules.picks(build)
   Cost { price: picks.sum(pick => pick.shelf.price), items: picks.size }
+}
+
+// Whatever the adapters are, the part itself is within each of the bike's limits.
+pub proof fn no_adapter_lifts_a_limit(offer: Offer) {
+  claim every stated in offer.bike.limits {
+    offer.build.parts[stated.component].measures.get(stated.limit.measure) is some(amount)
+      and (stated.limit.min else amount) <= amount <= (stated.limit.max else amount)
+  }
 }

@@ -3,6 +3,7 @@ import unicode
 import ./offer { Offer }
 import ./parts { Money, price_text }
 import ./rules { Pick }
+import ./soundness
 
 pub data Line { pick: Pick, count: Size }
 
@@ -10,6 +11,20 @@ pub fn Line.price(self) -> Money { @pick.shelf.price * @count }
 
 // Returns a line for each different item, in the order of their bins.
 pub fn lines(offer: Offer) -> List<Line> {
+  // Nobody is sent for more than a bin holds, or for something that the repair doesn't use.
+  claim every line in result { 1 <= line.count <= line.pick.shelf.quantity }
+  claim every line in result {
+    soundness.takes(offer.build, line.pick.name, line.pick.shelf)
+  }
+
+  // The list has as many of each thing as the repair uses, and comes to the offer's price.
+  claim every name: Text {
+    result.sum(line => if line.pick.name == name { line.count } else { 0 })
+      == soundness.times_taken(offer.build, name)
+  }
+
+  claim result.sum(line => line.pick.shelf.price.units * line.count) == soundness.price(offer.build)
+
   tally(rules.picks(offer.build)).sorted_by(line => walking_order(line.pick.shelf.bin))
 }
 
@@ -25,8 +40,21 @@ pub fn printout(offer: Offer, broken: Size) -> Text {
 }
 
 fn tally(picks: [Pick]) -> List<Line> {
+  claim every line in result { 1 <= line.count <= picks.count(pick => pick == line.pick) }
+  claim every name: Text {
+    result.sum(line => if line.pick.name == name { line.count } else { 0 })
+      == picks.count(pick => pick.name == name)
+  }
+
+  claim result.sum(line => line.pick.shelf.price.units * line.count)
+    == picks.sum(pick => pick.shelf.price.units)
+
   var tallied = List<Line>()
-  for pick in picks {
+  for done, pick in picks {
+    invariant every line in tallied {
+      1 <= line.count <= picks[..done].count(each => each == line.pick)
+    }
+
     match tallied.find_where(line => line.pick == pick) {
       some(at) => tallied[at].count += 1
       none => tallied.push(Line { pick, count: 1 })
