@@ -50,11 +50,7 @@ fn tally(picks: [Pick]) -> List<Line> {
     == picks.sum(pick => pick.shelf.price.units)
 
   var tallied = List<Line>()
-  for done, pick in picks {
-    invariant every line in tallied {
-      1 <= line.count <= picks[..done].count(each => each == line.pick)
-    }
-
+  for pick in picks {
     match tallied.find_where(line => line.pick == pick) {
       some(at) => tallied[at].count += 1
       none => tallied.push(Line { pick, count: 1 })

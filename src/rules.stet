@@ -222,19 +222,7 @@ fn adapter_picks(stacks: [Stack]) -> List<Pick> {
   claim result.sum(each => each.shelf.price.units) == soundness.adapters_price(stacks)
 
   var found = List<Pick>()
-  for at, stack in stacks {
-    invariant every name: Text {
-      found.count(each => each.name == name) == soundness.adapters_taken(stacks[..at], name)
-    }
-
-    invariant every each: Pick {
-      found.has(each) == soundness.takes_adapter(stacks[..at], each.name, each.shelf)
-    }
-
-    invariant found.sum(each => each.shelf.price.units) == soundness.adapters_price(stacks[..at])
-
-    found += stack_picks(stack)
-  }
+  for stack in stacks { found += stack_picks(stack) }
 
   found
 }
