@@ -150,8 +150,7 @@ pub fn allows(limit: Limit, amount: Amount) -> Bool {
 // Returns what the adapters that carry a component add to one of its measures.
 pub fn added(bike: Bike, build: Build, component: Size, measure: Str) -> Amount {
   require bike.has_shape_of(build)
-  claim result.units
-    == soundness.added_under(bike, build, component, measure, bike.connections.size)
+  claim result.units == soundness.added_under(bike, build, component, measure)
 
   var total: Amount = 0
   for at, connection in bike.connections {

@@ -64,11 +64,8 @@ pub spec fn all_hold(bike: Bike, build: Build, component: Int, limits: [Limit]) 
 
 pub spec fn holds(bike: Bike, build: Build, component: Int, limit: Limit) -> Bool {
   alone = build.parts[component].measures.get(limit.measure) else return false
-  is_within(limit, alone.units)
-    and is_within(
-      limit,
-      alone.units + added_under(bike, build, component, limit.measure, bike.connections.size),
-    )
+  with_adapters = alone.units + added_under(bike, build, component, limit.measure)
+  is_within(limit, alone.units) and is_within(limit, with_adapters)
 }
 
 // Amounts here are in thousandths.
@@ -77,9 +74,9 @@ pub spec fn is_within(limit: Limit, amount: Int) -> Bool {
     and (limit.max is not some(high) or amount <= high.units)
 }
 
-// What the adapters on the first `count` connections add to a measure of the component.
-pub spec fn added_under(bike: Bike, build: Build, component: Int, measure: Str, count: Int) -> Int {
-  range_list(0, count).sum(at => if bike.connections[at].guest == component {
+// What the adapters that carry a component add to one of its measures.
+pub spec fn added_under(bike: Bike, build: Build, component: Int, measure: Str) -> Int {
+  range_list(0, bike.connections.size).sum(at => if bike.connections[at].guest == component {
     added_by_stack(build.stacks[at], measure)
   } else {
     0
