@@ -73,14 +73,7 @@ test "when two adapters add too much between them, the cheaper one to swap is sw
 }
 
 test "two connections can't share the last adapter" {
-  // The rotor is held by two brakes.
-  single = front_end()
-  twin = Bike {
-    ..single,
-    connections: single.connections + [single.connections[brake]],
-    fitted: Build { ..single.fitted, stacks: [[], [], [], []] },
-  }
-
+  twin = fixtures.twin_brakes()
   plus_20 = adapter("brake", "PM160", "PM180")
   dear = (Adapter { ..plus_20, name: "dear" }, shelf(50))
   large = rotor(180, "6-bolt")

@@ -29,6 +29,17 @@ test "a chain runs from host to guest, for each connection that's touched" {
   ]
 }
 
+test "a connection has a chain if only its adapters change" {
+  plain = front_end()
+  washer = adapter("axle", "boost", "boost")
+  with_own = with_stack(plain, fixtures.axle, [washer])
+  with_new = with_stack(plain, fixtures.axle, [Adapter { ..washer, shelf: shelf(1) }])
+  expect drawn(each(plain, with_own), with_new)
+    == ["axle: fork [boost] boost to boost [boost] wheel"]
+  expect drawn(with_own, plain) == ["axle: fork [boost] wheel"]
+  expect drawn(with_own, with_own) == []
+}
+
 test "the other work is the second part, and the adapters that come off and go on" {
   before = with_stack(front_end(), brake, [adapter("brake", "PM160", "PM180")])
   plus_43 = Adapter { ..adapter("brake", "PM160", "PM203"), shelf: shelf(1) }

@@ -77,6 +77,16 @@ pub fn front_end() -> Bike {
   }
 }
 
+// The rotor is held by two brakes, so a larger one needs two adapters.
+pub fn twin_brakes() -> Bike {
+  single = front_end()
+  Bike {
+    ..single,
+    connections: single.connections + [single.connections[brake]],
+    fitted: Build { ..single.fitted, stacks: [[], [], [], []] },
+  }
+}
+
 pub fn with_part(bike: Bike, component: Size, part: Part) -> Bike {
   var fitted = copy bike.fitted
   fitted.parts[component] = Frozen.of(part)

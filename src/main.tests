@@ -47,6 +47,23 @@ test "p prints the bins of the open spare, once the screen has closed" {
   expect Stdout.out.ends_with(slip)
 }
 
+test "after Right, p prints the way that's on the screen" {
+  run_as_written()
+  down = "\x1b[B"
+  Stdin.after(1s, "\r{down.repeat(3)}\r{down.repeat(2)}\r\x1b[C")
+  Stdin.after(2s, "p")
+  slip = """
+    Ana's trail bike: front rotor
+
+    Bin  Qty  Item                               Price
+    B3     1  180 mm Center Lock rotor           31.50
+    W1     1  Front wheel, 15x110, Center Lock  159.00
+              Total                             190.50
+
+    """
+  expect main() == 0 and Stdout.out.ends_with(slip)
+}
+
 test "Ctrl-C isn't a success" {
   run_as_written()
   Stdin.after(1s, "\x03")

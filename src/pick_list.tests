@@ -16,6 +16,16 @@ test "the list has what's taken from stock, counted and in the order of the bins
   expect lines(offer).map(line => "{line.pick.shelf.bin} {line.count} {line.price()}")
     == ["A2 2 0.70", "A10 1 30.00"]
   expect offer.cost().price == 30.70
+  slip = """
+    Front end: rotor
+
+    Bin  Qty  Item              Price
+    A2     2  6-bolt to 6-bolt   0.70
+    A10    1  180 6-bolt rotor  30.00
+              Total             30.70
+
+    """
+  expect printout(offer, the_rotor) == slip
 }
 
 test "bins are ordered as a person would count them" {

@@ -1,6 +1,6 @@
 // A Session runs the view with no terminal.
 import ./bike { Bike }
-import ./fixtures { downhill_file, stock_file, trail_file }
+import ./fixtures { adapter, downhill_file, rotor, shelf, stock_file, trail_file, twin_brakes }
 import ./stock { Stock }
 
 const up = "\x1b[A"
@@ -128,6 +128,54 @@ test "Left and Right go round the second parts that would do" {
     == "Total price 174.50"
   expect content(trail_frame(front_rotor, [down, down, "\r", right, escape, up, "\r"]))[0]
     == "Total price 48.00"
+}
+
+test "after Right, the work, the bins and the chain are all the second way's" {
+  expect content(trail_frame(front_rotor, [down, down, "\r", right])) == [
+    "Total price 190.50",
+    "Way 2 of 2, each with a different second part",
+    "Fit 180 mm Center Lock rotor.",
+    "Change the front wheel to Front wheel, 15x110, Center Lock.",
+    "Bins to visit",
+    "B3 1 x 180 mm Center Lock rotor 31.50",
+    "W1 1 x Front wheel, 15x110, Center Lock 159.00",
+    "Connections",
+    "At the axle: fork",
+    "└─ 15x110 ─ new front wheel",
+    "At the rotor mount: new front wheel",
+    "└─ Center Lock ─ new front rotor",
+    "At the brake mount: fork",
+    "└─ PM 160 ─ +20 mm brake adapter",
+    "└─ PM 180 ─ new front rotor",
+  ]
+}
+
+test "a line for two of an item has the count, and the price of both" {
+  stock = Stock.of(
+    [(rotor(180, "6-bolt"), shelf(30))],
+    [(adapter("brake", "PM160", "PM180"), shelf(12.25, quantity: 5))],
+  )
+  shown = content(frame_after(App.new(stock, [twin_brakes()]), [down, down, "\r", "\r"]))
+  expect shown[0] == "Total price 54.50"
+  expect shown[4..8] == [
+    "Bins to visit",
+    "A1 1 x 180 6-bolt rotor 30.00",
+    "A1 2 x PM160 to PM180 24.50",
+    "Connections",
+  ]
+}
+
+test "the spares are those for the bike that was opened, even after another's" {
+  open_rotor = "\r{down.repeat(front_rotor)}\r"
+  before: List<Str> = each([], [open_rotor[..], escape, escape])
+  expect content(frame_after(sample_app(), before + [down, open_rotor[..]]))[..6] == [
+    "Replacing 203 mm 6-bolt rotor",
+    "Direct fits (1)",
+    "203 mm 6-bolt rotor 34.00",
+    "Fits with adapters (1)",
+    "220 mm 6-bolt rotor 59.00",
+    "Add +17 mm brake adapter.",
+  ]
 }
 
 test "a spare that's ruled out can't be opened" {
