@@ -1,3 +1,4 @@
+import ./bike { BikeLimit }
 import ./fixtures {
   adapter, brake, diameter_up_to, front_end, hub, rotor, shelf, the_fork, the_rotor, with_part,
   with_stack,
@@ -86,4 +87,22 @@ test "two connections can't share the last adapter" {
     == [["PM160 to PM180"], ["dear"]]
   expect adapters_for(twin, large, [(plus_20, shelf(5, quantity: 2)), dear])[brake..]
     == [["PM160 to PM180"], ["PM160 to PM180"]]
+}
+
+test "an adapter has to keep within the limits on two measures at once" {
+  single = front_end()
+  bike = Bike {
+    ..single,
+    limits: single.limits
+      + [BikeLimit { component: the_rotor, limit: parts.Limit { measure: "offset", max: 0 } }],
+  }
+
+  var large = rotor(180, "6-bolt")
+  large.measures["offset"] = 0
+  plain = adapter("brake", "PM160", "PM180")
+  too_tall = Adapter { ..adding(24, plain), name: "too tall" }
+  too_wide = Adapter { ..plain, name: "too wide", adds: Map.of_pairs([("offset", 1)]) }
+  adapters = [(too_tall, shelf(1)), (too_wide, shelf(2)), (plain, shelf(3))]
+  arrived = each(bike, with_stack(bike, brake, [too_tall]), with_stack(bike, brake, [too_wide]))
+  expect adapters_for(arrived, large, adapters)[brake] == ["PM160 to PM180"]
 }

@@ -5,7 +5,7 @@ import ./fixtures {
 import ./model
 import ./parts { Adapter, Mount, Shelf }
 import ./rules
-import ./worlds
+import ./worlds { Shape }
 
 // Returns a line for each way to replace the component, with its group and what it takes from
 // stock.
@@ -108,8 +108,8 @@ test "a spare that's sold out is ruled out, as a replacement and as a second par
 }
 
 // Compares the search with the model for each component, and counts the kinds of answer.
-fn compare_with_model(seed: u64, edit met: Map<Text, Int>) {
-  (bike, stock) = worlds.random_workshop(seed)
+fn compare_with_model(shape: Shape, seed: u64, edit met: Map<Text, Int>) {
+  (bike, stock) = worlds.workshop(shape, seed)
   expect (rules.first_fault(bike, bike.fitted) is none) == model.is_sound(bike, bike.fitted)
 
   for broken, fitted in bike.fitted.parts {
@@ -136,15 +136,16 @@ fn compare_with_model(seed: u64, edit met: Map<Text, Int>) {
   }
 }
 
-test "the search agrees with trying everything" (seed: u64) {
+test "the search agrees with trying everything" (shape: Shape, seed: u64) {
   var met = Map<Text, Int>()
-  compare_with_model(seed, edit met)
+  compare_with_model(shape, seed, edit met)
 }
 
-test "the same holds in a thousand fixed workshops, which have every kind of answer" {
+test "the same holds in a thousand fixed workshops of each shape, which have every kind of answer" {
   set_time_limit(120s)
   var met = Map<Text, Int>()
-  for seed in 0..1000 { compare_with_model(u64(seed), edit met) }
+  shape = each(Shape.all)
+  for seed in 0..1000 { compare_with_model(shape, u64(seed), edit met) }
   expect met.size == 5 and met.all((_, count) => count >= 100)
 }
 

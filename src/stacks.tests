@@ -1,3 +1,4 @@
+import random
 import ./fixtures { adapter, shelf }
 import ./parts { Price }
 
@@ -56,4 +57,41 @@ test "a dearer start is used if the cheap one leaves too little room for the res
   expect from_a_to_d(choices, caps: [Cap { measure: "length", below: 2.001 }]) == [0, 2, 3]
   expect from_a_to_d(choices, caps: [Cap { measure: "length", below: 2 }]) == [1, 2, 3]
   expect from_a_to_d(choices, caps: [Cap { measure: "length", below: 1 }]) is none
+}
+
+// Returns the lowest price of a stack that leads from "a" to "d" within the caps, by trying every
+// one that starts with `below`.
+fn lowest_price(choices: [Adapter], caps: [Cap], below: [Adapter]) -> Money? {
+  if caps.any(cap => below.sum(each => each.adds[cap.measure]) >= cap.below) { return none }
+  top = below.last()
+  if top?.offers == "d" { return below.sum(each => each.shelf?.price else 0) }
+
+  choices
+    .filter(next => next.fits == (top?.offers else "a") and not below.has(next))
+    .filter(next => top is not some(lower) or next.stacks_on.has(lower.name))
+    .filter_map(next => lowest_price(choices, caps, below + [next]))
+    .min()
+}
+
+test "under caps on three measures, the stack is as cheap as any that keeps within them all" {
+  measures = ["length", "width", "weight"]
+  standards = ["a", "b", "c", "d"]
+  var rng = random.new(1), joined = 0
+  for _ in 0..1000 {
+    // There are three adapters for each step from "a" to "d", so many stacks share their top.
+    choices = List.filled_by(9, n => Adapter {
+      ..step(standards[n % 3], standards[n % 3 + 1], Price.units(rng.below(9))),
+      name: "{n}",
+      stacks_on: List.filled_by(12, _ => "{rng.below(9)}"),
+      adds: Map.of(measures, measure => (measure, parts.Addition.units(rng.below(3)))),
+    })
+
+    caps = measures.map(measure => Cap { measure, below: Amount.units(rng.between(2, 5)) })
+    stack = from_a_to_d(choices, caps: caps).map(levels => levels.map(at => choices[at]))
+    expect stack.map(found => lowest_price([], caps, found) else panic("it's over a cap"))
+      == lowest_price(choices, caps, [])
+    if stack is not none { joined += 1 }
+  }
+
+  expect 300 < joined < 700
 }

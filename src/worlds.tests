@@ -5,10 +5,20 @@ import ./parts { Adapter, Addition, Limit, Measure, Mount, Part, Price, Shelf }
 import ./stock { Stock }
 
 const standards = ["a", "b", "c"]
+const measures = ["size", "width"]
 const adapter_count = 7
 
+pub type Shape = branching | tight
+
+pub fn workshop(shape: Shape, seed: u64) -> (Bike, Stock) {
+  match shape {
+    :branching => branching_workshop(seed)
+    :tight => tight_workshop(seed)
+  }
+}
+
 // A frame holds two arms by the same kind of point, and the first arm holds a tip.
-pub fn random_workshop(seed: u64) -> (Bike, Stock) {
+fn branching_workshop(seed: u64) -> (Bike, Stock) {
   var rng = random.new(seed)
   kinds = ["frame", "arm", "arm", "tip"]
   connections: List<Connection> = [
@@ -42,6 +52,70 @@ pub fn random_workshop(seed: u64) -> (Bike, Stock) {
   })
 
   (bike, Stock.of(spares, adapters))
+}
+
+// A disc is mounted on both a hub and a fork, as a rotor is, and has tight limits on two measures.
+// Most adapters add to those, and the more that one adds, the less it tends to cost.
+fn tight_workshop(seed: u64) -> (Bike, Stock) {
+  var rng = random.new(seed)
+  kinds = ["fork", "hub", "disc"]
+
+  // In half of the workshops, the disc's two connections compete for the same adapters.
+  points = ["seat", if rng.chance(0.5) { "seat" } else { "clamp" }]
+  connections = List.filled_by(2, host => Connection { point: points[host], host, guest: 2 })
+  bike = Bike {
+    name: "Bike {seed}",
+    components: ["fork", "hub", "disc"],
+    connections,
+    limits: measures.map(measure => BikeLimit { component: 2, limit: up_to(edit rng, measure) }),
+    fitted: Build {
+      parts: kinds.map(kind => Frozen.of(tight_part(edit rng, "old {kind}", kind, points, 0.9))),
+      stacks: connections.map(each => List.filled_by([0, 0, 1, 2][rng.below(4)], _ => {
+        Frozen.of(tight_adapter(edit rng, rng.below(adapter_count), each.point, usual: 0.7))
+      })),
+    },
+  }
+
+  spares = List.filled_by(5, n => {
+    (tight_part(edit rng, "part {n}", kinds[min(n, 2)], points, 0.2), shelf(edit rng))
+  })
+
+  adapters = List.filled_by(adapter_count, n => {
+    made = tight_adapter(edit rng, n, points[rng.below(2)], usual: 0)
+    price = Price.units((6 - made.adds.values().sum().units / 1000 - rng.below(3)) * 100)
+    (made, Shelf { ..shelf(edit rng), price })
+  })
+
+  (bike, Stock.of(spares, adapters))
+}
+
+fn up_to(edit rng: Rng, measure: Str) -> Limit {
+  Limit { measure, max: Measure.units(rng.between(1, 3) * 1000) }
+}
+
+fn tight_part(edit rng: Rng, name: Str, kind: Str, points: [Str], usual: F64) -> Part {
+  var made = Part { name, kind }
+  for measure in measures { made.measures[measure] = Measure.units(rng.below(2) * 1000) }
+  for point in points {
+    edit mounts = if kind == "disc" { made.fits } else { made.offers }
+    mounts[point] = Mount {
+      standards: [standard(edit rng, usual)],
+      limits: measures.filter_map(each => if rng.chance(0.1) {
+        up_to(edit rng, each)
+      } else {
+        none
+      }),
+    }
+  }
+
+  made
+}
+
+fn tight_adapter(edit rng: Rng, number: Int, point: Str, usual: F64) -> Adapter {
+  Adapter {
+    ..adapter(edit rng, number, point, usual),
+    adds: Map.of(measures, measure => (measure, Addition.units([0, 0, 1000, 2000][rng.below(4)]))),
+  }
 }
 
 // `usual` is the chance of choosing the first standard outright.
