@@ -107,7 +107,16 @@ fn Assembler.best_stack(
 
   host = try parts[connection.host].offers.get(connection.point)
   guest = try parts[connection.guest].fits.get(connection.point)
-  stacks.cheapest(host, guest, @choices[at], caps, choice => not banned.has(choice))
+
+  // The rider may have fitted an adapter that's meant for another point.
+  choices = @choices[at]
+  stacks.cheapest(
+    host,
+    guest,
+    choices,
+    caps,
+    choice => not banned.has(choice) and choices[choice].point == connection.point,
+  )
 }
 
 // Returns a connection and its new restrictions, for each way to avoid the fault. Every sound build

@@ -41,6 +41,15 @@ test "the rider's own adapter is kept, taken off or stacked on, as needed" {
     == ["PM160 to PM180", "PM180 to PM203"]
 }
 
+test "a rider's adapter that's meant for another point comes off, and hides no other" {
+  bike = with_stack(front_end(), brake, [
+    Adapter { ..adapter("hub", "PM160", "PM180"), name: "misused" },
+  ])
+  plus_20 = (adapter("brake", "PM160", "PM180"), shelf(12))
+  expect adapters_for(bike, rotor(180, "6-bolt"), [plus_20])[brake] == ["PM160 to PM180"]
+  expect adapters_for(bike, rotor(180, "6-bolt"), []) fails Refusal { .. }
+}
+
 test "a spacer stays on, unless it breaks a limit" {
   bike = with_stack(front_end(), hub, [adding(30, adapter("hub", "6-bolt", "6-bolt"))])
   plus_20 = (adapter("brake", "PM160", "PM180"), shelf(12))

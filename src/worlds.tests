@@ -71,7 +71,8 @@ fn tight_workshop(seed: u64) -> (Bike, Stock) {
     fitted: Build {
       parts: kinds.map(kind => Frozen.of(tight_part(edit rng, "old {kind}", kind, points, 0.9))),
       stacks: connections.map(each => List.filled_by([0, 0, 1, 2][rng.below(4)], _ => {
-        Frozen.of(tight_adapter(edit rng, rng.below(adapter_count), each.point, usual: 0.7))
+        point = if rng.chance(0.1) { "elsewhere" } else { each.point }
+        Frozen.of(tight_adapter(edit rng, rng.below(adapter_count), point, usual: 0.7))
       })),
     },
   }
@@ -114,6 +115,7 @@ fn tight_part(edit rng: Rng, name: Str, kind: Str, points: [Str], usual: F64) ->
 fn tight_adapter(edit rng: Rng, number: Int, point: Str, usual: F64) -> Adapter {
   Adapter {
     ..adapter(edit rng, number, point, usual),
+    stacks_on: List.filled_by(adapter_count, _ => "adapter {rng.below(adapter_count)}"),
     adds: Map.of(measures, measure => (measure, Addition.units([0, 0, 1000, 2000][rng.below(4)]))),
   }
 }
