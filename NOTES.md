@@ -24,7 +24,7 @@
 - A spare is listed once, in the first group that it can be in. A second part is only offered if no
   adapters will do, even where it would be cheaper.
 - Each group starts with the lowest total price. Of two sets of adapters that cost the same, the one
-  that takes fewer from stock is chosen.
+  that takes fewer from stock is chosen, and then the one that leaves more connections as they are.
 - Spares that can't be used, or are sold out, are listed last and can't be opened. The reason shown
   is the first fault of the cheapest attempt, so there may be others.
 - A spare that doesn't state a measure that's limited is ruled out.
@@ -33,8 +33,9 @@
 - Stacking goes one way: that B may sit on A doesn't let A sit on B. In a taller stack, each adapter
   only has to name the one below it.
 - The rider's own adapters are free, and stay on their own connection or come off. Keeping or
-  removing one is still a direct fit. They stay as they are while the connection works. For one to
-  be replaced as the broken part, describe it as a component.
+  removing one is still a direct fit. They stay as they are unless the rest of the repair wouldn't
+  be sound with them, and one that's meant for another point always comes off. For one to be
+  replaced as the broken part, describe it as a component.
 - Parts that come off the bike aren't reused, and earn no credit.
 - A bike that's unsound as described still loads, and its first fault is shown above its components.
 - Names, kinds, points, standards and measures are compared exactly, including their case. Each name

@@ -35,6 +35,8 @@ data Candidate {
   levels: List<List<Size>>,
   build: Build,
   cost: Cost,
+  // How many connections have other adapters than they arrived with.
+  disturbed: Int,
 }
 
 pub fn Assembler.new(bike: Frozen<Bike>, stock: Stock) -> Assembler {
@@ -51,8 +53,8 @@ pub fn Assembler.new(bike: Frozen<Bike>, stock: Stock) -> Assembler {
 pub fn Assembler.assemble(self, parts: [Frozen<Part>]) -> Offer {
   var open = Heap<Candidate>(), seen = Set<List<Restrictions>>()
   var first: (Build, Fault)? = none, suspects = Set<Size>()
-  open.push(@candidate(parts, List.filled(@choices.size, Restrictions {})), is_cheaper)
-  while open.pop(is_cheaper) is some(candidate) {
+  open.push(@candidate(parts, List.filled(@choices.size, Restrictions {})), is_better)
+  while open.pop(is_better) is some(candidate) {
     return Offer.check(@bike, candidate.build) catch fault {
       if first is none { first = (candidate.build, fault) }
       suspects.extend(components_in(@bike, fault))
@@ -61,7 +63,7 @@ pub fn Assembler.assemble(self, parts: [Frozen<Part>]) -> Offer {
         restrictions[at] = tighter
         if seen.has(restrictions) { continue }
         seen.add(copy restrictions)
-        open.push(@candidate(parts, restrictions), is_cheaper)
+        open.push(@candidate(parts, restrictions), is_better)
       }
 
       continue
@@ -72,7 +74,8 @@ pub fn Assembler.assemble(self, parts: [Frozen<Part>]) -> Offer {
   fail Refusal { build, fault, suspects }
 }
 
-fn is_cheaper(a: Candidate, b: Candidate) -> Bool { a.cost < b.cost }
+// Of two builds that cost the same, the better one leaves more connections alone.
+fn is_better(a: Candidate, b: Candidate) -> Bool { (a.cost, a.disturbed) < (b.cost, b.disturbed) }
 
 fn Assembler.candidate(
   self,
@@ -86,7 +89,12 @@ fn Assembler.candidate(
     stacks: List.filled_by(levels.size, at => levels[at].map(choice => @choices[at][choice])),
   }
 
-  Candidate { restrictions, levels, build, cost: Cost.of(build) }
+  var disturbed = 0
+  for at, stack in build.stacks {
+    if stack != @bike.fitted.stacks[at] { disturbed += 1 }
+  }
+
+  Candidate { restrictions, levels, build, cost: Cost.of(build), disturbed }
 }
 
 // A connection that still works is left as it is, spacers and all.

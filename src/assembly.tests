@@ -57,6 +57,13 @@ test "a spacer stays on, unless it breaks a limit" {
   expect adapters_for(bike, rotor(180, "6-bolt"), [plus_20])[hub] == []
 }
 
+test "a spacer stays on if an adapter of the same price leaves room for it" {
+  bike = with_stack(front_end(), hub, [adding(1, adapter("hub", "6-bolt", "6-bolt"))])
+  plus_20 = adapter("brake", "PM160", "PM180")
+  adapters = [(adding(23, plus_20), shelf(9)), (Adapter { ..plus_20, name: "slim" }, shelf(9))]
+  expect adapters_for(bike, rotor(180, "6-bolt"), adapters) == [[], ["6-bolt to 6-bolt"], ["slim"]]
+}
+
 test "a dearer adapter stands in for one that's sold out, too weak or too long" {
   plain = adapter("brake", "PM160", "PM180")
   cheap = each(

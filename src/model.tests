@@ -139,3 +139,14 @@ pub fn verdict(
 
   if costs.is_empty() { none } else { ("forces_change", costs.sorted()) }
 }
+
+// Says whether the build has the rider's adapters off a connection where they could have stayed.
+pub fn disturbs_for_nothing(bike: Bike, build: Build) -> Bool {
+  for at, fitted in bike.fitted.stacks {
+    var restored = copy build
+    restored.stacks[at] = copy fitted
+    if restored != build and is_sound(bike, restored) { return true }
+  }
+
+  false
+}
