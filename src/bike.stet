@@ -28,7 +28,10 @@ pub data Bike {
   where fitted.parts.size == components.size,
     fitted.stacks.size == connections.size,
     connections.all(each => each.host < components.size and each.guest < components.size),
-    limits.all(each => each.component < components.size)
+    limits.all(each => each.component < components.size),
+    // What the rider brought is never charged for or fetched.
+    fitted.parts.all(part => part.shelf is none),
+    fitted.stacks.all(stack => stack.all(adapter => adapter.shelf is none))
 
 pub fn Bike.has_shape_of(self, build: Build) -> Bool {
   build.parts.size == @components.size and build.stacks.size == @connections.size

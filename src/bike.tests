@@ -46,3 +46,9 @@ test "a misspelled limit is refused, and not skipped" {
   expect refusal(`"max": 203`, `"min": 160, "mx": 203`).contains("mx isn't allowed here")
   expect refusal(`, "max": 203`, "").contains("needs a min or a max")
 }
+
+test "nothing on a bike can be given a shelf" {
+  after = each(`"kind": "fork"`, `"name": "+20"`)
+  field = each(`"bin": "A1"`, `"shelf": { "bin": "A1", "price": 1, "quantity": 1 }`)
+  expect refusal(after, "{after}, {field}").contains("isn't allowed here")
+}

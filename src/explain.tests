@@ -1,13 +1,13 @@
 import ./fixtures {
-  adapter, brake, diameter_up_to, fork, front_end, rotor, shelf, the_fork, the_rotor, the_wheel,
-  wheel, with_part, with_stack,
+  adapter, brake, diameter_up_to, fork, front_end, refitted, restacked, rotor, shelf, the_fork,
+  the_rotor, the_wheel, wheel, with_part, with_stack,
 }
 import ./parts { Adapter, Part }
 
 fn spare(part: Part) -> Part { Part { ..part, shelf: shelf(1) } }
 
-fn drawn(before: Bike, after: Bike) -> List<Text> {
-  chains(Offer.check(Frozen.of(before), after.fitted)).map(chain => {
+fn drawn(before: Bike, after: Build) -> List<Text> {
+  chains(Offer.check(Frozen.of(before), after)).map(chain => {
     links = chain.links.map(link => " [{link.standard}] {link.piece.name}")
     "{chain.point}: {chain.host.name}{links.join("")}"
   })
@@ -22,7 +22,8 @@ test "a chain runs from host to guest, for each connection that's touched" {
     adapter("brake", "PM160", "PM180"),
     adapter("brake", "PM180", "PM203", ["PM160 to PM180"]),
   ]
-  after = with_stack(with_part(front_end(), the_rotor, spare(rotor(203, "6-bolt"))), brake, stack)
+  after =
+    restacked(refitted(front_end().fitted, the_rotor, spare(rotor(203, "6-bolt"))), brake, stack)
   expect drawn(front_end(), after) == [
     "hub: wheel [6-bolt] rotor",
     "brake: fork [PM160] PM160 to PM180 [PM180] PM180 to PM203 [PM203] rotor",
@@ -33,19 +34,19 @@ test "a connection has a chain if only its adapters change" {
   plain = front_end()
   washer = adapter("axle", "boost", "boost")
   with_own = with_stack(plain, fixtures.axle, [washer])
-  with_new = with_stack(plain, fixtures.axle, [Adapter { ..washer, shelf: shelf(1) }])
+  with_new = restacked(plain.fitted, fixtures.axle, [Adapter { ..washer, shelf: shelf(1) }])
   expect drawn(each(plain, with_own), with_new)
     == ["axle: fork [boost] boost to boost [boost] wheel"]
-  expect drawn(with_own, plain) == ["axle: fork [boost] wheel"]
-  expect drawn(with_own, with_own) == []
+  expect drawn(with_own, plain.fitted) == ["axle: fork [boost] wheel"]
+  expect drawn(with_own, with_own.fitted) == []
 }
 
 test "the other work is the second part, and the adapters that come off and go on" {
   before = with_stack(front_end(), brake, [adapter("brake", "PM160", "PM180")])
   plus_43 = Adapter { ..adapter("brake", "PM160", "PM203"), shelf: shelf(1) }
-  new_rotor = with_part(before, the_rotor, spare(rotor(203, "centerlock")))
-  new_wheel = with_part(new_rotor, the_wheel, spare(wheel("boost", "centerlock")))
-  offer = Offer.check(Frozen.of(before), with_stack(new_wheel, brake, [plus_43]).fitted)
+  new_rotor = refitted(before.fitted, the_rotor, spare(rotor(203, "centerlock")))
+  new_wheel = refitted(new_rotor, the_wheel, spare(wheel("boost", "centerlock")))
+  offer = Offer.check(Frozen.of(before), restacked(new_wheel, brake, [plus_43]))
   expect other_work(offer, the_rotor) == [
     "Change the wheel to boost centerlock wheel.",
     "Take off PM160 to PM180.",

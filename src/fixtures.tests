@@ -87,16 +87,23 @@ pub fn twin_brakes() -> Bike {
   }
 }
 
+// These two change the bike as it arrives, so they can't be given anything from stock.
 pub fn with_part(bike: Bike, component: Size, part: Part) -> Bike {
-  var fitted = copy bike.fitted
-  fitted.parts[component] = Frozen.of(part)
-  Bike { ..bike, fitted }
+  Bike { ..bike, fitted: refitted(bike.fitted, component, part) }
 }
 
 pub fn with_stack(bike: Bike, connection: Size, stack: [Adapter]) -> Bike {
-  var fitted = copy bike.fitted
-  fitted.stacks[connection] = stack.map(each => Frozen.of(each))
-  Bike { ..bike, fitted }
+  Bike { ..bike, fitted: restacked(bike.fitted, connection, stack) }
+}
+
+pub fn refitted(take build: Build, component: Size, part: Part) -> Build {
+  build.parts[component] = Frozen.of(part)
+  build
+}
+
+pub fn restacked(take build: Build, connection: Size, stack: [Adapter]) -> Build {
+  build.stacks[connection] = stack.map(each => Frozen.of(each))
+  build
 }
 
 // The files in samples/.

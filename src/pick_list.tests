@@ -1,4 +1,6 @@
-import ./fixtures { adapter, brake, front_end, hub, rotor, the_rotor, with_part, with_stack }
+import ./fixtures {
+  adapter, brake, front_end, hub, refitted, restacked, rotor, the_rotor, with_stack,
+}
 import ./parts { Adapter, Part, Shelf }
 
 test "the list has what's taken from stock, counted and in the order of the bins" {
@@ -8,10 +10,9 @@ test "the list has what's taken from stock, counted and in the order of the bins
     shelf: Shelf { bin: "A2", price: 0.35, quantity: 9 },
   }
 
-  riders_own = adapter("brake", "PM160", "PM180")
-  with_spare = with_part(front_end(), the_rotor, spare)
-  bike = with_stack(with_stack(with_spare, hub, [washer, washer]), brake, [riders_own])
-  offer = Offer.check(Frozen.of(bike), bike.fitted)
+  bike = with_stack(front_end(), brake, [adapter("brake", "PM160", "PM180")])
+  build = restacked(refitted(bike.fitted, the_rotor, spare), hub, [washer, washer])
+  offer = Offer.check(Frozen.of(bike), build)
 
   expect lines(offer).map(line => "{line.pick.shelf.bin} {line.count} {line.price()}")
     == ["A2 2 0.70", "A10 1 30.00"]

@@ -1,7 +1,7 @@
 import ./bike { BikeLimit }
 import ./fixtures {
-  adapter, axle, brake, diameter_up_to, fork, front_end, hub, rotor, shelf, the_fork, the_rotor,
-  the_wheel, wheel, with_part, with_stack,
+  adapter, axle, brake, diameter_up_to, fork, front_end, hub, refitted, restacked, rotor, shelf,
+  the_fork, the_rotor, the_wheel, wheel, with_part, with_stack,
 }
 
 fn fault(bike: Bike) -> Fault? { first_fault(bike, bike.fitted) }
@@ -96,13 +96,17 @@ test "a host limits its guest, a guest its host, and an adapter the part that it
 }
 
 test "a build can't take more than a bin holds" {
+  bike = front_end()
   sold_out = Part { ..rotor(160, "6-bolt"), shelf: shelf(30, quantity: 0) }
-  expect fault(with_part(front_end(), the_rotor, sold_out)) == :too_few(sold_out.name)
+  expect first_fault(bike, refitted(bike.fitted, the_rotor, sold_out)) == :too_few(sold_out.name)
 
   washer = adapter("brake", "PM160", "PM160", stacks_on: ["PM160 to PM160"])
   last_one = Adapter { ..washer, shelf: shelf(1) }
   one_of_two = Adapter { ..washer, shelf: shelf(1, quantity: 2) }
-  expect fault(with_rotor(160, [last_one, last_one])) == :too_few(washer.name)
-  expect fault(with_rotor(160, [one_of_two, one_of_two])) is none
-  expect fault(with_rotor(160, [washer, last_one])) is none  // The rider brought the first.
+  expect first_fault(bike, restacked(bike.fitted, brake, [last_one, last_one]))
+    == :too_few(washer.name)
+  expect first_fault(bike, restacked(bike.fitted, brake, [one_of_two, one_of_two])) is none
+
+  // The rider brought the first.
+  expect first_fault(bike, restacked(bike.fitted, brake, [washer, last_one])) is none
 }

@@ -1,13 +1,26 @@
 // The workshop's spares, and the file that lists them.
 import format { Flat }
 import json { Json }
-import ./parts { Adapter, Part, Shelf }
+import ./parts { Adapter, Name, Part, Shelf }
 
-// Everything here has a shelf, and a name that nothing else here has.
 pub type Stock {
   pub readonly parts: List<Frozen<Part>>,
   pub readonly adapters: List<Frozen<Adapter>>,
 }
+  // Everything here has a shelf, or it would be free and without limit.
+  claim every part in @parts { part.shelf is not none }
+  claim every adapter in @adapters { adapter.shelf is not none }
+
+  // A name stands for one item, so counting by name counts what comes off one shelf.
+  claim every i, a in @parts {
+    every j, b in @parts { i == j or a.name != b.name }
+  }
+  claim every i, a in @adapters {
+    every j, b in @adapters { i == j or a.name != b.name }
+  }
+  claim every part in @parts {
+    every adapter in @adapters { part.name != adapter.name }
+  }
 
 pub data ListedTwice { name: Text }
 
@@ -29,14 +42,46 @@ pub fn Stock.read(source: [u8]) -> Stock {
 }
 
 pub fn Stock.of(spares: [(Part, Shelf)], adapters: [(Adapter, Shelf)]) -> Stock {
-  var seen = Set<Text>()
-  for name in spares.map(((part, _)) => part.name) + adapters.map(((adapter, _)) => adapter.name) {
-    if seen.has(name) { fail ListedTwice { name } }
-    seen.add(name)
+  // Each entry is kept as it's listed, with its own shelf.
+  claim if succeeds {
+    result.parts.size == spares.size and every at, entry in spares {
+      identical(result.parts[at].value, Part { ..entry.0, shelf: entry.1 })
+    }
   }
+
+  claim if succeeds {
+    result.adapters.size == adapters.size and every at, entry in adapters {
+      identical(result.adapters[at].value, Adapter { ..entry.0, shelf: entry.1 })
+    }
+  }
+
+  names = spares.map(((part, _)) => part.name) + adapters.map(((adapter, _)) => adapter.name)
+  if first_repeat(names) is some(name) { fail ListedTwice { name } }
 
   Stock {
     parts: spares.map(((part, shelf)) => Frozen.of(Part { ..part, shelf })),
     adapters: adapters.map(((adapter, shelf)) => Frozen.of(Adapter { ..adapter, shelf })),
   }
+}
+
+fn first_repeat(names: [Name]) -> Text? {
+  claim (result is none) == every i, a in names {
+    every j, b in names { i == j or a != b }
+  }
+
+  var seen = Set<Text>()
+  for at, name in names {
+    invariant every each: Text {
+      seen.has(each) == any i in 0..at { names[i] == each }
+    }
+
+    invariant every i in 0..at {
+      every j in 0..at { i == j or names[i] != names[j] }
+    }
+
+    if seen.has(name) { return name }
+    seen.add(name)
+  }
+
+  none
 }

@@ -50,3 +50,15 @@ test "values that make no sense are refused" {
   expect refusal(`"F1"`, `" "`).contains("can't be blank")
   expect refusal(`"Lyrik"`, `"\u001b[2J"`).contains("control characters")
 }
+
+test "an item has to have a bin, a price and a quantity" {
+  (name, field) = each(
+    ("bin", `"bin": "F1",`),
+    ("price", `"price": 899.50,`),
+    ("quantity", `"quantity": 2,`),
+    ("bin", `"bin": "A1",`),
+    ("price", `"price": 12,`),
+    ("quantity", `"quantity": 0,`),
+  )
+  expect refusal(field, "").contains(name)
+}
