@@ -22,6 +22,8 @@ pub fn cheapest(
   caps: [Cap],
   is_allowed: fn(Size) -> Bool,
 ) -> List<Size>? {
+  claim if result is some(levels) { is_selection(levels, choices.size) }
+
   if rules.shared_standard(host, guest) is not none { return [] }
 
   var open = Heap<Attempt>(), rooms_at = List.filled(choices.size, List<List<Amount>>())
@@ -30,10 +32,17 @@ pub fn cheapest(
     is_better,
   )
   while open.pop(is_better) is some(attempt) {
+    invariant rooms_at.size == choices.size
+    invariant every each in open.items() { is_recorded(each, rooms_at, caps.size) }
+
     top = attempt.levels.last()
     if top is some(at) and guest.standards.has(choices[at].offers) { return attempt.levels }
 
     for next, adapter in choices {
+      invariant rooms_at.size == choices.size
+      invariant is_recorded(attempt, rooms_at, caps.size)
+      invariant every each in open.items() { is_recorded(each, rooms_at, caps.size) }
+
       can_follow = match top {
         some(at) => rules.may_stack(adapter, choices[at])
         none => host.standards.has(adapter.fits)
@@ -44,8 +53,20 @@ pub fn cheapest(
       // An adapter costs the same on any stack, so those that reached it earlier cost no more.
       room = List.filled_by(caps.size, n => attempt.room[n] - adapter.addition(caps[n].measure))
       if room.all(left => left > 0) and not rooms_at[next].any(earlier => covers(earlier, room)) {
+        prove has_as_much(attempt.room, room)
+        prove every earlier in rooms_at[next] { not has_as_much(earlier, room) }
+        prove not attempt.levels.has(next)
         rooms_at[next].push(copy room)
-        open.push(attempt.topped_with(next, adapter, room), is_better)
+        prove every each in open.items() { is_recorded(each, rooms_at, caps.size) }
+        taller = attempt.topped_with(next, adapter, room)
+        prove has_as_much(rooms_at[next][rooms_at[next].size - 1], taller.room)
+        prove every level in attempt.levels {
+          any earlier in rooms_at[level] { has_as_much(earlier, taller.room) }
+        }
+
+        prove is_selection(taller.levels, rooms_at.size)
+        prove is_recorded(taller, rooms_at, caps.size)
+        open.push(taller, is_better)
       }
     }
   }
@@ -53,7 +74,30 @@ pub fn cheapest(
   none
 }
 
+// Says whether these are positions in a list of this size, with none of them twice.
+pub spec fn is_selection(levels: [Size], size: Int) -> Bool {
+  every level in levels { level < size } and every i, a in levels {
+    every j, b in levels { i == j or a != b }
+  }
+}
+
+// Each adapter on the stack has been reached with at least the room that's now left, which keeps it
+// from being added again.
+spec fn is_recorded(attempt: Attempt, rooms_at: [List<List<Amount>>], caps: Int) -> Bool {
+  attempt.room.size == caps
+    and is_selection(attempt.levels, rooms_at.size)
+    and every level in attempt.levels {
+      any earlier in rooms_at[level] { has_as_much(earlier, attempt.room) }
+    }
+}
+
+spec fn has_as_much(room: [Amount], other: [Amount]) -> Bool {
+  room.size == other.size and every n in 0..room.size { room[n] >= other[n] }
+}
+
 fn covers(room: [Amount], other: [Amount]) -> Bool {
+  claim if room.size == other.size { result == has_as_much(room, other) }
+
   for n, left in room {
     if left < other[n] { return false }
   }
