@@ -4,9 +4,12 @@
 // last of an adapter, or together add too much to a measure. More adapters never cure such a fault,
 // so a sound build has to go without one that caused it, or add less on one of the connections. The
 // search tries each such restriction, and always carries on with the cheapest build that it has.
+part proofs/assembly
+
 import ./bike { Bike, Build, Stack }
 import ./offer { Cost, Offer }
-import ./parts { Part, added_by }
+import ./parts { Adapter, Part, added_by }
+import ./repair
 import ./rules { Breach, Fault }
 import ./stacks { Cap }
 import ./stock { Stock }
@@ -15,7 +18,10 @@ pub type Assembler {
   pub readonly bike: Frozen<Bike>,
   // For each connection, the adapters that are on it now, and then the stock's for its point.
   choices: List<Stack>,
+  pub readonly stock: ProofOnly<Stock>,
 }
+  claim @choices.size == @bike.connections.size
+    and every at, choices in @choices { are_choices(choices, @bike.fitted.stacks[at], @stock) }
 
 // Why no adapters will do.
 pub data Refusal {
@@ -40,25 +46,38 @@ data Candidate {
 }
 
 pub fn Assembler.new(bike: Frozen<Bike>, stock: Stock) -> Assembler {
+  claim identical(result.bike, bike) and identical(result.stock, stock)
+
   var choices = List<Stack>()
   for at, connection in bike.connections {
+    invariant choices.size == at
+    invariant every done, each in choices { are_choices(each, bike.fitted.stacks[done], stock) }
+
     spares = stock.adapters.filter(adapter => adapter.point == connection.point)
     choices.push(bike.fitted.stacks[at] + spares)
   }
 
-  Assembler { bike, choices }
+  Assembler { bike, choices, stock: proof_only(stock) }
 }
 
 // Fails with a Refusal if there's no sound build with these parts.
 pub fn Assembler.assemble(self, parts: [Frozen<Part>]) -> Offer {
+  claim if succeeds {
+    identical(result.bike, @bike) and @is_build_of(parts, result.build)
+  }
+
   var open = Heap<Candidate>(), seen = Set<List<Restrictions>>()
   var first: (Build, Fault)? = none, suspects = Set<Size>()
   open.push(@candidate(parts, List.filled(@choices.size, Restrictions {})), is_better)
   while open.pop(is_better) is some(candidate) {
+    invariant every each in open.items() { @is_build_of(parts, each.build) }
+
     return Offer.check(@bike, candidate.build) catch fault {
       if first is none { first = (candidate.build, fault) }
       suspects.extend(components_in(@bike, fault))
       for (at, tighter) in ways_round(@bike, candidate, fault) {
+        invariant every each in open.items() { @is_build_of(parts, each.build) }
+
         var restrictions = copy candidate.restrictions
         restrictions[at] = tighter
         if seen.has(restrictions) { continue }
@@ -74,6 +93,11 @@ pub fn Assembler.assemble(self, parts: [Frozen<Part>]) -> Offer {
   fail Refusal { build, fault, suspects }
 }
 
+pub spec fn Assembler.is_build_of(self, parts: [Frozen<Part>], build: Build) -> Bool {
+  identical(build.parts[..], parts)
+    and repair.adapters_are_accounted_for(@bike, @stock, build.stacks)
+}
+
 // Of two builds that cost the same, the better one leaves more connections alone.
 fn is_better(a: Candidate, b: Candidate) -> Bool { (a.cost, a.disturbed) < (b.cost, b.disturbed) }
 
@@ -82,11 +106,19 @@ fn Assembler.candidate(
   parts: [Frozen<Part>],
   take restrictions: List<Restrictions>,
 ) -> Candidate {
+  claim @is_build_of(parts, result.build)
+
   // A connection that nothing joins is left bare, for the rules to report.
   levels = List.filled_by(@choices.size, at => @best_stack(parts, at, restrictions[at]) else [])
   build = Build {
     parts: copy parts,
     stacks: List.filled_by(levels.size, at => levels[at].map(choice => @choices[at][choice])),
+  }
+
+  prove every at, stack in build.stacks {
+    repair.is_accounted_for(stack, @bike.fitted.stacks[at], @stock)
+  } by {
+    picks_are_accounted_for(stack, levels[at], @choices[at], @bike.fitted.stacks[at], @stock)
   }
 
   var disturbed = 0
@@ -104,6 +136,8 @@ fn Assembler.best_stack(
   at: Size,
   restrictions: Restrictions,
 ) -> List<Size>? {
+  claim if result is some(levels) { stacks.is_selection(levels, @choices[at].size) }
+
   connection = @bike.connections[at]
   fitted = @bike.fitted.stacks[at]
   Restrictions { banned, caps } = restrictions
