@@ -1,8 +1,44 @@
 // What a repair may be made of, in terms for claims. None of this runs. src/soundness.stet trusts
 // the shelves that a build carries, and this ties them to the stock and the bike that were loaded.
-import ./bike { Bike, Stack }
-import ./parts { Adapter }
+import ./bike { Bike, Build, Stack }
+import ./parts { Adapter, Part }
 import ./stock { Stock }
+
+// The broken part is replaced, and so is one other at most. All the rest came with the bike.
+pub spec fn is_repair(bike: Bike, stock: Stock, broken: Size, build: Build) -> Bool {
+  fitted = bike.fitted.parts
+  broken < fitted.size
+    and build.parts.size == fitted.size
+    and is_spare_for(build.parts[broken], fitted[broken], stock)
+    and every at, part in build.parts {
+      identical(part, fitted[at]) or is_spare_for(part, fitted[at], stock)
+    }
+    and every a in 0..fitted.size {
+      every b in 0..fitted.size {
+        if is_second_part(build, broken, a) and is_second_part(build, broken, b) { a == b }
+      }
+    }
+    and adapters_are_accounted_for(bike, stock, build.stacks)
+}
+
+// The part is the stock's, shelf and all, and is of the same kind as the one that it replaces.
+pub spec fn is_spare_for(part: Frozen<Part>, fitted: Part, stock: Stock) -> Bool {
+  part.kind == fitted.kind and any spare in stock.parts { identical(spare, part) }
+}
+
+pub spec fn is_second_part(build: Build, broken: Size, component: Int) -> Bool {
+  component != broken and build.parts[component].shelf is not none
+}
+
+pub spec fn has_second_part(build: Build, broken: Size) -> Bool {
+  any component in 0..build.parts.size { is_second_part(build, broken, component) }
+}
+
+pub spec fn has_new_adapter(build: Build) -> Bool {
+  any stack in build.stacks {
+    any adapter in stack { adapter.shelf is not none }
+  }
+}
 
 pub spec fn adapters_are_accounted_for(bike: Bike, stock: Stock, stacks: [Stack]) -> Bool {
   stacks.size == bike.fitted.stacks.size

@@ -3,6 +3,7 @@ import ./assembly { Assembler, Refusal }
 import ./bike { Bike }
 import ./offer { Offer }
 import ./parts { Part }
+import ./repair
 import ./stock { Stock }
 
 pub table Group | title: Str {
@@ -16,6 +17,22 @@ pub table Group | title: Str {
 pub data Replacement { part: Frozen<Part>, group: Group, ways: List<Offer> }
   where not ways.is_empty()
 
+// Each way is a repair of this bike from this stock, fits this part, and is what its group says.
+pub spec fn Replacement.is_for(self, bike: Frozen<Bike>, stock: Stock, broken: Size) -> Bool {
+  every way in @ways {
+    identical(way.bike, bike)
+      and repair.is_repair(bike, stock, broken, way.build)
+      and identical(way.build.parts[broken], @part)
+      and match @group {
+        :direct =>
+          not repair.has_second_part(way.build, broken) and not repair.has_new_adapter(way.build)
+        :with_adapters =>
+          not repair.has_second_part(way.build, broken) and repair.has_new_adapter(way.build)
+        :forces_change => repair.has_second_part(way.build, broken)
+      }
+  }
+}
+
 // The refusal is from trying the part with no second change.
 pub data RuledOut { part: Frozen<Part>, refusal: Refusal }
 
@@ -25,15 +42,28 @@ pub data Findings { replacements: List<Replacement>, ruled_out: List<RuledOut> }
 
 pub fn find(bike: Frozen<Bike>, stock: Stock, broken: Size) -> Findings {
   require broken < bike.components.size
+  claim every found in result.replacements { found.is_for(bike, stock, broken) }
 
   assembler = Assembler.new(bike, stock)
   spares = bike.fitted.parts.map(fitted => stock.parts.filter(part => part.kind == fitted.kind))
   var replacements = List<Replacement>(), ruled_out = List<RuledOut>()
+  prove every at, list in spares {
+    every spare in list { repair.is_spare_for(spare, bike.fitted.parts[at], stock) }
+  }
+
   for part in spares[broken] {
+    invariant every found in replacements { found.is_for(bike, stock, broken) }
+
     parts = swapped(bike.fitted.parts, broken, part)
     offer = assembler.assemble(parts) catch refusal {
       others = refusal.suspects.filter(component => component != broken)
       ways = second_changes(assembler, parts, others.keys().sorted(), spares)
+      prove every way in ways {
+        repair.is_repair(bike, stock, broken, way.build)
+          and identical(way.build.parts[broken], part)
+          and repair.has_second_part(way.build, broken)
+      }
+
       if ways.is_empty() {
         ruled_out.push(RuledOut { part, refusal })
       } else {
@@ -43,6 +73,8 @@ pub fn find(bike: Frozen<Bike>, stock: Stock, broken: Size) -> Findings {
       continue
     }
 
+    prove repair.is_repair(bike, stock, broken, offer.build)
+    prove not repair.has_second_part(offer.build, broken)
     group: Group = if takes_adapters(offer) { :with_adapters } else { :direct }
     replacements.push(Replacement { part, group, ways: [offer] })
   }
@@ -58,9 +90,15 @@ fn second_changes(
   components: [Size],
   spares: [List<Frozen<Part>>],
 ) -> List<Offer> {
+  claim every way in result { is_second_change(way, assembler, parts, components, spares) }
+
   var ways = List<Offer>()
   for component in components {
+    invariant every way in ways { is_second_change(way, assembler, parts, components, spares) }
+
     for spare in spares[component] {
+      invariant every way in ways { is_second_change(way, assembler, parts, components, spares) }
+
       ways.push(assembler.assemble(swapped(parts, component, spare)) catch Refusal(_) { continue })
     }
   }
@@ -68,7 +106,23 @@ fn second_changes(
   ways.sorted_by(way => way.cost())
 }
 
+spec fn is_second_change(
+  way: Offer,
+  assembler: Assembler,
+  parts: [Frozen<Part>],
+  components: [Size],
+  spares: [List<Frozen<Part>>],
+) -> Bool {
+  identical(way.bike, assembler.bike) and any component in components {
+    component < spares.size and component < parts.size and any spare in spares[component] {
+      assembler.is_build_of(parts.with_item_at(component, spare), way.build)
+    }
+  }
+}
+
 fn swapped(parts: [Frozen<Part>], component: Size, spare: Frozen<Part>) -> List<Frozen<Part>> {
+  claim component < parts.size and identical(result[..], parts.with_item_at(component, spare))
+
   var changed = copy parts
   changed[component] = spare
   changed
@@ -76,5 +130,7 @@ fn swapped(parts: [Frozen<Part>], component: Size, spare: Frozen<Part>) -> List<
 
 // Adapters that the rider brought don't count.
 fn takes_adapters(offer: Offer) -> Bool {
+  claim result == repair.has_new_adapter(offer.build)
+
   offer.build.stacks.any(stack => stack.any(adapter => adapter.shelf is not none))
 }
