@@ -11,6 +11,7 @@ import ./offer { Cost, Offer }
 import ./parts { Adapter, Part, added_by }
 import ./repair
 import ./rules { Breach, Fault }
+import ./soundness
 import ./stacks { Cap }
 import ./stock { Stock }
 
@@ -34,6 +35,8 @@ pub data Refusal {
 
 // What one connection's stack may not do. `banned` has positions in its list of choices.
 data Restrictions { banned: List<Size> = [], caps: List<Cap> = [] }
+
+spec fn Restrictions.is_empty(self) -> Bool { @banned.size == 0 and @caps.size == 0 }
 
 // Both lists have an item for each connection. `levels` says which choice each adapter is.
 data Candidate {
@@ -66,10 +69,18 @@ pub fn Assembler.assemble(self, parts: [Frozen<Part>]) -> Offer {
     identical(result.bike, @bike) and @is_build_of(parts, result.build)
   }
 
+  claim if repair.needs_nothing_else(@bike, parts) {
+    succeeds and identical(result.build.stacks, @bike.fitted.stacks)
+  }
+
   var open = Heap<Candidate>(), seen = Set<List<Restrictions>>()
   var first: (Build, Fault)? = none, suspects = Set<Size>()
   open.push(@candidate(parts, List.filled(@choices.size, Restrictions {})), is_better)
   while open.pop(is_better) is some(candidate) {
+    invariant if repair.needs_nothing_else(@bike, parts) {
+      open.size == 1 and identical(open.items()[0].build.stacks, @bike.fitted.stacks)
+    }
+
     invariant every each in open.items() { @is_build_of(parts, each.build) }
 
     return Offer.check(@bike, candidate.build) catch fault {
@@ -107,6 +118,10 @@ fn Assembler.candidate(
   take restrictions: List<Restrictions>,
 ) -> Candidate {
   claim @is_build_of(parts, result.build)
+  claim if repair.needs_nothing_else(@bike, parts)
+      and every each in restrictions { each.is_empty() } {
+    identical(result.build.stacks, @bike.fitted.stacks)
+  }
 
   // A connection that nothing joins is left bare, for the rules to report.
   levels = List.filled_by(@choices.size, at => @best_stack(parts, at, restrictions[at]) else [])
@@ -137,6 +152,12 @@ fn Assembler.best_stack(
   restrictions: Restrictions,
 ) -> List<Size>? {
   claim if result is some(levels) { stacks.is_selection(levels, @choices[at].size) }
+  claim if restrictions.is_empty()
+      and soundness.matches(@bike.connections[at], parts, @bike.fitted.stacks[at]) {
+    result is some(levels)
+      and levels.size == @bike.fitted.stacks[at].size
+      and every level, choice in levels { choice == level }
+  }
 
   connection = @bike.connections[at]
   fitted = @bike.fitted.stacks[at]

@@ -2,6 +2,7 @@
 // the shelves that a build carries, and this ties them to the stock and the bike that were loaded.
 import ./bike { Bike, Build, Stack }
 import ./parts { Adapter, Part }
+import ./soundness
 import ./stock { Stock }
 
 // The broken part is replaced, and so is one other at most. All the rest came with the bike.
@@ -38,6 +39,16 @@ pub spec fn has_new_adapter(build: Build) -> Bool {
   any stack in build.stacks {
     any adapter in stack { adapter.shelf is not none }
   }
+}
+
+// The bike is sound with this spare on it, and all else just as it arrived.
+pub spec fn goes_straight_on(bike: Bike, broken: Size, spare: Frozen<Part>) -> Bool {
+  spare.kind == bike.fitted.parts[broken].kind
+    and needs_nothing_else(bike, bike.fitted.parts.with_item_at(broken, spare))
+}
+
+pub spec fn needs_nothing_else(bike: Bike, parts: [Frozen<Part>]) -> Bool {
+  soundness.is_sound(bike, Build { parts, stacks: bike.fitted.stacks })
 }
 
 pub spec fn adapters_are_accounted_for(bike: Bike, stock: Stock, stacks: [Stack]) -> Bool {

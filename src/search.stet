@@ -44,14 +44,46 @@ pub fn find(bike: Frozen<Bike>, stock: Stock, broken: Size) -> Findings {
   require broken < bike.components.size
   claim every found in result.replacements { found.is_for(bike, stock, broken) }
 
+  // Each spare of the broken part's kind is listed once, and nothing else is.
+  claim every name: Text {
+    result.replacements.count(found => found.part.name == name)
+        + result.ruled_out.count(spare => spare.part.name == name)
+      == stock.parts.count(
+        part => part.kind == bike.fitted.parts[broken].kind and part.name == name
+      )
+  }
+
+  // A spare that can go straight on is never missed, and nothing is sold with it.
+  claim every spare in stock.parts {
+    if repair.goes_straight_on(bike, broken, spare) {
+      any found in result.replacements { identical(found.part, spare) and found.group is :direct }
+    }
+  }
+
   assembler = Assembler.new(bike, stock)
   spares = bike.fitted.parts.map(fitted => stock.parts.filter(part => part.kind == fitted.kind))
   var replacements = List<Replacement>(), ruled_out = List<RuledOut>()
-  prove every at, list in spares {
-    every spare in list { repair.is_spare_for(spare, bike.fitted.parts[at], stock) }
+  prove every component, list in spares {
+    every spare in list {
+      repair.is_spare_for(spare, bike.fitted.parts[component], stock)
+    }
   }
 
-  for part in spares[broken] {
+  for at, part in spares[broken] {
+    invariant every name: Text {
+      replacements.count(found => found.part.name == name)
+          + ruled_out.count(spare => spare.part.name == name)
+        == spares[broken][..at].count(spare => spare.name == name)
+    }
+
+    invariant every done in 0..at {
+      if repair.goes_straight_on(bike, broken, spares[broken][done]) {
+        any found in replacements {
+          identical(found.part, spares[broken][done]) and found.group is :direct
+        }
+      }
+    }
+
     invariant every found in replacements { found.is_for(bike, stock, broken) }
 
     parts = swapped(bike.fitted.parts, broken, part)
