@@ -4,6 +4,7 @@ import ./bike { Bike }
 import ./offer { Offer }
 import ./parts { Part }
 import ./repair
+import ./soundness
 import ./stock { Stock }
 
 pub table Group | title: Str {
@@ -53,6 +54,13 @@ pub fn find(bike: Frozen<Bike>, stock: Stock, broken: Size) -> Findings {
       )
   }
 
+  // The lowest price comes first, among the spares and among each one's ways.
+  claim every found in result.replacements { are_in_price_order(found.ways) }
+  claim every at in 1..result.replacements.size {
+    soundness.price(result.replacements[at - 1].ways[0].build)
+      <= soundness.price(result.replacements[at].ways[0].build)
+  }
+
   // A spare that can go straight on is never missed, and nothing is sold with it.
   claim every spare in stock.parts {
     if repair.goes_straight_on(bike, broken, spare) {
@@ -85,6 +93,7 @@ pub fn find(bike: Frozen<Bike>, stock: Stock, broken: Size) -> Findings {
     }
 
     invariant every found in replacements { found.is_for(bike, stock, broken) }
+    invariant every found in replacements { are_in_price_order(found.ways) }
 
     parts = swapped(bike.fitted.parts, broken, part)
     offer = assembler.assemble(parts) catch refusal {
@@ -115,6 +124,12 @@ pub fn find(bike: Frozen<Bike>, stock: Stock, broken: Size) -> Findings {
   Findings { replacements, ruled_out }
 }
 
+pub spec fn are_in_price_order(ways: [Offer]) -> Bool {
+  every at in 1..ways.size {
+    soundness.price(ways[at - 1].build) <= soundness.price(ways[at].build)
+  }
+}
+
 // Tries each spare for each of these components. `spares` has a list for every component.
 fn second_changes(
   assembler: Assembler,
@@ -122,6 +137,7 @@ fn second_changes(
   components: [Size],
   spares: [List<Frozen<Part>>],
 ) -> List<Offer> {
+  claim are_in_price_order(result)
   claim every way in result { is_second_change(way, assembler, parts, components, spares) }
 
   var ways = List<Offer>()
