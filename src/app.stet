@@ -2,6 +2,7 @@
 import ./bike { Bike }
 import ./offer { Offer }
 import ./pick_list
+import ./repair
 import ./search { Findings, Group, Replacement, RuledOut }
 import ./stock { Stock }
 
@@ -11,23 +12,34 @@ pub type Screen = bikes | components | spares | offer
 pub type Row = heading(group: Group?, count: Size) | fits(Replacement) | ruled_out(RuledOut)
 
 // The state is copied for each key, so whatever is large is Frozen.
-pub data App {
-  stock: Frozen<Stock>,
-  bikes: List<Frozen<Bike>>,
-  screen: Screen,
+pub type App {
+  pub readonly stock: Frozen<Stock>,
+  pub readonly bikes: List<Frozen<Bike>>,
+  pub readonly screen: Screen,
   // What's selected on each screen.
-  bike_at: Size = 0,
-  component_at: Size = 0,
-  row_at: Size = 0,
-  way_at: Size = 0,
+  pub readonly bike_at: Size = 0,
+  pub readonly component_at: Size = 0,
+  pub readonly row_at: Size = 0,
+  pub readonly way_at: Size = 0,
   // The spares for the component that was opened last. It's empty if there are none of its kind.
-  rows: Frozen<List<Row>>,
+  pub readonly rows: Frozen<List<Row>>,
   // What to print once the screen has closed.
-  printout: Text? = none,
+  pub readonly printout: Text? = none,
 }
+  claim @bike_at < @bikes.size
+
+  // Whatever is on offer is for the bike and the component that the screen names.
+  claim if @screen is :spares | :offer {
+    every row in @rows.value {
+      if row is :fits(found) { found.is_for(@bikes[@bike_at], @stock, @component_at) }
+    }
+  }
 
 pub fn App.new(take stock: Stock, bikes: [Bike]) -> App {
   require not bikes.is_empty()
+  claim identical(result.stock.value, old stock)
+  claim result.bikes.size == bikes.size
+    and every at, bike in bikes { identical(result.bikes[at].value, bike) }
 
   App {
     stock: Frozen.of(stock),
@@ -39,9 +51,21 @@ pub fn App.new(take stock: Stock, bikes: [Bike]) -> App {
 
 pub fn App.bike(self) -> Frozen<Bike> { @bikes[@bike_at] }
 
+pub fn App.select_bike(edit self, at: Size) {
+  require @screen is :bikes, at < @bikes.size
+
+  @bike_at = at
+}
+
 pub fn App.open_bike(edit self) {
   @component_at = 0
   @screen = :components
+}
+
+pub fn App.select_component(edit self, at: Size) {
+  require @screen is :components
+
+  @component_at = at
 }
 
 pub fn App.open_component(edit self) {
@@ -52,6 +76,12 @@ pub fn App.open_component(edit self) {
 }
 
 fn rows_of(findings: Findings) -> List<Row> {
+  claim every row in result {
+    if row is :fits(found) {
+      any each in findings.replacements { identical(each, found) }
+    }
+  }
+
   var rows = List<Row>()
   if findings.replacements.is_empty() and findings.ruled_out.is_empty() { return rows }
 
@@ -80,7 +110,7 @@ fn is_spare(row: Row) -> Bool { row is not :heading(_, _) }
 pub fn App.can_open_row(self) -> Bool { @rows.get(@row_at) is some(:fits(_)) }
 
 pub fn App.open_row(edit self) {
-  require @can_open_row()
+  require @screen is :spares, @can_open_row()
 
   @way_at = 0
   @screen = :offer
@@ -92,7 +122,13 @@ pub fn App.replacement(self) -> read Replacement {
   replacement
 }
 
-pub fn App.offer(self) -> read Offer { @replacement().ways[@way_at] }
+pub fn App.offer(self) -> read Offer {
+  require @screen is :offer
+  claim identical(result.bike, @bike())
+    and repair.is_repair(@bike(), @stock, @component_at, result.build)
+
+  @replacement().ways[@way_at]
+}
 
 pub fn App.change_way(edit self, steps: Int) {
   @way_at = (@way_at + steps).floor_mod(@replacement().ways.size)

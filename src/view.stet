@@ -3,6 +3,7 @@ import extra/term_ui as ui
 import extra/tui { Run, Style }
 import ./app { App, Row }
 import ./explain { Chain, Piece }
+import ./offer { Offer }
 import ./parts { Money, price_text }
 import ./pick_list
 import ./rules
@@ -36,7 +37,8 @@ fn page(title: Str, content: fn()) { ui.panel(title, height: :fill, padding: (1,
 
 fn bikes(edit app: App) {
   page("Which bike?", () => {
-    app.bike_at = ui.list("bikes", app.bikes.size, app.bike_at, at => ui.label(app.bikes[at].name))
+    wanted = ui.list("bikes", app.bikes.size, app.bike_at, at => ui.label(app.bikes[at].name))
+    app.select_bike(wanted)
     if ui.is_pressed(:enter, help: "open") { app.open_bike() }
   })
 }
@@ -49,7 +51,7 @@ fn components(edit app: App) {
       ui.text("Any repair also has to put this right. {reason}", style: warning)
     }
 
-    app.component_at = ui.table_list(
+    wanted = ui.table_list(
       "components",
       component_columns,
       bike.components.size,
@@ -58,6 +60,7 @@ fn components(edit app: App) {
         if column == 0 { bike.components[at] } else { bike.fitted.parts[at].name }
       ),
     )
+    app.select_component(wanted)
     if not bike.components.is_empty() and ui.is_pressed(:enter, help: "find spares") {
       app.open_component()
     }
@@ -108,7 +111,7 @@ fn offer(edit app: App) {
       if ui.is_pressed(:right, help: "next way") { app.change_way(1) }
     }
 
-    ui.scroll("way {app.way_at}", () => offer_details(app))
+    ui.scroll("way {app.way_at}", () => offer_details(app.offer(), app.component_at))
     if ui.is_pressed(:char('p'), help: "print bins and quit") {
       app.print_bins()
       ui.quit()
@@ -116,18 +119,18 @@ fn offer(edit app: App) {
   })
 }
 
-fn offer_details(app: App) {
+fn offer_details(shown: Offer, broken: Size) {
   ui.label("")
-  ui.text("Fit {app.replacement().part.name}.")
-  for sentence in explain.other_work(app.offer(), app.component_at) { ui.text(sentence) }
+  ui.text("Fit {shown.build.parts[broken].name}.")
+  for sentence in explain.other_work(shown, broken) { ui.text(sentence) }
 
   section(
     "Bins to visit",
-    () => for line in pick_list.lines(app.offer()) {
+    () => for line in pick_list.lines(shown) {
       priced("{line.pick.shelf.bin.pad_end(4)}  {line.count} x {line.pick.name}", line.price())
     },
   )
-  section("Connections", () => for each in explain.chains(app.offer()) { chain(each) })
+  section("Connections", () => for each in explain.chains(shown) { chain(each) })
 }
 
 fn section(title: Str, content: fn()) {
