@@ -1,13 +1,19 @@
 // The walk round the bins for one offer.
 import unicode
 import ./offer { Offer }
-import ./parts { Money, price_text }
+import ./parts { Money, Shelf, price_text }
+import ./repair
 import ./rules { Pick }
 import ./soundness
+import ./stock { Stock }
 
 pub data Line { pick: Pick, count: Size }
 
-pub fn Line.price(self) -> Money { @pick.shelf.price * @count }
+pub fn Line.price(self) -> Money {
+  claim result.units == @pick.shelf.price.units * @count
+
+  @pick.shelf.price * @count
+}
 
 // Returns a line for each different item, in the order of their bins.
 pub fn lines(offer: Offer) -> List<Line> {
@@ -26,6 +32,20 @@ pub fn lines(offer: Offer) -> List<Line> {
   claim result.sum(line => line.pick.shelf.price.units * line.count) == soundness.price(offer.build)
 
   tally(rules.picks(offer.build)).sorted_by(line => walking_order(line.pick.shelf.bin))
+}
+
+// The same by the stock's own figures, and not by the shelves that the offer carries.
+pub proof fn lines_are_true_to_the_stock(offer: Offer, stock: Stock, broken: Size) {
+  require repair.is_repair(offer.bike, stock, broken, offer.build)
+  claim every line in lines(offer) { repair.is_listed(stock, line.pick.name, line.pick.shelf) }
+  claim every name: Text {
+    every shelf: Shelf {
+      if repair.is_listed(stock, name, shelf) {
+        lines(offer).sum(line => if line.pick.name == name { line.count } else { 0 })
+          <= shelf.quantity
+      }
+    }
+  }
 }
 
 // Returns the list as a slip to carry round.

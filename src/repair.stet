@@ -1,7 +1,7 @@
 // What a repair may be made of, in terms for claims. None of this runs. src/soundness.stet trusts
 // the shelves that a build carries, and this ties them to the stock and the bike that were loaded.
 import ./bike { Bike, Build, Stack }
-import ./parts { Adapter, Part }
+import ./parts { Adapter, Part, Shelf }
 import ./soundness
 import ./stock { Stock }
 
@@ -69,4 +69,10 @@ pub spec fn is_accounted_for(stack: Stack, fitted: Stack, stock: Stock) -> Bool 
 
 pub spec fn copies(stack: [Frozen<Adapter>], adapter: Frozen<Adapter>) -> Int {
   stack.count(each => identical(each, adapter))
+}
+
+// The stock has an item of this name, with this bin, price and quantity.
+pub spec fn is_listed(stock: Stock, name: Str, shelf: Shelf) -> Bool {
+  any part in stock.parts { part.name == name and part.shelf == shelf }
+    or any adapter in stock.adapters { adapter.name == name and adapter.shelf == shelf }
 }
