@@ -1,7 +1,7 @@
 // Puts offers and faults in a mechanic's words.
-import ./bike { Bike, Build }
+import ./bike { Bike, Build, Connection }
 import ./offer { Offer }
-import ./parts { Amount, Limit, Mount }
+import ./parts { Amount, Limit, Mount, Shelf }
 import ./rules { Breach, Fault }
 
 // One connection, from the host through any adapters to the guest.
@@ -13,8 +13,28 @@ pub data Piece { name: Text, is_from_stock: Bool }
 
 // Returns each connection that has a new part or different adapters. The rest stay as they are.
 pub fn chains(offer: Offer) -> List<Chain> {
+  claim every at in 0..offer.bike.connections.size {
+    if is_touched(offer, at) {
+      any each in result { each.shows(offer, at) }
+    }
+  }
+
+  claim every each in result {
+    any at in 0..offer.bike.connections.size { is_touched(offer, at) and each.shows(offer, at) }
+  }
+
   var found = List<Chain>()
   for at, connection in offer.bike.connections {
+    invariant every done in 0..at {
+      if is_touched(offer, done) {
+        any each in found { each.shows(offer, done) }
+      }
+    }
+
+    invariant every each in found {
+      any done in 0..at { is_touched(offer, done) and each.shows(offer, done) }
+    }
+
     host = component_piece(offer, connection.host)
     guest = component_piece(offer, connection.guest)
     stack = offer.build.stacks[at]
@@ -30,10 +50,45 @@ pub fn chains(offer: Offer) -> List<Chain> {
     })
 
     links.push(Link { standard: guest_standard(offer, at), piece: guest })
+    prove Chain { point: connection.point, host, links }.shows(offer, at)
     found.push(Chain { point: connection.point, host, links })
   }
 
   found
+}
+
+spec fn is_touched(offer: Offer, at: Int) -> Bool {
+  connection = offer.bike.connections[at]
+  offer.build.parts[connection.host].shelf is not none
+    or offer.build.parts[connection.guest].shelf is not none
+    or offer.build.stacks[at] != offer.bike.fitted.stacks[at]
+}
+
+// The chain has the connection's pieces in order, and each link has a standard that both sides
+// have.
+spec fn Chain.shows(self, offer: Offer, at: Int) -> Bool {
+  Connection { point, host, guest } = offer.bike.connections[at]
+  stack = offer.build.stacks[at]
+  offered = offer.build.parts[host].offers.get(point) else return false
+  fitting = offer.build.parts[guest].fits.get(point) else return false
+  @point == point
+    and @links.size == stack.size + 1
+    and @host.stands_for(offer.bike.components[host], offer.build.parts[host].shelf)
+    and @links[stack.size].piece.stands_for(
+      offer.bike.components[guest],
+      offer.build.parts[guest].shelf,
+    )
+    and any standard in offered.standards { standard == @links[0].standard }
+    and any standard in fitting.standards { standard == @links[stack.size].standard }
+    and every level, adapter in stack {
+      @links[level].piece.stands_for(adapter.name, adapter.shelf)
+        and @links[level].standard == adapter.fits
+        and @links[level + 1].standard == adapter.offers
+    }
+}
+
+spec fn Piece.stands_for(self, name: Str, shelf: Shelf?) -> Bool {
+  @name == name and @is_from_stock == (shelf is not none)
 }
 
 fn component_piece(offer: Offer, component: Size) -> Piece {
