@@ -33,7 +33,7 @@ fn holds(bike: Bike, build: Build, component: Size, limit: Limit) -> Bool {
   amounts.all(each => (limit.min else each) <= each <= (limit.max else each))
 }
 
-fn shelves(build: Build) -> List<(Text, Shelf)> {
+pub fn shelves(build: Build) -> List<(Text, Shelf)> {
   var taken = List<(Text, Shelf)>()
   for part in build.parts {
     if part.shelf is some(shelf) { taken.push((part.name, shelf)) }

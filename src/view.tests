@@ -1,7 +1,10 @@
 // A Session runs the view with no terminal.
-import ./bike { Bike }
+import ./bike { Bike, Build }
 import ./fixtures { adapter, downhill_file, rotor, shelf, stock_file, trail_file, twin_brakes }
+import ./reading
+import ./search
 import ./stock { Stock }
+import ./worlds { Shape }
 
 const up = "\x1b[A"
 const end = "\x1b[F"
@@ -201,4 +204,109 @@ test "no keys, at any size, leave a heading selected" (choices: List<u8>, column
     _ = render(edit session, edit app)
     expect app.rows.get(app.row_at) is not some(:heading(_, _))
   }
+}
+
+// A terminal that's large enough for nothing to wrap or scroll.
+type Counter { app: App, session: ui.Session }
+
+// Returns what's on the screen after the keys.
+fn Counter.press(edit self, keys: Str) -> List<Text> {
+  @session.send_keys(keys)
+  _ = render(edit @session, edit @app)
+  content(render(edit @session, edit @app))
+}
+
+fn check_offer_screen(shown: [Text], bike: Bike, build: Build, broken: Size) {
+  work_at = shown.find_where(line => line.starts_with("Fit ")) else panic("there's no work")
+  bins_at = shown.find("Bins to visit") else panic("there are no bins")
+  chains_at = shown.find("Connections") else panic("there are no connections")
+  bins = reading.items(build).map(item => "{item.bin} {item.count} x {item.name} {item.price}")
+
+  expect shown[0] == "Total price {reading.total(build)}"
+  expect shown[work_at..bins_at].sorted() == reading.work(bike, build, broken).sorted()
+  expect shown[bins_at + 1..chains_at].sorted() == bins.sorted()
+  expect shown[chains_at + 1..] == reading.connections(bike, build)
+}
+
+// Pressing p ends a session, so this has one of its own.
+fn check_slip(take app: App, bike: Bike, build: Build, broken: Size) {
+  var counter = Counter { app, session: ui.Session.new((80, 24)) }
+  _ = counter.press("p")
+  slip = counter.app.printout else panic("nothing was printed")
+  lines = slip.lines().map(line => line.words().list().join(" "))
+  bins = reading.items(build).map(item => "{item.bin} {item.count} {item.name} {item.price}")
+
+  expect lines[0] == "{bike.name}: {bike.components[broken]}"
+  expect lines[3..lines.size - 1].sorted() == bins.sorted()
+  expect lines.last() == "Total {reading.total(build)}"
+}
+
+// Returns the headings and the spares that the list should have, without their notes.
+fn listing(findings: search.Findings) -> List<Text> {
+  var lines = List<Text>()
+  if findings.replacements.is_empty() and findings.ruled_out.is_empty() { return lines }
+  for group in Group.all {
+    members = findings.replacements.filter(found => found.group == group)
+    lines.push("{group.title} ({members.size})")
+    lines += members.map(found => "{found.part.name} {reading.total(found.ways[0].build)}")
+  }
+
+  if not findings.ruled_out.is_empty() { lines.push("Ruled out ({findings.ruled_out.size})") }
+  lines + findings.ruled_out.map(spare => "{spare.part.name}")
+}
+
+// Opens every way to fit every spare on two bikes, and counts the rarer things that were read.
+fn read_everything(shape: Shape, seed: u64, edit met: Map<Text, Int>) {
+  (first, stock) = worlds.workshop(shape, seed)
+  loaded = [first, worlds.workshop(shape, seed +% 1).0]
+  var counter = Counter { app: App.new(stock, loaded), session: ui.Session.new((160, 50)) }
+  for bike in loaded {
+    _ = counter.press("\r")
+    for broken in 0..bike.components.size {
+      findings = search.find(Frozen.of(bike), stock, broken)
+      listed = counter.press("\r").filter(line => line.starts_with("part ") or line.ends_with(")"))
+      expect listed == listing(findings)
+
+      for found in findings.replacements.sorted_by(each => Int(each.group)) {
+        for at, way in found.ways {
+          check_offer_screen(
+            counter.press(if at == 0 { "\r" } else { right }),
+            bike,
+            way.build,
+            broken,
+          )
+          check_slip(counter.app, bike, way.build, broken)
+          if at > 0 { met.increment("another way") }
+          if reading.items(way.build).any(item => item.count > 1) {
+            met.increment("two of an item")
+          }
+
+          if reading.work(bike, way.build, broken).any(each => each.starts_with("Take off")) {
+            met.increment("an adapter off")
+          }
+        }
+
+        for keys in [escape, down] { _ = counter.press(keys) }
+      }
+
+      for keys in [escape, down] { _ = counter.press(keys) }
+    }
+
+    for keys in [escape, down] { _ = counter.press(keys) }
+  }
+}
+
+test "every screen and slip says just what the search found" (shape: Shape, seed: u64) {
+  var met = Map<Text, Int>()
+  read_everything(shape, seed, edit met)
+}
+
+test "the same holds in fixed workshops, which have the rarer kinds of offer" {
+  set_time_limit(120s)
+  var met = Map<Text, Int>()
+  for seed in 0..40 {
+    for shape in Shape.all { read_everything(shape, u64(2 * seed), edit met) }
+  }
+
+  expect met.size == 3 and met.all((_, count) => count >= 5)
 }

@@ -1,0 +1,78 @@
+// What a mechanic should read about a build, worked out from the build alone. Like the model, this
+// mustn't call the program's own lists or wording.
+import ./bike { Bike, Build }
+import ./model
+import ./parts { Money }
+
+pub data Item { bin: Text, count: Int, name: Text, price: Money }
+
+// Returns each different thing that's taken from stock, with the price of all of them.
+pub fn items(build: Build) -> List<Item> {
+  var found = Map<Text, Item>()
+  for (name, shelf) in model.shelves(build) {
+    edit item = found.get_or_insert(name, Item { bin: shelf.bin, count: 0, name, price: 0 })
+    item.count += 1
+    item.price += shelf.price
+  }
+
+  found.values()
+}
+
+pub fn total(build: Build) -> Money { items(build).sum(item => item.price) }
+
+// Returns a sentence for each thing to do, in no particular order.
+pub fn work(bike: Bike, build: Build, broken: Size) -> List<Text> {
+  var sentences = List<Text>()
+  for at, part in build.parts {
+    if at == broken {
+      sentences.push("Fit {part.name}.")
+    } else if part != bike.fitted.parts[at] {
+      sentences.push("Change the {bike.components[at]} to {part.name}.")
+    }
+  }
+
+  for at, before in bike.fitted.stacks {
+    after = build.stacks[at]
+    for level, adapter in before {
+      is_kept =
+        before[..level].count(each => each == adapter) < after.count(each => each == adapter)
+      if not is_kept { sentences.push("Take off {adapter.name}.") }
+    }
+
+    for adapter in after {
+      if not before.has(adapter) { sentences.push("Add {adapter.name}.") }
+    }
+  }
+
+  sentences
+}
+
+// Returns the lines that draw each connection that isn't as it arrived.
+pub fn connections(bike: Bike, build: Build) -> List<Text> {
+  is_new = List.filled_by(build.parts.size, at => build.parts[at] != bike.fitted.parts[at])
+  var lines = List<Text>()
+  for at, connection in bike.connections {
+    (point, host, guest) = (connection.point, connection.host, connection.guest)
+    if not is_new[host] and not is_new[guest] and build.stacks[at] == bike.fitted.stacks[at] {
+      continue
+    }
+
+    lines.push("At the {point}: {marked(bike.components[host], is_new[host])}")
+    var exposed = copy build.parts[host].offers[point].standards
+    for adapter in build.stacks[at] {
+      lines.push(
+        "└─ {adapter.fits} ─ {marked(adapter.name, not bike.fitted.stacks[at].has(adapter))}"
+      )
+      exposed = [adapter.offers]
+    }
+
+    shared = exposed.filter(standard => build.parts[guest].fits[point].standards.has(standard))
+    lines.push("└─ {shared[0]} ─ {marked(bike.components[guest], is_new[guest])}")
+  }
+
+  lines
+}
+
+fn marked(name: Str, is_new: Bool) -> Text {
+  if is_new { "new {name}" } else { name }
+}
