@@ -80,3 +80,16 @@ test "a limit's fault gives the measure, the range and who states it" {
   expect first_fault(with_part(front_end(), the_rotor, unmeasured))
     == "The rotor's diameter isn't stated, and the bike allows up to 203."
 }
+
+test "a part's own limit is put down to that part, and a shortage names the item" {
+  var strict = fork("boost", "PM160")
+  strict.offers["brake"] = Mount {
+    standards: ["PM160"],
+    limits: [Limit { measure: "diameter", min: 180 }],
+  }
+
+  bike = front_end()
+  expect first_fault(with_part(bike, the_fork, strict))
+    == "The rotor's diameter is 160, and the fork allows no less than 180."
+  expect fault(bike, bike.fitted, :too_few("shim")) == "Not enough in stock: shim."
+}

@@ -64,6 +64,14 @@ test "after Right, p prints the way that's on the screen" {
   expect main() == 0 and Stdout.out.ends_with(slip)
 }
 
+test "a slip that can't be printed isn't a success" {
+  run_as_written()
+  Stdin.after(1s, "\r{"\x1b[B".repeat(3)}\r\r")
+  Stdin.after(2s, "p")
+  Stdout.lost = true
+  expect main() == 1 and Log.lines.any(line => line.contains("can't print the bins"))
+}
+
 test "Ctrl-C isn't a success" {
   run_as_written()
   Stdin.after(1s, "\x03")

@@ -62,3 +62,10 @@ test "an item has to have a bin, a price and a quantity" {
   )
   expect refusal(field, "").contains(name)
 }
+
+test "prices, measures and additions stop at a billion" {
+  value = each(`"price": 12`, `"length": 571.5`, `"offset": 10`, `"max": 220`)
+  (field, _) = value.cut(':')
+  expect refusal(value, "{field}: 1000000000") == "accepted"
+  expect refusal(value, "{field}: 1000000000.01").contains("to 1000000000")
+}
