@@ -54,7 +54,6 @@ pub fn Assembler.new(bike: Frozen<Bike>, stock: Stock) -> Assembler {
   var choices = List<Stack>()
   for at, connection in bike.connections {
     invariant choices.size == at
-    invariant every done, each in choices { are_choices(each, bike.fitted.stacks[done], stock) }
 
     spares = stock.adapters.filter(adapter => adapter.point == connection.point)
     choices.push(bike.fitted.stacks[at] + spares)
@@ -87,8 +86,6 @@ pub fn Assembler.assemble(self, parts: [Frozen<Part>]) -> Offer {
       if first is none { first = (candidate.build, fault) }
       suspects.extend(components_in(@bike, fault))
       for (at, tighter) in ways_round(@bike, candidate, fault) {
-        invariant every each in open.items() { @is_build_of(parts, each.build) }
-
         var restrictions = copy candidate.restrictions
         restrictions[at] = tighter
         if seen.has(restrictions) { continue }

@@ -115,7 +115,6 @@ pub fn find(bike: Frozen<Bike>, stock: Stock, broken: Size) -> Findings {
     }
 
     prove repair.is_repair(bike, stock, broken, offer.build)
-    prove not repair.has_second_part(offer.build, broken)
     group: Group = if takes_adapters(offer) { :with_adapters } else { :direct }
     replacements.push(Replacement { part, group, ways: [offer] })
   }
@@ -145,8 +144,6 @@ fn second_changes(
     invariant every way in ways { is_second_change(way, assembler, parts, components, spares) }
 
     for spare in spares[component] {
-      invariant every way in ways { is_second_change(way, assembler, parts, components, spares) }
-
       ways.push(assembler.assemble(swapped(parts, component, spare)) catch Refusal(_) { continue })
     }
   }

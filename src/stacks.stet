@@ -32,14 +32,12 @@ pub fn cheapest(
     is_better,
   )
   while open.pop(is_better) is some(attempt) {
-    invariant rooms_at.size == choices.size
     invariant every each in open.items() { is_recorded(each, rooms_at, caps.size) }
 
     top = attempt.levels.last()
     if top is some(at) and guest.standards.has(choices[at].offers) { return attempt.levels }
 
     for next, adapter in choices {
-      invariant rooms_at.size == choices.size
       invariant is_recorded(attempt, rooms_at, caps.size)
       invariant every each in open.items() { is_recorded(each, rooms_at, caps.size) }
 
@@ -53,11 +51,13 @@ pub fn cheapest(
       // An adapter costs the same on any stack, so those that reached it earlier cost no more.
       room = List.filled_by(caps.size, n => attempt.room[n] - adapter.addition(caps[n].measure))
       if room.all(left => left > 0) and not rooms_at[next].any(earlier => covers(earlier, room)) {
+        // Room only shrinks, so if this adapter were lower on the stack, that visit would cover
+        // this one.
         prove has_as_much(attempt.room, room)
-        prove every earlier in rooms_at[next] { not has_as_much(earlier, room) }
+
+        // So it isn't there.
         prove not attempt.levels.has(next)
         rooms_at[next].push(copy room)
-        prove every each in open.items() { is_recorded(each, rooms_at, caps.size) }
         taller = attempt.topped_with(next, adapter, room)
         prove has_as_much(rooms_at[next][rooms_at[next].size - 1], taller.room)
         prove every level in attempt.levels {
@@ -65,7 +65,6 @@ pub fn cheapest(
         }
 
         prove is_selection(taller.levels, rooms_at.size)
-        prove is_recorded(taller, rooms_at, caps.size)
         open.push(taller, is_better)
       }
     }

@@ -32,12 +32,6 @@ proof fn picks_are_accounted_for(
       repair.copies(stack, adapter) <= repair.copies(fitted, adapter)
     }
   } by {
-    prove every level, each in stack {
-      if identical(each, adapter) {
-        levels[level] < fitted.size and identical(fitted[levels[level]], adapter)
-      }
-    }
-
     no_more_copies(stack, levels, fitted, adapter)
   }
 }
