@@ -59,8 +59,14 @@ data ConnectionEntry { point: Name, host: Name, guest: Name, adapters: List<Adap
 data LimitEntry { component: Name, limit: Flat<Limit> }
 
 // Reads a bike's file. Unknown fields are refused, as they are in the stock.
-pub fn Bike.read(source: [u8]) -> Bike {
-  file = json.decode_strict<BikeFile>(source)
+pub fn Bike.read(source: [u8]) -> Bike { Bike.of(json.decode_strict<BikeFile>(source)) }
+
+fn Bike.of(file: BikeFile) -> Bike {
+  // Nothing that the file states is dropped, or put down to another component.
+  claim if succeeds {
+    result.has_parts_of(file) and result.has_connections_of(file) and result.has_limits_of(file)
+  }
+
   components = file.components.keys()
   Bike {
     name: file.name,
@@ -74,6 +80,30 @@ pub fn Bike.read(source: [u8]) -> Bike {
       parts: file.components.map((_, part) => Frozen.of(part)),
       stacks: file.connections.map(entry => entry.adapters.map(adapter => Frozen.of(adapter))),
     },
+  }
+}
+
+spec fn Bike.has_parts_of(self, file: BikeFile) -> Bool {
+  @components.size == file.components.size and every at, entry in file.components.entry_list() {
+    @components[at] == entry.key and identical(@fitted.parts[at].value, entry.value)
+  }
+}
+
+spec fn Bike.has_connections_of(self, file: BikeFile) -> Bool {
+  @connections.size == file.connections.size and every at, entry in file.connections {
+    @connections[at].point == entry.point
+      and @components[@connections[at].host] == entry.host
+      and @components[@connections[at].guest] == entry.guest
+      and @fitted.stacks[at].size == entry.adapters.size
+      and every level, adapter in entry.adapters {
+        identical(@fitted.stacks[at][level].value, adapter)
+      }
+  }
+}
+
+spec fn Bike.has_limits_of(self, file: BikeFile) -> Bool {
+  @limits.size == file.limits.size and every at, entry in file.limits {
+    @components[@limits[at].component] == entry.component and @limits[at].limit == entry.limit.value
   }
 }
 

@@ -1,3 +1,5 @@
+import ./fixtures
+
 const small_bike = `
   {
     "name": "Hire bike 7",
@@ -27,6 +29,16 @@ test "a bike is read with its parts, adapters and limits" {
   expect bike.limits == [BikeLimit { component: 1, limit: Limit { measure: "diameter", max: 203 } }]
   expect bike.fitted.parts[1].name == "RT66" and bike.fitted.parts[1].shelf is none
   expect bike.fitted.stacks[0][0].name == "+20" and bike.fitted.stacks[0][0].shelf is none
+}
+
+test "every limit is kept, and a stack is read from the host's end" {
+  trail = Bike.read(fixtures.trail_file)
+  expect trail.limits.map(each => "{trail.components[each.component]} {each.limit.measure}")
+    == ["fork axle to crown", "front rotor diameter", "rear rotor diameter", "seatpost insertion"]
+
+  washer = `{ "name": "washer", "point": "brake", "fits": "PM 160", "offers": "PM 160" }`
+  bike = Bike.read(small_bike.replace(`"adapters": [`, `"adapters": [` + washer + ","))
+  expect bike.fitted.stacks[0].map(adapter => adapter.name) == ["washer", "+20"]
 }
 
 test "a connection or a limit has to name real components" {

@@ -1,3 +1,5 @@
+import ./fixtures
+
 const small_stock = `
   {
     "parts": [
@@ -27,6 +29,11 @@ test "parts and adapters are read with their shelves" {
   expect stock.parts[0].measures["length"] == 571.5
   expect stock.adapters[0].shelf == Shelf { bin: "A1", price: 12, quantity: 0 }
   expect stock.adapters[0].stacks_on == ["IS to PM"]
+}
+
+test "every entry of a longer file is kept" {
+  stock = Stock.read(fixtures.stock_file)
+  expect stock.parts.size == 29 and stock.adapters.size == 10
 }
 
 test "a name stands for one item" {
