@@ -27,6 +27,9 @@ pub type App {
   pub readonly printout: Text? = none,
 }
   claim @bike_at < @bikes.size
+  claim every method {
+    identical(@stock, old @stock) and identical(@bikes, old @bikes)
+  }
 
   // Whatever is on offer is for the bike and the component that the screen names.
   claim if @screen is :spares | :offer {

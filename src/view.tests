@@ -1,6 +1,9 @@
 // A Session runs the view with no terminal.
 import ./bike { Bike, Build }
-import ./fixtures { adapter, downhill_file, rotor, shelf, stock_file, trail_file, twin_brakes }
+import ./fixtures {
+  adapter, downhill_file, rotor, shelf, stock_file, trail_file, twin_brakes, wheel,
+}
+import ./parts { Part, Price }
 import ./reading
 import ./search
 import ./stock { Stock }
@@ -51,6 +54,10 @@ test "a bike that arrives beyond its limits is flagged" {
     .text()
     .contains("The fork's axle to crown is 581")
   expect not screen_after(["\r"]).contains("put this right")
+
+  both = App.new(Stock.read(stock_file), [Bike.read(trail_file), overforked])
+  expect frame_after(both, [down, "\r"]).text().contains("The fork's axle to crown is 581")
+  expect not frame_after(both, ["\r"]).text().contains("put this right")
 }
 
 // Opens the trail bike's component at this position, and then types the keys.
@@ -179,6 +186,26 @@ test "the spares are those for the bike that was opened, even after another's" {
     "220 mm 6-bolt rotor 59.00",
     "Add +17 mm brake adapter.",
   ]
+}
+
+test "a reason for ruling a spare out is in the words of the bike that was opened" {
+  app = App.new(Stock.read(stock_file), [twin_brakes(), Bike.read(downhill_file)])
+  expect content(frame_after(app, [down, "\r", down.repeat(front_rotor)[..], "\r", end]))
+    .join(" ")
+    .contains("At the brake mount, the fork has PM 203 and the front rotor has PM 180.")
+}
+
+test "Right goes to the next dearer way, and Left to the one before" {
+  wheels = List.filled_by(
+    3,
+    n => (
+      Part { ..wheel("boost", "centerlock"), name: "wheel {n}" },
+      shelf(Price.units((n + 1) * 10_000)),
+    ),
+  )
+  app = App.new(Stock.of(wheels + [(rotor(160, "centerlock"), shelf(20))], []), [twin_brakes()])
+  (key, total) = each((right, 220), (left, 320))
+  expect content(frame_after(app, [down, down, "\r", "\r", key]))[0] == "Total price {total}.00"
 }
 
 test "a spare that's ruled out can't be opened" {
