@@ -19,6 +19,8 @@
 5. The price is the price of exactly what I'm sent to fetch.
 6. A spare that fits is never missed, and I'm never sold an adapter or a second part that the
    replacement can do without.
+7. What I read, on the screen and on the slip, is the repair that I chose, for the bike that I
+   opened. All that it uses is on that slip or came with that bike.
 
 ## Other rules
 - A spare is listed once, in the first group that it can be in. A second part is only offered if no

@@ -71,13 +71,37 @@ just those where, by the files' data:
 - An adapter only sits on one that it names.
 - No more of anything is taken than is in stock.
 
-It's also proved that an offer's list of bins has just what the offer takes, never more than a bin
-holds, and adds up to its price.
+It's also proved, of all that's offered:
+- It's for the bike and the component that were opened, and comes from the stock that was loaded.
+- The broken part is replaced by a spare of its kind. So is one other part at most, and the rest are
+  the bike's own.
+- Each adapter is the stock's, or else the rider's, used once and on its own connection.
+- A direct fit takes just the spare, a fit with adapters takes adapters too and no second part, and
+  a fit that forces a change takes a second part.
+- Its list of bins has just what it takes, with the stock's own bins and prices and never more than
+  the stock holds, and adds up to its price.
+- There's a chain for just those connections that get a new part or different adapters. It has their
+  pieces in order, each joined to the last by a standard that both have.
 
-The search is only tested, against a model that tries every combination in small random workshops.
-That covers swapping the right parts on the right bike, missing no spare, choosing the right group
-and finding the lowest price. Reading the files, the wording, the screens and the printed slip are
-only tested too. Nothing checks that the files are true to the real parts.
+And of the search: it accounts for each spare of the right kind once, puts the lowest prices first,
+and finds as a direct fit any spare that fits with nothing else touched.
+
+The proofs start from the decoded JSON, and all of a bike's parts, connections and limits are proved
+to be kept from there. They end at the offers, their lists of bins and their chains, before those
+are put in words. They don't rule out a crash, or a search that never ends.
+
+These are only tested:
+- **The rest of the search,** against a model that tries every combination in small random
+  workshops. That covers missing no spare that needs other adapters or a second part, selling
+  neither if it isn't needed, finding the lowest price and leaving the rider's adapters alone.
+- **The screens and the printed slip,** including which spare and which way they show. In random
+  workshops, each way is opened by keys, and its price, work, bins, chains and slip are compared
+  with what the search found.
+- **Decoding the files,** passing on the stock's entries, the order of the bins and the reasons for
+  ruling a spare out, by examples.
+
+That nothing on a rider's bike has a bin or a price is checked as it's loaded. Nothing checks that
+the files are true to the real parts.
 
 A stock of 6,000 parts and 500 adapters is searched in under a second. The search is exact, so it
 could take far longer if tall stacks on several connections competed for the same adapters.

@@ -19,6 +19,7 @@ pub type Assembler {
   pub readonly bike: Frozen<Bike>,
   // For each connection, the adapters that are on it now, and then the stock's for its point.
   choices: List<Stack>,
+  // Where those came from, for claims to name.
   pub readonly stock: ProofOnly<Stock>,
 }
   claim @choices.size == @bike.connections.size

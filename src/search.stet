@@ -37,8 +37,6 @@ pub spec fn Replacement.is_for(self, bike: Frozen<Bike>, stock: Stock, broken: S
 // The refusal is from trying the part with no second change.
 pub data RuledOut { part: Frozen<Part>, refusal: Refusal }
 
-// Each spare of the broken part's kind is in one of the lists. Replacements start with the
-// cheapest.
 pub data Findings { replacements: List<Replacement>, ruled_out: List<RuledOut> }
 
 pub fn find(bike: Frozen<Bike>, stock: Stock, broken: Size) -> Findings {
