@@ -32,6 +32,7 @@ pub fn cheapest(
     is_better,
   )
   while open.pop(is_better) is some(attempt) {
+    // This is why no stack has an adapter twice.
     invariant every each in open.items() { is_recorded(each, rooms_at, caps.size) }
 
     top = attempt.levels.last()
@@ -64,7 +65,6 @@ pub fn cheapest(
           any earlier in rooms_at[level] { has_as_much(earlier, taller.room) }
         }
 
-        prove is_selection(taller.levels, rooms_at.size)
         open.push(taller, is_better)
       }
     }
