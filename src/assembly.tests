@@ -122,3 +122,12 @@ test "an adapter has to keep within the limits on two measures at once" {
   arrived = each(bike, with_stack(bike, brake, [too_tall]), with_stack(bike, brake, [too_wide]))
   expect adapters_for(arrived, large, adapters)[brake] == ["PM160 to PM180"]
 }
+
+test "adapters that are sold out aren't tried in every combination" {
+  plus_20 = adapter("brake", "PM160", "PM180")
+  sold_out = List.filled_by(10, n => (Adapter { ..plus_20, name: "{n}" }, shelf(5, quantity: 0)))
+  expect adapters_for(fixtures.with_brakes(7), rotor(180, "6-bolt"), sold_out) fails Refusal {
+    fault: :too_few("0"),
+    ..,
+  }
+}

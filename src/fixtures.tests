@@ -77,15 +77,18 @@ pub fn front_end() -> Bike {
   }
 }
 
-// The rotor is held by two brakes, so a larger one needs two adapters.
-pub fn twin_brakes() -> Bike {
+// The rotor is held by this many brakes, so a larger one needs as many adapters.
+pub fn with_brakes(count: Size) -> Bike {
   single = front_end()
+  connections = single.connections[..brake] + List.filled(count, single.connections[brake])
   Bike {
     ..single,
-    connections: single.connections + [single.connections[brake]],
-    fitted: Build { ..single.fitted, stacks: [[], [], [], []] },
+    connections,
+    fitted: Build { ..single.fitted, stacks: connections.map(_ => []) },
   }
 }
+
+pub fn twin_brakes() -> Bike { with_brakes(2) }
 
 // These two change the bike as it arrives, so they can't be given anything from stock.
 pub fn with_part(bike: Bike, component: Size, part: Part) -> Bike {
