@@ -1,3 +1,4 @@
+import random
 import ./bike { BikeLimit }
 import ./fixtures {
   adapter, brake, diameter_up_to, front_end, hub, rotor, shelf, the_fork, the_rotor, with_part,
@@ -130,4 +131,31 @@ test "adapters that are sold out aren't tried in every combination" {
     fault: :too_few("0"),
     ..,
   }
+}
+
+type Flaw = sold_out | too_weak | too_long
+
+// A flaw that rules an adapter out by itself does so whatever is on the other connections, so
+// there's nothing to try in combination. If that's tried anyway, this runs out of time.
+test "adapters that are no use change nothing, however many connections they fit" (seed: u64) {
+  var rng = random.new(seed)
+  count = rng.between(1, 9)
+  bike = fixtures.with_brakes(Size(count))
+  plus_20 = adapter("brake", "PM160", "PM180")
+  flaws = List.filled_by(Size(rng.between(1, 3)), _ => Flaw.all[rng.below(Flaw.all.size)])
+  useless = List.filled_by(12, n => {
+    named = Adapter { ..plus_20, name: "useless {n}" }
+    plenty = shelf(parts.Price.units(n), quantity: 99)
+    match flaws[rng.below(flaws.size)] {
+      :sold_out => (named, Shelf { ..plenty, quantity: 0 })
+      :too_weak => (Adapter { ..named, limits: [diameter_up_to(170)] }, plenty)
+      :too_long => (adding(40 - n, named), plenty)
+    }
+  })
+
+  large = rotor(180, "6-bolt")
+  good = (adding(rng.below(3), plus_20), shelf(50, quantity: 99))
+  expect adapters_for(bike, large, useless) fails Refusal { .. }
+  expect adapters_for(bike, large, useless + [good])[brake..]
+    == List.filled(Size(count), ["PM160 to PM180"])
 }
