@@ -8,7 +8,7 @@ part proofs/assembly
 
 import ./bike { Bike, Build, Stack }
 import ./offer { Cost, Offer }
-import ./parts { Adapter, Part, added_by }
+import ./parts { Adapter, Amount, Part, added_by }
 import ./repair
 import ./rules { Breach, Fault }
 import ./soundness
@@ -182,31 +182,61 @@ fn Assembler.best_stack(
 
 // Returns a connection and its new restrictions, for each way to avoid the fault. Every sound build
 // meets one of them, and there are none if the parts themselves cause the fault.
+//
+// Each way multiplies the work, so only as many adapters are blamed as it takes to cause the fault.
 fn ways_round(bike: Bike, candidate: Candidate, fault: Fault) -> List<(Size, Restrictions)> {
+  match fault {
+    :unmounted(_, _) | :mismatch(_) => []
+    :too_few(name) => ways_to_take_fewer(candidate, name)
+    :beyond_limit(breach) => {
+      ways = ways_to_add_less(bike, candidate, breach)
+      :adapter(at, level) = breach.stated_by else return ways
+      ways + [(at, candidate.without(at, level))]
+    }
+  }
+}
+
+// If a bin holds n, then one of any n + 1 uses has to go.
+fn ways_to_take_fewer(candidate: Candidate, name: Str) -> List<(Size, Restrictions)> {
   var ways = List<(Size, Restrictions)>()
   for at, stack in candidate.build.stacks {
-    restrictions = candidate.restrictions[at]
     for level, adapter in stack {
-      is_culprit = match fault {
-        :unmounted(_, _) | :mismatch(_) => false
-        :too_few(name) => adapter.name == name and adapter.shelf is not none
-        :beyond_limit(breach) => breach.stated_by == :adapter(at, level)
+      if adapter.name == name and adapter.shelf is some(shelf) and ways.size <= shelf.quantity {
+        ways.push((at, candidate.without(at, level)))
       }
-
-      if is_culprit {
-        ways.push((at, restrictions.with_ban(candidate.levels[at][level])))
-      }
-    }
-
-    :beyond_limit(breach) = fault else continue
-    added = added_by(stack, breach.limit.measure)
-    carries_it = bike.connections[at].guest == breach.component
-    if carries_it and added > 0 and is_met_without_adapters(candidate.build, breach) {
-      ways.push((at, restrictions.with_cap(Cap { measure: breach.limit.measure, below: added })))
     }
   }
 
   ways
+}
+
+// Takes the stacks that add most, until they break the limit. One of those has to add less.
+fn ways_to_add_less(
+  bike: Bike,
+  candidate: Candidate,
+  breach: Breach,
+) -> List<(Size, Restrictions)> {
+  measure = breach.limit.measure
+  var amount: Amount = candidate.build.parts[breach.component].measures.get(measure) else return []
+  var additions = List<(Size, Amount)>(), ways = List<(Size, Restrictions)>()
+  for at, connection in bike.connections {
+    if connection.guest == breach.component {
+      additions.push((at, added_by(candidate.build.stacks[at], measure)))
+    }
+  }
+
+  for (at, added) in additions.sorted_by(((_, each)) => -each) {
+    if not rules.allows(breach.limit, amount) { break }
+    ways.push((at, candidate.restrictions[at].with_cap(Cap { measure, below: added })))
+    amount += added
+  }
+
+  ways
+}
+
+// Returns the connection's restrictions, with a ban on the adapter that's now at this level.
+fn Candidate.without(self, at: Size, level: Size) -> Restrictions {
+  @restrictions[at].with_ban(@levels[at][level])
 }
 
 // Both lists are kept sorted, so that restrictions that were added in another order are seen again.
@@ -217,11 +247,6 @@ fn Restrictions.with_ban(self, choice: Size) -> Restrictions {
 fn Restrictions.with_cap(self, cap: Cap) -> Restrictions {
   caps = @caps.filter(looser => looser.measure != cap.measure) + [cap]
   Restrictions { ..self, caps: caps.sorted_by(each => each.measure[..]) }
-}
-
-fn is_met_without_adapters(build: Build, breach: Breach) -> Bool {
-  alone = build.parts[breach.component].measures.get(breach.limit.measure) else return false
-  rules.allows(breach.limit, alone)
 }
 
 fn components_in(bike: Bike, fault: Fault) -> List<Size> {

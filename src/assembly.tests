@@ -106,6 +106,24 @@ test "two connections can't share the last adapter" {
     == [["PM160 to PM180"], ["PM160 to PM180"]]
 }
 
+test "when it takes three connections to cause a fault, any one of them may give way" {
+  // Only the brake that's on the wheel can use the dear adapter.
+  odd_one = each(0..3)
+  var wheel = fixtures.wheel("boost", "6-bolt")
+  wheel.offers["brake"] = parts.Mount { standards: ["PM160", "IS"] }
+  triple = with_part(fixtures.with_brakes(3), fixtures.the_wheel, wheel)
+  var connections = copy triple.connections
+  connections[brake + odd_one].host = fixtures.the_wheel
+
+  plus_20 = adapter("brake", "PM160", "PM180")
+  only_two = each((plus_20, shelf(5, quantity: 2)), (adding(10, plus_20), shelf(5, quantity: 9)))
+  dear = (adapter("brake", "IS", "PM180"), shelf(50))
+  found = adapters_for(Bike { ..triple, connections }, rotor(180, "6-bolt"), [only_two, dear])
+  for at, names in found[brake..] {
+    expect names == [if at == odd_one { "IS to PM180" } else { "PM160 to PM180" }]
+  }
+}
+
 test "an adapter has to keep within the limits on two measures at once" {
   single = front_end()
   bike = Bike {
