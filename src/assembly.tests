@@ -65,6 +65,21 @@ test "a spacer stays on if an adapter of the same price leaves room for it" {
   expect adapters_for(bike, rotor(180, "6-bolt"), adapters) == [[], ["6-bolt to 6-bolt"], ["slim"]]
 }
 
+test "only as many spacers come off as have to" {
+  spacer = adding(10, adapter("hub", "6-bolt", "6-bolt", stacks_on: ["6-bolt to 6-bolt"]))
+  bike = with_stack(front_end(), hub, [spacer, spacer, spacer, spacer])
+  plus_20 = (adapter("brake", "PM160", "PM180"), shelf(12))
+  expect adapters_for(bike, rotor(180, "6-bolt"), [plus_20])[hub].size == 2
+}
+
+test "a washer stays under the rider's adapter when another goes on top" {
+  washer = Adapter { ..adapter("brake", "PM160", "PM160"), name: "washer" }
+  bike = with_stack(front_end(), brake, [washer, adapter("brake", "PM160", "PM180", ["washer"])])
+  plus_23 = (adapter("brake", "PM180", "PM203", stacks_on: ["PM160 to PM180"]), shelf(12))
+  expect adapters_for(bike, rotor(203, "6-bolt"), [plus_23])[brake]
+    == ["washer", "PM160 to PM180", "PM180 to PM203"]
+}
+
 test "a dearer adapter stands in for one that's sold out, too weak or too long" {
   plain = adapter("brake", "PM160", "PM180")
   cheap = each(
