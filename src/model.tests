@@ -150,3 +150,24 @@ pub fn disturbs_for_nothing(bike: Bike, build: Build) -> Bool {
 
   false
 }
+
+// Says whether one of the rider's adapters, or a run of them, is off and could go back on.
+pub fn takes_off_for_nothing(bike: Bike, build: Build) -> Bool {
+  for at, fitted in bike.fitted.stacks {
+    stack = build.stacks[at]
+    for start in 0..fitted.size {
+      for end in start + 1..=fitted.size {
+        for place in 0..=stack.size {
+          var fuller = copy build
+          fuller.stacks[at] = stack[..place] + fitted[start..end] + stack[place..]
+          has_enough = fitted.all(
+            own => fuller.stacks[at].count(each => each == own) <= fitted.count(each => each == own)
+          )
+          if has_enough and is_sound(bike, fuller) { return true }
+        }
+      }
+    }
+  }
+
+  false
+}

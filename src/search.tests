@@ -131,6 +131,7 @@ fn compare_with_model(shape: Shape, seed: u64, edit met: Map<Text, Int>) {
       for way in found.ways {
         expect model.is_sound(bike, way.build) and way.build.parts[broken].name == spare.name
         expect not model.disturbs_for_nothing(bike, way.build)
+        expect not model.takes_off_for_nothing(bike, way.build)
         if way.build.stacks.any(stack => stack.size > 1) { met.increment("stacked") }
       }
     }
