@@ -35,9 +35,10 @@
 - Stacking goes one way: that B may sit on A doesn't let A sit on B. In a taller stack, each adapter
   only has to name the one below it.
 - The rider's own adapters are free, and stay on their own connection or come off. Keeping or
-  removing one is still a direct fit. They stay as they are unless the rest of the repair wouldn't
-  be sound with them, and one that's meant for another point always comes off. For one to be
-  replaced as the broken part, describe it as a component.
+  removing one is still a direct fit. Each stays on unless the rest of the repair wouldn't be sound
+  with it, and one that's meant for another point always comes off. If there's only room for some,
+  those nearest the host stay. For one to be replaced as the broken part, describe it as a
+  component.
 - Parts that come off the bike aren't reused, and earn no credit.
 - A bike that's unsound as described still loads, and its first fault is shown above its components.
 - Names, kinds, points, standards and measures are compared exactly, including their case. Each name

@@ -4,6 +4,7 @@
 // last of an adapter, or together add too much to a measure. More adapters never cure such a fault,
 // so a sound build has to go without one that caused it, or add less on one of the connections. The
 // search tries each such restriction, and always carries on with the cheapest build that it has.
+// Those stacks are as short as they can be, so last it puts back what it can of the rider's.
 part proofs/assembly
 
 import ./bike { Bike, Build, Stack }
@@ -81,9 +82,11 @@ pub fn Assembler.assemble(self, parts: [Frozen<Part>]) -> Offer {
       open.size == 1 and identical(open.items()[0].build.stacks, @bike.fitted.stacks)
     }
 
-    invariant every each in open.items() { @is_build_of(parts, each.build) }
+    invariant every each in open.items() {
+      @is_build_of(parts, each.build) and @are_selections(each.levels)
+    }
 
-    return Offer.check(@bike, candidate.build) catch fault {
+    offer = Offer.check(@bike, candidate.build) catch fault {
       if first is none { first = (candidate.build, fault) }
       suspects.extend(components_in(@bike, fault))
       for (at, tighter) in ways_round(@bike, candidate, fault) {
@@ -96,6 +99,8 @@ pub fn Assembler.assemble(self, parts: [Frozen<Part>]) -> Offer {
 
       continue
     }
+
+    return @put_back(parts, offer, candidate.levels)
   }
 
   (build, fault) = first else panic("the first candidate had a fault")
@@ -107,6 +112,37 @@ pub spec fn Assembler.is_build_of(self, parts: [Frozen<Part>], build: Build) -> 
     and repair.adapters_are_accounted_for(@bike, @stock, build.stacks)
 }
 
+spec fn Assembler.are_selections(self, levels: [List<Size>]) -> Bool {
+  levels.size == @choices.size
+    and every at, each in levels { stacks.is_selection(each, @choices[at].size) }
+}
+
+// Puts the rider's adapters back on, for as long as the build stays sound. They're free, so its
+// cost stays the same. `levels` says which choice each of the offer's adapters is.
+fn Assembler.put_back(
+  self,
+  parts: [Frozen<Part>],
+  take offer: Offer,
+  levels: [List<Size>],
+) -> Offer {
+  proved require identical(offer.bike, @bike) and @is_build_of(parts, offer.build)
+  proved require @are_selections(levels)
+  claim identical(result.bike, @bike) and @is_build_of(parts, result.build)
+  claim if identical((old offer).build.stacks, @bike.fitted.stacks) { identical(result, old offer) }
+
+  if offer.build.stacks == @bike.fitted.stacks { return offer }
+  for at, fitted in @bike.fitted.stacks {
+    for stack in stacks.refilled(levels[at], fitted.size) {
+      var fuller = copy levels
+      fuller[at] = stack
+      sound = Offer.check(@bike, @build(parts, fuller)) catch _ { continue }
+      return @put_back(parts, sound, fuller)
+    }
+  }
+
+  offer
+}
+
 // Of two builds that cost the same, the better one leaves more connections alone.
 fn is_better(a: Candidate, b: Candidate) -> Bool { (a.cost, a.disturbed) < (b.cost, b.disturbed) }
 
@@ -115,7 +151,7 @@ fn Assembler.candidate(
   parts: [Frozen<Part>],
   take restrictions: List<Restrictions>,
 ) -> Candidate {
-  claim @is_build_of(parts, result.build)
+  claim @is_build_of(parts, result.build) and @are_selections(result.levels)
   claim if repair.needs_nothing_else(@bike, parts)
       and every each in restrictions { each.is_empty() } {
     identical(result.build.stacks, @bike.fitted.stacks)
@@ -123,6 +159,20 @@ fn Assembler.candidate(
 
   // A connection that nothing joins is left bare, for the rules to report.
   levels = List.filled_by(@choices.size, at => @best_stack(parts, at, restrictions[at]) else [])
+  build = @build(parts, levels)
+  var disturbed = 0
+  for at, stack in build.stacks {
+    if stack != @bike.fitted.stacks[at] { disturbed += 1 }
+  }
+
+  Candidate { restrictions, levels, build, cost: Cost.of(build), disturbed }
+}
+
+fn Assembler.build(self, parts: [Frozen<Part>], levels: [List<Size>]) -> Build {
+  proved require @are_selections(levels)
+  claim @is_build_of(parts, result)
+  claim every at, stack in result.stacks { is_picked(stack, levels[at], @choices[at]) }
+
   build = Build {
     parts: copy parts,
     stacks: List.filled_by(levels.size, at => levels[at].map(choice => @choices[at][choice])),
@@ -134,12 +184,7 @@ fn Assembler.candidate(
     picks_are_accounted_for(stack, levels[at], @choices[at], @bike.fitted.stacks[at], @stock)
   }
 
-  var disturbed = 0
-  for at, stack in build.stacks {
-    if stack != @bike.fitted.stacks[at] { disturbed += 1 }
-  }
-
-  Candidate { restrictions, levels, build, cost: Cost.of(build), disturbed }
+  build
 }
 
 // A connection that still works is left as it is, spacers and all.

@@ -80,6 +80,27 @@ test "a washer stays under the rider's adapter when another goes on top" {
     == ["washer", "PM160 to PM180", "PM180 to PM203"]
 }
 
+test "washers that only stack as a pair both stay" {
+  washer = adapter("brake", "PM180", "PM180")
+  bike = with_stack(front_end(), brake, [
+    adapter("brake", "PM160", "PM180"),
+    Adapter { ..washer, name: "cup", stacks_on: ["PM160 to PM180"] },
+    Adapter { ..washer, name: "cone", stacks_on: ["cup"] },
+  ])
+  plus_23 = (adapter("brake", "PM180", "PM203", ["PM160 to PM180", "cone"]), shelf(12))
+  expect adapters_for(bike, rotor(203, "6-bolt"), [plus_23])[brake]
+    == ["PM160 to PM180", "cup", "cone", "PM180 to PM203"]
+}
+
+test "the spacers that stay keep their order, even in a tall stack" {
+  names: List<Text> = List.filled_by(20, n => "{n}")
+  spacer = adapter("hub", "6-bolt", "6-bolt", stacks_on: names)
+  spacers = names.map(name => adding(if name == "7" { 24 } else { 1 }, Adapter { ..spacer, name }))
+  bike = with_stack(front_end(), hub, spacers)
+  plus_20 = (adapter("brake", "PM160", "PM180"), shelf(12))
+  expect adapters_for(bike, rotor(180, "6-bolt"), [plus_20])[hub] == names[..7] + names[8..]
+}
+
 test "a dearer adapter stands in for one that's sold out, too weak or too long" {
   plain = adapter("brake", "PM160", "PM180")
   cheap = each(

@@ -1,4 +1,4 @@
-// Finds the cheapest stack of adapters between two mounts.
+// Finds the cheapest stack of adapters between two mounts, and ways to keep the rider's on it.
 import ./parts { Adapter, Amount, Money, Mount }
 import ./rules
 
@@ -71,6 +71,44 @@ pub fn cheapest(
   }
 
   none
+}
+
+// The first `own` choices are the rider's. Lists each way to put one that's off into this stack, or
+// a run of them, since some only stack together. It doesn't ask whether they fit.
+pub fn refilled(levels: [Size], own: Size) -> List<List<Size>> {
+  claim every size: Int {
+    if own <= size and is_selection(levels, size) {
+      every each in result { is_selection(each, size) }
+    }
+  }
+
+  off = missing(levels, own)
+  var ways = List<List<Size>>()
+  for start, first in off {
+    // Start just above the rider's adapters that were below it, to keep their order if possible.
+    home = levels.find_last_where(level => level < first).map(below => below + 1) else 0
+    for end in reverse start..off.size {
+      for step in 0..levels.size + 1 {
+        place = (home + step) % (levels.size + 1)
+        ways.push(levels[..place] + off[start..=end] + levels[place..])
+      }
+    }
+  }
+
+  ways
+}
+
+fn missing(levels: [Size], own: Size) -> List<Size> {
+  claim is_selection(result, own) and every choice in result { not levels.has(choice) }
+
+  var off = List<Size>()
+  for choice in 0..own {
+    invariant is_selection(off, choice)
+
+    if not levels.has(choice) { off.push(choice) }
+  }
+
+  off
 }
 
 // Says whether these are positions in a list of this size, with none of them twice.
