@@ -93,3 +93,12 @@ test "a part's own limit is put down to that part, and a shortage names the item
     == "The rotor's diameter is 160, and the fork allows no less than 180."
   expect fault(bike, bike.fitted, :too_few("shim")) == "Not enough in stock: shim."
 }
+
+test "the work says so if the rider's adapters have to change places" {
+  plus_20 = adapter("brake", "PM160", "PM180")
+  plus_23 = adapter("brake", "PM180", "PM203", ["PM160 to PM180"])
+  before = with_stack(front_end(), brake, [plus_23, plus_20])
+  new_rotor = refitted(before.fitted, the_rotor, spare(rotor(203, "6-bolt")))
+  offer = Offer.check(Frozen.of(before), restacked(new_rotor, brake, [plus_20, plus_23]))
+  expect other_work(offer, the_rotor) == ["Change the order of the adapters at the brake."]
+}
