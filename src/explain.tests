@@ -1,8 +1,10 @@
+import random
 import ./fixtures {
   adapter, brake, diameter_up_to, fork, front_end, refitted, restacked, rotor, shelf, the_fork,
   the_rotor, the_wheel, wheel, with_part, with_stack,
 }
 import ./parts { Adapter, Part }
+import ./reading
 
 fn spare(part: Part) -> Part { Part { ..part, shelf: shelf(1) } }
 
@@ -101,4 +103,20 @@ test "the work says so if the rider's adapters have to change places" {
   new_rotor = refitted(before.fitted, the_rotor, spare(rotor(203, "6-bolt")))
   offer = Offer.check(Frozen.of(before), restacked(new_rotor, brake, [plus_20, plus_23]))
   expect other_work(offer, the_rotor) == ["Change the order of the adapters at the brake."]
+}
+
+test "the work has every step from one stack to another, and no more" (seed: u64) {
+  var rng = random.new(seed)
+  names: List<Text> = ["a", "b", "c"]
+  washers = names.map(name => Adapter { ..adapter("brake", "PM160", "PM160", names), name })
+  own = List.filled_by(Size(rng.below(6)), _ => washers[rng.below(3)])
+  bought = Adapter { ..washers[rng.below(3)], shelf: shelf(1) }
+  var stack = (own + [bought]).filter(_ => rng.chance(0.7))
+  if rng.chance(0.5) { rng.shuffle(edit stack) }
+
+  before = with_stack(front_end(), brake, own)
+  new_rotor = refitted(before.fitted, the_rotor, spare(rotor(160, "6-bolt")))
+  after = restacked(new_rotor, brake, stack)
+  work = other_work(Offer.check(Frozen.of(before), after), the_rotor) + ["Fit 160 6-bolt rotor."]
+  expect work.sorted() == reading.work(before, after, the_rotor).sorted()
 }

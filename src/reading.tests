@@ -1,6 +1,6 @@
 // What a mechanic should read about a build, worked out from the build alone. Like the model, this
 // mustn't call the program's own lists or wording.
-import ./bike { Bike, Build }
+import ./bike { Bike, Build, Stack }
 import ./model
 import ./parts { Money }
 
@@ -42,9 +42,23 @@ pub fn work(bike: Bike, build: Build, broken: Size) -> List<Text> {
     for adapter in after {
       if not before.has(adapter) { sentences.push("Add {adapter.name}.") }
     }
+
+    if not can_be_left(after.filter(adapter => before.has(adapter)), before) {
+      sentences.push("Change the order of the adapters at the {bike.connections[at].point}.")
+    }
   }
 
   sentences
+}
+
+// Says whether taking some adapters off this stack can leave just those that are wanted.
+fn can_be_left(wanted: Stack, stack: Stack) -> Bool {
+  if stack.size <= wanted.size { return stack == wanted }
+  for level in 0..stack.size {
+    if can_be_left(wanted, stack[..level] + stack[level + 1..]) { return true }
+  }
+
+  false
 }
 
 // Returns the lines that draw each connection that isn't as it arrived.
