@@ -1,5 +1,5 @@
 // Puts offers and faults in a mechanic's words.
-import ./bike { Bike, Build, Connection }
+import ./bike { Bike, Build, Connection, Stack }
 import ./offer { Offer }
 import ./parts { Amount, Limit, Mount, Shelf }
 import ./rules { Breach, Fault }
@@ -124,10 +124,26 @@ pub fn other_work(offer: Offer, broken: Size) -> List<Text> {
       }
     }
 
-    work += unused.map(adapter => "Take off {adapter.name}.") + added
+    work += unused.map(adapter => "Take off {adapter.name}.")
+    if not keeps_order(offer.bike.fitted.stacks[at], stack) {
+      work.push("Change the order of the adapters at the {offer.bike.connections[at].point}.")
+    }
+
+    work += added
   }
 
   work
+}
+
+// Says whether those of the rider's adapters that stay are in the order that they arrived in.
+fn keeps_order(fitted: Stack, stack: Stack) -> Bool {
+  kept = stack.filter(adapter => adapter.shelf is none)
+  var found = 0
+  for adapter in fitted {
+    if found < kept.size and kept[found] == adapter { found += 1 }
+  }
+
+  found == kept.size
 }
 
 pub fn fault(bike: Bike, build: Build, found: Fault) -> Text {
