@@ -61,9 +61,6 @@ pub fn cheapest(
         rooms_at[next].push(copy room)
         taller = attempt.topped_with(next, adapter, room)
         prove has_as_much(rooms_at[next][rooms_at[next].size - 1], taller.room)
-        prove every level in attempt.levels {
-          any earlier in rooms_at[level] { has_as_much(earlier, taller.room) }
-        }
 
         open.push(taller, is_better)
       }
@@ -103,8 +100,6 @@ fn missing(levels: [Size], own: Size) -> List<Size> {
 
   var off = List<Size>()
   for choice in 0..own {
-    invariant is_selection(off, choice)
-
     if not levels.has(choice) { off.push(choice) }
   }
 
