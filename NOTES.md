@@ -1,14 +1,26 @@
 # Notes
 
 ## Open questions
+- **Should an adapter be refused if it `adds` to a measure that no part has?** It's accepted, since
+  a stock may serve bikes that aren't loaded. But it's the one misspelled name that lets a part past
+  a limit: with "Axle To Crown" on the samples' crown race, a 574 mm fork is offered for a bike
+  that allows 571.
 - **Should a fault elsewhere on the bike hold up a repair?** The spec says that every connection in
   a combination matches and the bike's limits hold, so the whole bike is judged. If a rider arrives
-  with a broken chain and an oversized rotor, every chain forces a change of rotor.
+  with a broken chain and an oversized rotor, every chain forces a change of rotor. With two such
+  faults, no chain is offered at all.
 - **Is one forced change enough?** The spec speaks of "a second part changed", so a replacement that
   would need a third isn't offered.
 - **Does "prints the bins" mean paper?** Opening a replacement shows its bins. `p` also writes them
   to standard output, which can be piped to a printer.
 - **Should a repair take parts out of stock?** The spec doesn't say so, and no file is ever changed.
+- **Should a spare that's sold out always say so?** Its reason is the first fault of the cheapest
+  attempt, even one that could be got round. The samples' 203 mm Center Lock rotor blames the
+  wheel, though it would be offered with another wheel if there were any in stock.
+- **May a rider's spacer come off just to make a repair cheaper?** It does, since the lowest price
+  wins, and the work says to take it off. The alternative is to sell a dearer adapter and keep it.
+- **Does a long search need to be stoppable?** No key is read until it ends, not even Ctrl-C.
+  README.md says which stocks are slow.
 
 ## Rules that must always hold
 1. Whatever I'm offered bolts together: every connection matches, and no part is left with nothing
@@ -37,8 +49,8 @@
 - The rider's own adapters are free, and stay on their own connection or come off. Keeping or
   removing one is still a direct fit. Each stays on unless the rest of the repair wouldn't be sound
   with it, and one that's meant for another point always comes off. If there's only room for some,
-  those nearest the host stay. For one to be replaced as the broken part, describe it as a
-  component.
+  those nearest the host stay. If they have to change places, the work says so. For one to be
+  replaced as the broken part, describe it as a component.
 - Parts that come off the bike aren't reused, and earn no credit.
 - A bike that's unsound as described still loads, and its first fault is shown above its components.
 - Names, kinds, points, standards and measures are compared exactly, including their case. Each name

@@ -101,7 +101,9 @@ These are only tested:
   ruling a spare out, by examples.
 
 That nothing on a rider's bike has a bin or a price is checked as it's loaded. Nothing checks that
-the files are true to the real parts.
+the files are true to the real parts, or that a measure in `adds` is spelled as the limit spells it.
+If it isn't, the addition doesn't count toward that limit.
 
-A stock of 6,000 parts and 500 adapters is searched in under a second. The search is exact, so it
-could take far longer if tall stacks on several connections competed for the same adapters.
+The samples' stock, repeated to 2,000 parts and 200 adapters, is searched in under a second, and to
+6,000 and 500 in up to 7 seconds. The search is exact, so it can take far longer if many connections
+compete for the last of the same adapters: with eight of them, each spare can take a second.
