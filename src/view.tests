@@ -337,3 +337,103 @@ test "the same holds in fixed workshops, which have the rarer kinds of offer" {
 
   expect met.size == 3 and met.all((_, count) => count >= 5)
 }
+
+const trail_fork = 1
+const seatpost = 9
+
+// Returns a sample file with one piece of it changed.
+fn edited(file: [u8], from: Str, to: Str) -> List<u8> {
+  require file.contains(from)
+
+  file.replace(from, to)
+}
+
+fn counter_with(stock: [u8], bike: [u8]) -> Counter {
+  Counter { app: App.new(Stock.read(stock), [Bike.read(bike)]), session: ui.Session.new((160, 50)) }
+}
+
+// Returns the component's list of spares, from its first heading on.
+fn spares_for(component: Size, stock: [u8] = stock_file, bike: [u8] = trail_file) -> List<Text> {
+  var counter = counter_with(stock, bike)
+  copy counter.press("{down.repeat(component)}\r")[1..]
+}
+
+fn with_misspelled_race(amount: Int) -> List<u8> {
+  edited(stock_file, `"adds": {"axle to crown": 3}`, `"adds": {"Axle To Crown": ` + "{amount}}")
+}
+
+// The trail bike, with these adapters of the rider's on its steerer.
+fn with_steerer_adapters(adapters: Str) -> List<u8> {
+  edited(trail_file, `"guest": "fork"`, `"guest": "fork", "adapters": ` + "[{adapters}]")
+}
+
+test "an adapter with a misspelled measure carries no fork, even if it adds nothing" {
+  expect spares_for(trail_fork, with_misspelled_race(each(3, 0))) == [
+    "Direct fits (1)",
+    "Trail fork, 150 mm 549.00",
+    "Take off +20 mm brake adapter.",
+    "Fits with adapters (0)",
+    "Fits that force another change (0)",
+    "Ruled out (2)",
+    "Trail fork, 140 mm, straight steerer",
+    "The fork's Axle To Crown isn't stated, and Reducer crown race adds to it.",
+    "Enduro fork, 160 mm, straight steerer",
+    "The fork's Axle To Crown isn't stated, and Reducer crown race adds to it.",
+  ]
+}
+
+test "a dearer adapter stands in for one with a misspelled measure" {
+  steel = `{"name": "Steel crown race", "point": "steerer", "bin": "A11", "price": 20.00, `
+    + `"quantity": 2, "fits": "tapered", "offers": "straight", "adds": {"axle to crown": 3}},`
+  stock = edited(with_misspelled_race(3), `"adapters": [`, `"adapters": [` + steel)
+  expect spares_for(trail_fork, stock)[3..9] == [
+    "Fits with adapters (1)",
+    "Trail fork, 140 mm, straight steerer 349.00",
+    "Add Steel crown race.",
+    "Fits that force another change (0)",
+    "Ruled out (1)",
+    "Enduro fork, 160 mm, straight steerer",
+  ]
+}
+
+test "a rider's adapter with a misspelled measure is flagged, and comes off in any repair" {
+  old_race = `{"name": "Old crown race", "point": "steerer", "fits": "tapered", `
+    + `"offers": "straight", "adds": {"Axle To Crown": 3}}`
+  bike = edited(
+    with_steerer_adapters(old_race),
+    `"fits": {"steerer": {"standards": ["tapered"]}}`,
+    `"fits": {"steerer": {"standards": ["straight"]}}`,
+  )
+
+  var counter = counter_with(stock_file, bike)
+  expect counter.press("")[0]
+    == "Any repair also has to put this right. "
+      + "The fork's Axle To Crown isn't stated, and Old crown race adds to it."
+  expect spares_for(trail_fork, bike: bike)[..9] == [
+    "Direct fits (1)",
+    "Trail fork, 150 mm 549.00",
+    "Take off Old crown race. Take off +20 mm brake adapter.",
+    "Fits with adapters (1)",
+    "Trail fork, 140 mm, straight steerer 344.00",
+    "Take off Old crown race. Add Reducer crown race.",
+    "Fits that force another change (0)",
+    "Ruled out (1)",
+    "Enduro fork, 160 mm, straight steerer",
+  ]
+  expect spares_for(seatpost, bike: bike).has("Take off Old crown race. Add Reducer crown race.")
+}
+
+test "a second part has to state what its adapter adds to, even if nothing limits that" {
+  stock = edited(stock_file, `"offers": "15x100"`, `"offers": "15x100", "adds": {"width": 10}`)
+  var counter = counter_with(stock, trail_file)
+  expect counter.press("{down.repeat(front_rotor)}\r")[6..9] == [
+    "Fits that force another change (1)",
+    "180 mm Center Lock rotor 190.50",
+    "Change the front wheel to Front wheel, 15x110, Center Lock.",
+  ]
+
+  // There's no line about other ways.
+  expect counter.press("{down}{down}\r")[..2]
+    == ["Total price 190.50", "Fit 180 mm Center Lock rotor."]
+  expect spares_for(seatpost, stock) == spares_for(seatpost)
+}
