@@ -8,10 +8,12 @@ fn is_chain(bike: Bike, parts: [Frozen<Part>], at: Size, stack: Stack) -> Bool {
   connection = bike.connections[at]
   host = parts[connection.host].offers.get(connection.point) else return false
   guest = parts[connection.guest].fits.get(connection.point) else return false
+  stated = parts[connection.guest].measures.keys()
   var exposed = copy host.standards
   for level, adapter in stack {
     if adapter.point != connection.point or not exposed.has(adapter.fits) { return false }
     if level > 0 and not adapter.stacks_on.has(stack[level - 1].name) { return false }
+    if not adapter.adds.keys().all(measure => stated.has(measure)) { return false }
     exposed = [adapter.offers]
   }
 

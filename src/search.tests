@@ -151,6 +151,26 @@ test "the same holds in a thousand fixed workshops of each shape, which have eve
   expect met.size == 5 and met.all((_, count) => count >= 100)
 }
 
+// This doesn't ask how a slip is dealt with, only that the rider comes to no harm by it.
+test "whatever is misspelled in adds, each offer is sound by what was meant" (seed: u64) {
+  (bike, stock) = worlds.workshop(each(:branching, :tight), seed)
+  (typed_bike, typed_stock) = worlds.with_slips(bike, stock, seed, parts_too: false)
+  for broken in 0..bike.components.size {
+    for found in find(Frozen.of(typed_bike), typed_stock, broken).replacements {
+      for way in found.ways {
+        var meant = copy way.build
+        for at, stack in way.build.stacks {
+          typed = typed_bike.fitted.stacks[at] + typed_stock.adapters
+          correct = bike.fitted.stacks[at] + stock.adapters
+          meant.stacks[at] = stack.map(each => correct[typed.find(each) else panic("it's unknown")])
+        }
+
+        expect model.is_sound(bike, meant)
+      }
+    }
+  }
+}
+
 test "the sample bikes are sound, and so is all that they're offered" {
   bike = Bike.read(each(fixtures.trail_file, fixtures.downhill_file))
   stock = Stock.read(fixtures.stock_file)

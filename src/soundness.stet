@@ -10,6 +10,7 @@ pub spec fn is_sound(bike: Bike, build: Build) -> Bool {
     and connections_match(bike, build)
     and limits_hold(bike, build)
     and is_in_stock(build)
+    and additions_are_stated(bike, build)
 }
 
 pub spec fn parts_are_mounted(bike: Bike, build: Build) -> Bool {
@@ -85,6 +86,15 @@ pub spec fn added_under(bike: Bike, build: Build, component: Int, measure: Str) 
 
 pub spec fn added_by_stack(stack: [Frozen<Adapter>], measure: Str) -> Int {
   stack.sum(adapter => if adapter.adds.get(measure) is some(amount) { amount.units } else { 0 })
+}
+
+// Each part states every measure that an adapter under it adds to, so no addition goes uncounted.
+pub spec fn additions_are_stated(bike: Bike, build: Build) -> Bool {
+  every at, connection in bike.connections {
+    every adapter in build.stacks[at] {
+      every measure, _ in adapter.adds { build.parts[connection.guest].measures.has(measure) }
+    }
+  }
 }
 
 pub spec fn is_in_stock(build: Build) -> Bool {

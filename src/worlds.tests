@@ -8,14 +8,51 @@ const standards = ["a", "b", "c"]
 const measures = ["size", "width"]
 const adapter_count = 7
 
-pub type Shape = branching | tight
+pub type Shape = branching | tight | mistyped
 
 pub fn workshop(shape: Shape, seed: u64) -> (Bike, Stock) {
   match shape {
     :branching => branching_workshop(seed)
     :tight => tight_workshop(seed)
+    :mistyped => {
+      (bike, stock) = tight_workshop(seed)
+      with_slips(bike, stock, seed, parts_too: true)
+    }
   }
 }
+
+// Returns the workshop as a careless typist would enter it. Some adapters, the stock's and the
+// rider's, add to a measure in capitals. With `parts_too`, some parts state one in capitals as well.
+pub fn with_slips(bike: Bike, stock: Stock, seed: u64, parts_too: Bool) -> (Bike, Stock) {
+  var rng = random.new(~seed)
+  chance = if parts_too { 0.3 } else { 0.0 }
+  fitted = Build {
+    parts: bike.fitted.parts.map(each => Frozen.of(with_capitals(edit rng, each, chance))),
+    stacks: bike.fitted.stacks.map(stack => stack.map(each => Frozen.of(mistyped(edit rng, each)))),
+  }
+
+  spares = stock.parts.map(each => (with_capitals(edit rng, each, chance), shelved(each.shelf)))
+  adapters = stock.adapters.map(each => (mistyped(edit rng, each), shelved(each.shelf)))
+  (Bike { ..bike, fitted }, Stock.of(spares, adapters))
+}
+
+fn mistyped(edit rng: Rng, correct: Adapter) -> Adapter {
+  adds = correct.adds.map((measure, amount) => {
+    (if rng.chance(0.15) { measure.upper_ascii() } else { measure }, amount)
+  })
+
+  Adapter { ..correct, adds: Map.of_pairs(adds) }
+}
+
+fn with_capitals(edit rng: Rng, take made: Part, chance: F64) -> Part {
+  for measure in measures {
+    if rng.chance(chance) { made.measures[measure.upper_ascii()] = 0 }
+  }
+
+  made
+}
+
+fn shelved(found: Shelf?) -> Shelf { found else panic("all that's in stock has a shelf") }
 
 // A frame holds two arms by the same kind of point, and the first arm holds a tip.
 fn branching_workshop(seed: u64) -> (Bike, Stock) {
