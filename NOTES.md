@@ -1,10 +1,6 @@
 # Notes
 
 ## Open questions
-- **Should an adapter be refused if it `adds` to a measure that no part has?** It's accepted, since
-  a stock may serve bikes that aren't loaded. But it's the one misspelled name that lets a part past
-  a limit: with "Axle To Crown" on the samples' crown race, a 574 mm fork is offered for a bike
-  that allows 571.
 - **Should a fault elsewhere on the bike hold up a repair?** The spec says that every connection in
   a combination matches and the bike's limits hold, so the whole bike is judged. If a rider arrives
   with a broken chain and an oversized rotor, every chain forces a change of rotor. With two such
@@ -29,10 +25,11 @@
 3. An adapter sits on another only where the data says that it may.
 4. I'm never sent to a bin for more than it holds.
 5. The price is the price of exactly what I'm sent to fetch.
-6. A spare that fits is never missed, and I'm never sold an adapter or a second part that the
-   replacement can do without.
+6. A spare that fits is never missed, and is offered at its lowest price. I'm never sold an adapter
+   or a second part that the replacement can do without.
 7. What I read, on the screen and on the slip, is the repair that I chose, for the bike that I
    opened. All that it uses is on that slip or came with that bike.
+8. An adapter never carries a part that doesn't state a measure that the adapter adds to.
 
 ## Other rules
 - A spare is listed once, in the first group that it can be in. A second part is only offered if no
@@ -42,6 +39,8 @@
 - Spares that can't be used, or are sold out, are listed last and can't be opened. The reason shown
   is the first fault of the cheapest attempt, so there may be others.
 - A spare that doesn't state a measure that's limited is ruled out.
+- That an adapter adds to a measure that its part doesn't state is only the fault that's shown if
+  the attempt, or the bike as it arrived, has no other.
 - A limit has to hold with and without what adapters add, so a spacer can't make up a minimum.
 - A point's limits don't apply while nothing is connected to it.
 - Stacking goes one way: that B may sit on A doesn't let A sit on B. In a taller stack, each adapter

@@ -61,6 +61,15 @@ And a bike, on which that rotor fits with the adapter, for 40.00:
   that it carries, and say what it `adds` to that part's measures, as in `{ "axle to crown": 3 }`.
 - **A limit** has a `measure`, and a `min`, a `max` or both. The bike's own stay when parts change.
 
+An adapter can only carry a part that states every measure that the adapter `adds` to, spelled
+exactly so. That holds even if the amount is 0 or nothing limits the measure, for every adapter in a
+stack, the stock's or the rider's, and for every part, new or staying. So a misspelled measure
+doesn't stop the file from loading, but other adapters and second parts are tried in that adapter's
+place. A slip that names another measure that the part does state can't be detected, and the
+addition then counts toward that one.
+
+A `stacks_on` name that matches nothing is accepted, and permits nothing.
+
 ## What's proved, and what isn't
 
 Each combination goes through one check before it can be offered. It's proved that the check passes
@@ -68,6 +77,7 @@ just those where, by the files' data:
 - Every connection matches, and every part is connected at each point that it's mounted by.
 - Every limit of the bike, its parts and its adapters holds, for the part alone and with what its
   adapters add. So no adapter gets a part past one of the bike's limits.
+- Each part states every measure that an adapter under it adds to.
 - An adapter only sits on one that it names.
 - No more of anything is taken than is in stock.
 
@@ -101,8 +111,7 @@ These are only tested:
   ruling a spare out, by examples.
 
 That nothing on a rider's bike has a bin or a price is checked as it's loaded. Nothing checks that
-the files are true to the real parts, or that a measure in `adds` is spelled as the limit spells it.
-If it isn't, the addition doesn't count toward that limit.
+the files are true to the real parts.
 
 The samples' stock, repeated to 2,000 parts and 200 adapters, is searched in under a second, and to
 6,000 and 500 in up to 7 seconds. The search is exact, so it can take far longer if many connections

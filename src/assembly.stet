@@ -88,8 +88,11 @@ pub fn Assembler.assemble(self, parts: [Frozen<Part>]) -> Offer {
 
     offer = Offer.check(@bike, candidate.build) catch fault {
       if first is none { first = (candidate.build, fault) }
-      suspects.extend(components_in(@bike, fault))
-      for (at, tighter) in ways_round(@bike, candidate, fault) {
+
+      // There's only one way round an unstated measure, so it goes before faults that have several.
+      tackled = rules.unstated_addition(@bike, candidate.build) else fault
+      suspects.extend(components_in(@bike, tackled))
+      for (at, tighter) in @ways_round(candidate, tackled) {
         var restrictions = copy candidate.restrictions
         restrictions[at] = tighter
         if seen.has(restrictions) { continue }
@@ -229,16 +232,29 @@ fn Assembler.best_stack(
 // meets one of them, and there are none if the parts themselves cause the fault.
 //
 // Each way multiplies the work, so only as many adapters are blamed as it takes to cause the fault.
-fn ways_round(bike: Bike, candidate: Candidate, fault: Fault) -> List<(Size, Restrictions)> {
+fn Assembler.ways_round(self, candidate: Candidate, fault: Fault) -> List<(Size, Restrictions)> {
   match fault {
     :unmounted(_, _) | :mismatch(_) => []
     :too_few(name) => ways_to_take_fewer(candidate, name)
+    :unstated(at, _, _) => [(at, @without_unstated(candidate, at))]
     :beyond_limit(breach) => {
-      ways = ways_to_add_less(bike, candidate, breach)
+      ways = ways_to_add_less(@bike, candidate, breach)
       :adapter(at, level) = breach.stated_by else return ways
       ways + [(at, candidate.without(at, level))]
     }
   }
+}
+
+// Returns the connection's restrictions, with a ban on every adapter that adds to a measure that
+// its guest doesn't state. They all go at once, since a slip may be copied all through a stock.
+fn Assembler.without_unstated(self, candidate: Candidate, at: Size) -> Restrictions {
+  guest = candidate.build.parts[@bike.connections[at].guest]
+  var unusable = List<Size>()
+  for choice, adapter in @choices[at] {
+    if rules.unstated_measure(adapter, guest) is not none { unusable.push(choice) }
+  }
+
+  candidate.restrictions[at].with_bans(unusable)
 }
 
 // If a bin holds n, then one of any n + 1 uses has to go.
@@ -281,12 +297,12 @@ fn ways_to_add_less(
 
 // Returns the connection's restrictions, with a ban on the adapter that's now at this level.
 fn Candidate.without(self, at: Size, level: Size) -> Restrictions {
-  @restrictions[at].with_ban(@levels[at][level])
+  @restrictions[at].with_bans([@levels[at][level]])
 }
 
 // Both lists are kept sorted, so that restrictions that were added in another order are seen again.
-fn Restrictions.with_ban(self, choice: Size) -> Restrictions {
-  Restrictions { ..self, banned: (@banned + [choice]).sorted() }
+fn Restrictions.with_bans(self, choices: [Size]) -> Restrictions {
+  Restrictions { ..self, banned: (@banned + choices).sorted() }
 }
 
 fn Restrictions.with_cap(self, cap: Cap) -> Restrictions {
@@ -303,5 +319,6 @@ fn components_in(bike: Bike, fault: Fault) -> List<Size> {
       :bike | :adapter(_, _) => [breach.component]
     }
     :too_few(_) => []
+    :unstated(at, _, _) => [bike.connections[at].guest]
   }
 }

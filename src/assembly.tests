@@ -187,7 +187,16 @@ test "adapters that are sold out aren't tried in every combination" {
   }
 }
 
-type Flaw = sold_out | too_weak | too_long
+test "nor are scarce ones with a misspelled measure" {
+  plus_20 = Adapter { ..adapter("brake", "PM160", "PM180"), adds: Map.of_pairs([("Diameter", 1)]) }
+  scarce = List.filled_by(10, n => (Adapter { ..plus_20, name: "{n}" }, shelf(5)))
+  expect adapters_for(fixtures.with_brakes(9), rotor(180, "6-bolt"), scarce) fails Refusal {
+    fault: :too_few("0"),
+    ..,
+  }
+}
+
+type Flaw = sold_out | too_weak | too_long | misspelled | misspelled_and_scarce
 
 // A flaw that rules an adapter out by itself does so whatever is on the other connections, so
 // there's nothing to try in combination. If that's tried anyway, this runs out of time.
@@ -199,11 +208,14 @@ test "adapters that are no use change nothing, however many connections they fit
   flaws = List.filled_by(Size(rng.between(1, 3)), _ => Flaw.all[rng.below(Flaw.all.size)])
   useless = List.filled_by(12, n => {
     named = Adapter { ..plus_20, name: "useless {n}" }
+    mistyped = Adapter { ..named, adds: Map.of_pairs([("Diameter", 1)]) }
     plenty = shelf(parts.Price.units(n), quantity: 99)
     match flaws[rng.below(flaws.size)] {
       :sold_out => (named, Shelf { ..plenty, quantity: 0 })
       :too_weak => (Adapter { ..named, limits: [diameter_up_to(170)] }, plenty)
       :too_long => (adding(40 - n, named), plenty)
+      :misspelled => (mistyped, plenty)
+      :misspelled_and_scarce => (mistyped, Shelf { ..plenty, quantity: 1 })
     }
   })
 

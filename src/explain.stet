@@ -153,6 +153,9 @@ pub fn fault(bike: Bike, build: Build, found: Fault) -> Text {
     :mismatch(at) => mismatch(bike, build, at)
     :beyond_limit(breach) => beyond_limit(bike, build, breach)
     :too_few(name) => "Not enough in stock: {name}."
+    :unstated(at, level, measure) =>
+      "The {bike.components[bike.connections[at].guest]}'s {measure} isn't stated,"
+        + " and {build.stacks[at][level].name} adds to it."
   }
 }
 

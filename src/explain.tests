@@ -83,6 +83,21 @@ test "a limit's fault gives the measure, the range and who states it" {
     == "The rotor's diameter isn't stated, and the bike allows up to 203."
 }
 
+test "an unstated measure is put down to the adapter that adds to it, if nothing else is wrong" {
+  washer = adapter("brake", "PM160", "PM160")
+  wide = Adapter {
+    ..washer,
+    name: "shim",
+    stacks_on: [washer.name],
+    adds: Map.of_pairs([("Q", 1)]),
+  }
+
+  bike = with_stack(front_end(), brake, [washer, wide])
+  expect first_fault(bike) == "The rotor's Q isn't stated, and shim adds to it."
+  expect first_fault(with_part(bike, the_rotor, Part { ..rotor(160, "6-bolt"), measures: Map() }))
+    == "The rotor's diameter isn't stated, and the bike allows up to 203."
+}
+
 test "a part's own limit is put down to that part, and a shortage names the item" {
   var strict = fork("boost", "PM160")
   strict.offers["brake"] = Mount {

@@ -8,6 +8,7 @@ pub type Fault =
   | mismatch(connection: Size)
   | beyond_limit(Breach)
   | too_few(name: Text)
+  | unstated(connection: Size, level: Size, measure: Text)
 
 // A limit that a component's part doesn't meet.
 pub data Breach { component: Size, limit: Limit, stated_by: Source }
@@ -26,6 +27,7 @@ pub fn first_fault(bike: Bike, build: Build) -> Fault? {
     else mismatch(bike, build)
     else breach(bike, build)
     else shortage(build)
+    else unstated_addition(bike, build)
 }
 
 fn unmounted_part(bike: Bike, build: Build) -> Fault? {
@@ -158,6 +160,32 @@ pub fn added(bike: Bike, build: Build, component: Size, measure: Str) -> Amount 
   }
 
   total
+}
+
+// Finds an adapter that adds to a measure that the part on it doesn't state. That may be a slip in
+// typing, which would leave the addition out of a limit.
+pub fn unstated_addition(bike: Bike, build: Build) -> Fault? {
+  require bike.has_shape_of(build)
+  claim (result is none) == soundness.additions_are_stated(bike, build)
+
+  for at, connection in bike.connections {
+    for level, adapter in build.stacks[at] {
+      if unstated_measure(adapter, build.parts[connection.guest]) is some(measure) {
+        return :unstated(at, level, measure)
+      }
+    }
+  }
+
+  none
+}
+
+// Returns the first measure that the adapter adds to and the part doesn't state.
+pub fn unstated_measure(adapter: Adapter, part: Part) -> Text? {
+  for measure, _ in adapter.adds {
+    if not part.measures.has(measure) { return measure }
+  }
+
+  none
 }
 
 fn shortage(build: Build) -> Fault? {

@@ -80,6 +80,22 @@ test "a part that doesn't state a limited measure isn't trusted" {
   expect fault(with_part(front_end(), the_rotor, unmeasured)) is some(:beyond_limit(_))
 }
 
+test "each adapter in a stack needs its guest to state all that it adds to" {
+  washer = adapter("brake", "PM160", "PM160", stacks_on: ["PM160 to PM160"])
+  wide = Adapter { ..washer, adds: Map.of_pairs([("diameter", 1), ("offset", 0)]) }
+  level = each(0..3)
+  var stack = List.filled(3, washer)
+  stack[level] = wide
+  bike = with_rotor(160, stack)
+  expect fault(bike) == :unstated(brake, level, "offset")
+
+  var measured_fork = fork("boost", "PM160"), measured_rotor = rotor(160, "6-bolt")
+  measured_fork.measures["offset"] = 0
+  measured_rotor.measures["offset"] = 0
+  expect fault(with_part(bike, the_fork, measured_fork)) == :unstated(brake, level, "offset")
+  expect fault(with_part(bike, the_rotor, measured_rotor)) is none
+}
+
 test "a host limits its guest, a guest its host, and an adapter the part that it carries" {
   limit = diameter_up_to(140)
   var light_fork = fork("boost", "PM160"), fussy_rotor = rotor(160, "6-bolt")

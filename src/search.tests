@@ -95,6 +95,15 @@ test "a fault that the bike came with has to be put right too" {
     == ["forces_change 225.00: boost 6-bolt wheel, 160 6-bolt rotor"]
 }
 
+test "a part that stays is changed if it doesn't state what a new adapter adds to" {
+  var measured = wheel("boost", "6-bolt")
+  measured.measures["width"] = 110
+  spares = [(fork("20mm", "PM160"), shelf(300)), (measured, shelf(200))]
+  kit = Adapter { ..adapter("axle", "20mm", "boost"), adds: Map.of_pairs([("width", 0)]) }
+  expect ways(front_end(), the_fork, spares, [(kit, shelf(9))])
+    == ["forces_change 509.00: 20mm PM160 fork, boost 6-bolt wheel, 20mm to boost"]
+}
+
 test "a spare that's sold out is ruled out, as a replacement and as a second part" {
   spares = [
     (rotor(160, "6-bolt"), shelf(25, quantity: 0)),

@@ -22,7 +22,7 @@ pub fn workshop(shape: Shape, seed: u64) -> (Bike, Stock) {
 }
 
 // Returns the workshop as a careless typist would enter it. Some adapters, the stock's and the
-// rider's, add to a measure in capitals. With `parts_too`, some parts state one in capitals as well.
+// rider's, add to a measure in capitals. With `parts_too`, some parts state one that way too.
 pub fn with_slips(bike: Bike, stock: Stock, seed: u64, parts_too: Bool) -> (Bike, Stock) {
   var rng = random.new(~seed)
   chance = if parts_too { 0.3 } else { 0.0 }

@@ -120,5 +120,30 @@ def many_stacks(sizes):
     ]
 
 
+def many_slips():
+    """Has 6,000 spares and 500 shims. All but the dearest shim share one slip."""
+    adapters = [
+        shelved(adapter(f"shim {n}", "a", "b", adds={"Length" if n < 499 else "length": 1}), n)
+        for n in range(500)
+    ]
+    bike = {
+        "name": "Many slips",
+        "components": {
+            "post": part("old post", "post", "a"),
+            "frame": part("frame", "frame", None, "a"),
+        },
+        "connections": [{"point": "mount", "host": "frame", "guest": "post"}],
+    }
+    parts = [
+        shelved(part(f"post {n}", "post", "b", measures={"length": 1}), n) for n in range(6000)
+    ]
+    assert slip_for_first_spare({"parts": parts, "adapters": adapters}, bike)[3:] == [
+        "A1 1 post 0 0.00",
+        "A1 1 shim 499 499.00",
+        "Total 499.00",
+    ]
+
+
 many_parts()
 many_stacks(30)
+many_slips()
