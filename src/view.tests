@@ -437,3 +437,31 @@ test "a second part has to state what its adapter adds to, even if nothing limit
     == ["Total price 190.50", "Fit 180 mm Center Lock rotor."]
   expect spares_for(seatpost, stock) == spares_for(seatpost)
 }
+
+// Returns the stock with none left of the item that's in this bin at this price.
+fn emptied(stock: [u8], bin: Str, price: Str, quantity: Int) -> List<u8> {
+  entry = "\"bin\": \"{bin}\", \"price\": {price}, \"quantity\":"
+  edited(stock, "{entry} {quantity}", "{entry} 0")
+}
+
+test "a spare that's sold out says so, and not that it needs another wheel" {
+  expect spares_for(front_rotor).last_items(2) == ["203 mm Center Lock rotor", "Sold out."]
+}
+
+test "spares that are sold out keep their places, and an adapter's shortage is still named" {
+  stock =
+    emptied(emptied(emptied(stock_file, "B1", "28.00", 3), "B2", "45.00", 2), "A2", "14.00", 2)
+  expect spares_for(front_rotor, stock).last_items(11) == [
+    "Ruled out (5)",
+    "160 mm 6-bolt rotor",
+    "The front rotor's diameter is 160, and the bike allows 180 to 203.",
+    "180 mm 6-bolt rotor",
+    "Sold out.",
+    "203 mm 6-bolt rotor",
+    "Not enough in stock: +23 mm brake adapter.",
+    "220 mm 6-bolt rotor",
+    "Sold out.",
+    "203 mm Center Lock rotor",
+    "Sold out.",
+  ]
+}
