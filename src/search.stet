@@ -52,6 +52,11 @@ pub fn find(bike: Frozen<Bike>, stock: Stock, broken: Size) -> Findings {
       )
   }
 
+  // What's ruled out is the stock's, shelf and all.
+  claim every spare in result.ruled_out {
+    repair.is_spare_for(spare.part, bike.fitted.parts[broken], stock)
+  }
+
   // The lowest price comes first, among the spares and among each one's ways.
   claim every found in result.replacements { are_in_price_order(found.ways) }
   claim every at in 1..result.replacements.size {
@@ -119,6 +124,19 @@ pub fn find(bike: Frozen<Bike>, stock: Stock, broken: Size) -> Findings {
 
   replacements.sort_by(replacement => replacement.ways[0].cost())
   Findings { replacements, ruled_out }
+}
+
+// A spare that we have none of is always among those that are ruled out.
+pub proof fn nothing_sold_out_is_offered(
+  found: Replacement,
+  bike: Frozen<Bike>,
+  stock: Stock,
+  broken: Size,
+) {
+  require found.is_for(bike, stock, broken)
+  claim found.part.shelf is some(shelf) and shelf.quantity > 0
+
+  prove soundness.times_taken(found.ways[0].build, found.part.name) >= 1
 }
 
 pub spec fn are_in_price_order(ways: [Offer]) -> Bool {

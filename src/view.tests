@@ -282,6 +282,17 @@ fn listing(findings: search.Findings) -> List<Text> {
   lines + findings.ruled_out.map(spare => "{spare.part.name}")
 }
 
+// Just the spares that the stock has none of say so, on the line below their names.
+fn check_sold_out(shown: [Text], stock: Stock, kind: Str) {
+  var said = List<Text>()
+  for at, line in shown {
+    if line == "Sold out." { said.push(shown[at - 1]) }
+  }
+
+  gone = stock.parts.filter(part => part.kind == kind and part.shelf?.quantity == 0)
+  expect said == gone.map(part => "{part.name}")
+}
+
 // Opens every way to fit every spare on two bikes, and counts the rarer things that were read.
 fn read_everything(shape: Shape, seed: u64, edit met: Map<Text, Int>) {
   (first, stock) = worlds.workshop(shape, seed)
@@ -291,8 +302,10 @@ fn read_everything(shape: Shape, seed: u64, edit met: Map<Text, Int>) {
     _ = counter.press("\r")
     for broken in 0..bike.components.size {
       findings = search.find(Frozen.of(bike), stock, broken)
-      listed = counter.press("\r").filter(line => line.starts_with("part ") or line.ends_with(")"))
+      shown = counter.press("\r")
+      listed = shown.filter(line => line.starts_with("part ") or line.ends_with(")"))
       expect listed == listing(findings)
+      check_sold_out(shown, stock, bike.fitted.parts[broken].kind)
 
       for found in findings.replacements.sorted_by(each => Int(each.group)) {
         for at, way in found.ways {
