@@ -10,9 +10,6 @@
 - **Does "prints the bins" mean paper?** Opening a replacement shows its bins. `p` also writes them
   to standard output, which can be piped to a printer.
 - **Should a repair take parts out of stock?** The spec doesn't say so, and no file is ever changed.
-- **Should a spare that's sold out always say so?** Its reason is the first fault of the cheapest
-  attempt, even one that could be got round. The samples' 203 mm Center Lock rotor blames the
-  wheel, though it would be offered with another wheel if there were any in stock.
 - **May a rider's spacer come off just to make a repair cheaper?** It does, since the lowest price
   wins, and the work says to take it off. The alternative is to sell a dearer adapter and keep it.
 - **Does a long search need to be stoppable?** No key is read until it ends, not even Ctrl-C.
@@ -30,14 +27,16 @@
 7. What I read, on the screen and on the slip, is the repair that I chose, for the bike that I
    opened. All that it uses is on that slip or came with that bike.
 8. An adapter never carries a part that doesn't state a measure that the adapter adds to.
+9. A spare says "Sold out." exactly when we have none of it, whatever else is wrong with it.
 
 ## Other rules
 - A spare is listed once, in the first group that it can be in. A second part is only offered if no
   adapters will do, even where it would be cheaper.
 - Each group starts with the lowest total price. Of two sets of adapters that cost the same, the one
   that takes fewer from stock is chosen, and then the one that leaves more connections as they are.
-- Spares that can't be used, or are sold out, are listed last and can't be opened. The reason shown
-  is the first fault of the cheapest attempt, so there may be others.
+- Spares that can't be used, or are sold out, are listed last, in the stock's order, and can't be
+  opened. For one that's in stock, the reason shown is the first fault of the cheapest attempt, so
+  there may be others.
 - A spare that doesn't state a measure that's limited is ruled out.
 - That an adapter adds to a measure that its part doesn't state is only the fault that's shown if
   the attempt, or the bike as it arrived, has no other.

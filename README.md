@@ -94,11 +94,13 @@ It's also proved, of all that's offered:
   pieces in order, each joined to the last by a standard that both have.
 
 And of the search: it accounts for each spare of the right kind once, puts the lowest prices first,
-and finds as a direct fit any spare that fits with nothing else touched.
+and finds as a direct fit any spare that fits with nothing else touched. A spare that we have none
+of is always ruled out, and the reason for ruling one out is "Sold out." just if we have none.
 
 The proofs start from the decoded JSON, and all of a bike's parts, connections and limits are proved
 to be kept from there. They end at the offers, their lists of bins and their chains, before those
-are put in words. They don't rule out a crash, or a search that never ends.
+are put in words, and at the reason "Sold out.", before it's drawn. They don't rule out a crash, or
+a search that never ends.
 
 These are only tested:
 - **The rest of the search,** against a model that tries every combination in small random
@@ -106,9 +108,9 @@ These are only tested:
   neither if it isn't needed, finding the lowest price and leaving the rider's adapters alone.
 - **The screens and the printed slip,** including which spare and which way they show. In random
   workshops, each way is opened by keys, and its price, work, bins, chains and slip are compared
-  with what the search found.
-- **Decoding the files,** passing on the stock's entries, the order of the bins and the reasons for
-  ruling a spare out, by examples.
+  with what the search found. Each list is checked for which spares say "Sold out."
+- **Decoding the files,** passing on the stock's entries, the order of the bins and the other reasons
+  for ruling a spare out, by examples.
 
 That nothing on a rider's bike has a bin or a price is checked as it's loaded. Nothing checks that
 the files are true to the real parts.

@@ -3,6 +3,7 @@ import ./bike { Bike, Build, Connection, Stack }
 import ./offer { Offer }
 import ./parts { Amount, Limit, Mount, Shelf }
 import ./rules { Breach, Fault }
+import ./search { RuledOut }
 
 // One connection, from the host through any adapters to the guest.
 pub data Chain { point: Text, host: Piece, links: List<Link> }
@@ -144,6 +145,14 @@ fn keeps_order(fitted: Stack, stack: Stack) -> Bool {
   }
 
   found == kept.size
+}
+
+// Says why a spare can't be used. If its bin is empty, nothing else that's wrong with it matters.
+pub fn reason(bike: Bike, spare: RuledOut) -> Text {
+  claim (result == "Sold out.") == (spare.part.shelf is some(shelf) and shelf.quantity == 0)
+
+  if spare.part.shelf?.quantity == 0 { return "Sold out." }
+  fault(bike, spare.refusal.build, spare.refusal.fault)
 }
 
 pub fn fault(bike: Bike, build: Build, found: Fault) -> Text {

@@ -96,7 +96,7 @@ fn spare_row(app: App, row: Row) {
     }
     :ruled_out(spare) => ui.column(padding: (2, 0), () => {
       ui.label(spare.part.name, style: muted)
-      note(explain.fault(app.bike(), spare.refusal.build, spare.refusal.fault))
+      note(explain.reason(app.bike(), spare))
     })
   }
 }
