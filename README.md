@@ -106,6 +106,7 @@ These are only tested:
 - **The rest of the search,** against a model that tries every combination in small random
   workshops. That covers missing no spare that needs other adapters or a second part, selling
   neither if it isn't needed, finding the lowest price and leaving the rider's adapters alone.
+  That those nearest the host stay, if only some can, is tested on random stacks.
 - **The screens and the printed slip,** including which spare and which way they show. In random
   workshops, each way is opened by keys, and its price, work, bins, chains and slip are compared
   with what the search found. Each list is checked for which spares say "Sold out."

@@ -101,6 +101,25 @@ test "the spacers that stay keep their order, even in a tall stack" {
   expect adapters_for(bike, rotor(180, "6-bolt"), [plus_20])[hub] == names[..7] + names[8..]
 }
 
+test "each spacer stays if there's room for it after those nearer the host" (seed: u64) {
+  var rng = random.new(seed)
+  names: List<Text> = List.filled_by(Size(rng.between(2, 8)), n => "{n}")
+  spacer = adapter("hub", "6-bolt", "6-bolt", stacks_on: names)
+  sizes = names.map(_ => rng.below(16))
+  spacers = List.filled_by(names.size, n => adding(sizes[n], Adapter { ..spacer, name: names[n] }))
+
+  var room = 203 - 180, staying = List<Text>()
+  for at, size in sizes {
+    if size > room { continue }
+    room -= size
+    staying.push(names[at])
+  }
+
+  bike = with_stack(front_end(), hub, spacers)
+  plus_20 = (adapter("brake", "PM160", "PM180"), shelf(12))
+  expect adapters_for(bike, rotor(180, "6-bolt"), [plus_20])[hub] == staying
+}
+
 test "a dearer adapter stands in for one that's sold out, too weak or too long" {
   plain = adapter("brake", "PM160", "PM180")
   cheap = each(

@@ -478,3 +478,21 @@ test "spares that are sold out keep their places, and an adapter's shortage is s
     "Sold out.",
   ]
 }
+
+test "if there's room for one of two spacers, the one that's nearer the frame stays" {
+  spacer =
+    `"point": "steerer", "fits": "tapered", "offers": "tapered", "adds": {"axle to crown": 8}`
+  bike = with_steerer_adapters(
+    `{"name": "Lower spacer", `
+      + spacer
+      + `}, `
+      + `{"name": "Upper spacer", "stacks_on": ["Lower spacer"], `
+      + spacer
+      + `}`
+  )
+  expect spares_for(trail_fork, bike: bike)[..3] == [
+    "Direct fits (1)",
+    "Trail fork, 150 mm 549.00",
+    "Take off Upper spacer. Take off +20 mm brake adapter.",
+  ]
+}
