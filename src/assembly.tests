@@ -120,6 +120,13 @@ test "each spacer stays if there's room for it after those nearer the host" (see
   expect adapters_for(bike, rotor(180, "6-bolt"), [plus_20])[hub] == staying
 }
 
+test "of two of the rider's adapters that would do, the one that's nearer the host stays" {
+  washer = adapter("brake", "PM160", "PM160")
+  near = Adapter { ..adapter("brake", "PM160", "PM180"), name: "near" }
+  bike = with_stack(front_end(), brake, [washer, washer, near, Adapter { ..near, name: "far" }])
+  expect adapters_for(bike, rotor(180, "6-bolt"), [])[brake] == ["near"]
+}
+
 test "a dearer adapter stands in for one that's sold out, too weak or too long" {
   plain = adapter("brake", "PM160", "PM180")
   cheap = each(
