@@ -127,6 +127,21 @@ test "of two of the rider's adapters that would do, the one that's nearer the ho
   expect adapters_for(bike, rotor(180, "6-bolt"), [])[brake] == ["near"]
 }
 
+test "for each step that's needed, the rider's nearest adapter that makes it stays" (seed: u64) {
+  var rng = random.new(seed)
+  steps = [("PM160", "PM180"), ("PM180", "PM203")]
+  var drawn = steps.map(step => step) + List.filled_by(Size(rng.below(9)), _ => steps[rng.below(2)])
+  rng.shuffle(edit drawn)
+  names: List<Text> = List.filled_by(drawn.size, n => "{n}")
+  own = List.filled_by(drawn.size, n => Adapter {
+    ..adapter("brake", drawn[n].0, drawn[n].1, stacks_on: names),
+    name: names[n],
+  })
+
+  expect adapters_for(with_stack(front_end(), brake, own), rotor(203, "6-bolt"), [])[brake]
+    == steps.map(step => names[drawn.find(step) else panic("each step is there")])
+}
+
 test "a dearer adapter stands in for one that's sold out, too weak or too long" {
   plain = adapter("brake", "PM160", "PM180")
   cheap = each(
