@@ -46,9 +46,10 @@
   only has to name the one below it.
 - The rider's own adapters are free, and stay on their own connection or come off. Keeping or
   removing one is still a direct fit. Each stays on unless the rest of the repair wouldn't be sound
-  with it, and one that's meant for another point always comes off. If there's only room for some,
-  those nearest the host stay. If they have to change places, the work says so. For one to be
-  replaced as the broken part, describe it as a component.
+  with it, and one that's meant for another point always comes off. The fewest that join the two
+  parts are kept first. Among those, and then if there's only room for some of the rest, those
+  nearest the host stay. If they have to change places, the work says so. For one to be replaced as
+  the broken part, describe it as a component.
 - Parts that come off the bike aren't reused, and earn no credit.
 - A bike that's unsound as described still loads, and its first fault is shown above its components.
 - Names, kinds, points, standards and measures are compared exactly, including their case. Each name

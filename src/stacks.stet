@@ -6,8 +6,14 @@ import ./rules
 pub data Cap { measure: Text, below: Amount } where below > 0
 
 // A stack that starts on the host, as positions in the list of choices. `room` is what's left of
-// each cap.
-data Attempt { levels: List<Size>, price: Money, from_stock: Int, room: List<Amount> }
+// each cap. `from_host` adds up the positions of the rider's adapters, so nearer ones win a tie.
+data Attempt {
+  levels: List<Size>,
+  price: Money,
+  from_stock: Int,
+  from_host: Int,
+  room: List<Amount>,
+}
 
 // Returns positions in `choices`, from the host's end to the guest's. It's empty if the mounts
 // match as they are, and none if nothing joins them. Limits and stock are left to the caller.
@@ -28,7 +34,7 @@ pub fn cheapest(
 
   var open = Heap<Attempt>(), rooms_at = List.filled(choices.size, List<List<Amount>>())
   open.push(
-    Attempt { levels: [], price: 0, from_stock: 0, room: caps.map(cap => cap.below) },
+    Attempt { levels: [], price: 0, from_stock: 0, from_host: 0, room: caps.map(cap => cap.below) },
     is_better,
   )
   while open.pop(is_better) is some(attempt) {
@@ -144,12 +150,14 @@ fn Attempt.topped_with(self, position: Size, adapter: Adapter, take room: List<A
       levels,
       price: @price + shelf.price,
       from_stock: @from_stock + 1,
+      from_host: @from_host,
       room,
     }
-    none => Attempt { ..self, levels, room }
+    none => Attempt { ..self, levels, from_host: @from_host + position, room }
   }
 }
 
 fn is_better(a: Attempt, b: Attempt) -> Bool {
-  (a.price, a.from_stock, a.levels.size) < (b.price, b.from_stock, b.levels.size)
+  (a.price, a.from_stock, a.levels.size, a.from_host)
+    < (b.price, b.from_stock, b.levels.size, b.from_host)
 }
