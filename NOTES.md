@@ -1,19 +1,7 @@
 # Notes
 
 ## Open questions
-- **Should a fault elsewhere on the bike hold up a repair?** The spec says that every connection in
-  a combination matches and the bike's limits hold, so the whole bike is judged. If a rider arrives
-  with a broken chain and an oversized rotor, every chain forces a change of rotor. With two such
-  faults, no chain is offered at all.
-- **Is one forced change enough?** The spec speaks of "a second part changed", so a replacement that
-  would need a third isn't offered.
-- **Does "prints the bins" mean paper?** Opening a replacement shows its bins. `p` also writes them
-  to standard output, which can be piped to a printer.
-- **Should a repair take parts out of stock?** The spec doesn't say so, and no file is ever changed.
-- **May a rider's spacer come off just to make a repair cheaper?** It does, since the lowest price
-  wins, and the work says to take it off. The alternative is to sell a dearer adapter and keep it.
-- **Does a long search need to be stoppable?** No key is read until it ends, not even Ctrl-C.
-  README.md says which stocks are slow.
+None.
 
 ## Rules that must always hold
 1. Whatever I'm offered bolts together: every connection matches, and no part is left with nothing
@@ -30,6 +18,8 @@
 9. A spare says "Sold out." exactly when we have none of it, whatever else is wrong with it.
 
 ## Other rules
+- The whole bike is judged, so a repair also has to put right any fault elsewhere on it. If that
+  would take a third part, nothing is offered, since one change is forced at most.
 - A spare is listed once, in the first group that it can be in. A second part is only offered if no
   adapters will do, even where it would be cheaper.
 - Each group starts with the lowest total price. Of two sets of adapters that cost the same, the one
@@ -50,6 +40,7 @@
   parts are kept first. Among those, and then if there's only room for some of the rest, those
   nearest the host stay. If they have to change places, the work says so. For one to be replaced as
   the broken part, describe it as a component.
+- The lowest price wins, even if a rider's spacer has to come off for it.
 - Parts that come off the bike aren't reused, and earn no credit.
 - A bike that's unsound as described still loads, and its first fault is shown above its components.
 - Names, kinds, points, standards and measures are compared exactly, including their case. Each name
@@ -57,5 +48,8 @@
 - Bins are listed in counting order, so A2 comes before A10.
 - Prices have two decimal places and no currency. Measures have three and no unit. Neither may pass
   a billion, and neither a price nor what an adapter adds may be negative.
+- Printing the bins means showing them on the screen and, with `p`, on standard output.
+- A repair changes no file, so it takes nothing out of the stock.
+- No key is read during a search, not even Ctrl-C.
 - The files are read once, at the start. An unknown field or any other mistake stops the program
   with exit code 1, and a message that names the file.
