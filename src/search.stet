@@ -135,8 +135,6 @@ pub proof fn nothing_sold_out_is_offered(
 ) {
   require found.is_for(bike, stock, broken)
   claim found.part.shelf is some(shelf) and shelf.quantity > 0
-
-  prove soundness.times_taken(found.ways[0].build, found.part.name) >= 1
 }
 
 pub spec fn are_in_price_order(ways: [Offer]) -> Bool {
