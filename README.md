@@ -110,12 +110,14 @@ These are only tested:
 - **The screens and the printed slip,** including which spare and which way they show. In random
   workshops, each way is opened by keys, and its price, work, bins, chains and slip are compared
   with what the search found. Each list is checked for which spares say "Sold out."
-- **Decoding the files,** passing on the stock's entries, the order of the bins and the other reasons
-  for ruling a spare out, by examples.
+- **Decoding the files,** passing on the stock's entries, the order of the bins and the other
+  reasons for ruling a spare out, by examples.
 
 That nothing on a rider's bike has a bin or a price is checked as it's loaded. Nothing checks that
 the files are true to the real parts.
 
 The samples' stock, repeated to 2,000 parts and 200 adapters, is searched in under a second, and to
-6,000 and 500 in up to 7 seconds. The search is exact, so it can take far longer if many connections
-compete for the last of the same adapters: with eight of them, each spare can take a second.
+6,000 and 500 in up to about 10 seconds. At that size it can take a minute if every adapter has a
+misspelled measure, since many more spares then need a second part. The search is exact, so it can
+also take far longer if many connections compete for the last of the same adapters: with eight of
+them, each spare can take a second.
