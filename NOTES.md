@@ -8,25 +8,39 @@ None.
    to mount on.
 2. No adapter gets a part past a limit, whether the bike, a part or an adapter states it.
 3. An adapter sits on another only where the data says that it may.
-4. I'm never sent to a bin for more than it holds.
+4. I'm never sent to a bin for more than it holds, counting all that the repair takes.
 5. The price is the price of exactly what I'm sent to fetch.
-6. A spare that fits is never missed, and is offered at its lowest price. I'm never sold an adapter
-   or a second part that the replacement can do without.
+6. A spare that's in some repair with my earlier choices is never ruled out. It's offered in the
+   first group that it can be in, at its lowest price there. I'm never sold an adapter or a second
+   part that the repair's spares can do without.
 7. What I read, on the screen and on the slip, is the repair that I chose, for the bike that I
    opened. All that it uses is on that slip or came with that bike.
 8. An adapter never carries a part that doesn't state a measure that the adapter adds to.
 9. A spare says "Sold out." exactly when we have none of it, whatever else is wrong with it.
+10. Any spare that I can choose leads to a finished repair, in the group and at the price shown for
+    it.
+11. A reason for ruling a spare out never rests on a component that's still to be chosen.
 
 ## Other rules
+- A repair replaces each broken component, and may force one other part, the second part, to change.
 - The whole bike is judged, so a repair also has to put right any fault elsewhere on it. If that
-  would take a third part, nothing is offered, since one change is forced at most.
-- A spare is listed once, in the first group that it can be in. A second part is only offered if no
-  adapters will do, even where it would be cheaper.
+  would force two changes, nothing is offered.
+- A spare is listed once, by the best repair that has it and the earlier choices: the earliest group,
+  then the lowest total, then the fewest items. A second part is only offered if no adapters will do
+  for the same spares, even where it would be cheaper.
 - Each group starts with the lowest total price. Of two sets of adapters that cost the same, the one
   that takes fewer from stock is chosen, and then the one that leaves more connections as they are.
 - Spares that can't be used, or are sold out, are listed last, in the stock's order, and can't be
   opened. For one that's in stock, the reason shown is the first fault of the cheapest attempt, so
   there may be others.
+- Before the last list, that attempt leaves out the components that are still to be chosen, with
+  their connections and limits. As on the last, it has no second part, so the fault may be one that
+  a second part would cure if that weren't needed elsewhere. If the rest of the bike can be made
+  sound, the reason is "Nothing in stock completes the repair with it."
+- Up to four components can be marked. The marks stay until the bike is left.
+- With several marks, Enter stays among the components if we have none of a marked kind, and names
+  the first in the bike's order. If we have some but too few, the list opens and rules them out.
+- That message and "Four at most." stay until the selection or the marks change.
 - A spare that doesn't state a measure that's limited is ruled out.
 - That an adapter adds to a measure that its part doesn't state is only the fault that's shown if
   the attempt, or the bike as it arrived, has no other.
