@@ -1,5 +1,6 @@
 // Where the mechanic is, and how they move about. This module knows nothing about the terminal.
 import ./bike { Bike }
+import ./job { Job }
 import ./offer { Offer }
 import ./pick_list
 import ./repair
@@ -11,6 +12,15 @@ pub type Screen = bikes | components | spares | offer
 // A line of the list of spares. A heading with no group is over those that are ruled out.
 pub type Row = heading(group: Group?, count: Size) | fits(Replacement) | ruled_out(RuledOut)
 
+// The spares for the job's current component. `rows` is empty if there are none of its kind.
+pub data SpareList { job: Job, rows: Frozen<List<Row>>, row_at: Size = 0 }
+
+spec fn SpareList.is_for(self, bike: Frozen<Bike>, stock: Stock, broken: [Size]) -> Bool {
+  @job.broken == broken and @job.is_for(bike, stock) and every row in @rows.value {
+    if row is :fits(found) { found.is_for(bike, stock, @job) }
+  }
+}
+
 // The state is copied for each key, so whatever is large is Frozen.
 pub type App {
   pub readonly stock: Frozen<Stock>,
@@ -19,10 +29,9 @@ pub type App {
   // What's selected on each screen.
   pub readonly bike_at: Size = 0,
   pub readonly component_at: Size = 0,
-  pub readonly row_at: Size = 0,
   pub readonly way_at: Size = 0,
-  // The spares for the component that was opened last. It's empty if there are none of its kind.
-  pub readonly rows: Frozen<List<Row>>,
+  // The list of spares that's open, after those that led to it.
+  pub readonly lists: List<SpareList> = [],
   // What to print once the screen has closed.
   pub readonly printout: Text? = none,
 }
@@ -32,11 +41,8 @@ pub type App {
   }
 
   // Whatever is on offer is for the bike and the component that the screen names.
-  claim if @screen is :spares | :offer {
-    every row in @rows.value {
-      if row is :fits(found) { found.is_for(@bikes[@bike_at], @stock, @component_at) }
-    }
-  }
+  claim if @screen is :bikes | :components { @lists.is_empty() }
+  claim every list in @lists { list.is_for(@bikes[@bike_at], @stock, [@component_at]) }
 
 pub fn App.new(take stock: Stock, bikes: [Bike]) -> App {
   require not bikes.is_empty()
@@ -48,7 +54,6 @@ pub fn App.new(take stock: Stock, bikes: [Bike]) -> App {
     stock: Frozen.of(stock),
     bikes: bikes.map(bike => Frozen.of(bike)),
     screen: if bikes.size == 1 { :components } else { :bikes },
-    rows: Frozen.of([]),
   }
 }
 
@@ -61,6 +66,8 @@ pub fn App.select_bike(edit self, at: Size) {
 }
 
 pub fn App.open_bike(edit self) {
+  require @screen is :bikes
+
   @component_at = 0
   @screen = :components
 }
@@ -72,10 +79,19 @@ pub fn App.select_component(edit self, at: Size) {
 }
 
 pub fn App.open_component(edit self) {
-  @rows = Frozen.of(rows_of(search.find(@bike(), @stock, @component_at)))
-  @row_at = 0
-  @select_row(0)
+  require @screen is :components
+
+  @lists.push(SpareList.new(@bike(), @stock, Job.new(@bike(), [@component_at])))
   @screen = :spares
+}
+
+fn SpareList.new(bike: Frozen<Bike>, stock: Stock, job: Job) -> SpareList {
+  proved require job.is_for(bike, stock)
+  claim result.is_for(bike, stock, job.broken) and identical(result.job, job)
+
+  var list = SpareList { job, rows: Frozen.of(rows_of(search.find(bike, stock, job))) }
+  list.select(0)
+  list
 }
 
 fn rows_of(findings: Findings) -> List<Row> {
@@ -100,7 +116,7 @@ fn rows_of(findings: Findings) -> List<Row> {
 }
 
 // Headings can't be selected, so this goes on the same way to a spare, or else to the nearest one.
-pub fn App.select_row(edit self, wanted: Size) {
+fn SpareList.select(edit self, wanted: Size) {
   if @rows.is_empty() { return }
   above = @rows.value[..=wanted].find_last_where(is_spare)
   below = @rows.value[wanted..].find_where(is_spare).map(steps => wanted + steps)
@@ -110,7 +126,11 @@ pub fn App.select_row(edit self, wanted: Size) {
 
 fn is_spare(row: Row) -> Bool { row is not :heading(_, _) }
 
-pub fn App.can_open_row(self) -> Bool { @rows.get(@row_at) is some(:fits(_)) }
+pub fn App.list(self) -> read SpareList { @lists[@lists.size - 1] }
+
+pub fn App.select_row(edit self, wanted: Size) { @lists[@lists.size - 1].select(wanted) }
+
+pub fn App.can_open_row(self) -> Bool { @list().rows.get(@list().row_at) is some(:fits(_)) }
 
 pub fn App.open_row(edit self) {
   require @screen is :spares, @can_open_row()
@@ -121,14 +141,15 @@ pub fn App.open_row(edit self) {
 
 // These four are for the offer's screen.
 pub fn App.replacement(self) -> read Replacement {
-  :fits(replacement) = @rows[@row_at] else panic("only a spare that fits can be opened")
+  :fits(replacement) =
+    @list().rows[@list().row_at] else panic("only a spare that fits can be opened")
   replacement
 }
 
 pub fn App.offer(self) -> read Offer {
   require @screen is :offer
   claim identical(result.bike, @bike())
-    and repair.is_repair(@bike(), @stock, @component_at, result.build)
+    and repair.is_repair(@bike(), @stock, [@component_at], result.build)
 
   @replacement().ways[@way_at]
 }
@@ -140,6 +161,7 @@ pub fn App.change_way(edit self, steps: Int) {
 pub fn App.print_bins(edit self) { @printout = pick_list.printout(@offer(), @component_at) }
 
 pub fn App.go_back(edit self) {
+  if @screen is :spares { _ = @lists.pop() }
   @screen = match @screen {
     :bikes | :components => :bikes
     :spares => :components

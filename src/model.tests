@@ -117,22 +117,23 @@ fn best_cost(bike: Bike, stock: Stock, parts: [Frozen<Part>]) -> (Money, Int)? {
   costs.min()
 }
 
-// Returns the group that a spare belongs in and the costs of its ways, or none if it can't be used.
+// Returns the group of the repair that has these spares for the broken components, and the costs of
+// its ways, or none if there's no such repair.
 pub fn verdict(
   bike: Bike,
   stock: Stock,
-  broken: Size,
-  spare: Frozen<Part>,
+  broken: [Size],
+  spares: [Frozen<Part>],
 ) -> (Text, List<(Money, Int)>)? {
   var parts = copy bike.fitted.parts
-  parts[broken] = spare
+  for at, component in broken { parts[component] = spares[at] }
   if best_cost(bike, stock, parts) is some(cost) {
-    return (if cost.1 == 1 { "direct" } else { "with_adapters" }, [cost])
+    return (if cost.1 == broken.size { "direct" } else { "with_adapters" }, [cost])
   }
 
   var costs = List<(Money, Int)>()
   for other, fitted in bike.fitted.parts {
-    for second in stock.parts.filter(part => other != broken and part.kind == fitted.kind) {
+    for second in stock.parts.filter(part => not broken.has(other) and part.kind == fitted.kind) {
       var changed = copy parts
       changed[other] = second
       if best_cost(bike, stock, changed) is some(cost) { costs.push(cost) }

@@ -35,7 +35,7 @@ pub fn lines(offer: Offer) -> List<Line> {
 }
 
 // The same by the stock's own figures, and not by the shelves that the offer carries.
-pub proof fn lines_are_true_to_the_stock(offer: Offer, stock: Stock, broken: Size) {
+pub proof fn lines_are_true_to_the_stock(offer: Offer, stock: Stock, broken: [Size]) {
   require repair.is_repair(offer.bike, stock, broken, offer.build)
   claim every line in lines(offer) { repair.is_listed(stock, line.pick.name, line.pick.shelf) }
   claim every name: Text {

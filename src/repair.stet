@@ -5,12 +5,13 @@ import ./parts { Adapter, Part, Shelf }
 import ./soundness
 import ./stock { Stock }
 
-// The broken part is replaced, and so is one other at most. All the rest came with the bike.
-pub spec fn is_repair(bike: Bike, stock: Stock, broken: Size, build: Build) -> Bool {
+// Each broken part is replaced, and so is one other at most. All the rest came with the bike.
+pub spec fn is_repair(bike: Bike, stock: Stock, broken: [Size], build: Build) -> Bool {
   fitted = bike.fitted.parts
-  broken < fitted.size
-    and build.parts.size == fitted.size
-    and is_spare_for(build.parts[broken], fitted[broken], stock)
+  build.parts.size == fitted.size
+    and every at in broken {
+      at < fitted.size and is_spare_for(build.parts[at], fitted[at], stock)
+    }
     and every at, part in build.parts {
       identical(part, fitted[at]) or is_spare_for(part, fitted[at], stock)
     }
@@ -27,11 +28,11 @@ pub spec fn is_spare_for(part: Frozen<Part>, fitted: Part, stock: Stock) -> Bool
   part.kind == fitted.kind and any spare in stock.parts { identical(spare, part) }
 }
 
-pub spec fn is_second_part(build: Build, broken: Size, component: Int) -> Bool {
-  component != broken and build.parts[component].shelf is not none
+pub spec fn is_second_part(build: Build, broken: [Size], component: Int) -> Bool {
+  not broken.has(component) and build.parts[component].shelf is not none
 }
 
-pub spec fn has_second_part(build: Build, broken: Size) -> Bool {
+pub spec fn has_second_part(build: Build, broken: [Size]) -> Bool {
   any component in 0..build.parts.size { is_second_part(build, broken, component) }
 }
 
@@ -41,12 +42,7 @@ pub spec fn has_new_adapter(build: Build) -> Bool {
   }
 }
 
-// The bike is sound with this spare on it, and all else just as it arrived.
-pub spec fn goes_straight_on(bike: Bike, broken: Size, spare: Frozen<Part>) -> Bool {
-  spare.kind == bike.fitted.parts[broken].kind
-    and needs_nothing_else(bike, bike.fitted.parts.with_item_at(broken, spare))
-}
-
+// The bike is sound with these parts, and its adapters just as it arrived.
 pub spec fn needs_nothing_else(bike: Bike, parts: [Frozen<Part>]) -> Bool {
   soundness.is_sound(bike, Build { parts, stacks: bike.fitted.stacks })
 }

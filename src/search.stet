@@ -1,6 +1,7 @@
 // Sorts the spares for a broken component by what it takes to fit them.
 import ./assembly { Assembler, Refusal }
 import ./bike { Bike }
+import ./job { Job, swapped }
 import ./offer { Offer }
 import ./parts { Part }
 import ./repair
@@ -18,18 +19,19 @@ pub table Group | title: Str {
 pub data Replacement { part: Frozen<Part>, group: Group, ways: List<Offer> }
   where not ways.is_empty()
 
-// Each way is a repair of this bike from this stock, fits this part, and is what its group says.
-pub spec fn Replacement.is_for(self, bike: Frozen<Bike>, stock: Stock, broken: Size) -> Bool {
+// Each way is a repair of this bike from this stock, fits this part and the earlier choices, and is
+// what its group says.
+pub spec fn Replacement.is_for(self, bike: Frozen<Bike>, stock: Stock, job: Job) -> Bool {
   every way in @ways {
     identical(way.bike, bike)
-      and repair.is_repair(bike, stock, broken, way.build)
-      and identical(way.build.parts[broken], @part)
+      and repair.is_repair(bike, stock, job.broken, way.build)
+      and job.is_kept_by(way.build.parts, @part)
       and match @group {
-        :direct =>
-          not repair.has_second_part(way.build, broken) and not repair.has_new_adapter(way.build)
+        :direct => not repair.has_second_part(way.build, job.broken)
+          and not repair.has_new_adapter(way.build)
         :with_adapters =>
-          not repair.has_second_part(way.build, broken) and repair.has_new_adapter(way.build)
-        :forces_change => repair.has_second_part(way.build, broken)
+          not repair.has_second_part(way.build, job.broken) and repair.has_new_adapter(way.build)
+        :forces_change => repair.has_second_part(way.build, job.broken)
       }
   }
 }
@@ -39,22 +41,22 @@ pub data RuledOut { part: Frozen<Part>, refusal: Refusal }
 
 pub data Findings { replacements: List<Replacement>, ruled_out: List<RuledOut> }
 
-pub fn find(bike: Frozen<Bike>, stock: Stock, broken: Size) -> Findings {
-  require broken < bike.components.size
-  claim every found in result.replacements { found.is_for(bike, stock, broken) }
+pub fn find(bike: Frozen<Bike>, stock: Stock, job: Job) -> Findings {
+  proved require job.is_for(bike, stock)
+  claim every found in result.replacements { found.is_for(bike, stock, job) }
 
-  // Each spare of the broken part's kind is listed once, and nothing else is.
+  // Each spare of the current component's kind is listed once, and nothing else is.
   claim every name: Text {
     result.replacements.count(found => found.part.name == name)
         + result.ruled_out.count(spare => spare.part.name == name)
       == stock.parts.count(
-        part => part.kind == bike.fitted.parts[broken].kind and part.name == name
+        part => part.kind == bike.fitted.parts[job.current].kind and part.name == name
       )
   }
 
   // What's ruled out is the stock's, shelf and all.
   claim every spare in result.ruled_out {
-    repair.is_spare_for(spare.part, bike.fitted.parts[broken], stock)
+    repair.is_spare_for(spare.part, bike.fitted.parts[job.current], stock)
   }
 
   // The lowest price comes first, among the spares and among each one's ways.
@@ -66,7 +68,7 @@ pub fn find(bike: Frozen<Bike>, stock: Stock, broken: Size) -> Findings {
 
   // A spare that can go straight on is never missed, and nothing is sold with it.
   claim every spare in stock.parts {
-    if repair.goes_straight_on(bike, broken, spare) {
+    if job.goes_straight_on(bike, spare) {
       any found in result.replacements { identical(found.part, spare) and found.group is :direct }
     }
   }
@@ -80,32 +82,32 @@ pub fn find(bike: Frozen<Bike>, stock: Stock, broken: Size) -> Findings {
     }
   }
 
-  for at, part in spares[broken] {
+  for at, part in spares[job.current] {
     invariant every name: Text {
       replacements.count(found => found.part.name == name)
           + ruled_out.count(spare => spare.part.name == name)
-        == spares[broken][..at].count(spare => spare.name == name)
+        == spares[job.current][..at].count(spare => spare.name == name)
     }
 
     invariant every done in 0..at {
-      if repair.goes_straight_on(bike, broken, spares[broken][done]) {
+      if job.goes_straight_on(bike, spares[job.current][done]) {
         any found in replacements {
-          identical(found.part, spares[broken][done]) and found.group is :direct
+          identical(found.part, spares[job.current][done]) and found.group is :direct
         }
       }
     }
 
-    invariant every found in replacements { found.is_for(bike, stock, broken) }
+    invariant every found in replacements { found.is_for(bike, stock, job) }
     invariant every found in replacements { are_in_price_order(found.ways) }
 
-    parts = swapped(bike.fitted.parts, broken, part)
+    parts = swapped(job.parts, job.current, part)
     offer = assembler.assemble(parts) catch refusal {
-      others = refusal.suspects.filter(component => component != broken)
+      others = refusal.suspects.filter(component => not job.broken.has(component))
       ways = second_changes(assembler, parts, others.keys().sorted(), spares)
       prove every way in ways {
-        repair.is_repair(bike, stock, broken, way.build)
-          and identical(way.build.parts[broken], part)
-          and repair.has_second_part(way.build, broken)
+        repair.is_repair(bike, stock, job.broken, way.build)
+          and job.is_kept_by(way.build.parts, part)
+          and repair.has_second_part(way.build, job.broken)
       }
 
       if ways.is_empty() {
@@ -117,7 +119,7 @@ pub fn find(bike: Frozen<Bike>, stock: Stock, broken: Size) -> Findings {
       continue
     }
 
-    prove repair.is_repair(bike, stock, broken, offer.build)
+    prove repair.is_repair(bike, stock, job.broken, offer.build)
     group: Group = if takes_adapters(offer) { :with_adapters } else { :direct }
     replacements.push(Replacement { part, group, ways: [offer] })
   }
@@ -131,9 +133,9 @@ pub proof fn nothing_sold_out_is_offered(
   found: Replacement,
   bike: Frozen<Bike>,
   stock: Stock,
-  broken: Size,
+  job: Job,
 ) {
-  require found.is_for(bike, stock, broken)
+  require found.is_for(bike, stock, job)
   claim found.part.shelf is some(shelf) and shelf.quantity > 0
 }
 
@@ -177,14 +179,6 @@ spec fn is_second_change(
       assembler.is_build_of(parts.with_item_at(component, spare), way.build)
     }
   }
-}
-
-fn swapped(parts: [Frozen<Part>], component: Size, spare: Frozen<Part>) -> List<Frozen<Part>> {
-  claim component < parts.size and identical(result[..], parts.with_item_at(component, spare))
-
-  var changed = copy parts
-  changed[component] = spare
-  changed
 }
 
 // Adapters that the rider brought don't count.

@@ -15,7 +15,10 @@ fn ways(
   spares: [(Part, Shelf)],
   adapters: [(Adapter, Shelf)] = [],
 ) -> List<Text> {
-  findings = find(Frozen.of(bike), Stock.of(spares, adapters), broken)
+  described(find(Frozen.of(bike), Stock.of(spares, adapters), Job.new(bike, [broken])))
+}
+
+fn described(findings: Findings) -> List<Text> {
   findings.replacements.flat_map(found => found.ways.map(way => {
     names = rules.picks(way.build).map(pick => pick.name)
     "{found.group.name} {way.cost().price}: {names.join(", ")}"
@@ -110,10 +113,41 @@ test "a spare that's sold out is ruled out, as a replacement and as a second par
     (rotor(160, "centerlock"), shelf(20)),
     (wheel("boost", "centerlock"), shelf(200, quantity: 0)),
   ]
-  findings = find(Frozen.of(front_end()), Stock.of(spares, []), the_rotor)
+  findings = find(Frozen.of(front_end()), Stock.of(spares, []), Job.new(front_end(), [the_rotor]))
   expect findings.replacements.is_empty()
   expect findings.ruled_out.map(each => each.refusal.fault)
     == [:too_few("160 6-bolt rotor"), :mismatch(fixtures.hub)]
+}
+
+// Returns the last list for a broken wheel and rotor, once the first of the spares is chosen.
+fn after_first(spares: [(Part, Shelf)], adapters: [(Adapter, Shelf)] = []) -> List<Text> {
+  stock = Stock.of(spares, adapters)
+  job = Job.new(front_end(), [the_wheel, the_rotor]).choosing(stock.parts[0])
+  described(find(Frozen.of(front_end()), stock, job))
+}
+
+test "the last spare is judged and priced with the earlier choice in place" {
+  spares = [
+    (wheel("boost", "centerlock"), shelf(200)),
+    (rotor(160, "6-bolt"), shelf(25)),
+    (rotor(160, "centerlock"), shelf(20)),
+    (rotor(180, "centerlock"), shelf(30)),
+    (fork("boost", "PM180"), shelf(500)),
+  ]
+  expect after_first(spares, [(adapter("hub", "centerlock", "6-bolt"), shelf(15))]) == [
+    "direct 220.00: boost centerlock wheel, 160 centerlock rotor",
+    "with_adapters 240.00: boost centerlock wheel, 160 6-bolt rotor, centerlock to 6-bolt",
+    "forces_change 730.00: boost PM180 fork, boost centerlock wheel, 180 centerlock rotor",
+  ]
+}
+
+test "an earlier choice is never the part that's forced to change" {
+  spares = [
+    (wheel("boost", "centerlock"), shelf(200)),
+    (wheel("boost", "6-bolt"), shelf(100)),
+    (rotor(160, "6-bolt"), shelf(25)),
+  ]
+  expect after_first(spares) == []
 }
 
 // Compares the search with the model for each component, and counts the kinds of answer.
@@ -122,12 +156,12 @@ fn compare_with_model(shape: Shape, seed: u64, edit met: Map<Text, Int>) {
   expect (rules.first_fault(bike, bike.fitted) is none) == model.is_sound(bike, bike.fitted)
 
   for broken, fitted in bike.fitted.parts {
-    findings = find(Frozen.of(bike), stock, broken)
+    findings = find(Frozen.of(bike), stock, Job.new(bike, [broken]))
     spares = stock.parts.filter(part => part.kind == fitted.kind)
     expect findings.replacements.size + findings.ruled_out.size == spares.size
 
     for spare in spares {
-      expected = model.verdict(bike, stock, broken, spare)
+      expected = model.verdict(bike, stock, [broken], [spare])
       found = findings.replacements.first_where(each => each.part.name == spare.name) else {
         expect expected is none
         met.increment("ruled out")
@@ -165,7 +199,9 @@ test "whatever is misspelled in adds, each offer is sound by what was meant" (se
   (bike, stock) = worlds.workshop(each(:branching, :tight), seed)
   (typed_bike, typed_stock) = worlds.with_slips(bike, stock, seed, parts_too: false)
   for broken in 0..bike.components.size {
-    for found in find(Frozen.of(typed_bike), typed_stock, broken).replacements {
+    for found in find(Frozen.of(typed_bike), typed_stock, Job.new(typed_bike, [
+      broken,
+    ])).replacements {
       for way in found.ways {
         var meant = copy way.build
         for at, stack in way.build.stacks {
@@ -185,7 +221,7 @@ test "the sample bikes are sound, and so is all that they're offered" {
   stock = Stock.read(fixtures.stock_file)
   expect model.is_sound(bike, bike.fitted)
   for broken in 0..bike.components.size {
-    for found in find(Frozen.of(bike), stock, broken).replacements {
+    for found in find(Frozen.of(bike), stock, Job.new(bike, [broken])).replacements {
       expect found.ways.all(way => model.is_sound(bike, way.build))
     }
   }

@@ -69,13 +69,14 @@ fn components(edit app: App) {
 
 fn spares(edit app: App) {
   bike = app.bike()
-  broken = bike.fitted.parts[app.component_at]
-  page("{bike.name}: {bike.components[app.component_at]}", () => {
+  list = copy app.list()
+  broken = bike.fitted.parts[list.job.current]
+  page("{bike.name}: {bike.components[list.job.current]}", () => {
     ui.label("Replacing {broken.name}")
-    if app.rows.is_empty() { return ui.text("\nThe stock has no {broken.kind}.") }
+    if list.rows.is_empty() { return ui.text("\nThe stock has no {broken.kind}.") }
 
-    wanted = ui.list("spares", app.rows.size, app.row_at, at => spare_row(app, app.rows[at]))
-    if wanted != app.row_at { app.select_row(wanted) }
+    wanted = ui.list("spares", list.rows.size, list.row_at, at => spare_row(app, list.rows[at]))
+    if wanted != list.row_at { app.select_row(wanted) }
     if app.can_open_row() and ui.is_pressed(:enter, help: "open") { app.open_row() }
   })
 }

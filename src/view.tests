@@ -3,6 +3,7 @@ import ./bike { Bike, Build }
 import ./fixtures {
   adapter, downhill_file, rotor, shelf, stock_file, trail_file, twin_brakes, wheel,
 }
+import ./job { Job }
 import ./parts { Part, Price }
 import ./reading
 import ./search
@@ -229,7 +230,7 @@ test "no keys, at any size, leave a heading selected" (choices: List<u8>, column
     }
 
     _ = render(edit session, edit app)
-    expect app.rows.get(app.row_at) is not some(:heading(_, _))
+    expect app.lists.all(list => list.rows.get(list.row_at) is not some(:heading(_, _)))
   }
 }
 
@@ -301,7 +302,7 @@ fn read_everything(shape: Shape, seed: u64, edit met: Map<Text, Int>) {
   for bike in loaded {
     _ = counter.press("\r")
     for broken in 0..bike.components.size {
-      findings = search.find(Frozen.of(bike), stock, broken)
+      findings = search.find(Frozen.of(bike), stock, Job.new(bike, [broken]))
       shown = counter.press("\r")
       listed = shown.filter(line => line.starts_with("part ") or line.ends_with(")"))
       expect listed == listing(findings)
