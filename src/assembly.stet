@@ -28,7 +28,8 @@ pub type Assembler {
 
 // Why no adapters will do.
 pub data Refusal {
-  // The cheapest build, and what's wrong with it.
+  // The cheapest build of this bike, and what's wrong with it.
+  bike: Frozen<Bike>,
   build: Build,
   fault: Fault,
   // The components that had a hand in any fault. Changing another one can't help.
@@ -107,7 +108,7 @@ pub fn Assembler.assemble(self, parts: [Frozen<Part>]) -> Offer {
   }
 
   (build, fault) = first else panic("the first candidate had a fault")
-  fail Refusal { build, fault, suspects }
+  fail Refusal { bike: @bike, build, fault, suspects }
 }
 
 pub spec fn Assembler.is_build_of(self, parts: [Frozen<Part>], build: Build) -> Bool {

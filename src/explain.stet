@@ -148,11 +148,12 @@ fn keeps_order(fitted: Stack, stack: Stack) -> Bool {
 }
 
 // Says why a spare can't be used. If its bin is empty, nothing else that's wrong with it matters.
-pub fn reason(bike: Bike, spare: RuledOut) -> Text {
+pub fn reason(spare: RuledOut) -> Text {
   claim (result == "Sold out.") == (spare.part.shelf is some(shelf) and shelf.quantity == 0)
 
   if spare.part.shelf?.quantity == 0 { return "Sold out." }
-  fault(bike, spare.refusal.build, spare.refusal.fault)
+  refusal = spare.refusal else return "Nothing in stock completes the repair with it."
+  fault(refusal.bike, refusal.build, refusal.fault)
 }
 
 pub fn fault(bike: Bike, build: Build, found: Fault) -> Text {

@@ -53,6 +53,8 @@ pub fn Job.new(bike: Bike, broken: [Size]) -> Job {
 // The components whose spares are still to be chosen after the current one's.
 pub fn Job.later(self) -> List<Size> { @broken.filter(component => component > @current) }
 
+pub fn Job.is_last(self) -> Bool { @broken.all(component => component <= @current) }
+
 // Returns the job once this spare has been chosen for a component that isn't the last.
 pub fn Job.choosing(self, spare: Frozen<Part>) -> Job {
   current = @later().min() else panic("there's a later component")

@@ -1,6 +1,6 @@
 // A slow model that tries every build of a tiny bike. It's written from SPEC.md and NOTES.md, and
 // mustn't call the program's own rules or search.
-import ./bike { Bike, Build, Stack }
+import ./bike { Bike, Build, Connection, Stack }
 import ./parts { Amount, Limit, Money, Part, Shelf }
 import ./stock { Stock }
 
@@ -141,6 +141,30 @@ pub fn verdict(
   }
 
   if costs.is_empty() { none } else { ("forces_change", costs.sorted()) }
+}
+
+// Says whether the bike has a sound build with these parts, if nothing is asked of the absent ones,
+// or of what they're connected to at those connections.
+pub fn has_sound_rest(bike: Bike, stock: Stock, parts: [Frozen<Part>], absent: [Size]) -> Bool {
+  var rest = parts.map(part => part.value)
+  var connections = List<Connection>(), stacks = List<Stack>()
+  for at, connection in bike.connections {
+    if absent.has(connection.host) or absent.has(connection.guest) {
+      _ = rest[connection.guest].fits.swap_remove(connection.point)
+    } else {
+      connections.push(connection)
+      stacks.push(bike.fitted.stacks[at])
+    }
+  }
+
+  for Connection { point, guest, .. } in connections {
+    if parts[guest].fits.get(point) is some(mount) { rest[guest].fits[point] = mount }
+  }
+
+  for component in absent { rest[component] = Part { name: "gap", kind: "gap" } }
+  limits = bike.limits.filter(stated => not absent.has(stated.component))
+  smaller = Bike { ..bike, connections, limits, fitted: Build { ..bike.fitted, stacks } }
+  best_cost(smaller, stock, rest.map(part => Frozen.of(part))) is not none
 }
 
 // Says whether the build has the rider's adapters off a connection where they could have stayed.

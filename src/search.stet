@@ -1,7 +1,8 @@
-// Sorts the spares for a broken component by what it takes to fit them.
+// Sorts the spares for a broken component by the best repair that each can be in.
 import ./assembly { Assembler, Refusal }
 import ./bike { Bike }
 import ./job { Job, swapped }
+import ./lookahead { Lookahead }
 import ./offer { Offer }
 import ./parts { Part }
 import ./repair
@@ -15,7 +16,7 @@ pub table Group | title: Str {
 }
 
 // `ways` starts with the cheapest. There's one way for each second part that would do, or just one
-// if no second part is needed.
+// if no second part is needed. They all have the same spares for any later components.
 pub data Replacement { part: Frozen<Part>, group: Group, ways: List<Offer> }
   where not ways.is_empty()
 
@@ -36,8 +37,9 @@ pub spec fn Replacement.is_for(self, bike: Frozen<Bike>, stock: Stock, job: Job)
   }
 }
 
-// The refusal is from trying the part with no second change.
-pub data RuledOut { part: Frozen<Part>, refusal: Refusal }
+// The refusal is from trying the part with no second change, and without any later components. It's
+// none if that works, so that the trouble is in finding spares for those.
+pub data RuledOut { part: Frozen<Part>, refusal: Refusal? }
 
 pub data Findings { replacements: List<Replacement>, ruled_out: List<RuledOut> }
 
@@ -75,6 +77,7 @@ pub fn find(bike: Frozen<Bike>, stock: Stock, job: Job) -> Findings {
 
   assembler = Assembler.new(bike, stock)
   spares = bike.fitted.parts.map(fitted => stock.parts.filter(part => part.kind == fitted.kind))
+  lookahead: Lookahead? = if job.is_last() { none } else { Lookahead.new(bike, stock, job) }
   var replacements = List<Replacement>(), ruled_out = List<RuledOut>()
   prove every component, list in spares {
     every spare in list {
@@ -100,7 +103,14 @@ pub fn find(bike: Frozen<Bike>, stock: Stock, job: Job) -> Findings {
     invariant every found in replacements { found.is_for(bike, stock, job) }
     invariant every found in replacements { are_in_price_order(found.ways) }
 
-    parts = swapped(job.parts, job.current, part)
+    var parts = swapped(job.parts, job.current, part)
+    if lookahead is some(ahead) {
+      parts = ahead.completed(parts) else {
+        ruled_out.push(RuledOut { part, refusal: ahead.refusal(parts) })
+        continue
+      }
+    }
+
     offer = assembler.assemble(parts) catch refusal {
       others = refusal.suspects.filter(component => not job.broken.has(component))
       ways = second_changes(assembler, parts, others.keys().sorted(), spares)
@@ -120,8 +130,7 @@ pub fn find(bike: Frozen<Bike>, stock: Stock, job: Job) -> Findings {
     }
 
     prove repair.is_repair(bike, stock, job.broken, offer.build)
-    group: Group = if takes_adapters(offer) { :with_adapters } else { :direct }
-    replacements.push(Replacement { part, group, ways: [offer] })
+    replacements.push(Replacement { part, group: unforced_group(offer), ways: [offer] })
   }
 
   replacements.sort_by(replacement => replacement.ways[0].cost())
@@ -179,6 +188,11 @@ spec fn is_second_change(
       assembler.is_build_of(parts.with_item_at(component, spare), way.build)
     }
   }
+}
+
+// Returns the group of an offer that has no second part.
+pub fn unforced_group(offer: Offer) -> Group {
+  if takes_adapters(offer) { :with_adapters } else { :direct }
 }
 
 // Adapters that the rider brought don't count.

@@ -115,8 +115,8 @@ test "a spare that's sold out is ruled out, as a replacement and as a second par
   ]
   findings = find(Frozen.of(front_end()), Stock.of(spares, []), Job.new(front_end(), [the_rotor]))
   expect findings.replacements.is_empty()
-  expect findings.ruled_out.map(each => each.refusal.fault)
-    == [:too_few("160 6-bolt rotor"), :mismatch(fixtures.hub)]
+  expect findings.ruled_out.map(each => each.refusal?.fault)
+    == [some(:too_few("160 6-bolt rotor")), some(:mismatch(fixtures.hub))]
 }
 
 // Returns the last list for a broken wheel and rotor, once the first of the spares is chosen.

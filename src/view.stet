@@ -97,7 +97,7 @@ fn spare_row(app: App, row: Row) {
     }
     :ruled_out(spare) => ui.column(padding: (2, 0), () => {
       ui.label(spare.part.name, style: muted)
-      note(explain.reason(app.bike(), spare))
+      note(explain.reason(spare))
     })
   }
 }

@@ -21,6 +21,42 @@ pub fn workshop(shape: Shape, seed: u64) -> (Bike, Stock) {
   }
 }
 
+// Returns a workshop after a crash, and which of its components are broken. They're in any order,
+// so that a guest may come before its host. Some spares come in two versions, on different shelves.
+pub fn crash(shape: Shape, seed: u64) -> (Bike, Stock, List<Size>) {
+  (bike, stock) = workshop(shape, seed)
+  var rng = random.new(seed *% 31 +% 7)
+  var spares = stock.parts.map(each => (each.value, shelved(each.shelf)))
+  for each in stock.parts + bike.fitted.parts {
+    if rng.chance(0.5) {
+      spares.push((Part { ..each.value, name: "part {spares.size}" }, shelf(edit rng)))
+    }
+  }
+
+  var order = List.filled_by(bike.components.size, at => Size(at))
+  rng.shuffle(edit order)
+  broken = order[..rng.between(2, order.size)].sorted()
+  rng.shuffle(edit order)
+  adapters = stock.adapters.map(each => (each.value, shelved(each.shelf)))
+  (reordered(bike, order), Stock.of(spares, adapters), broken)
+}
+
+fn reordered(bike: Bike, order: [Size]) -> Bike {
+  var place = copy order
+  for at, was in order { place[was] = at }
+  Bike {
+    name: bike.name,
+    components: order.map(was => bike.components[was]),
+    connections: bike.connections.map(each => Connection {
+      point: each.point,
+      host: place[each.host],
+      guest: place[each.guest],
+    }),
+    limits: bike.limits.map(each => BikeLimit { ..each, component: place[each.component] }),
+    fitted: Build { ..bike.fitted, parts: order.map(was => bike.fitted.parts[was]) },
+  }
+}
+
 // Returns the workshop as a careless typist would enter it. Some adapters, the stock's and the
 // rider's, add to a measure in capitals. With `parts_too`, some parts state one that way too.
 pub fn with_slips(bike: Bike, stock: Stock, seed: u64, parts_too: Bool) -> (Bike, Stock) {

@@ -1,0 +1,120 @@
+// These go through the search, since what matters is the lists that the lookahead leads to.
+import ./explain
+import ./fixtures { fork, front_end, rotor, shelf, the_fork, the_rotor, the_wheel, wheel }
+import ./model
+import ./parts { Money }
+import ./search { Findings }
+import ./worlds { Shape }
+
+// A group's position, a price and a count of items.
+type Score = (Int, Money, Int)
+
+// A spare for each broken component, and how good the repair with those is.
+data Repair { spares: List<Frozen<Part>>, score: Score, ways: List<(Money, Int)> }
+
+// Asks the model about every choice of spares.
+fn every_repair(bike: Bike, stock: Stock, broken: [Size]) -> List<Repair> {
+  var choices: List<List<Frozen<Part>>> = [[]]
+  for component in broken {
+    spares = stock.parts.filter(part => part.kind == bike.fitted.parts[component].kind)
+    choices = choices.flat_map(earlier => spares.map(spare => earlier + [spare]))
+  }
+
+  choices.filter_map(spares => {
+    (name, ways) = try model.verdict(bike, stock, broken, spares)
+    group = Group.from_name(name) else panic("it's a group")
+    Repair { spares, score: (Int(group), ways[0].0, ways[0].1), ways }
+  })
+}
+
+// Checks the job's list and every list that it leads to, against the repairs that have its choices.
+// Returns the best score on the list.
+fn check_lists(
+  bike: Bike,
+  stock: Stock,
+  job: Job,
+  repairs: [Repair],
+  edit met: Map<Text, Int>,
+) -> Score? {
+  step = job.broken.size - job.later().size - 1
+  findings = search.find(Frozen.of(bike), stock, job)
+  spares = stock.parts.filter(part => part.kind == bike.fitted.parts[job.current].kind)
+  expect findings.replacements.size + findings.ruled_out.size == spares.size
+
+  var scores = List<Score>()
+  for spare in spares {
+    with_it = repairs.filter(each => each.spares[step] == spare)
+    found = findings.replacements.first_where(each => each.part == spare) else {
+      expect with_it.is_empty()
+      continue
+    }
+
+    score = (Int(found.group), found.ways[0].cost().price, found.ways[0].cost().items)
+    expect with_it.map(each => each.score).min() == score
+    scores.push(score)
+
+    costs = found.ways.map(way => (way.cost().price, way.cost().items))
+    for way in found.ways {
+      taken = job.broken.map(component => way.build.parts[component])
+      expect with_it.any(each => each.spares == taken and each.ways == costs)
+      expect model.is_sound(bike, way.build) and not model.takes_off_for_nothing(bike, way.build)
+    }
+
+    if not job.is_last() {
+      met.increment(found.group.name)
+      expect check_lists(bike, stock, job.choosing(spare), with_it, edit met) == score
+    }
+  }
+
+  check_reasons(bike, stock, job, findings, edit met)
+  scores.min()
+}
+
+fn check_reasons(bike: Bike, stock: Stock, job: Job, findings: Findings, edit met: Map<Text, Int>) {
+  for spare in findings.ruled_out {
+    reason = explain.reason(spare)
+    parts = swapped(job.parts, job.current, spare.part)
+    has_no_fault = model.has_sound_rest(bike, stock, parts, job.later())
+    expect (reason == "Nothing in stock completes the repair with it.") == has_no_fault
+    expect (reason == "Sold out.") == (spare.part.shelf?.quantity == 0)
+    expect not job.later().any(component => reason.contains(bike.components[component]))
+    if not job.is_last() {
+      met.increment(if has_no_fault { "incomplete" } else { "faulty" })
+    }
+  }
+}
+
+fn compare_with_model(shape: Shape, seed: u64, edit met: Map<Text, Int>) {
+  (bike, stock, broken) = worlds.crash(shape, seed)
+  _ = check_lists(bike, stock, Job.new(bike, broken), every_repair(bike, stock, broken), edit met)
+}
+
+test "every list after every choice agrees with trying everything" (shape: Shape, seed: u64) {
+  set_time_limit(120s)
+  var met = Map<Text, Int>()
+  compare_with_model(shape, seed, edit met)
+}
+
+test "the same holds in fixed crashes of each shape, which have every kind of answer" {
+  set_time_limit(120s)
+  var met = Map<Text, Int>()
+  shape = each(Shape.all)
+  for seed in 0..500 { compare_with_model(shape, u64(seed), edit met) }
+  expect met.size == 5 and met.all((_, count) => count >= 50)
+}
+
+test "a later spare can call for a change that an earlier one's adapter then isn't needed with" {
+  stock = Stock.of(
+    [
+      (wheel("20mm", "6-bolt"), shelf(100)),
+      (rotor(180, "6-bolt"), shelf(30)),
+      (fork("boost", "PM180"), shelf(300)),
+      (fork("20mm", "PM180"), shelf(310)),
+    ],
+    [(fixtures.adapter("axle", "boost", "20mm"), shelf(900))],
+  )
+  job = Job.new(front_end(), [the_wheel, the_rotor])
+  found = search.find(Frozen.of(front_end()), stock, job).replacements[0]
+  expect found.group is :forces_change and found.ways[0].cost().price == 440
+  expect found.ways[0].build.parts[the_fork].name == "20mm PM180 fork"
+}
