@@ -42,7 +42,7 @@ pub type App {
 
   // Whatever is on offer is for the bike and the component that the screen names.
   claim if @screen is :bikes | :components { @lists.is_empty() }
-  claim every list in @lists { list.is_for(@bikes[@bike_at], @stock, [@component_at]) }
+  claim every list in @lists { list.is_for(@bikes[@bike_at], @stock, @broken()) }
 
 pub fn App.new(take stock: Stock, bikes: [Bike]) -> App {
   require not bikes.is_empty()
@@ -78,10 +78,13 @@ pub fn App.select_component(edit self, at: Size) {
   @component_at = at
 }
 
+// The components that a repair is for.
+pub fn App.broken(self) -> List<Size> { [@component_at] }
+
 pub fn App.open_component(edit self) {
   require @screen is :components
 
-  @lists.push(SpareList.new(@bike(), @stock, Job.new(@bike(), [@component_at])))
+  @lists.push(SpareList.new(@bike(), @stock, Job.new(@bike(), @broken())))
   @screen = :spares
 }
 
@@ -149,7 +152,7 @@ pub fn App.replacement(self) -> read Replacement {
 pub fn App.offer(self) -> read Offer {
   require @screen is :offer
   claim identical(result.bike, @bike())
-    and repair.is_repair(@bike(), @stock, [@component_at], result.build)
+    and repair.is_repair(@bike(), @stock, @broken(), result.build)
 
   @replacement().ways[@way_at]
 }
@@ -158,7 +161,7 @@ pub fn App.change_way(edit self, steps: Int) {
   @way_at = (@way_at + steps).floor_mod(@replacement().ways.size)
 }
 
-pub fn App.print_bins(edit self) { @printout = pick_list.printout(@offer(), @component_at) }
+pub fn App.print_bins(edit self) { @printout = pick_list.printout(@offer(), @broken()) }
 
 pub fn App.go_back(edit self) {
   if @screen is :spares { _ = @lists.pop() }

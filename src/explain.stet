@@ -107,11 +107,24 @@ fn guest_standard(offer: Offer, at: Size) -> Text {
   rules.shared_standard(host, guest) else panic("an offer's connections match")
 }
 
-// Returns a sentence for each thing to do besides fitting the replacement.
-pub fn other_work(offer: Offer, broken: Size) -> List<Text> {
+// Names the bike and these components.
+pub fn title(bike: Bike, components: [Size]) -> Text {
+  "{bike.name}: {components.map(component => bike.components[component]).join(", ")}"
+}
+
+// Returns a sentence for each broken component. If there's just one, it needn't be named.
+pub fn fitting(offer: Offer, broken: [Size]) -> List<Text> {
+  broken.map(component => {
+    place = if broken.size == 1 { "" } else { " as the {offer.bike.components[component]}" }
+    "Fit {offer.build.parts[component].name}{place}."
+  })
+}
+
+// Returns a sentence for each thing to do besides fitting the replacements.
+pub fn other_work(offer: Offer, broken: [Size]) -> List<Text> {
   var work = List<Text>()
   for component, part in offer.build.parts {
-    if component != broken and part.shelf is not none {
+    if not broken.has(component) and part.shelf is not none {
       work.push("Change the {offer.bike.components[component]} to {part.name}.")
     }
   }

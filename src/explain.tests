@@ -49,11 +49,21 @@ test "the other work is the second part, and the adapters that come off and go o
   new_rotor = refitted(before.fitted, the_rotor, spare(rotor(203, "centerlock")))
   new_wheel = refitted(new_rotor, the_wheel, spare(wheel("boost", "centerlock")))
   offer = Offer.check(Frozen.of(before), restacked(new_wheel, brake, [plus_43]))
-  expect other_work(offer, the_rotor) == [
+  expect other_work(offer, [the_rotor]) == [
     "Change the wheel to boost centerlock wheel.",
     "Take off PM160 to PM180.",
     "Add PM160 to PM203.",
   ]
+}
+
+test "each of several spares is fitted as its component, and none is other work" {
+  new_rotor = refitted(front_end().fitted, the_rotor, spare(rotor(180, "centerlock")))
+  new_wheel = refitted(new_rotor, the_wheel, spare(wheel("boost", "centerlock")))
+  new_fork = refitted(new_wheel, the_fork, spare(fork("boost", "PM180")))
+  offer = Offer.check(Frozen.of(front_end()), new_fork)
+  expect fitting(offer, [the_wheel, the_rotor])
+    == ["Fit boost centerlock wheel as the wheel.", "Fit 180 centerlock rotor as the rotor."]
+  expect other_work(offer, [the_wheel, the_rotor]) == ["Change the fork to boost PM180 fork."]
 }
 
 test "a connection's fault names both ends" {
@@ -117,7 +127,7 @@ test "the work says so if the rider's adapters have to change places" {
   before = with_stack(front_end(), brake, [plus_23, plus_20])
   new_rotor = refitted(before.fitted, the_rotor, spare(rotor(203, "6-bolt")))
   offer = Offer.check(Frozen.of(before), restacked(new_rotor, brake, [plus_20, plus_23]))
-  expect other_work(offer, the_rotor) == ["Change the order of the adapters at the brake."]
+  expect other_work(offer, [the_rotor]) == ["Change the order of the adapters at the brake."]
 }
 
 test "the work has every step from one stack to another, and no more" (seed: u64) {
@@ -132,6 +142,6 @@ test "the work has every step from one stack to another, and no more" (seed: u64
   before = with_stack(front_end(), brake, own)
   new_rotor = refitted(before.fitted, the_rotor, spare(rotor(160, "6-bolt")))
   after = restacked(new_rotor, brake, stack)
-  work = other_work(Offer.check(Frozen.of(before), after), the_rotor) + ["Fit 160 6-bolt rotor."]
-  expect work.sorted() == reading.work(before, after, the_rotor).sorted()
+  work = other_work(Offer.check(Frozen.of(before), after), [the_rotor]) + ["Fit 160 6-bolt rotor."]
+  expect work.sorted() == reading.work(before, after, [the_rotor]).sorted()
 }

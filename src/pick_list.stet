@@ -1,5 +1,6 @@
 // The walk round the bins for one offer.
 import unicode
+import ./explain
 import ./offer { Offer }
 import ./parts { Money, Shelf, price_text }
 import ./repair
@@ -49,14 +50,15 @@ pub proof fn lines_are_true_to_the_stock(offer: Offer, stock: Stock, broken: [Si
 }
 
 // Returns the list as a slip to carry round.
-pub fn printout(offer: Offer, broken: Size) -> Text {
+pub fn printout(offer: Offer, broken: [Size]) -> Text {
   var rows: List<List<Text>> = [["Bin", "Qty", "Item", "Price"]]
   for line in lines(offer) {
     rows.push([line.pick.shelf.bin, "{line.count}", line.pick.name, price_text(line.price())])
   }
 
   rows.push(["", "", "Total", price_text(offer.cost().price)])
-  "{offer.bike.name}: {offer.bike.components[broken]}\n\n{unicode.format_table(rows, [:left, :right, :left, :right])}"
+  heading = explain.title(offer.bike, broken)
+  "{heading}\n\n{unicode.format_table(rows, [:left, :right, :left, :right])}"
 }
 
 fn tally(picks: [Pick]) -> List<Line> {

@@ -26,7 +26,8 @@ test "the list has what's taken from stock, counted and in the order of the bins
               Total             30.70
 
     """
-  expect printout(offer, the_rotor) == slip
+  expect printout(offer, [the_rotor]) == slip
+  expect printout(offer, [fixtures.the_wheel, the_rotor]).lines()[0] == "Front end: wheel, rotor"
 }
 
 test "bins are ordered as a person would count them" {

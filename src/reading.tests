@@ -21,11 +21,13 @@ pub fn items(build: Build) -> List<Item> {
 pub fn total(build: Build) -> Money { items(build).sum(item => item.price) }
 
 // Returns a sentence for each thing to do, in no particular order.
-pub fn work(bike: Bike, build: Build, broken: Size) -> List<Text> {
+pub fn work(bike: Bike, build: Build, broken: [Size]) -> List<Text> {
   var sentences = List<Text>()
   for at, part in build.parts {
-    if at == broken {
+    if broken == [at] {
       sentences.push("Fit {part.name}.")
+    } else if broken.has(at) {
+      sentences.push("Fit {part.name} as the {bike.components[at]}.")
     } else if part != bike.fitted.parts[at] {
       sentences.push("Change the {bike.components[at]} to {part.name}.")
     }

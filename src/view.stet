@@ -3,6 +3,7 @@ import extra/term_ui as ui
 import extra/tui { Run, Style }
 import ./app { App, Row }
 import ./explain { Chain, Piece }
+import ./job { Job }
 import ./offer { Offer }
 import ./parts { Money, price_text }
 import ./pick_list
@@ -71,17 +72,18 @@ fn spares(edit app: App) {
   bike = app.bike()
   list = copy app.list()
   broken = bike.fitted.parts[list.job.current]
-  page("{bike.name}: {bike.components[list.job.current]}", () => {
+  page(explain.title(bike, [list.job.current]), () => {
     ui.label("Replacing {broken.name}")
     if list.rows.is_empty() { return ui.text("\nThe stock has no {broken.kind}.") }
 
-    wanted = ui.list("spares", list.rows.size, list.row_at, at => spare_row(app, list.rows[at]))
+    wanted =
+      ui.list("spares", list.rows.size, list.row_at, at => spare_row(list.job, list.rows[at]))
     if wanted != list.row_at { app.select_row(wanted) }
     if app.can_open_row() and ui.is_pressed(:enter, help: "open") { app.open_row() }
   })
 }
 
-fn spare_row(app: App, row: Row) {
+fn spare_row(job: Job, row: Row) {
   match row {
     :heading(group, count) => {
       ui.label("")
@@ -89,7 +91,7 @@ fn spare_row(app: App, row: Row) {
     }
     :fits(replacement) => {
       cheapest = replacement.ways[0]
-      work = explain.other_work(cheapest, app.component_at)
+      work = explain.other_work(cheapest, job.broken)
       ui.column(padding: (2, 0), () => {
         priced(replacement.part.name, cheapest.cost().price)
         if not work.is_empty() { note(work.join(" ")) }
@@ -103,7 +105,7 @@ fn spare_row(app: App, row: Row) {
 }
 
 fn offer(edit app: App) {
-  page("{app.bike().name}: {app.bike().components[app.component_at]}", () => {
+  page(explain.title(app.bike(), app.broken()), () => {
     ways = app.replacement().ways.size
     ui.label("Total price {price_text(app.offer().cost().price)}", style: strong)
     if ways > 1 {
@@ -112,7 +114,7 @@ fn offer(edit app: App) {
       if ui.is_pressed(:right, help: "next way") { app.change_way(1) }
     }
 
-    ui.scroll("way {app.way_at}", () => offer_details(app.offer(), app.component_at))
+    ui.scroll("way {app.way_at}", () => offer_details(app.offer(), app.broken()))
     if ui.is_pressed(:char('p'), help: "print bins and quit") {
       app.print_bins()
       ui.quit()
@@ -120,9 +122,9 @@ fn offer(edit app: App) {
   })
 }
 
-fn offer_details(shown: Offer, broken: Size) {
+fn offer_details(shown: Offer, broken: [Size]) {
   ui.label("")
-  ui.text("Fit {shown.build.parts[broken].name}.")
+  for sentence in explain.fitting(shown, broken) { ui.text(sentence) }
   for sentence in explain.other_work(shown, broken) { ui.text(sentence) }
 
   section(

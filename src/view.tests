@@ -244,7 +244,7 @@ fn Counter.press(edit self, keys: Str) -> List<Text> {
   content(render(edit @session, edit @app))
 }
 
-fn check_offer_screen(shown: [Text], bike: Bike, build: Build, broken: Size) {
+fn check_offer_screen(shown: [Text], bike: Bike, build: Build, broken: [Size]) {
   work_at = shown.find_where(line => line.starts_with("Fit ")) else panic("there's no work")
   bins_at = shown.find("Bins to visit") else panic("there are no bins")
   chains_at = shown.find("Connections") else panic("there are no connections")
@@ -257,14 +257,14 @@ fn check_offer_screen(shown: [Text], bike: Bike, build: Build, broken: Size) {
 }
 
 // Pressing p ends a session, so this has one of its own.
-fn check_slip(take app: App, bike: Bike, build: Build, broken: Size) {
+fn check_slip(take app: App, bike: Bike, build: Build, broken: [Size]) {
   var counter = Counter { app, session: ui.Session.new((80, 24)) }
   _ = counter.press("p")
   slip = counter.app.printout else panic("nothing was printed")
   lines = slip.lines().map(line => line.words().list().join(" "))
   bins = reading.items(build).map(item => "{item.bin} {item.count} {item.name} {item.price}")
 
-  expect lines[0] == "{bike.name}: {bike.components[broken]}"
+  expect lines[0] == "{bike.name}: {broken.map(at => bike.components[at]).join(", ")}"
   expect lines[3..lines.size - 1].sorted() == bins.sorted()
   expect lines.last() == "Total {reading.total(build)}"
 }
@@ -310,19 +310,16 @@ fn read_everything(shape: Shape, seed: u64, edit met: Map<Text, Int>) {
 
       for found in findings.replacements.sorted_by(each => Int(each.group)) {
         for at, way in found.ways {
-          check_offer_screen(
-            counter.press(if at == 0 { "\r" } else { right }),
-            bike,
-            way.build,
+          check_offer_screen(counter.press(if at == 0 { "\r" } else { right }), bike, way.build, [
             broken,
-          )
-          check_slip(counter.app, bike, way.build, broken)
+          ])
+          check_slip(counter.app, bike, way.build, [broken])
           if at > 0 { met.increment("another way") }
           if reading.items(way.build).any(item => item.count > 1) {
             met.increment("two of an item")
           }
 
-          if reading.work(bike, way.build, broken).any(each => each.starts_with("Take off")) {
+          if reading.work(bike, way.build, [broken]).any(each => each.starts_with("Take off")) {
             met.increment("an adapter off")
           }
         }
