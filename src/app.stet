@@ -30,6 +30,8 @@ pub type App {
   pub readonly bike_at: Size = 0,
   pub readonly component_at: Size = 0,
   pub readonly way_at: Size = 0,
+  // The components that are marked as broken, in the bike's order.
+  pub readonly marks: List<Size> = [],
   // The list of spares that's open, after those that led to it.
   pub readonly lists: List<SpareList> = [],
   // What to print once the screen has closed.
@@ -40,7 +42,7 @@ pub type App {
     identical(@stock, old @stock) and identical(@bikes, old @bikes)
   }
 
-  // Whatever is on offer is for the bike and the component that the screen names.
+  // Whatever is on offer is for the bike and the components that the screen names.
   claim if @screen is :bikes | :components { @lists.is_empty() }
   claim every list in @lists { list.is_for(@bikes[@bike_at], @stock, @broken()) }
 
@@ -78,10 +80,21 @@ pub fn App.select_component(edit self, at: Size) {
   @component_at = at
 }
 
-// The components that a repair is for.
-pub fn App.broken(self) -> List<Size> { [@component_at] }
+pub fn App.toggle_mark(edit self) {
+  require @screen is :components
 
-pub fn App.open_component(edit self) {
+  match @marks.find(@component_at) {
+    some(at) => _ = @marks.remove(at)
+    none => @marks = (@marks + [@component_at]).sorted()
+  }
+}
+
+// The components that a repair is for.
+pub fn App.broken(self) -> List<Size> {
+  if @marks.is_empty() { [@component_at] } else { @marks }
+}
+
+pub fn App.open_spares(edit self) {
   require @screen is :components
 
   @lists.push(SpareList.new(@bike(), @stock, Job.new(@bike(), @broken())))
@@ -135,20 +148,27 @@ pub fn App.select_row(edit self, wanted: Size) { @lists[@lists.size - 1].select(
 
 pub fn App.can_open_row(self) -> Bool { @list().rows.get(@list().row_at) is some(:fits(_)) }
 
+// Chooses the selected spare, and opens the next list, or the repair after the last.
 pub fn App.open_row(edit self) {
   require @screen is :spares, @can_open_row()
 
-  @way_at = 0
-  @screen = :offer
+  job = @list().job
+  if job.is_last() {
+    @way_at = 0
+    @screen = :offer
+  } else {
+    next = SpareList.new(@bike(), @stock, job.choosing(@replacement().part))
+    @lists.push(next)
+  }
 }
 
-// These four are for the offer's screen.
 pub fn App.replacement(self) -> read Replacement {
   :fits(replacement) =
     @list().rows[@list().row_at] else panic("only a spare that fits can be opened")
   replacement
 }
 
+// These three are for the offer's screen.
 pub fn App.offer(self) -> read Offer {
   require @screen is :offer
   claim identical(result.bike, @bike())
@@ -164,10 +184,15 @@ pub fn App.change_way(edit self, steps: Int) {
 pub fn App.print_bins(edit self) { @printout = pick_list.printout(@offer(), @broken()) }
 
 pub fn App.go_back(edit self) {
-  if @screen is :spares { _ = @lists.pop() }
-  @screen = match @screen {
-    :bikes | :components => :bikes
-    :spares => :components
-    :offer => :spares
+  match @screen {
+    :bikes | :components => {
+      @marks = []
+      @screen = :bikes
+    }
+    :spares => {
+      _ = @lists.pop()
+      if @lists.is_empty() { @screen = :components }
+    }
+    :offer => @screen = :spares
   }
 }

@@ -1,7 +1,7 @@
 // Puts offers and faults in a mechanic's words.
 import ./bike { Bike, Build, Connection, Stack }
 import ./offer { Offer }
-import ./parts { Amount, Limit, Mount, Shelf }
+import ./parts { Amount, Limit, Mount, Part, Shelf }
 import ./rules { Breach, Fault }
 import ./search { RuledOut }
 
@@ -110,6 +110,11 @@ fn guest_standard(offer: Offer, at: Size) -> Text {
 // Names the bike and these components.
 pub fn title(bike: Bike, components: [Size]) -> Text {
   "{bike.name}: {components.map(component => bike.components[component]).join(", ")}"
+}
+
+// Names the spare that one of the bike's components gets.
+pub fn spare_for(bike: Bike, parts: [Frozen<Part>], component: Size) -> Text {
+  "{parts[component].name} for the {bike.components[component]}"
 }
 
 // Returns a sentence for each broken component. If there's just one, it needn't be named.

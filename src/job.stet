@@ -50,6 +50,9 @@ pub fn Job.new(bike: Bike, broken: [Size]) -> Job {
   Job { broken: copy broken, current, parts: bike.fitted.parts }
 }
 
+// The components whose spares have been chosen.
+pub fn Job.earlier(self) -> List<Size> { @broken.filter(component => component < @current) }
+
 // The components whose spares are still to be chosen after the current one's.
 pub fn Job.later(self) -> List<Size> { @broken.filter(component => component > @current) }
 

@@ -15,9 +15,13 @@ const strong = Style { bold: true }
 const from_stock = Style { color: :cyan, bold: true }
 const muted = Style { dim: true }
 
+const mark = "broken"
+
+// The last is for the marks, and only takes up room while there are some.
 const component_columns = [
   ui.TableColumn { title: "Component", width: :percent(30) },
   ui.TableColumn { title: "Fitted now", width: :fill },
+  ui.TableColumn { title: "", width: :fixed(mark.size) },
 ]
 
 // This runs again after every key, so the state only changes inside a handler.
@@ -54,17 +58,19 @@ fn components(edit app: App) {
 
     wanted = ui.table_list(
       "components",
-      component_columns,
+      component_columns[..if app.marks.is_empty() { 2 } else { 3 }],
       bike.components.size,
       app.component_at,
-      (at, column) => ui.label(
-        if column == 0 { bike.components[at] } else { bike.fitted.parts[at].name }
-      ),
+      (at, column) => match column {
+        0 => ui.label(bike.components[at])
+        1 => ui.label(bike.fitted.parts[at].name)
+        else => if app.marks.has(at) { ui.label(mark, style: warning) }
+      },
     )
     app.select_component(wanted)
-    if not bike.components.is_empty() and ui.is_pressed(:enter, help: "find spares") {
-      app.open_component()
-    }
+    if bike.components.is_empty() { return }
+    if ui.is_pressed(:char(' '), help: "mark or unmark") { app.toggle_mark() }
+    if ui.is_pressed(:enter, help: "find spares") { app.open_spares() }
   })
 }
 
@@ -73,13 +79,24 @@ fn spares(edit app: App) {
   list = copy app.list()
   broken = bike.fitted.parts[list.job.current]
   page(explain.title(bike, [list.job.current]), () => {
+    earlier = list.job.earlier()
+    if list.job.broken.size > 1 {
+      ui.label("Part {earlier.size + 1} of {list.job.broken.size}", style: strong)
+    }
+
+    for component in earlier {
+      ui.text("Chosen: {explain.spare_for(bike, list.job.parts, component)}.")
+    }
+
     ui.label("Replacing {broken.name}")
     if list.rows.is_empty() { return ui.text("\nThe stock has no {broken.kind}.") }
 
-    wanted =
-      ui.list("spares", list.rows.size, list.row_at, at => spare_row(list.job, list.rows[at]))
+    // Each list has its own name, so that it doesn't start scrolled as far as the last one.
+    name = "spares {list.job.current}"
+    wanted = ui.list(name, list.rows.size, list.row_at, at => spare_row(list.job, list.rows[at]))
     if wanted != list.row_at { app.select_row(wanted) }
-    if app.can_open_row() and ui.is_pressed(:enter, help: "open") { app.open_row() }
+    help = if list.job.is_last() { "open" } else { "choose" }
+    if app.can_open_row() and ui.is_pressed(:enter, help: help) { app.open_row() }
   })
 }
 
@@ -94,6 +111,10 @@ fn spare_row(job: Job, row: Row) {
       work = explain.other_work(cheapest, job.broken)
       ui.column(padding: (2, 0), () => {
         priced(replacement.part.name, cheapest.cost().price)
+        for component in job.later() {
+          note("Then {explain.spare_for(cheapest.bike, cheapest.build.parts, component)}.")
+        }
+
         if not work.is_empty() { note(work.join(" ")) }
       })
     }

@@ -494,3 +494,213 @@ test "if there's room for one of two spacers, the one that's nearer the frame st
     "Take off Upper spacer. Take off +20 mm brake adapter.",
   ]
 }
+
+const the_frame = 0
+const front_wheel = 2
+const cassette = 6
+const derailleur = 7
+const shifter = 8
+const home = "\x1b[H"
+
+// Presses Space on each of these components in turn.
+fn Counter.mark(edit self, marked: [Size]) -> List<Text> {
+  @press(marked.map(component => "{home}{down.repeat(component)} ").join(""))
+}
+
+fn marked_rows(shown: [Text]) -> List<Text> { shown.filter(line => line.ends_with(" broken")) }
+
+fn Counter.highlighted(edit self) -> Text { ui.highlighted_text(render(edit @session, edit @app)) }
+
+// Goes down the list to this spare, and presses Enter.
+fn Counter.choose(edit self, name: Str) -> List<Text> {
+  _ = @press(home)
+  for _ in 0..@app.list().rows.size {
+    if @highlighted().trim().starts_with("{name}  ") { return @press("\r") }
+    _ = @press(down)
+  }
+
+  panic("{name} isn't on offer")
+}
+
+// Returns the lines under this heading, up to the next.
+fn under(shown: [Text], heading: Str) -> List<Text> {
+  at = shown.find_where(line => line.starts_with("{heading} (")) else panic("there's no {heading}")
+  below = shown[at + 1..]
+  copy below[..below.find_where(line => line.ends_with(")")) else below.size]
+}
+
+test "Space marks and unmarks the selected component, and the key help says so" {
+  var counter = counter_with(stock_file, trail_file)
+  expect screen_after(["\r"]).lines().last()?.contains("mark or unmark") == true
+  expect marked_rows(counter.mark([shifter, trail_fork]))
+    == ["fork Trail fork, 140 mm broken", "shifter Summit 12-speed shifter broken"]
+  expect marked_rows(counter.mark([trail_fork])) == ["shifter Summit 12-speed shifter broken"]
+}
+
+test "one mark opens that component as if it were selected, whichever row is" {
+  component = each(the_frame, trail_fork, front_rotor)
+  after: List<Str> = each([], ["\r"])
+  keys = "\r{down.repeat(component)} {end}\r"
+  expect frame_after(sample_app(), [keys[..]] + after).text()
+    == trail_frame(component, after).text()
+}
+
+test "a derailleur and a shifter are chosen in turn, and Esc undoes a choice" {
+  var counter = counter_with(stock_file, trail_file)
+  _ = counter.mark([shifter, derailleur])
+  derailleurs = counter.press("{home}{down}\r")
+  expect derailleurs == [
+    "Part 1 of 2",
+    "Replacing Summit 12-speed derailleur, 2022",
+    "Direct fits (2)",
+    "Ridge 12-speed derailleur 106.00",
+    "Then Ridge 12-speed shifter for the shifter.",
+    "Summit 12-speed derailleur 150.00",
+    "Then Summit 12-speed shifter for the shifter.",
+    "Fits with adapters (0)",
+    "Fits that force another change (0)",
+    "Ruled out (1)",
+    "Gravity 7-speed derailleur",
+    "At the gears, the cassette has 12-speed and the derailleur has 7-speed.",
+  ]
+  expect counter.choose("Ridge 12-speed derailleur") == [
+    "Part 2 of 2",
+    "Chosen: Ridge 12-speed derailleur for the derailleur.",
+    "Replacing Summit 12-speed shifter",
+    "Direct fits (1)",
+    "Ridge 12-speed shifter 106.00",
+    "Fits with adapters (0)",
+    "Fits that force another change (0)",
+    "Ruled out (1)",
+    "Summit 12-speed shifter",
+    "At the cable, the derailleur has Ridge 12 and the shifter has Summit 12.",
+  ]
+  expect counter.press(escape) == derailleurs and counter.highlighted().contains("Ridge")
+
+  shifters = counter.choose("Summit 12-speed derailleur")
+  expect under(shifters, "Direct fits") == ["Summit 12-speed shifter 150.00"]
+  expect under(shifters, "Ruled out")[0] == "Ridge 12-speed shifter"
+  expect counter.press("\r")[0] == "Total price 150.00" and counter.press(escape) == shifters
+  expect counter.press(escape) == derailleurs and counter.highlighted().contains("Summit")
+  expect marked_rows(counter.press(escape)).size == 2
+}
+
+test "a wheel isn't sold with an adapter for a rotor that's broken too" {
+  var counter = counter_with(stock_file, trail_file)
+  _ = counter.mark([front_wheel, front_rotor])
+  expect counter.press("\r")[2..] == [
+    "Direct fits (1)",
+    "Front wheel, 15x110, Center Lock 190.50",
+    "Then 180 mm Center Lock rotor for the front rotor.",
+    "Fits with adapters (2)",
+    "Front wheel, 15x100, 6-bolt 165.00",
+    "Then 180 mm 6-bolt rotor for the front rotor.",
+    "Add Front Boost spacer kit.",
+    "Front wheel, 15x100, Center Lock 174.50",
+    "Then 180 mm Center Lock rotor for the front rotor.",
+    "Add Front Boost spacer kit.",
+    "Fits that force another change (0)",
+    "Ruled out (1)",
+    "Front wheel, 20x110, Center Lock",
+    "At the axle, the fork has 15x110 and the front wheel has 20x110.",
+  ]
+
+  rotors = counter.choose("Front wheel, 15x100, Center Lock")
+  expect rotors[3..13] == [
+    "Direct fits (0)",
+    "Fits with adapters (3)",
+    "180 mm Center Lock rotor 174.50",
+    "Add Front Boost spacer kit.",
+    "180 mm 6-bolt rotor 187.50",
+    "Add Front Boost spacer kit. Add Center Lock to 6-bolt adapter.",
+    "203 mm 6-bolt rotor 207.50",
+    "Add Front Boost spacer kit. Add Center Lock to 6-bolt adapter. Add +23 mm brake adapter.",
+    "Fits that force another change (0)",
+    "Ruled out (3)",
+  ]
+  expect rotors.last_items(2) == ["203 mm Center Lock rotor", "Sold out."]
+}
+
+test "the same rotor at both ends is fitted twice, and fetched once" {
+  var counter = counter_with(stock_file, trail_file)
+  _ = counter.mark([front_rotor, rear_rotor])
+  expect under(counter.press("\r"), "Direct fits")
+    == ["180 mm 6-bolt rotor 52.00", "Then 160 mm 6-bolt rotor for the rear rotor."]
+  expect under(counter.choose("180 mm 6-bolt rotor"), "Fits with adapters")[0]
+    == "180 mm 6-bolt rotor 68.00"
+  expect counter.choose("180 mm 6-bolt rotor")[..8] == [
+    "Total price 68.00",
+    "Fit 180 mm 6-bolt rotor as the front rotor.",
+    "Fit 180 mm 6-bolt rotor as the rear rotor.",
+    "Add +20 mm brake adapter.",
+    "Bins to visit",
+    "A1 1 x +20 mm brake adapter 12.00",
+    "B1 2 x 180 mm 6-bolt rotor 56.00",
+    "Connections",
+  ]
+  expect render(edit counter.session, edit counter.app)
+    .text()
+    .lines()[0]
+    .contains("Ana's trail bike: front rotor, rear rotor")
+
+  _ = counter.press("p")
+  slip = """
+    Ana's trail bike: front rotor, rear rotor
+
+    Bin  Qty  Item                  Price
+    A1     1  +20 mm brake adapter  12.00
+    B1     2  180 mm 6-bolt rotor   56.00
+              Total                 68.00
+
+    """
+  expect counter.app.printout == slip
+}
+
+test "the last of a rotor or an adapter isn't sold twice" {
+  last_rotor = edited(stock_file, `28.00, "quantity": 3`, `28.00, "quantity": 1`)
+  stock = edited(last_rotor, `14.00, "quantity": 2`, `14.00, "quantity": 1`)
+  var counter = counter_with(stock, trail_file)
+  _ = counter.mark([front_rotor, rear_rotor])
+  _ = counter.press("\r")
+  after_180 = counter.choose("180 mm 6-bolt rotor")
+  expect under(after_180, "Ruled out")[..2]
+    == ["180 mm 6-bolt rotor", "Not enough in stock: 180 mm 6-bolt rotor."]
+  expect under(after_180, "Fits with adapters")[0] == "203 mm 6-bolt rotor 88.00"
+
+  _ = counter.press(escape)
+  after_203 = counter.choose("203 mm 6-bolt rotor")
+  expect under(after_203, "Ruled out")[..2]
+    == ["203 mm 6-bolt rotor", "Not enough in stock: +23 mm brake adapter."]
+  expect under(after_203, "Fits with adapters").filter(line => not line.starts_with("Add "))
+    == ["160 mm 6-bolt rotor 72.00", "180 mm 6-bolt rotor 88.00"]
+}
+
+test "a repair of two parts may force one more change, but not two" {
+  var counter = counter_with(stock_file, downhill_file)
+  _ = counter.mark([cassette, derailleur])
+  expect counter.press("\r")[2..] == [
+    "Direct fits (1)",
+    "7-speed 11-25 cassette, HG 121.00",
+    "Then Gravity 7-speed derailleur for the derailleur.",
+    "Fits with adapters (0)",
+    "Fits that force another change (2)",
+    "12-speed 11-50 cassette, HG 185.00",
+    "Then Ridge 12-speed derailleur for the derailleur.",
+    "Change the shifter to Ridge 12-speed shifter.",
+    "12-speed 11-52 cassette, HG 245.00",
+    "Then Summit 12-speed derailleur for the derailleur.",
+    "Change the shifter to Summit 12-speed shifter.",
+    "Ruled out (1)",
+    "12-speed 10-50 cassette, XD",
+    "At the freehub, the rear wheel has HG and the cassette has XD.",
+  ]
+
+  // There's no line about other ways.
+  _ = counter.choose("12-speed 11-50 cassette, HG")
+  expect counter.choose("Ridge 12-speed derailleur")[..4] == [
+    "Total price 185.00",
+    "Fit 12-speed 11-50 cassette, HG as the cassette.",
+    "Fit Ridge 12-speed derailleur as the derailleur.",
+    "Change the shifter to Ridge 12-speed shifter.",
+  ]
+}
