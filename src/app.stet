@@ -9,6 +9,11 @@ import ./stock { Stock }
 
 pub type Screen = bikes | components | spares | offer
 
+const max_marks = 4
+
+// Why the last key among the components did nothing.
+pub type Notice = too_many_marks | none_in_stock(kind: Text)
+
 // A line of the list of spares. A heading with no group is over those that are ruled out.
 pub type Row = heading(group: Group?, count: Size) | fits(Replacement) | ruled_out(RuledOut)
 
@@ -32,12 +37,14 @@ pub type App {
   pub readonly way_at: Size = 0,
   // The components that are marked as broken, in the bike's order.
   pub readonly marks: List<Size> = [],
+  pub readonly notice: Notice? = none,
   // The list of spares that's open, after those that led to it.
   pub readonly lists: List<SpareList> = [],
   // What to print once the screen has closed.
   pub readonly printout: Text? = none,
 }
   claim @bike_at < @bikes.size
+  claim @marks.size <= max_marks
   claim every method {
     identical(@stock, old @stock) and identical(@bikes, old @bikes)
   }
@@ -77,14 +84,17 @@ pub fn App.open_bike(edit self) {
 pub fn App.select_component(edit self, at: Size) {
   require @screen is :components
 
+  if at != @component_at { @notice = none }
   @component_at = at
 }
 
 pub fn App.toggle_mark(edit self) {
   require @screen is :components
 
+  @notice = none
   match @marks.find(@component_at) {
     some(at) => _ = @marks.remove(at)
+    none if @marks.size == max_marks => @notice = :too_many_marks
     none => @marks = (@marks + [@component_at]).sorted()
   }
 }
@@ -97,8 +107,22 @@ pub fn App.broken(self) -> List<Size> {
 pub fn App.open_spares(edit self) {
   require @screen is :components
 
+  @notice = none
+  if @marks.size > 1 and @first_missing_kind() is some(kind) {
+    @notice = :none_in_stock(kind)
+    return
+  }
+
   @lists.push(SpareList.new(@bike(), @stock, Job.new(@bike(), @broken())))
   @screen = :spares
+}
+
+// Returns the first marked kind that's unlisted or wholly sold out.
+fn App.first_missing_kind(self) -> Text? {
+  kinds = @marks.map(component => @bike().fitted.parts[component].kind)
+  try kinds.first_where(
+    kind => @stock.parts.all(part => part.kind != kind or part.shelf?.quantity == 0)
+  )
 }
 
 fn SpareList.new(bike: Frozen<Bike>, stock: Stock, job: Job) -> SpareList {
@@ -187,6 +211,7 @@ pub fn App.go_back(edit self) {
   match @screen {
     :bikes | :components => {
       @marks = []
+      @notice = none
       @screen = :bikes
     }
     :spares => {

@@ -1,7 +1,7 @@
 // What the screen shows, and what each key does.
 import extra/term_ui as ui
 import extra/tui { Run, Style }
-import ./app { App, Row }
+import ./app { App, Notice, Row }
 import ./explain { Chain, Piece }
 import ./job { Job }
 import ./offer { Offer }
@@ -56,6 +56,8 @@ fn components(edit app: App) {
       ui.text("Any repair also has to put this right. {reason}", style: warning)
     }
 
+    if app.notice is some(notice) { ui.text(message(notice), style: warning) }
+
     wanted = ui.table_list(
       "components",
       component_columns[..if app.marks.is_empty() { 2 } else { 3 }],
@@ -74,6 +76,13 @@ fn components(edit app: App) {
   })
 }
 
+fn message(notice: Notice) -> Text {
+  match notice {
+    :too_many_marks => "Four at most."
+    :none_in_stock(kind) => "The stock has no {kind}."
+  }
+}
+
 fn spares(edit app: App) {
   bike = app.bike()
   list = copy app.list()
@@ -89,7 +98,7 @@ fn spares(edit app: App) {
     }
 
     ui.label("Replacing {broken.name}")
-    if list.rows.is_empty() { return ui.text("\nThe stock has no {broken.kind}.") }
+    if list.rows.is_empty() { return ui.text("\n{message(:none_in_stock(broken.kind))}") }
 
     // Each list has its own name, so that it doesn't start scrolled as far as the last one.
     name = "spares {list.job.current}"

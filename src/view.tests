@@ -704,3 +704,89 @@ test "a repair of two parts may force one more change, but not two" {
     "Change the shifter to Ridge 12-speed shifter.",
   ]
 }
+
+test "a fifth mark is refused, and the message goes when the selection or the marks change" {
+  var counter = counter_with(stock_file, trail_file)
+  four = counter.mark([trail_fork, front_wheel, front_rotor, seatpost])
+  expect counter.mark([shifter]) == ["Four at most."] + four
+  expect counter.press(down) == four
+  expect marked_rows(counter.press(" ")).size == 3
+  expect marked_rows(counter.press("{up} ")).has("shifter Summit 12-speed shifter broken")
+}
+
+test "four parts are repaired together, and a direct fit goes before a cheaper repair" {
+  var counter = counter_with(stock_file, trail_file)
+  _ = counter.mark([trail_fork, front_wheel, front_rotor, seatpost, shifter])
+  var shown = counter.press("\r")
+  expect shown[0] == "Part 1 of 4"
+  expect under(shown, "Direct fits") == [
+    "Trail fork, 150 mm 908.50",
+    "Then Front wheel, 15x110, Center Lock for the front wheel.",
+    "Then 180 mm Center Lock rotor for the front rotor.",
+    "Then Dropper post, 31.6, 150 mm for the seatpost.",
+    "Take off +20 mm brake adapter.",
+  ]
+  expect under(shown, "Ruled out") == [
+    "Enduro fork, 160 mm, straight steerer",
+    "The fork's axle to crown is 574 with adapters, and the bike allows 541 to 571.",
+  ]
+
+  choices = [
+    "Trail fork, 140 mm, straight steerer",
+    "Front wheel, 15x100, 6-bolt",
+    "180 mm 6-bolt rotor",
+    "Dropper post, 30.9, 125 mm",
+  ]
+  for name in choices {
+    expect under(shown, "Fits with adapters").has("{name} 655.50")
+    shown = counter.choose(name)
+  }
+
+  expect shown[0] == "Total price 655.50"
+  expect shown[8..17] == [
+    "Bins to visit",
+    "A10 1 x Front Boost spacer kit 18.00",
+    "A11 1 x Reducer crown race 15.00",
+    "A12 1 x 31.6 to 30.9 shim 7.50",
+    "B1 1 x 180 mm 6-bolt rotor 28.00",
+    "F1 1 x Trail fork, 140 mm, straight steerer 329.00",
+    "S1 1 x Dropper post, 30.9, 125 mm 139.00",
+    "W1 1 x Front wheel, 15x100, 6-bolt 119.00",
+    "Connections",
+  ]
+}
+
+test "a spare that nothing completes is ruled out, and a kind that's sold out opens no list" {
+  no_ridge = emptied(stock_file, "D5", "32.00", 2)
+  var counter = counter_with(no_ridge, trail_file)
+  _ = counter.mark([derailleur, shifter])
+  expect under(counter.press("\r"), "Ruled out")[..2]
+    == ["Ridge 12-speed derailleur", "Nothing in stock completes the repair with it."]
+
+  counter = counter_with(emptied(no_ridge, "D5", "41.00", 1), trail_file)
+  marked = counter.mark([derailleur, shifter])
+  expect counter.press("\r") == ["The stock has no shifter."] + marked
+
+  // The frame is first on the bike, though it's marked last.
+  _ = counter.mark([the_frame])
+  expect counter.press("\r")[0] == "The stock has no frame."
+
+  // By itself, the shifter opens as it always has.
+  _ = counter.mark([the_frame, derailleur])
+  expect counter.press("\r").last() == "Sold out."
+}
+
+test "a kind that's unlisted opens no list, and leaving the bike clears its marks" {
+  var counter = Counter { app: sample_app(), session: ui.Session.new((160, 50)) }
+  unmarked = counter.press("\r")
+  marked = counter.mark([the_frame, trail_fork])
+  expect marked_rows(marked).size == 2
+  expect counter.press("\r") == ["The stock has no frame."] + marked
+
+  _ = counter.mark([the_frame])
+  expect counter.press("\r")[1..] == spares_for(trail_fork)
+  _ = counter.press(escape)
+  expect counter.press(" \r")[0] == "The stock has no frame."
+  _ = counter.press(escape)
+  expect counter.press("\r") == unmarked
+}
