@@ -790,3 +790,85 @@ test "a kind that's unlisted opens no list, and leaving the bike clears its mark
   _ = counter.press(escape)
   expect counter.press("\r") == unmarked
 }
+
+// Reads the list that's shown and all that it leads to, and comes back to it each time by Esc.
+// `chosen` has the spares that were chosen by keys. Returns how many ways it opened.
+fn Counter.read_lists(
+  edit self,
+  bike: Bike,
+  stock: Stock,
+  job: Job,
+  chosen: [Frozen<Part>],
+) -> Int {
+  findings = search.find(Frozen.of(bike), stock, job)
+  shown = @press("")
+  step = chosen.size
+  expect shown[..=step]
+    == ["Part {step + 1} of {job.broken.size}"] + List.filled_by(
+      step,
+      n => "Chosen: {chosen[n].name} for the {bike.components[job.broken[n]]}.",
+    )
+  expect shown.filter(line => line.starts_with("part ") or line.ends_with(")")) == listing(findings)
+  check_sold_out(shown, stock, bike.fitted.parts[job.broken[step]].kind)
+
+  var opened = 0
+  for found in findings.replacements.sorted_by(each => Int(each.group)) {
+    best = found.ways[0].build
+    line = "{found.part.name} {reading.total(best)}"
+    below = shown[(shown.find(line) else panic("{line} isn't listed")) + 1..]
+    later =
+      job.broken[step + 1..].map(at => "Then {best.parts[at].name} for the {bike.components[at]}.")
+    expect below[..later.size] == later and not below[later.size].starts_with("Then ")
+    work = reading.work(bike, best, job.broken).filter(each => not each.starts_with("Fit "))
+    expect work.all(sentence => below[later.size].contains(sentence))
+
+    if later.is_empty() {
+      for at, way in found.ways {
+        expect job.broken.map(each => way.build.parts[each]) == chosen + [found.part]
+        check_offer_screen(@press(if at == 0 { "\r" } else { right }), bike, way.build, job.broken)
+        check_slip(@app, bike, way.build, job.broken)
+        opened += 1
+      }
+    } else {
+      _ = @press("\r")
+      opened += @read_lists(bike, stock, job.choosing(found.part), chosen + [found.part])
+    }
+
+    expect @press(escape) == shown and @highlighted().trim().starts_with("{found.part.name} ")
+    _ = @press(down)
+  }
+
+  opened
+}
+
+fn read_crash(shape: Shape, seed: u64) -> Int {
+  (bike, stock, broken) = worlds.crash(shape, seed)
+  var counter = Counter { app: App.new(stock, [bike]), session: ui.Session.new((240, 80)) }
+  marked = counter.mark(broken.reversed())
+  shown = counter.press("\r")
+  for component in broken {
+    kind = bike.fitted.parts[component].kind
+    if not stock.parts.any(part => part.kind == kind and part.shelf?.quantity != 0) {
+      expect shown.filter(line => line != "The stock has no {kind}.") == marked and shown != marked
+      return 0
+    }
+  }
+
+  opened = counter.read_lists(bike, stock, Job.new(bike, broken), [])
+  expect counter.press(escape) == marked
+  opened
+}
+
+test "after any choices, every screen and slip says just what the search found" (
+  shape: Shape,
+  seed: u64,
+) {
+  set_time_limit(120s)
+  _ = read_crash(shape, seed)
+}
+
+test "the same holds in fixed crashes, where many repairs are opened" {
+  set_time_limit(120s)
+  shape = each(Shape.all)
+  expect List.filled_by(40, seed => read_crash(shape, u64(seed))).sum() >= 50
+}
