@@ -118,3 +118,21 @@ test "a later spare can call for a change that an earlier one's adapter then isn
   expect found.group is :forces_change and found.ways[0].cost().price == 440
   expect found.ways[0].build.parts[the_fork].name == "20mm PM180 fork"
 }
+
+test "a dearer version stands in once the cheapest has run out" {
+  trail = Bike.read(fixtures.trail_file)
+  (front_rotor, rear_rotor) = (Size(3), Size(5))
+  like_front = trail.fitted.parts[front_rotor].value
+  spares: List<(Part, Shelf)> = [
+    (Part { ..like_front, name: "dear" }, shelf(50)),
+    (Part { ..like_front, name: "gone" }, shelf(1, quantity: 0)),
+    (Part { ..like_front, name: "cheap" }, shelf(10)),
+    (Part { ..like_front, name: "middling" }, shelf(20)),
+  ]
+  stock = Stock.of(spares, [(fixtures.adapter("brake mount", "PM 160", "PM 180"), shelf(5))])
+  findings = search.find(Frozen.of(trail), stock, Job.new(trail, [front_rotor, rear_rotor]))
+  pairs = findings.replacements.map(
+    found => "{found.part.name}, then {found.ways[0].build.parts[rear_rotor].name}"
+  )
+  expect pairs.sorted() == ["cheap, then middling", "dear, then cheap", "middling, then cheap"]
+}

@@ -2,7 +2,7 @@
 //
 // Their connections and limits go with them, and that only takes rules away. So whatever spares
 // they get, a fault of the rest remains, and the whole bike's adapters cost at least the rest's.
-import ./assembly { Assembler }
+import ./assembly { Assembler, Refusal }
 import ./bike { Bike, Build, Connection }
 import ./offer { Offer }
 import ./parts { Part }
@@ -35,6 +35,11 @@ pub fn Rest.assemble(self, parts: [Frozen<Part>]) -> Offer {
   }
 
   @assembler.assemble(present)
+}
+
+pub fn Rest.refusal(self, parts: [Frozen<Part>]) -> Refusal? {
+  _ = @assemble(parts) catch refusal { return refusal }
+  none
 }
 
 // An absent component keeps its position, but has a blank part that nothing is connected to.

@@ -1,5 +1,4 @@
 import random
-import ./assembly { Refusal }
 import ./fixtures {
   adapter, brake, fork, front_end, rotor, shelf, the_fork, the_rotor, the_wheel, wheel, with_part,
 }

@@ -1,6 +1,7 @@
 #!/usr/bin/env python3
 """Runs the built program on stocks far larger than a workshop's, with its output piped."""
 import fcntl
+import itertools
 import json
 import os
 import pty
@@ -11,6 +12,7 @@ import termios
 import time
 
 TIME_LIMIT = 50
+SAMPLES = os.path.join(os.path.dirname(os.path.abspath(__file__)), "..", "samples")
 
 
 def part(name, kind, fits=None, offers=None, **fields):
@@ -28,8 +30,8 @@ def adapter(name, fits, offers, **fields):
     return {"name": name, "point": "mount", "fits": fits, "offers": offers, **fields}
 
 
-def slip_for_first_spare(stock, bike):
-    """Opens the first spare for the bike's first component, and returns what p prints."""
+def slip_after(keys, stock, bike, time_limit):
+    """Types the keys among the bike's components, and returns what's printed."""
     for name, contents in (("stock.json", stock), ("bike.json", bike)):
         with open(name, "w") as file:
             json.dump(contents, file)
@@ -47,18 +49,27 @@ def slip_for_first_spare(stock, bike):
     try:
         drawn, has_typed = b"", False
         while child.poll() is None:
-            assert time.monotonic() - started < TIME_LIMIT, f"it's stuck at {drawn[-2000:]!r}"
-            if select.select([ours], [], [], 0.05)[0]:
+            assert time.monotonic() - started < time_limit, f"it's stuck at {drawn[-2000:]!r}"
+            if select.select([ours], [], [], 0.005)[0]:
                 drawn += os.read(ours, 65536)
             if not has_typed and b"broken?" in drawn:
-                os.write(ours, b"\r\rp")
+                os.write(ours, keys)
                 has_typed = True
     finally:
         child.kill()
+        os.close(ours)
+        os.close(theirs)
 
     assert child.returncode == 0, child.returncode
-    print(f"{bike['name']}: {time.monotonic() - started:.1f} s")
     return [" ".join(line.split()) for line in child.stdout.read().decode().splitlines()]
+
+
+def slip_for_first_spare(stock, bike):
+    """Opens the first spare for the bike's first component, and returns what p prints."""
+    started = time.monotonic()
+    slip = slip_after(b"\r\rp", stock, bike, TIME_LIMIT)
+    print(f"{bike['name']}: {time.monotonic() - started:.1f} s")
+    return slip
 
 
 def many_parts():
@@ -144,6 +155,50 @@ def many_slips():
     ]
 
 
+def sample(name):
+    with open(os.path.join(SAMPLES, f"{name}.json")) as file:
+        return json.load(file)
+
+
+def ten_versions(items):
+    """The original is the cheapest, and comes last."""
+    return [
+        {**item, "name": f"{item['name']} v{n}", "price": item["price"] + n}
+        for n in range(9, 0, -1)
+        for item in items
+    ] + items
+
+
+def check_best_total(marks, stock, bike, time_limit):
+    """Takes the first spare on every list. Dearer versions don't change what that comes to."""
+    keys = b"".join(b"\x1b[H" + b"\x1b[B" * mark + b" " for mark in marks) + b"\r" * 5 + b"pq"
+    total = slip_after(keys, stock, bike, time_limit)[-1:]
+    assert total == slip_after(keys, sample("stock"), bike, time_limit)[-1:], marks
+    return total
+
+
+def many_versions(bike):
+    """With any four marks, all four lists together take less time than one is allowed."""
+    stock = sample("stock")
+    stock["parts"] = ten_versions(stock["parts"])
+    every_four = itertools.combinations(range(1, len(bike["components"])), 4)
+    totals = [check_best_total(marks, stock, bike, time_limit=5) for marks in every_four]
+    assert sum(total != [] for total in totals) >= 20
+
+
+def unlike_versions():
+    """No two versions have the same measures, and the cheapest seatpost can't be used."""
+    stock = sample("stock")
+    stock["parts"] = [
+        {**spare, "measures": {**spare.get("measures", {}), "weight": n}}
+        for n, spare in enumerate(ten_versions(stock["parts"]))
+    ]
+    assert check_best_total([3, 4, 5, 9], stock, sample("trail"), time_limit=5)
+
+
 many_parts()
 many_stacks(30)
 many_slips()
+many_versions(sample("trail"))
+many_versions(sample("downhill"))
+unlike_versions()
