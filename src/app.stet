@@ -2,6 +2,7 @@
 import ./bike { Bike }
 import ./job { Job }
 import ./offer { Offer }
+import ./parts { Part }
 import ./pick_list
 import ./repair
 import ./search { Findings, Group, Replacement, RuledOut }
@@ -24,6 +25,13 @@ spec fn SpareList.is_for(self, bike: Frozen<Bike>, stock: Stock, broken: [Size])
   @job.broken == broken and @job.is_for(bike, stock) and every row in @rows.value {
     if row is :fits(found) { found.is_for(bike, stock, @job) }
   }
+}
+
+// These parts have the spare that's selected on the list.
+spec fn SpareList.is_followed_by(self, parts: [Frozen<Part>]) -> Bool {
+  @rows.value.get(@row_at) is some(:fits(found))
+    and @job.current < parts.size
+    and identical(parts[@job.current], found.part)
 }
 
 // The state is copied for each key, so whatever is large is Frozen.
@@ -52,6 +60,13 @@ pub type App {
   // Whatever is on offer is for the bike and the components that the screen names.
   claim if @screen is :bikes | :components { @lists.is_empty() }
   claim every list in @lists { list.is_for(@bikes[@bike_at], @stock, @broken()) }
+
+  // Each list is for the spares that were chosen on those before it, and for none that was undone.
+  claim every j, list in @lists {
+    every i in 0..j {
+      @lists[i].job.current < list.job.current and @lists[i].is_followed_by(list.job.parts)
+    }
+  }
 
 pub fn App.new(take stock: Stock, bikes: [Bike]) -> App {
   require not bikes.is_empty()
@@ -181,7 +196,10 @@ pub fn App.open_row(edit self) {
     @way_at = 0
     @screen = :offer
   } else {
-    next = SpareList.new(@bike(), @stock, job.choosing(@replacement().part))
+    found = @replacement()
+    prove repair.is_repair(@bike(), @stock, job.broken, found.ways[0].build)
+    prove repair.is_spare_for(found.part, @bike().fitted.parts[job.current], @stock)
+    next = SpareList.new(@bike(), @stock, job.choosing(found.part))
     @lists.push(next)
   }
 }
@@ -197,6 +215,7 @@ pub fn App.offer(self) -> read Offer {
   require @screen is :offer
   claim identical(result.bike, @bike())
     and repair.is_repair(@bike(), @stock, @broken(), result.build)
+  claim every list in @lists { list.is_followed_by(result.build.parts) }
 
   @replacement().ways[@way_at]
 }

@@ -28,11 +28,23 @@ pub spec fn Job.is_for(self, bike: Bike, stock: Stock) -> Bool {
 
 // These parts have the earlier choices, and this spare for the current component.
 pub spec fn Job.is_kept_by(self, parts: [Frozen<Part>], spare: Frozen<Part>) -> Bool {
-  @current < parts.size == @parts.size
+  @broken.has(@current)
+    and @current < parts.size == @parts.size
     and identical(parts[@current], spare)
     and every at in @broken {
       if at < @current { identical(parts[at], @parts[at]) }
     }
+}
+
+// These parts have a spare for each broken component, and all the rest came with the bike.
+pub spec fn Job.is_filled_by(self, parts: [Frozen<Part>], bike: Bike, stock: Stock) -> Bool {
+  parts.size == bike.fitted.parts.size and every at, part in parts {
+    if @broken.has(at) {
+      repair.is_spare_for(part, bike.fitted.parts[at], stock)
+    } else {
+      identical(part, bike.fitted.parts[at])
+    }
+  }
 }
 
 // This is the last spare to be chosen, and the bike is sound with it, the earlier choices, and all
@@ -60,6 +72,13 @@ pub fn Job.is_last(self) -> Bool { @broken.all(component => component <= @curren
 
 // Returns the job once this spare has been chosen for a component that isn't the last.
 pub fn Job.choosing(self, spare: Frozen<Part>) -> Job {
+  claim identical(result.broken, @broken)
+    and identical(result.parts[..], @parts.with_item_at(@current, spare))
+
+  // No component is skipped.
+  claim @broken.has(result.current) and result.current > @current
+  claim every component in @broken { component <= @current or component >= result.current }
+
   current = @later().min() else panic("there's a later component")
   Job { broken: @broken, current, parts: swapped(@parts, @current, spare) }
 }

@@ -111,6 +111,7 @@ pub fn find(bike: Frozen<Bike>, stock: Stock, job: Job) -> Findings {
       }
     }
 
+    prove job.is_filled_by(parts, bike, stock) and job.is_kept_by(parts, part)
     offer = assembler.assemble(parts) catch refusal {
       others = refusal.suspects.filter(component => not job.broken.has(component))
       ways = second_changes(assembler, parts, others.keys().sorted(), spares)
