@@ -136,3 +136,21 @@ test "a dearer version stands in once the cheapest has run out" {
   )
   expect pairs.sorted() == ["cheap, then middling", "dear, then cheap", "middling, then cheap"]
 }
+
+test "of two repairs at the same price, the one with fewer items is shown" {
+  stock = Stock.of(
+    [
+      (fork("boost", "PM160"), shelf(300)),
+      (wheel("QR", "6-bolt"), shelf(100)),
+      (wheel("20mm", "6-bolt"), shelf(105)),
+      (rotor(160, "6-bolt"), shelf(25)),
+    ],
+    [
+      (fixtures.adapter("axle", "boost", "20mm"), shelf(9)),
+      (fixtures.adapter("axle", "20mm", "QR", stacks_on: ["boost to 20mm"]), shelf(5)),
+    ],
+  )
+  job = Job.new(front_end(), [the_fork, the_wheel, the_rotor])
+  found = search.find(Frozen.of(front_end()), stock, job).replacements[0]
+  expect found.ways[0].cost() == Cost { price: 439, items: 4 }
+}
