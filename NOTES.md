@@ -35,12 +35,12 @@ None.
   there may be others.
 - Before the last list, that attempt leaves out the components that are still to be chosen, with
   their connections and limits. As on the last, it has no second part, so the fault may be one that
-  a second part would cure if that weren't needed elsewhere. If the rest of the bike can be made
-  sound, the reason is "Nothing in stock completes the repair with it."
+  a second part would cure. If adapters can make the rest of the bike sound, or it needs none, the
+  reason is "Nothing in stock completes the repair with it."
 - Up to four components can be marked. The marks stay until the bike is left.
 - With several marks, Enter stays among the components if we have none of a marked kind, and names
   the first in the bike's order. If we have some but too few, the list opens and rules them out.
-- That message and "Four at most." stay until the selection or the marks change.
+- That message and "Four at most." stay until the selection moves, or Space, Enter or Esc is pressed.
 - A spare that doesn't state a measure that's limited is ruled out.
 - That an adapter adds to a measure that its part doesn't state is only the fault that's shown if
   the attempt, or the bike as it arrived, has no other.

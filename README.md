@@ -12,10 +12,31 @@ Try the trail bike's front rotor, which has a spare in every group. The samples 
 | Key | What it does |
 |-|-|
 | Up, Down | Choose, or scroll |
-| Enter, Esc | Open, and go back |
+| Space | Mark or unmark a component as broken, to repair up to four together |
+| Enter, Esc | Open or choose, and go back |
 | Left, Right | Show another second part that would do |
-| p | Quit, and print the open spare's bins on standard output, which may be a file or a pipe |
+| p | Quit, and print the open repair's bins on standard output, which may be a file or a pipe |
 | q | Quit |
+
+## Repairing two parts together
+
+1. Open the trail bike. Press Space on the front wheel and on the front rotor, and then Enter.
+2. The wheels are "Part 1 of 2". Each has the group and the total of the best repair that it can be
+   in, and under it the rotor that this would take:
+
+       Front wheel, 15x110, Center Lock                       190.50
+         Then 180 mm Center Lock rotor for the front rotor.
+
+3. Press Enter to choose that wheel. The rotors are "Part 2 of 2", and are judged with it in place.
+   You needn't take the one that was named, and Esc undoes the choice of wheel.
+4. Press Enter on a rotor to open the whole repair, and `p` for its slip:
+
+       Ana's trail bike: front wheel, front rotor
+
+       Bin  Qty  Item                               Price
+       B3     1  180 mm Center Lock rotor           31.50
+       W1     1  Front wheel, 15x110, Center Lock  159.00
+                 Total                             190.50
 
 ## The files
 
@@ -82,20 +103,23 @@ just those where, by the files' data:
 - No more of anything is taken than is in stock.
 
 It's also proved, of all that's offered:
-- It's for the bike and the component that were opened, and comes from the stock that was loaded.
-- The broken part is replaced by a spare of its kind. So is one other part at most, and the rest are
-  the bike's own.
+- It's a whole repair, even on an earlier list. It's for the bike and the components that were
+  marked or opened, and comes from the stock that was loaded.
+- Each broken part is replaced by a spare of its kind. So is one other part at most, and the rest
+  are the bike's own.
+- It has the spare that it's listed under, and the one that was chosen on each list before.
 - Each adapter is the stock's, or else the rider's, used once and on its own connection.
-- A direct fit takes just the spare, a fit with adapters takes adapters too and no second part, and
-  a fit that forces a change takes a second part.
+- A direct fit takes just the spares for the broken parts, a fit with adapters takes adapters too
+  and no other part, and a fit that forces a change takes one other part, the second part.
 - Its list of bins has just what it takes, with the stock's own bins and prices and never more than
   the stock holds, and adds up to its price.
 - There's a chain for just those connections that get a new part or different adapters. It has their
   pieces in order, each joined to the last by a standard that both have.
 
-And of the search: it accounts for each spare of the right kind once, puts the lowest prices first,
-and finds as a direct fit any spare that fits with nothing else touched. A spare that we have none
-of is always ruled out, and the reason for ruling one out is "Sold out." just if we have none.
+And of each list: it accounts for each spare of the right kind once, and puts the lowest prices
+first. The last or only list has as a direct fit any spare that fits with the earlier choices and
+nothing else touched. A spare that we have none of is always ruled out, and the reason for ruling
+one out is "Sold out." just if we have none.
 
 The proofs start from the decoded JSON, and all of a bike's parts, connections and limits are proved
 to be kept from there. They end at the offers, their lists of bins and their chains, before those
@@ -107,9 +131,15 @@ These are only tested:
   workshops. That covers missing no spare that needs other adapters or a second part, selling
   neither if it isn't needed, finding the lowest price and leaving the rider's adapters alone.
   That those nearest the host stay, if only some can, is tested on random stacks.
+- **Looking ahead to the later lists,** against the same model, for every list after every choice in
+  random crashes. That covers ruling out no spare that's in some repair, judging each by its best
+  repair, and that choosing it leads to a repair in that group and at that price. It also covers
+  that a reason names no component that's still to be chosen, and is "Nothing in stock completes the
+  repair with it." just if the rest of the bike can be made sound.
 - **The screens and the printed slip,** including which spare and which way they show. In random
   workshops, each way is opened by keys, and its price, work, bins, chains and slip are compared
-  with what the search found. Each list is checked for which spares say "Sold out."
+  with what the search found. Each list is checked for which spares say "Sold out." Marking and Esc
+  are tested that way too, and by examples.
 - **Decoding the files,** passing on the stock's entries, the order of the bins and the other
   reasons for ruling a spare out, by examples.
 
@@ -121,3 +151,8 @@ The samples' stock, repeated to 2,000 parts and 200 adapters, is searched in und
 misspelled measure, since many more spares then need a second part. The search is exact, so it can
 also take far longer if many connections compete for the last of the same adapters: with eight of
 them, each spare can take a second.
+
+With ten versions of every sample part at different prices, and any four marks, each list takes
+under a tenth of a second. That's because spares with the same mounts and measures are tried as one.
+If no two of those versions have the same measures, the slowest list takes about three seconds, and
+that grows steeply with more of them.
