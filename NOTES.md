@@ -1,25 +1,35 @@
 # Notes
 
 ## Open questions
-None.
+- Should kept repairs share the stock? The ticket doesn't say, but rule 4 needs them to, or "All
+  bikes" could ask for two of the last one. So whichever is kept first has it, and other bikes are
+  offered what's left. To give it to another bike, drop the first repair.
+- Should a kept repair improve when another is dropped or replaced? It may have a dearer adapter or a
+  second part only because the other had the last of something. For now it stays as it was chosen,
+  as rule 7 asks, and opening the bike again shows the better one.
 
 ## Rules that must always hold
 1. Whatever I'm offered bolts together: every connection matches, and no part is left with nothing
    to mount on.
 2. No adapter gets a part past a limit, whether the bike, a part or an adapter states it.
 3. An adapter sits on another only where the data says that it may.
-4. I'm never sent to a bin for more than it holds, counting all that the repair takes.
+4. I'm never sent to a bin for more than it holds, counting all that the repair takes, and all that's
+   kept for other bikes.
 5. The price is the price of exactly what I'm sent to fetch.
 6. A spare that's in some repair with my earlier choices is never ruled out. It's offered in the
    first group that it can be in, at its lowest price there. I'm never sold an adapter or a second
-   part that the repair's spares can do without.
+   part that the repair's spares can do without. This goes by what's left of the stock, at the time,
+   after the repairs that are kept for other bikes.
 7. What I read, on the screen and on the slip, is the repair that I chose, for the bike that I
    opened. All that it uses is on that slip or came with that bike.
 8. An adapter never carries a part that doesn't state a measure that the adapter adds to.
-9. A spare says "Sold out." exactly when we have none of it, whatever else is wrong with it.
+9. A spare says "Sold out." exactly when we have none of it, whatever else is wrong with it. One
+   that's kept for another bike is still in its bin.
 10. Any spare that I can choose leads to a finished repair, in the group and at the price shown for
     it.
 11. A reason for ruling a spare out never rests on a component that's still to be chosen.
+12. Each bike's slip is the repair that I kept for it, at the price on its row.
+13. "All bikes" has just what the other slips have, and its total is the sum of theirs.
 
 ## Other rules
 - A repair replaces each broken component, and may force one other part, the second part, to change.
@@ -39,7 +49,8 @@ None.
   reason is "Nothing in stock completes the repair with it."
 - Up to four components can be marked. The marks stay until the bike is left.
 - With several marks, Enter stays among the components if we have none of a marked kind, and names
-  the first in the bike's order. If we have some but too few, the list opens and rules them out.
+  the first in the bike's order. If we have some but too few, or they're kept for other bikes, the
+  list opens and rules them out.
 - That message and "Four at most." stay until the selection moves, or Space, Enter or Esc is pressed.
 - A spare that doesn't state a measure that's limited is ruled out.
 - That an adapter adds to a measure that its part doesn't state is only the fault that's shown if
@@ -59,11 +70,17 @@ None.
 - A bike that's unsound as described still loads, and its first fault is shown above its components.
 - Names, kinds, points, standards and measures are compared exactly, including their case. Each name
   in the stock is used once, so an item has one bin.
-- Bins are listed in counting order, so A2 comes before A10.
+- Bins are listed in counting order, so A2 comes before A10. On "All bikes", the items of one bin are
+  in the order that the slips first have them.
 - Prices have two decimal places and no currency. Measures have three and no unit. Neither may pass
   a billion, and neither a price nor what an adapter adds may be negative.
 - Printing the bins means showing them on the screen and, with `p`, on standard output.
-- A repair changes no file, so it takes nothing out of the stock.
+- A repair changes no file, so what it takes is back in stock the next time the program starts.
+- What's kept for a bike doesn't count against that bike's own lists, since a new repair replaces it.
+- If the last of an item is kept for another bike, that's a fault like any other shortage: "Not
+  enough in stock: …".
+- A file that's loaded twice is two bikes, each with its own kept repair.
+- `q` and Ctrl-C don't ask before they discard what's kept.
 - No key is read during a search, not even Ctrl-C.
 - The files are read once, at the start. An unknown field or any other mistake stops the program
   with exit code 1, and a message that names the file.
