@@ -1,6 +1,7 @@
 // Where the mechanic is, and how they move about. This module knows nothing about the terminal.
 import ./bike { Bike }
 import ./job { Job }
+import ./kept { Kept, Repair }
 import ./offer { Offer }
 import ./parts { Part }
 import ./pick_list
@@ -48,10 +49,11 @@ pub type App {
   pub readonly notice: Notice? = none,
   // The list of spares that's open, after those that led to it.
   pub readonly lists: List<SpareList> = [],
+  pub readonly kept: Kept,
   // What to print once the screen has closed.
   pub readonly printout: Text? = none,
 }
-  claim @bike_at < @bikes.size
+  claim @bike_at < @bikes.size == @kept.size
   claim @marks.size <= max_marks
   claim every method {
     identical(@stock, old @stock) and identical(@bikes, old @bikes)
@@ -78,6 +80,7 @@ pub fn App.new(take stock: Stock, bikes: [Bike]) -> App {
     stock: Frozen.of(stock),
     bikes: bikes.map(bike => Frozen.of(bike)),
     screen: if bikes.size == 1 { :components } else { :bikes },
+    kept: List.filled(bikes.size, none),
   }
 }
 
@@ -94,6 +97,12 @@ pub fn App.open_bike(edit self) {
 
   @component_at = 0
   @screen = :components
+}
+
+pub fn App.drop_kept(edit self) {
+  require @screen is :bikes
+
+  @kept[@bike_at] = none
 }
 
 pub fn App.select_component(edit self, at: Size) {
@@ -210,7 +219,7 @@ pub fn App.replacement(self) -> read Replacement {
   replacement
 }
 
-// These three are for the offer's screen.
+// These four are for the offer's screen.
 pub fn App.offer(self) -> read Offer {
   require @screen is :offer
   claim identical(result.bike, @bike())
@@ -222,6 +231,16 @@ pub fn App.offer(self) -> read Offer {
 
 pub fn App.change_way(edit self, steps: Int) {
   @way_at = (@way_at + steps).floor_mod(@replacement().ways.size)
+}
+
+// Keeps the way that's shown, in place of any that the bike had, and goes to the list of bikes.
+pub fn App.keep(edit self) {
+  require @screen is :offer
+
+  @kept[@bike_at] = Frozen.of(Repair { offer: @offer(), broken: @broken() })
+  @lists = []
+  @marks = []
+  @screen = :bikes
 }
 
 pub fn App.print_bins(edit self) { @printout = pick_list.printout(@offer(), @broken()) }

@@ -42,9 +42,23 @@ fn page(title: Str, content: fn()) { ui.panel(title, height: :fill, padding: (1,
 
 fn bikes(edit app: App) {
   page("Which bike?", () => {
-    wanted = ui.list("bikes", app.bikes.size, app.bike_at, at => ui.label(app.bikes[at].name))
+    wanted = ui.list("bikes", app.bikes.size, app.bike_at, at => bike_row(app, at))
     app.select_bike(wanted)
     if ui.is_pressed(:enter, help: "open") { app.open_bike() }
+    if app.kept[app.bike_at] is not none and ui.is_pressed(:char('d'), help: "drop") {
+      app.drop_kept()
+    }
+  })
+}
+
+// A long name is cut short, so that the price is always whole.
+fn bike_row(app: App, at: Size) {
+  ui.row(gap: 2, () => {
+    ui.label(app.bikes[at].name, width: :fill)
+    if app.kept[at] is some(repair) {
+      status = "kept {price_text(repair.offer.cost().price)}"
+      ui.label(status, width: :fixed(status.size))
+    }
   })
 }
 
@@ -145,7 +159,8 @@ fn offer(edit app: App) {
     }
 
     ui.scroll("way {app.way_at}", () => offer_details(app.offer(), app.broken()))
-    if ui.is_pressed(:char('p'), help: "print bins and quit") {
+    if ui.is_pressed(:char('k'), help: "keep") { app.keep() }
+    if ui.is_pressed(:char('p'), help: "print and quit") {
       app.print_bins()
       ui.quit()
     }

@@ -872,3 +872,91 @@ test "the same holds in fixed crashes, where many repairs are opened" {
   shape = each(Shape.all)
   expect List.filled_by(40, seed => read_crash(shape, u64(seed))).sum() >= 50
 }
+
+const trail = 0
+const downhill = 1
+
+fn two_bikes(stock: [u8] = stock_file) -> Counter {
+  app = App.new(Stock.read(stock), [Bike.read(trail_file), Bike.read(downhill_file)])
+  Counter { app, session: ui.Session.new((160, 50)) }
+}
+
+// From the list of bikes, opens the first list of spares for these components.
+fn Counter.open_spares(edit self, bike: Size, broken: [Size]) -> List<Text> {
+  _ = @press("{home}{down.repeat(bike)}\r")
+  if broken is [only] { return @press("{down.repeat(only)}\r") }
+  _ = @mark(broken)
+  @press("\r")
+}
+
+// From the list of bikes, opens the repair that has these spares.
+fn Counter.open_repair(edit self, bike: Size, broken: [Size], spares: [Str]) {
+  _ = @open_spares(bike, broken)
+  for name in spares { _ = @choose(name) }
+}
+
+fn Counter.keep(edit self, bike: Size, broken: [Size], spares: [Str]) -> List<Text> {
+  @open_repair(bike, broken, spares)
+  @press("k")
+}
+
+fn key_help(frame: tui.Frame) -> Text {
+  frame.text().lines().last_items(1)[0].words().list().join(" ")
+}
+
+test "k goes to the list of bikes, where that bike is selected and has its total" {
+  var counter = two_bikes()
+  expect counter.keep(downhill, [front_rotor], ["203 mm 6-bolt rotor"])
+    == ["Ana's trail bike", "Hire bike 7, downhill kept 34.00"]
+  expect counter.highlighted().contains("Hire bike 7")
+  expect counter.keep(trail, [rear_rotor], ["180 mm 6-bolt rotor"])
+    == ["Ana's trail bike kept 40.00", "Hire bike 7, downhill kept 34.00"]
+  expect counter.highlighted().contains("Ana's trail bike")
+}
+
+test "k keeps the way that's shown, and goes to the list even of one bike" {
+  var counter = counter_with(stock_file, trail_file)
+  _ = counter.press("{down.repeat(front_rotor)}\r")
+  _ = counter.choose("180 mm Center Lock rotor")
+  expect counter.press("{right}k") == ["Ana's trail bike kept 190.50"]
+}
+
+test "keeping clears the marks, and a kept repair stays until another replaces it" {
+  var counter = two_bikes()
+  rows =
+    counter.keep(trail, [front_rotor, rear_rotor], ["180 mm 6-bolt rotor", "160 mm 6-bolt rotor"])
+  expect rows == ["Ana's trail bike kept 52.00", "Hire bike 7, downhill"]
+  expect marked_rows(counter.press("\r")).is_empty()
+
+  _ = counter.press("{down.repeat(shifter)}\r")
+  expect counter.choose("Summit 12-speed shifter")[0] == "Total price 41.00"
+  for _ in 0..2 { _ = counter.press(escape) }
+  expect counter.press(escape) == rows
+  expect counter.keep(trail, [shifter], ["Summit 12-speed shifter"])
+    == ["Ana's trail bike kept 41.00", "Hire bike 7, downhill"]
+}
+
+test "d drops the selected bike's repair, and no other" {
+  var counter = two_bikes()
+  expect counter.press("d") == ["Ana's trail bike", "Hire bike 7, downhill"]
+  _ = counter.keep(trail, [rear_rotor], ["160 mm 6-bolt rotor"])
+  _ = counter.keep(downhill, [cassette], ["7-speed 11-25 cassette, HG"])
+  rows = counter.press("{up}d")
+  expect rows == ["Ana's trail bike", "Hire bike 7, downhill kept 32.00"]
+  expect counter.press("d") == rows
+}
+
+test "a long name leaves room for what's kept" {
+  bike = Bike { ..Bike.read(trail_file), name: "long ".repeat(30) }
+  keys = "{down.repeat(rear_rotor)}\r\rk"
+  expect content(frame_after(App.new(Stock.read(stock_file), [bike]), [keys[..]]))[0]
+    .ends_with("… kept 24.00")
+}
+
+test "the key help has each key just where it does something, and fits in 80 columns" {
+  expect key_help(frame_after(sample_app(), [])) == "enter open q quit"
+  expect key_help(trail_frame(front_rotor, [down, down, "\r"]))
+    == "left previous way right next way k keep p print and quit escape back q quit"
+  expect key_help(trail_frame(front_rotor, ["\r", "k"])) == "enter open d drop q quit"
+  expect key_help(trail_frame(front_rotor, ["\r", "k", down])) == "enter open q quit"
+}
