@@ -50,6 +50,8 @@ pub type App {
   // The list of spares that's open, after those that led to it.
   pub readonly lists: List<SpareList> = [],
   pub readonly kept: Kept,
+  // What the other bikes' repairs leave for the bike that's open. Spares are chosen from this.
+  pub readonly left: Frozen<Stock>,
   // What to print once the screen has closed.
   pub readonly printout: Text? = none,
 }
@@ -61,7 +63,7 @@ pub type App {
 
   // Whatever is on offer is for the bike and the components that the screen names.
   claim if @screen is :bikes | :components { @lists.is_empty() }
-  claim every list in @lists { list.is_for(@bikes[@bike_at], @stock, @broken()) }
+  claim every list in @lists { list.is_for(@bikes[@bike_at], @left, @broken()) }
 
   // Each list is for the spares that were chosen on those before it, and for none that was undone.
   claim every j, list in @lists {
@@ -76,11 +78,13 @@ pub fn App.new(take stock: Stock, bikes: [Bike]) -> App {
   claim result.bikes.size == bikes.size
     and every at, bike in bikes { identical(result.bikes[at].value, bike) }
 
+  loaded = Frozen.of(stock)
   App {
-    stock: Frozen.of(stock),
+    stock: loaded,
     bikes: bikes.map(bike => Frozen.of(bike)),
     screen: if bikes.size == 1 { :components } else { :bikes },
     kept: List.filled(bikes.size, none),
+    left: loaded,
   }
 }
 
@@ -95,6 +99,7 @@ pub fn App.select_bike(edit self, at: Size) {
 pub fn App.open_bike(edit self) {
   require @screen is :bikes
 
+  @left = Frozen.of(kept.left_for(@bike_at, @stock, @kept))
   @component_at = 0
   @screen = :components
 }
@@ -137,7 +142,7 @@ pub fn App.open_spares(edit self) {
     return
   }
 
-  @lists.push(SpareList.new(@bike(), @stock, Job.new(@bike(), @broken())))
+  @lists.push(SpareList.new(@bike(), @left, Job.new(@bike(), @broken())))
   @screen = :spares
 }
 
@@ -206,9 +211,9 @@ pub fn App.open_row(edit self) {
     @screen = :offer
   } else {
     found = @replacement()
-    prove repair.is_repair(@bike(), @stock, job.broken, found.ways[0].build)
-    prove repair.is_spare_for(found.part, @bike().fitted.parts[job.current], @stock)
-    next = SpareList.new(@bike(), @stock, job.choosing(found.part))
+    prove repair.is_repair(@bike(), @left, job.broken, found.ways[0].build)
+    prove repair.is_spare_for(found.part, @bike().fitted.parts[job.current], @left)
+    next = SpareList.new(@bike(), @left, job.choosing(found.part))
     @lists.push(next)
   }
 }
@@ -223,7 +228,7 @@ pub fn App.replacement(self) -> read Replacement {
 pub fn App.offer(self) -> read Offer {
   require @screen is :offer
   claim identical(result.bike, @bike())
-    and repair.is_repair(@bike(), @stock, @broken(), result.build)
+    and repair.is_repair(@bike(), @left, @broken(), result.build)
   claim every list in @lists { list.is_followed_by(result.build.parts) }
 
   @replacement().ways[@way_at]

@@ -4,6 +4,7 @@ import ./offer { Offer }
 import ./parts { Amount, Limit, Mount, Part, Shelf }
 import ./rules { Breach, Fault }
 import ./search { RuledOut }
+import ./stock { Stock }
 
 // One connection, from the host through any adapters to the guest.
 pub data Chain { point: Text, host: Piece, links: List<Link> }
@@ -166,10 +167,16 @@ fn keeps_order(fitted: Stack, stack: Stack) -> Bool {
 }
 
 // Says why a spare can't be used. If its bin is empty, nothing else that's wrong with it matters.
-pub fn reason(spare: RuledOut) -> Text {
-  claim (result == "Sold out.") == (spare.part.shelf is some(shelf) and shelf.quantity == 0)
+// That goes by the stock as it was loaded, since the spare's own shelf leaves out what's kept.
+pub fn reason(spare: RuledOut, stock: Stock) -> Text {
+  claim (result == "Sold out.") == any part in stock.parts {
+    part.name == spare.part.name and part.shelf is some(shelf) and shelf.quantity == 0
+  }
 
-  if spare.part.shelf?.quantity == 0 { return "Sold out." }
+  if stock.parts.any(part => part.shelf?.quantity == 0 and part.name == spare.part.name) {
+    return "Sold out."
+  }
+
   refusal = spare.refusal else return "Nothing in stock completes the repair with it."
   fault(refusal.bike, refusal.build, refusal.fault)
 }

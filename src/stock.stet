@@ -64,6 +64,25 @@ pub fn Stock.of(spares: [(Part, Shelf)], adapters: [(Adapter, Shelf)]) -> Stock 
   }
 }
 
+// Returns what would be left once these are fetched. `taken` has a name for each one.
+pub fn Stock.without(self, taken: [Text]) -> Stock {
+  Stock {
+    parts: @parts.map(part => {
+      if not taken.has(part.name) { return part }
+      Frozen.of(Part { ..part.value, shelf: reduced(part.shelf, part.name, taken) })
+    }),
+    adapters: @adapters.map(adapter => {
+      if not taken.has(adapter.name) { return adapter }
+      Frozen.of(Adapter { ..adapter.value, shelf: reduced(adapter.shelf, adapter.name, taken) })
+    }),
+  }
+}
+
+fn reduced(shelf: Shelf?, name: Str, taken: [Text]) -> Shelf {
+  full = shelf else panic("all that's in stock has a shelf")
+  Shelf { ..full, quantity: full.quantity - taken.count(each => each == name) }
+}
+
 fn first_repeat(names: [Name]) -> Text? {
   claim (result is none) == every i, a in names {
     every j, b in names { i == j or a != b }

@@ -76,3 +76,11 @@ test "prices, measures and additions stop at a billion" {
   expect refusal(value, "{field}: 1000000000") == "accepted"
   expect refusal(value, "{field}: 1000000000.01").contains("to 1000000000")
 }
+
+test "what's left has fewer of just what's taken, from the same bin and at the same price" {
+  stock = Stock.read(small_stock.replace(`"quantity": 0`, `"quantity": 3`))
+  left = stock.without(["+20", "Lyrik", "+20"])
+  expect left.parts[0].shelf == Shelf { bin: "F1", price: 899.50, quantity: 1 }
+  expect left.adapters[0].shelf == Shelf { bin: "A1", price: 12, quantity: 1 }
+  expect stock.without(["+20"]).parts == stock.parts
+}

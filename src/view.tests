@@ -1,7 +1,8 @@
 // A Session runs the view with no terminal.
 import ./bike { Bike, Build }
 import ./fixtures {
-  adapter, downhill_file, rotor, shelf, stock_file, trail_file, twin_brakes, wheel,
+  adapter, downhill_file, fork, front_end, rotor, shelf, stock_file, the_rotor, trail_file,
+  twin_brakes, wheel,
 }
 import ./job { Job }
 import ./parts { Part, Price }
@@ -959,4 +960,81 @@ test "the key help has each key just where it does something, and fits in 80 col
     == "left previous way right next way k keep p print and quit escape back q quit"
   expect key_help(trail_frame(front_rotor, ["\r", "k"])) == "enter open d drop q quit"
   expect key_help(trail_frame(front_rotor, ["\r", "k", down])) == "enter open q quit"
+}
+
+// Goes back from a first list of spares to the list of bikes.
+fn Counter.leave(edit self) -> List<Text> {
+  _ = @press(escape)
+  @press(escape)
+}
+
+test "the last of a spare isn't offered while it's kept for another bike, and isn't sold out" {
+  var counter = two_bikes(edited(stock_file, `28.00, "quantity": 3`, `28.00, "quantity": 1`))
+  _ = counter.keep(trail, [front_rotor], ["180 mm 6-bolt rotor"])
+  shown = counter.open_spares(downhill, [rear_rotor])
+  expect under(shown, "Direct fits").is_empty()
+  expect under(shown, "Ruled out")[2..4]
+    == ["180 mm 6-bolt rotor", "Not enough in stock: 180 mm 6-bolt rotor."]
+  check_sold_out(shown, counter.app.stock, "rotor")
+}
+
+test "the last of a spare is still offered to the bike that it's kept for, and to all once it's free" {
+  var counter = two_bikes(edited(stock_file, `28.00, "quantity": 3`, `28.00, "quantity": 1`))
+  offered: List<Text> = ["180 mm 6-bolt rotor 28.00"]
+  _ = counter.keep(trail, [front_rotor], ["180 mm 6-bolt rotor"])
+  expect under(counter.open_spares(trail, [front_rotor]), "Direct fits") == offered
+  _ = counter.leave()
+
+  is_dropped = each(true, false)
+  _ = if is_dropped {
+    counter.press("d")
+  } else {
+    counter.keep(trail, [shifter], ["Summit 12-speed shifter"])
+  }
+
+  expect under(counter.open_spares(downhill, [rear_rotor]), "Direct fits") == offered
+}
+
+test "if the last adapter is kept, another bike gets a second part, which stays as it was kept" {
+  stock = Stock.of(
+    [(rotor(180, "6-bolt"), shelf(30, quantity: 2)), (fork("boost", "PM180"), shelf(500))],
+    [(adapter("brake", "PM160", "PM180"), shelf(12))],
+  )
+  app = App.new(stock, [front_end(), front_end()])
+  var counter = Counter { app, session: ui.Session.new((160, 50)) }
+  for bike in 0..2 { _ = counter.keep(bike, [the_rotor], ["180 6-bolt rotor"]) }
+  expect counter.press("") == ["Front end kept 42.00", "Front end kept 530.00"]
+  expect counter.press("{up}d") == ["Front end", "Front end kept 530.00"]
+  expect counter.keep(1, [the_rotor], ["180 6-bolt rotor"]) == ["Front end", "Front end kept 42.00"]
+}
+
+test "a second part that's kept is no other bike's spare, second part or later choice" {
+  app = App.new(
+    Stock.read(stock_file),
+    [trail_file, trail_file, downhill_file].map(file => Bike.read(file)),
+  )
+  var counter = Counter { app, session: ui.Session.new((160, 50)) }
+  expect counter.keep(0, [shifter], ["Ridge 12-speed shifter"])[0] == "Ana's trail bike kept 106.00"
+  ridge = "Ridge 12-speed derailleur"
+  expect under(counter.open_spares(1, [derailleur, shifter]), "Ruled out")[..2]
+    == [ridge, "Not enough in stock: {ridge}."]
+  _ = counter.leave()
+  expect under(counter.open_spares(1, [shifter]), "Ruled out")[0] == "Ridge 12-speed shifter"
+  _ = counter.leave()
+  expect under(
+    counter.open_spares(2, [cassette, derailleur]),
+    "Fits that force another change",
+  )[..2]
+    == ["12-speed 11-50 cassette, HG 229.00", "Then Summit 12-speed derailleur for the derailleur."]
+}
+
+test "a marked kind that's all kept for another bike still opens its list" {
+  app = App.new(Stock.read(emptied(stock_file, "D5", "32.00", 2)), [
+    Bike.read(trail_file),
+    Bike.read(trail_file),
+  ])
+  var counter = Counter { app, session: ui.Session.new((160, 50)) }
+  _ = counter.keep(0, [shifter], ["Summit 12-speed shifter"])
+  expect under(counter.open_spares(1, [derailleur, shifter]), "Ruled out")[..2]
+    == ["Summit 12-speed derailleur", "Nothing in stock completes the repair with it."]
 }
