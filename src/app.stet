@@ -224,7 +224,7 @@ pub fn App.replacement(self) -> read Replacement {
   replacement
 }
 
-// These four are for the offer's screen.
+// These three are for the offer's screen.
 pub fn App.offer(self) -> read Offer {
   require @screen is :offer
   claim identical(result.bike, @bike())
@@ -248,7 +248,13 @@ pub fn App.keep(edit self) {
   @screen = :bikes
 }
 
-pub fn App.print_bins(edit self) { @printout = pick_list.printout(@offer(), @broken()) }
+pub fn App.has_kept(self) -> Bool { @kept.any(each => each is not none) }
+
+pub fn App.print_bins(edit self) {
+  require @has_kept()
+
+  @printout = pick_list.printout(@kept)
+}
 
 pub fn App.go_back(edit self) {
   match @screen {

@@ -64,6 +64,46 @@ test "after Right, p prints the way that's on the screen" {
   expect main() == 0 and Stdout.out.ends_with(slip)
 }
 
+test "p prints a slip for each bike, and then one for them all" {
+  run_as_written()
+  down = "\x1b[B"
+  Stdin.after(1s, "\r{down.repeat(5)}\r{down}\rk")
+  Stdin.after(2s, "{down}\r{down.repeat(3)}\r\rp")
+  slips = """
+    Ana's trail bike: rear rotor
+
+    Bin  Qty  Item                  Price
+    A1     1  +20 mm brake adapter  12.00
+    B1     1  180 mm 6-bolt rotor   28.00
+              Total                 40.00
+
+    Hire bike 7, downhill: front rotor
+
+    Bin  Qty  Item                 Price
+    B2     1  203 mm 6-bolt rotor  34.00
+              Total                34.00
+
+    All bikes
+
+    Bin  Qty  Item                  Price
+    A1     1  +20 mm brake adapter  12.00
+    B1     1  180 mm 6-bolt rotor   28.00
+    B2     1  203 mm 6-bolt rotor   34.00
+              Total                 74.00
+
+    """
+  expect main() == 0 and Stdout.out.ends_with(slips)
+}
+
+test "q and Ctrl-C print nothing that's kept" {
+  run_as_written()
+  (key, code) = each(("q", 0), ("\x03", 130))
+  Stdin.after(1s, "\r{"\x1b[B".repeat(5)}\r\rk")
+  Stdin.after(2s, key)
+  expect main() == code
+  expect Stdout.out.contains("kept 24.00") and not Stdout.out.contains("Qty")
+}
+
 test "a slip that can't be printed isn't a success" {
   run_as_written()
   Stdin.after(1s, "\r{"\x1b[B".repeat(3)}\r\r")

@@ -1,6 +1,7 @@
-// The walk round the bins for one offer.
+// The walk round the bins for one offer, or for all that are kept.
 import unicode
 import ./explain
+import ./kept { Kept }
 import ./offer { Offer }
 import ./parts { Money, Shelf, price_text }
 import ./repair
@@ -32,7 +33,7 @@ pub fn lines(offer: Offer) -> List<Line> {
 
   claim result.sum(line => line.pick.shelf.price.units * line.count) == soundness.price(offer.build)
 
-  tally(rules.picks(offer.build)).sorted_by(line => walking_order(line.pick.shelf.bin))
+  walk(rules.picks(offer.build))
 }
 
 // The same by the stock's own figures, and not by the shelves that the offer carries.
@@ -49,20 +50,43 @@ pub proof fn lines_are_true_to_the_stock(offer: Offer, stock: Stock, broken: [Si
   }
 }
 
-// Returns the list as a slip to carry round.
-pub fn printout(offer: Offer, broken: [Size]) -> Text {
+// The same for all the kept repairs together.
+pub fn all_lines(repairs: Kept) -> List<Line> { walk(kept.picks(repairs)) }
+
+// Returns each kept repair's slip, and if there are several, one more that has them all.
+pub fn printout(repairs: Kept) -> Text {
+  var slips = List<Text>()
+  for each in repairs {
+    if each is some(chosen) { slips.push(repair_slip(chosen.offer, chosen.broken)) }
+  }
+
+  if slips.size > 1 { slips.push(slip("All bikes", all_lines(repairs))) }
+  slips.join("\n")
+}
+
+fn repair_slip(offer: Offer, broken: [Size]) -> Text {
+  slip(explain.title(offer.bike, broken), lines(offer))
+}
+
+fn slip(heading: Str, listed: [Line]) -> Text {
   var rows: List<List<Text>> = [["Bin", "Qty", "Item", "Price"]]
-  for line in lines(offer) {
+  for line in listed {
     rows.push([line.pick.shelf.bin, "{line.count}", line.pick.name, price_text(line.price())])
   }
 
-  rows.push(["", "", "Total", price_text(offer.cost().price)])
-  heading = explain.title(offer.bike, broken)
+  rows.push(["", "", "Total", price_text(listed.sum(line => line.price()))])
   "{heading}\n\n{unicode.format_table(rows, [:left, :right, :left, :right])}"
 }
 
+fn walk(picks: [Pick]) -> List<Line> {
+  tally(picks).sorted_by(line => walking_order(line.pick.shelf.bin))
+}
+
 fn tally(picks: [Pick]) -> List<Line> {
-  claim every line in result { 1 <= line.count <= picks.count(pick => pick == line.pick) }
+  claim every line in result {
+    picks.has(line.pick) and 1 <= line.count <= picks.count(pick => pick.name == line.pick.name)
+  }
+
   claim every name: Text {
     result.sum(line => if line.pick.name == name { line.count } else { 0 })
       == picks.count(pick => pick.name == name)
@@ -73,13 +97,18 @@ fn tally(picks: [Pick]) -> List<Line> {
 
   var tallied = List<Line>()
   for pick in picks {
-    match tallied.find_where(line => line.pick == pick) {
+    match tallied.find_where(line => is_same_item(line.pick, pick)) {
       some(at) => tallied[at].count += 1
       none => tallied.push(Line { pick, count: 1 })
     }
   }
 
   tallied
+}
+
+// The quantities may differ, since each bike's picks are from what the others had left.
+fn is_same_item(a: Pick, b: Pick) -> Bool {
+  a.name == b.name and a.shelf.bin == b.shelf.bin and a.shelf.price == b.shelf.price
 }
 
 // Puts A2 before A10, by comparing each run of digits as a number.

@@ -17,7 +17,7 @@ test "the list has what's taken from stock, counted and in the order of the bins
   expect lines(offer).map(line => "{line.pick.shelf.bin} {line.count} {line.price()}")
     == ["A2 2 0.70", "A10 1 30.00"]
   expect offer.cost().price == 30.70
-  slip = """
+  expected = """
     Front end: rotor
 
     Bin  Qty  Item              Price
@@ -26,8 +26,8 @@ test "the list has what's taken from stock, counted and in the order of the bins
               Total             30.70
 
     """
-  expect printout(offer, [the_rotor]) == slip
-  expect printout(offer, [fixtures.the_wheel, the_rotor]).lines()[0] == "Front end: wheel, rotor"
+  expect repair_slip(offer, [the_rotor]) == expected
+  expect repair_slip(offer, [fixtures.the_wheel, the_rotor]).lines()[0] == "Front end: wheel, rotor"
 }
 
 test "bins are ordered as a person would count them" {

@@ -49,6 +49,10 @@ fn bikes(edit app: App) {
     if app.kept[app.bike_at] is not none and ui.is_pressed(:char('d'), help: "drop") {
       app.drop_kept()
     }
+
+    if app.has_kept() and ui.is_pressed(:char('p'), help: "print and quit") {
+      print_and_quit(edit app)
+    }
   })
 }
 
@@ -167,10 +171,15 @@ fn offer(edit app: App) {
     ui.scroll("way {app.way_at}", () => offer_details(app.offer(), app.broken()))
     if ui.is_pressed(:char('k'), help: "keep") { app.keep() }
     if ui.is_pressed(:char('p'), help: "print and quit") {
-      app.print_bins()
-      ui.quit()
+      app.keep()
+      print_and_quit(edit app)
     }
   })
+}
+
+fn print_and_quit(edit app: App) {
+  app.print_bins()
+  ui.quit()
 }
 
 fn offer_details(shown: Offer, broken: [Size]) {

@@ -901,6 +901,12 @@ fn Counter.keep(edit self, bike: Size, broken: [Size], spares: [Str]) -> List<Te
   @press("k")
 }
 
+fn Counter.print(edit self) -> Text {
+  _ = @press("p")
+  expect @session.has_quit()
+  @app.printout else panic("nothing was printed")
+}
+
 fn key_help(frame: tui.Frame) -> Text {
   frame.text().lines().last_items(1)[0].words().list().join(" ")
 }
@@ -920,6 +926,16 @@ test "k keeps the way that's shown, and goes to the list even of one bike" {
   _ = counter.press("{down.repeat(front_rotor)}\r")
   _ = counter.choose("180 mm Center Lock rotor")
   expect counter.press("{right}k") == ["Ana's trail bike kept 190.50"]
+  slip = """
+    Ana's trail bike: front rotor
+
+    Bin  Qty  Item                               Price
+    B3     1  180 mm Center Lock rotor           31.50
+    W1     1  Front wheel, 15x110, Center Lock  159.00
+              Total                             190.50
+
+    """
+  expect counter.print() == slip
 }
 
 test "keeping clears the marks, and a kept repair stays until another replaces it" {
@@ -933,18 +949,41 @@ test "keeping clears the marks, and a kept repair stays until another replaces i
   expect counter.choose("Summit 12-speed shifter")[0] == "Total price 41.00"
   for _ in 0..2 { _ = counter.press(escape) }
   expect counter.press(escape) == rows
-  expect counter.keep(trail, [shifter], ["Summit 12-speed shifter"])
-    == ["Ana's trail bike kept 41.00", "Hire bike 7, downhill"]
+
+  counter.open_repair(trail, [shifter], ["Summit 12-speed shifter"])
+  if each(false, true) {
+    expect counter.press("k") == ["Ana's trail bike kept 41.00", "Hire bike 7, downhill"]
+  }
+
+  slip = """
+    Ana's trail bike: shifter
+
+    Bin  Qty  Item                     Price
+    D5     1  Summit 12-speed shifter  41.00
+              Total                    41.00
+
+    """
+  expect counter.print() == slip
 }
 
 test "d drops the selected bike's repair, and no other" {
   var counter = two_bikes()
-  expect counter.press("d") == ["Ana's trail bike", "Hire bike 7, downhill"]
+  expect counter.press("pd") == ["Ana's trail bike", "Hire bike 7, downhill"]
+  expect not counter.session.has_quit() and counter.app.printout is none
   _ = counter.keep(trail, [rear_rotor], ["160 mm 6-bolt rotor"])
   _ = counter.keep(downhill, [cassette], ["7-speed 11-25 cassette, HG"])
   rows = counter.press("{up}d")
   expect rows == ["Ana's trail bike", "Hire bike 7, downhill kept 32.00"]
   expect counter.press("d") == rows
+  slip = """
+    Hire bike 7, downhill: cassette
+
+    Bin  Qty  Item                        Price
+    D2     1  7-speed 11-25 cassette, HG  32.00
+              Total                       32.00
+
+    """
+  expect counter.print() == slip
 }
 
 test "a long name leaves room for what's kept" {
@@ -958,8 +997,11 @@ test "the key help has each key just where it does something, and fits in 80 col
   expect key_help(frame_after(sample_app(), [])) == "enter open q quit"
   expect key_help(trail_frame(front_rotor, [down, down, "\r"]))
     == "left previous way right next way k keep p print and quit escape back q quit"
-  expect key_help(trail_frame(front_rotor, ["\r", "k"])) == "enter open d drop q quit"
-  expect key_help(trail_frame(front_rotor, ["\r", "k", down])) == "enter open q quit"
+  expect key_help(trail_frame(front_rotor, ["\r", "k"]))
+    == "enter open d drop p print and quit q quit"
+  expect key_help(trail_frame(front_rotor, ["\r", "k", down]))
+    == "enter open p print and quit q quit"
+  expect key_help(trail_frame(front_rotor, ["\r", "k", "d"])) == "enter open q quit"
 }
 
 // Goes back from a first list of spares to the list of bikes.
@@ -1037,4 +1079,56 @@ test "a marked kind that's all kept for another bike still opens its list" {
   _ = counter.keep(0, [shifter], ["Summit 12-speed shifter"])
   expect under(counter.open_spares(1, [derailleur, shifter]), "Ruled out")[..2]
     == ["Summit 12-speed derailleur", "Nothing in stock completes the repair with it."]
+}
+
+test "two bikes that take the same item have one line for it on the last slip" {
+  var counter = two_bikes()
+  _ = counter.keep(trail, [front_rotor], ["180 mm 6-bolt rotor"])
+  expect counter.keep(downhill, [rear_rotor], ["180 mm 6-bolt rotor"])
+    == ["Ana's trail bike kept 28.00", "Hire bike 7, downhill kept 28.00"]
+  last = """
+    All bikes
+
+    Bin  Qty  Item                 Price
+    B1     2  180 mm 6-bolt rotor  56.00
+              Total                56.00
+
+    """
+  expect counter.print().ends_with(last)
+}
+
+test "the slips are in the order of the bikes, and the last is in the order of the bins" {
+  var counter = two_bikes()
+  _ = counter.keep(downhill, [seatpost], ["Rigid post, 27.2"])
+  counter.open_repair(
+    trail,
+    [derailleur, shifter],
+    ["Ridge 12-speed derailleur", "Ridge 12-speed shifter"],
+  )
+  slips = """
+    Ana's trail bike: derailleur, shifter
+
+    Bin  Qty  Item                        Price
+    D3     1  Ridge 12-speed derailleur   74.00
+    D5     1  Ridge 12-speed shifter      32.00
+              Total                      106.00
+
+    Hire bike 7, downhill: seatpost
+
+    Bin  Qty  Item               Price
+    A12    1  30.9 to 27.2 shim   7.50
+    S2     1  Rigid post, 27.2   25.00
+              Total              32.50
+
+    All bikes
+
+    Bin  Qty  Item                        Price
+    A12    1  30.9 to 27.2 shim            7.50
+    D3     1  Ridge 12-speed derailleur   74.00
+    D5     1  Ridge 12-speed shifter      32.00
+    S2     1  Rigid post, 27.2            25.00
+              Total                      138.50
+
+    """
+  expect counter.print() == slips
 }
