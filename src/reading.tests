@@ -2,7 +2,8 @@
 // mustn't call the program's own lists or wording.
 import ./bike { Bike, Build, Stack }
 import ./model
-import ./parts { Money }
+import ./parts { Money, Shelf }
+import ./stock { Stock }
 
 pub data Item { bin: Text, count: Int, name: Text, price: Money }
 
@@ -16,6 +17,36 @@ pub fn items(build: Build) -> List<Item> {
   }
 
   found.values()
+}
+
+// Returns the same for several builds, by adding up their own counts and prices.
+pub fn all_items(builds: [Build]) -> List<Item> {
+  var found = Map<Text, Item>()
+  for item in builds.flat_map(build => items(build)) {
+    edit sum = found.get_or_insert(item.name, Item { ..item, count: 0, price: 0 })
+    sum.count += item.count
+    sum.price += item.price
+  }
+
+  found.values()
+}
+
+// Returns the stock as its file would list it, once these builds had been fetched.
+pub fn stock_after(stock: Stock, builds: [Build]) -> Stock {
+  fetched = all_items(builds)
+  Stock.of(
+    stock.parts.map(part => (part.value, shelf_after(part.name, part.shelf, fetched))),
+    stock.adapters.map(each => (each.value, shelf_after(each.name, each.shelf, fetched))),
+  )
+}
+
+fn shelf_after(name: Str, shelf: Shelf?, fetched: [Item]) -> Shelf {
+  var after = shelf else panic("all that's in stock has a shelf")
+  for item in fetched {
+    if item.name == name { after.quantity -= item.count }
+  }
+
+  after
 }
 
 pub fn total(build: Build) -> Money { items(build).sum(item => item.price) }
