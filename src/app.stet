@@ -61,6 +61,14 @@ pub type App {
     identical(@stock, old @stock) and identical(@bikes, old @bikes)
   }
 
+  // Each kept repair is for its own bike, and there's enough in stock for them all at once.
+  claim every at, each in @kept {
+    if each is some(chosen) { identical(chosen.offer.bike, @bikes[at]) }
+  }
+  claim every method except [keep, drop_kept] { identical(@kept, old @kept) }
+  claim kept.is_within(@kept, @stock)
+  claim if @screen is not :bikes { kept.is_left_for(@left, @bike_at, @stock, @kept) }
+
   // Whatever is on offer is for the bike and the components that the screen names.
   claim if @screen is :bikes | :components { @lists.is_empty() }
   claim every list in @lists { list.is_for(@bikes[@bike_at], @left, @broken()) }
@@ -106,6 +114,7 @@ pub fn App.open_bike(edit self) {
 
 pub fn App.drop_kept(edit self) {
   require @screen is :bikes
+  claim identical(@kept[..], (old @kept).with_item_at(old @bike_at, none))
 
   @kept[@bike_at] = none
 }
@@ -241,8 +250,15 @@ pub fn App.change_way(edit self, steps: Int) {
 // Keeps the way that's shown, in place of any that the bike had, and goes to the list of bikes.
 pub fn App.keep(edit self) {
   require @screen is :offer
+  claim @bike_at == old @bike_at
+    and @kept[@bike_at] is some(chosen)
+    and identical(chosen.offer, (old self).offer())
+    and chosen.broken == (old self).broken()
+  claim every at, each in old @kept { at == @bike_at or identical(@kept[at], each) }
 
-  @kept[@bike_at] = Frozen.of(Repair { offer: @offer(), broken: @broken() })
+  shown = Frozen.of(Repair { offer: @offer(), broken: @broken() })
+  proof kept.keeping_stays_within(shown, @left, @bike_at, @stock, @kept)
+  @kept[@bike_at] = shown
   @lists = []
   @marks = []
   @screen = :bikes

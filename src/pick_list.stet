@@ -51,7 +51,35 @@ pub proof fn lines_are_true_to_the_stock(offer: Offer, stock: Stock, broken: [Si
 }
 
 // The same for all the kept repairs together.
-pub fn all_lines(repairs: Kept) -> List<Line> { walk(kept.picks(repairs)) }
+pub fn all_lines(repairs: Kept) -> List<Line> {
+  claim every line in result {
+    line.count >= 1 and kept.takes(repairs, line.pick.name, line.pick.shelf)
+  }
+
+  claim every name: Text {
+    result.sum(line => if line.pick.name == name { line.count } else { 0 })
+      == kept.times_taken(repairs, name)
+  }
+
+  claim result.sum(line => line.pick.shelf.price.units * line.count) == kept.price(repairs)
+
+  walk(kept.picks(repairs))
+}
+
+// One walk for all the bikes never finds a bin short, or an item in another bin or at another
+// price.
+pub proof fn all_lines_are_true_to_the_stock(repairs: Kept, stock: Stock) {
+  require kept.is_within(repairs, stock)
+  claim every line in all_lines(repairs) { repair.is_sold(stock, line.pick.name, line.pick.shelf) }
+  claim every name: Text {
+    every shelf: Shelf {
+      if repair.is_listed(stock, name, shelf) {
+        all_lines(repairs).sum(line => if line.pick.name == name { line.count } else { 0 })
+          <= shelf.quantity
+      }
+    }
+  }
+}
 
 // Returns each kept repair's slip, and if there are several, one more that has them all.
 pub fn printout(repairs: Kept) -> Text {

@@ -72,3 +72,15 @@ pub spec fn is_listed(stock: Stock, name: Str, shelf: Shelf) -> Bool {
   any part in stock.parts { part.name == name and part.shelf == shelf }
     or any adapter in stock.adapters { adapter.name == name and adapter.shelf == shelf }
 }
+
+// The same, whatever the quantity.
+pub spec fn is_sold(stock: Stock, name: Str, shelf: Shelf) -> Bool {
+  any part in stock.parts { part.name == name and has_bin_and_price(part.shelf, shelf) }
+    or any adapter in stock.adapters {
+      adapter.name == name and has_bin_and_price(adapter.shelf, shelf)
+    }
+}
+
+spec fn has_bin_and_price(listed: Shelf?, shelf: Shelf) -> Bool {
+  listed is some(found) and found.bin == shelf.bin and found.price == shelf.price
+}

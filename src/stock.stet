@@ -66,6 +66,8 @@ pub fn Stock.of(spares: [(Part, Shelf)], adapters: [(Adapter, Shelf)]) -> Stock 
 
 // Returns what would be left once these are fetched. `taken` has a name for each one.
 pub fn Stock.without(self, taken: [Text]) -> Stock {
+  claim result.is_left_of(self, name => taken.count(each => each == name))
+
   Stock {
     parts: @parts.map(part => {
       if not taken.has(part.name) { return part }
@@ -76,6 +78,28 @@ pub fn Stock.without(self, taken: [Text]) -> Stock {
       Frozen.of(Adapter { ..adapter.value, shelf: reduced(adapter.shelf, adapter.name, taken) })
     }),
   }
+}
+
+// This is the other stock, with fewer of each item by as many as are taken, and no other change.
+pub spec fn Stock.is_left_of(self, stock: Stock, taken: fn(Text) -> Int) -> Bool {
+  @parts.size == stock.parts.size
+    and @adapters.size == stock.adapters.size
+    and every at, part in stock.parts {
+      identical(Part { ..@parts[at].value, shelf: part.shelf }, part.value)
+        and has_fewer(@parts[at].shelf, part.shelf, taken(part.name))
+    }
+    and every at, adapter in stock.adapters {
+      identical(Adapter { ..@adapters[at].value, shelf: adapter.shelf }, adapter.value)
+        and has_fewer(@adapters[at].shelf, adapter.shelf, taken(adapter.name))
+    }
+}
+
+spec fn has_fewer(after: Shelf?, before: Shelf?, taken: Int) -> Bool {
+  after is some(left)
+    and before is some(full)
+    and left.bin == full.bin
+    and left.price == full.price
+    and left.quantity == full.quantity - taken
 }
 
 fn reduced(shelf: Shelf?, name: Str, taken: [Text]) -> Shelf {
