@@ -30,8 +30,8 @@ def adapter(name, fits, offers, **fields):
     return {"name": name, "point": "mount", "fits": fits, "offers": offers, **fields}
 
 
-def slip_after(keys, stock, bike, time_limit):
-    """Types the keys among the bike's components, and returns what's printed."""
+def slip_after(keys, stock, bike, time_limit, copies=1):
+    """Loads copies of the bike, types the keys at the first screen, and returns what's printed."""
     for name, contents in (("stock.json", stock), ("bike.json", bike)):
         with open(name, "w") as file:
             json.dump(contents, file)
@@ -40,7 +40,7 @@ def slip_after(keys, stock, bike, time_limit):
     fcntl.ioctl(theirs, termios.TIOCSWINSZ, struct.pack("HHHH", 24, 80, 0, 0))
     started = time.monotonic()
     child = subprocess.Popen(
-        [os.environ["PROGRAM"], "stock.json", "bike.json"],
+        [os.environ["PROGRAM"], "stock.json"] + ["bike.json"] * copies,
         stdin=theirs,
         stdout=subprocess.PIPE,
         start_new_session=True,
@@ -52,7 +52,7 @@ def slip_after(keys, stock, bike, time_limit):
             assert time.monotonic() - started < time_limit, f"it's stuck at {drawn[-2000:]!r}"
             if select.select([ours], [], [], 0.005)[0]:
                 drawn += os.read(ours, 65536)
-            if not has_typed and b"broken?" in drawn:
+            if not has_typed and (b"broken?" if copies == 1 else b"Which bike?") in drawn:
                 os.write(ours, keys)
                 has_typed = True
     finally:
@@ -155,6 +155,29 @@ def many_slips():
     ]
 
 
+def many_riders(count):
+    """Has one each of 6,000 spares, so each bike gets the cheapest that those before it leave."""
+    bike = {
+        "name": "Rider",
+        "components": {
+            "post": part("old post", "post", "a"),
+            "frame": part("frame", "frame", None, "a"),
+        },
+        "connections": [{"point": "mount", "host": "frame", "guest": "post"}],
+    }
+    stock = {"parts": [shelved(part(f"post {n}", "post", "a"), n) for n in range(6000)]}
+    started = time.monotonic()
+    slips = slip_after(b"\r\r\rk\x1b[B" * count + b"p", stock, bike, TIME_LIMIT, copies=count)
+    print(f"Many riders: {time.monotonic() - started:.1f} s")
+
+    def slip(heading, posts):
+        lines = [f"A1 1 post {n} {n}.00" for n in posts]
+        return [heading, "", "Bin Qty Item Price", *lines, f"Total {sum(posts):,}.00"]
+
+    each = [line for n in range(count) for line in slip("Rider: post", [n]) + [""]]
+    assert slips == each + slip("All bikes", range(count))
+
+
 def sample(name):
     with open(os.path.join(SAMPLES, f"{name}.json")) as file:
         return json.load(file)
@@ -199,6 +222,7 @@ def unlike_versions():
 many_parts()
 many_stacks(30)
 many_slips()
+many_riders(200)
 many_versions(sample("trail"))
 many_versions(sample("downhill"))
 unlike_versions()
