@@ -4,8 +4,8 @@
 - Should kept repairs share the stock? The ticket doesn't say, but rule 4 needs them to, or "All
   bikes" could ask for two of the last one. So whichever is kept first has it, and other bikes are
   offered what's left. To give it to another bike, drop the first repair.
-- Should a kept repair improve when another is dropped or replaced? It may have a dearer adapter or a
-  second part only because the other had the last of something. For now it stays as it was chosen,
+- Should a kept repair improve when another is dropped or replaced? It may have a dearer adapter or
+  a second part only because the other had the last of something. For now it stays as it was chosen,
   as rule 7 asks, and opening the bike again shows the better one.
 
 ## Rules that must always hold
@@ -13,8 +13,8 @@
    to mount on.
 2. No adapter gets a part past a limit, whether the bike, a part or an adapter states it.
 3. An adapter sits on another only where the data says that it may.
-4. I'm never sent to a bin for more than it holds, counting all that the repair takes, and all that's
-   kept for other bikes.
+4. I'm never sent to a bin for more than it holds, counting all that the repair takes, and all
+   that's kept for other bikes.
 5. The price is the price of exactly what I'm sent to fetch.
 6. A spare that's in some repair with my earlier choices is never ruled out. It's offered in the
    first group that it can be in, at its lowest price there. I'm never sold an adapter or a second
@@ -41,16 +41,16 @@
 - Each group starts with the lowest total price. Of two sets of adapters that cost the same, the one
   that takes fewer from stock is chosen, and then the one that leaves more connections as they are.
 - Spares that can't be used, or are sold out, are listed last, in the stock's order, and can't be
-  opened. For one that's in stock, the reason shown is the first fault of the cheapest attempt, so
-  there may be others.
+  opened. If there's one left, the reason shown is the first fault of the cheapest attempt, so there
+  may be others.
 - Before the last list, that attempt leaves out the components that are still to be chosen, with
   their connections and limits. As on the last, it has no second part, so the fault may be one that
   a second part would cure. If adapters can make the rest of the bike sound, or it needs none, the
   reason is "Nothing in stock completes the repair with it."
 - Up to four components can be marked. The marks stay until the bike is left.
 - With several marks, Enter stays among the components if we have none of a marked kind, and names
-  the first in the bike's order. If we have some but too few, or they're kept for other bikes, the
-  list opens and rules them out.
+  the first in the bike's order. If we have some but too few, or they're kept for other bikes,
+  the list opens and rules them out.
 - That message and "Four at most." stay until the selection moves, or Space, Enter or Esc is pressed.
 - A spare that doesn't state a measure that's limited is ruled out.
 - That an adapter adds to a measure that its part doesn't state is only the fault that's shown if
@@ -70,15 +70,15 @@
 - A bike that's unsound as described still loads, and its first fault is shown above its components.
 - Names, kinds, points, standards and measures are compared exactly, including their case. Each name
   in the stock is used once, so an item has one bin.
-- Bins are listed in counting order, so A2 comes before A10. On "All bikes", the items of one bin are
-  in the order that the slips first have them.
+- Bins are listed in counting order, so A2 comes before A10. On "All bikes", the items of one bin
+  are in the order that the slips first have them.
 - Prices have two decimal places and no currency. Measures have three and no unit. Neither may pass
   a billion, and neither a price nor what an adapter adds may be negative.
 - Printing the bins means showing them on the screen and, with `p`, on standard output.
 - A repair changes no file, so what it takes is back in stock the next time the program starts.
-- What's kept for a bike doesn't count against that bike's own lists, since a new repair replaces it.
-- If the last of an item is kept for another bike, that's a fault like any other shortage: "Not
-  enough in stock: …".
+- What's kept for a bike doesn't count against its own lists, since a new repair replaces it.
+- A spare that's all kept for other bikes says "Not enough in stock: …", whatever else is wrong with
+  it. For an adapter that's kept, that's a fault like any other.
 - A file that's loaded twice is two bikes, each with its own kept repair.
 - `q` and Ctrl-C don't ask before they discard what's kept.
 - No key is read during a search, not even Ctrl-C.

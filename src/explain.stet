@@ -166,8 +166,8 @@ fn keeps_order(fitted: Stack, stack: Stack) -> Bool {
   found == kept.size
 }
 
-// Says why a spare can't be used. If its bin is empty, nothing else that's wrong with it matters.
-// That goes by the stock as it was loaded, since the spare's own shelf leaves out what's kept.
+// Says why a spare can't be used. If there's none to be had, nothing else that's wrong with it
+// matters. `stock` is as it was loaded, while the spare's own shelf leaves out what's kept.
 pub fn reason(spare: RuledOut, stock: Stock) -> Text {
   claim (result == "Sold out.") == any part in stock.parts {
     part.name == spare.part.name and part.shelf is some(shelf) and shelf.quantity == 0
@@ -178,7 +178,9 @@ pub fn reason(spare: RuledOut, stock: Stock) -> Text {
   }
 
   refusal = spare.refusal else return "Nothing in stock completes the repair with it."
-  fault(refusal.bike, refusal.build, refusal.fault)
+  is_all_kept = spare.part.shelf?.quantity == 0
+  found = if is_all_kept { Fault.too_few(spare.part.name) } else { refusal.fault }
+  fault(refusal.bike, refusal.build, found)
 }
 
 pub fn fault(bike: Bike, build: Build, found: Fault) -> Text {

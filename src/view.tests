@@ -1080,6 +1080,14 @@ test "a second part that's kept is no other bike's spare, second part or later c
     == ["12-speed 11-50 cassette, HG 229.00", "Then Summit 12-speed derailleur for the derailleur."]
 }
 
+test "a spare that's all kept says there isn't enough, and not that it needs another wheel" {
+  var counter = two_bikes(edited(stock_file, `31.50, "quantity": 2`, `31.50, "quantity": 1`))
+  name = "180 mm Center Lock rotor"
+  _ = counter.keep(trail, [front_rotor], [name])
+  expect counter.open_spares(downhill, [rear_rotor]).last_items(4)
+    == [name, "Not enough in stock: {name}.", "203 mm Center Lock rotor", "Sold out."]
+}
+
 test "a marked kind that's all kept for another bike still opens its list" {
   app = App.new(Stock.read(emptied(stock_file, "D5", "32.00", 2)), [
     Bike.read(trail_file),
