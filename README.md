@@ -15,8 +15,13 @@ Try the trail bike's front rotor, which has a spare in every group. The samples 
 | Space | Mark or unmark a component as broken, to repair up to four together |
 | Enter, Esc | Open or choose, and go back |
 | Left, Right | Show another second part that would do |
-| p | Quit, and print the open repair's bins on standard output, which may be a file or a pipe |
-| q | Quit |
+| k | Keep the open repair, in place of any that the bike had, and go to the list of bikes |
+| d | On the list of bikes, drop the selected bike's kept repair |
+| p | Keep the open repair, if there is one, print all that's kept, and quit |
+| q | Quit, and print nothing |
+
+`p` works on an open repair, and on the list of bikes once something is kept. It prints on standard
+output, which may be a file or a pipe. Nothing is remembered after the program ends.
 
 ## Repairing two parts together
 
@@ -37,6 +42,26 @@ Try the trail bike's front rotor, which has a spare in every group. The samples 
        B3     1  180 mm Center Lock rotor           31.50
        W1     1  Front wheel, 15x110, Center Lock  159.00
                  Total                             190.50
+
+## One walk for several bikes
+
+1. Open the 180 mm 6-bolt rotor for the trail bike's rear rotor, and press `k`. The list of bikes
+   comes back, and that row says "kept 40.00".
+2. Open the 203 mm 6-bolt rotor for the downhill bike's front rotor, and press `p`. Each bike's slip
+   is printed, in the order of the list, and then the one to carry round:
+
+       All bikes
+
+       Bin  Qty  Item                  Price
+       A1     1  +20 mm brake adapter  12.00
+       B1     1  180 mm 6-bolt rotor   28.00
+       B2     1  203 mm 6-bolt rotor   34.00
+                 Total                 74.00
+
+The bikes share the stock, so each is offered only what the others' kept repairs leave. If the last
+of a spare is kept for another bike, it's ruled out as "Not enough in stock", and not as "Sold out."
+Drop or replace that repair to free it. A kept repair doesn't change when another is dropped, so
+open its bike again to see whether there's now a better one.
 
 ## The files
 
@@ -104,7 +129,8 @@ just those where, by the files' data:
 
 It's also proved, of all that's offered:
 - It's a whole repair, even on an earlier list. It's for the bike and the components that were
-  marked or opened, and comes from the stock that was loaded.
+  marked or opened, and comes from the stock that was loaded, less just what's kept for other
+  bikes.
 - Each broken part is replaced by a spare of its kind. So is one other part at most, and the rest
   are the bike's own.
 - It has the spare that it's listed under, and the one that was chosen on each list before.
@@ -116,10 +142,16 @@ It's also proved, of all that's offered:
 - There's a chain for just those connections that get a new part or different adapters. It has their
   pieces in order, each joined to the last by a standard that both have.
 
+And of what's kept:
+- Keeping stores the repair that's open, for that bike. It stays until it's replaced or dropped.
+- All the kept repairs together never take more of anything than the stock holds.
+- The list of bins for "All bikes" has as many of each item as the repairs take together, with the
+  stock's own bins and prices, and adds up to the sum of their prices.
+
 And of each list: it accounts for each spare of the right kind once, and puts the lowest prices
 first. The last or only list has as a direct fit any spare that fits with the earlier choices and
-nothing else touched. A spare that we have none of is always ruled out, and the reason for ruling
-one out is "Sold out." just if we have none.
+nothing else touched, if there's one left. A spare with none left is always ruled out, and the
+reason for ruling one out is "Sold out." just if the stock had none when it was loaded.
 
 The proofs start from the decoded JSON, and all of a bike's parts, connections and limits are proved
 to be kept from there. They end at the offers, their lists of bins and their chains, before those
@@ -140,6 +172,10 @@ These are only tested:
   workshops, each way is opened by keys, and its price, work, bins, chains and slip are compared
   with what the search found. Each list is checked for which spares say "Sold out." Marking and Esc
   are tested that way too, and by examples.
+- **The rows and slips of kept repairs,** including their order, and that "All bikes" has one line
+  for each item. Repairs for three bikes are kept, replaced and dropped by keys, in random
+  workshops. Each list is compared with a search of what's left, and each row and slip with what was
+  chosen.
 - **Decoding the files,** passing on the stock's entries, the order of the bins and the other
   reasons for ruling a spare out, by examples.
 
@@ -151,6 +187,8 @@ The samples' stock, repeated to 2,000 parts and 200 adapters, is searched in und
 misspelled measure, since many more spares then need a second part. The search is exact, so it can
 also take far longer if many connections compete for the last of the same adapters: with eight of
 them, each spare can take a second.
+
+Keeping a repair for each of 200 bikes, from 6,000 spares, takes about two seconds in all.
 
 With ten versions of every sample part at different prices, and any four marks, each list takes
 under a tenth of a second. That's because spares with the same mounts and measures are tried as one.
