@@ -128,15 +128,15 @@ just those where, by the files' data:
 - No more of anything is taken than is in stock.
 
 It's also proved, of all that's offered:
-- It's a whole repair, even on an earlier list. It's for the bike and the components that were
-  marked or opened, and comes from the stock that was loaded, less just what's kept for other
-  bikes.
-- Each broken part is replaced by a spare of its kind. So is one other part at most, and the rest
-  are the bike's own.
+- It's a whole repair for the bike and the components that were marked or opened, even while some of
+  their spares are still to be chosen.
+- It comes from the stock that was loaded, less just what's kept for other bikes.
+- Each broken part is replaced by a spare of its kind. At most one other part, the second part, is
+  replaced in the same way. The rest are the bike's own.
 - It has the spare that it's listed under, and the one that was chosen on each list before.
 - Each adapter is the stock's, or else the rider's, used once and on its own connection.
-- A direct fit takes just the spares for the broken parts, a fit with adapters takes adapters too
-  and no other part, and a fit that forces a change takes one other part, the second part.
+- A direct fit takes just the spares for the broken parts. A fit with adapters takes adapters too,
+  but no second part. A fit that forces a change takes a second part.
 - Its list of bins has just what it takes, with the stock's own bins and prices and never more than
   the stock holds, and adds up to its price.
 - There's a chain for just those connections that get a new part or different adapters. It has their
@@ -148,15 +148,19 @@ And of what's kept:
 - The list of bins for "All bikes" has as many of each item as the repairs take together, with the
   stock's own bins and prices, and adds up to the sum of their prices.
 
-And of each list: it accounts for each spare of the right kind once, and puts the lowest prices
-first. The last or only list has as a direct fit any spare that fits with the earlier choices and
-nothing else touched, if there's one left. A spare with none left is always ruled out, and the
-reason for ruling one out is "Sold out." just if the stock had none when it was loaded.
+And of what the search finds for each list of spares:
+- Each spare of the right kind is either offered or ruled out, once.
+- The offers are in order of total price, from the lowest.
+- For the last or only broken part, a spare that's left is a direct fit if it goes on with the
+  earlier choices and nothing else touched.
+- A spare with none left is ruled out. The reason is "Sold out." just if the stock had none when it
+  was loaded.
 
-The proofs start from the decoded JSON, and all of a bike's parts, connections and limits are proved
-to be kept from there. They end at the offers, their lists of bins and their chains, before those
-are put in words, and at the reason "Sold out.", before it's drawn. They don't rule out a crash, or
-a search that never ends.
+The proofs start once the JSON is decoded, and show that none of a bike's parts, connections or
+limits is lost after that. They stop short of the screen and the slip. So it's only tested that a
+list shows every spare that the search found, under the right heading and in order, and that the
+words and prices that you read are right. The proofs don't rule out a crash, or a search that never
+ends.
 
 These are only tested:
 - **The rest of the search,** against a model that tries every combination in small random
@@ -170,8 +174,8 @@ These are only tested:
   repair with it." just if the rest of the bike can be made sound.
 - **The screens and the printed slip,** including which spare and which way they show. In random
   workshops, each way is opened by keys, and its price, work, bins, chains and slip are compared
-  with what the search found. Each list is checked for which spares say "Sold out." Marking and Esc
-  are tested that way too, and by examples.
+  with what the search found. Each list is checked for its headings, its spares, their order and
+  which say "Sold out." Marking and Esc are tested that way too, and by examples.
 - **The rows and slips of kept repairs,** including their order, and that "All bikes" has one line
   for each item. Repairs for three bikes are kept, replaced and dropped by keys, in random
   workshops. Each list is compared with a search of what's left, and each row and slip with what was
