@@ -77,3 +77,66 @@ I tried each of these. All but the third are in README.md or NOTES.md, and look 
 - The first list for every set of up to four marks, leaving out the frame, on both sample bikes.
   With 1,972 parts in like versions and 200 adapters, each took under a second. With 6,003 and 500,
   one component of the trail bike took up to 5 s.
+
+## 2027-01-09, second review, at e3fa394
+
+One small bug, of lost keys. I found no wrong offer, price, chain or slip. The code hasn't changed
+since the review above, so its bug and its questions still stand.
+
+### Bug: Esc during a search is lost, along with the next key
+
+**Input.** Make the stock as above, but with `range(10)`, so that the search takes a few seconds.
+Load the trail bike, mark the front rotor, the rear rotor, the cassette and the derailleur, and press
+Enter. While it's searching, press Esc, and half a second later `q`.
+
+**The right answer** is that it goes back and quits once the search ends. NOTES.md says that no key
+is read during a search, but either key alone does take effect afterwards.
+
+**What it did.** It ignored both keys, and stayed on the list of rotors. Esc and then Up did the
+same. So a mechanic who backs out of a slow search and types ahead is on another screen than they
+think, and their next Enter chooses a spare. The screen says so, and nothing that's kept is lost.
+
+### For the owner to decide
+
+I tried each of these, on the samples with just the change that's named.
+
+1. **A rider's adapter has only the limits in the bike's file, even if the stock has one of that
+   name.** Give the downhill bike a Center Lock front wheel and its own "Center Lock to 6-bolt
+   adapter", and leave out the `limits`. The 220 mm rotor is offered on it at 59.00, with no warning,
+   though the stock says that this adapter allows up to 203. The name is trusted for `stacks_on`.
+   Should two adapters of one name have to agree?
+2. **A reason can hide a safety limit behind a mismatch.** Take the +60 mm adapter out of the stock.
+   For the trail bike's front rotor, the 220 mm then says only "the fork has PM 160 and the front
+   rotor has PM 220". That invites finding an adapter elsewhere, but the bike allows 203. Should a
+   limit of the bike that the spare itself breaks come first?
+3. **The work can't be seen again once a repair is kept or printed.** For the trail bike's fork, the
+   Trail fork, 150 mm is a direct fit that needs "Take off +20 mm brake adapter." Its slip has only
+   the fork, and a kept repair can't be opened. After the walk round the bins, each repair has to be
+   found again to see its work and chains. Should each bike's slip have the work?
+4. **A rider can be sold the adapter that has just come off their bike.** On the trail bike, mark the
+   fork and the rear rotor, and choose the Trail fork, 150 mm and the 180 mm 6-bolt rotor. The work
+   reads "Take off +20 mm brake adapter. Add +20 mm brake adapter.", with no word of which end, and
+   12.00 is charged. NOTES.md means it. Should it move from front to rear for nothing?
+5. **A slip in a `kind` or in `stacks_on` silently costs the rider.** With the kind "Rotor", the
+   180 mm 6-bolt rotor isn't even ruled out, and the trail bike's front rotor starts at 48.00, not
+   28.00. With "+20mm brake adapter" in `stacks_on`, the 203 mm rotor goes from 48.00 to 597.00,
+   with a new fork. Should a name that matches nothing get a warning?
+6. **A connection that's listed twice is paid for twice.** Repeat the trail bike's line for the rear
+   brake mount. The 180 mm 6-bolt rotor then takes two +20 mm adapters, for 52.00 and not 40.00. A
+   repeated component is refused. Should this be too?
+
+### What I tried
+
+- What the first review didn't compare: every way of every repair, with its work, bins and chains,
+  the reasons for ruling spares out, and whether a rider's adapter came off that could go back on.
+  About 4,900 random workshops, by keys in the built program, agreed with a brute force of my own on
+  10,000 lists and 15,800 ways. They had one to three marks, parts mounted on each other, repeated
+  connections, free items, negative measures, and riders' adapters with the stock's names. In 21 of
+  them, two or more of a rider's adapters could have gone back on together though none could alone,
+  which NOTES.md allows.
+- Speed of the later lists too, and with adapters sold out. With 1,972 parts in like versions and
+  200 adapters, no list that I opened took over 3 s.
+- Scrolling long lists and repairs, a narrow screen, Ctrl-Z with a repair kept, keys behind `p` and
+  `q`, and output that's piped or closed. With its input redirected, it refuses to start.
+- A key repeated in a map, too many decimal places, nulls, a byte order mark and invisible
+  characters. Each was refused with its place, or loaded.
