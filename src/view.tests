@@ -389,6 +389,15 @@ fn with_steerer_adapters(adapters: Str) -> List<u8> {
   edited(trail_file, `"guest": "fork"`, `"guest": "fork", "adapters": ` + "[{adapters}]")
 }
 
+// The same, with a fork that needs them.
+fn with_straight_steerer(adapters: Str) -> List<u8> {
+  edited(
+    with_steerer_adapters(adapters),
+    `"fits": {"steerer": {"standards": ["tapered"]}}`,
+    `"fits": {"steerer": {"standards": ["straight"]}}`,
+  )
+}
+
 test "an adapter with a misspelled measure carries no fork, even if it adds nothing" {
   expect spares_for(trail_fork, with_misspelled_race(each(3, 0))) == [
     "Direct fits (1)",
@@ -421,12 +430,7 @@ test "a dearer adapter stands in for one with a misspelled measure" {
 test "a rider's adapter with a misspelled measure is flagged, and comes off in any repair" {
   old_race = `{"name": "Old crown race", "point": "steerer", "fits": "tapered", `
     + `"offers": "straight", "adds": {"Axle To Crown": 3}}`
-  bike = edited(
-    with_steerer_adapters(old_race),
-    `"fits": {"steerer": {"standards": ["tapered"]}}`,
-    `"fits": {"steerer": {"standards": ["straight"]}}`,
-  )
-
+  bike = with_straight_steerer(old_race)
   var counter = counter_with(stock_file, bike)
   expect counter.press("")[0]
     == "Any repair also has to put this right. "
@@ -506,6 +510,57 @@ test "if there's room for one of two spacers, the one that's nearer the frame st
   ]
 }
 
+// The downhill bike with a Center Lock front wheel, and the rider's own adapter of this name on it.
+fn with_own_rotor_adapter(name: Str) -> List<u8> {
+  hub = `["20x110"]}},` + "\n" + `      "offers": {"rotor mount": {"standards": `
+  own = `{"name": "`
+    + name
+    + `", "point": "rotor mount", "fits": "Center Lock", "offers": "6-bolt"}`
+  ends = `"host": "front wheel", "guest": "front rotor"`
+  bike = edited(downhill_file, hub + `["6-bolt"]`, hub + `["Center Lock"]`)
+  edited(bike, ends, ends + `, "adapters": ` + "[{own}]")
+}
+
+test "a rider's adapter has the limits of the stock's of that name, even if that's sold out" {
+  stock = each(copy stock_file, emptied(stock_file, "A3", "16.50", 2))
+  shown = spares_for(front_rotor, stock, with_own_rotor_adapter("Center Lock to 6-bolt adapter"))
+  expect under(shown, "Direct fits") == ["203 mm 6-bolt rotor 34.00"]
+  expect reason_for(shown, "220 mm 6-bolt rotor")
+    == "The front rotor's diameter is 220, and Center Lock to 6-bolt adapter allows up to 203."
+}
+
+test "a rider's adapter of any other name has only what the bike's file gives it" {
+  name = each("Own rotor adapter", "center lock to 6-bolt adapter", "160 mm 6-bolt rotor")
+  expect under(spares_for(front_rotor, bike: with_own_rotor_adapter(name)), "Fits with adapters")
+    == ["220 mm 6-bolt rotor 59.00", "Add +17 mm brake adapter."]
+}
+
+// The trail bike with a straight steerer, on the rider's own crown race that has these `adds`.
+fn with_own_race(adds: Str) -> List<u8> {
+  race = `{"name": "Reducer crown race", "point": "steerer", "fits": "tapered", `
+    + `"offers": "straight", "adds": `
+  with_straight_steerer(race + adds + "}")
+}
+
+test "a rider's adapter adds what the stock's of that name does, or its own amount if that's more" {
+  (adds, height) = each((`{}`, 574), (`{"axle to crown": 1}`, 574), (`{"axle to crown": 5}`, 576))
+  shown = spares_for(trail_fork, bike: with_own_race(adds))
+  expect under(shown, "Direct fits") == [
+    "Trail fork, 140 mm, straight steerer 329.00",
+    "Trail fork, 150 mm 549.00",
+    "Take off Reducer crown race. Take off +20 mm brake adapter.",
+  ]
+  expect reason_for(shown, "Enduro fork, 160 mm, straight steerer")
+    == "The fork's axle to crown is {height} with adapters, and the bike allows 541 to 571."
+}
+
+test "a bike is flagged if it arrives beyond a limit by what the stock says of its adapter" {
+  var counter = counter_with(stock_file, edited(with_own_race(`{}`), "551", "571"))
+  expect counter.press("")[0]
+    == "Any repair also has to put this right. "
+      + "The fork's axle to crown is 574 with adapters, and the bike allows 541 to 571."
+}
+
 const the_frame = 0
 const front_wheel = 2
 const cassette = 6
@@ -538,6 +593,11 @@ fn under(shown: [Text], heading: Str) -> List<Text> {
   at = shown.find_where(line => line.starts_with("{heading} (")) else panic("there's no {heading}")
   below = shown[at + 1..]
   copy below[..below.find_where(line => line.ends_with(")")) else below.size]
+}
+
+fn reason_for(shown: [Text], name: Str) -> Text {
+  spares = under(shown, "Ruled out")
+  spares[(spares.find(name) else panic("{name} isn't ruled out")) + 1]
 }
 
 test "Space marks and unmarks the selected component, and the key help says so" {
