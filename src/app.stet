@@ -61,6 +61,9 @@ pub type App {
     identical(@stock, old @stock) and identical(@bikes, old @bikes)
   }
 
+  // Wherever a bike is judged, the rider's adapters are held to what the stock says of them.
+  claim every bike in @bikes { repair.heeds_the_stock(bike.fitted.stacks, @stock) }
+
   // Each kept repair is for its own bike, and there's enough in stock for them all at once.
   claim every at, each in @kept {
     if each is some(chosen) { identical(chosen.offer.bike, @bikes[at]) }
@@ -239,6 +242,7 @@ pub fn App.offer(self) -> read Offer {
   claim identical(result.bike, @bike())
     and repair.is_repair(@bike(), @left, @broken(), result.build)
   claim every list in @lists { list.is_followed_by(result.build.parts) }
+  claim repair.heeds_the_stock(result.build.stacks, @stock)
 
   @replacement().ways[@way_at]
 }

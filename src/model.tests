@@ -4,6 +4,28 @@ import ./bike { Bike, Build, Connection, Stack }
 import ./parts { Amount, Limit, Money, Part, Shelf }
 import ./stock { Stock }
 
+// Returns the bike as its file would have it, if that repeated what the stock says of its adapters.
+pub fn in_full(bike: Bike, stock: Stock) -> Bike {
+  var stacks = List<Stack>()
+  for stack in bike.fitted.stacks {
+    stacks.push(stack.map(own => {
+      var full = copy own.value
+      for listed in stock.adapters.filter(each => each.name == own.name) {
+        full.limits += listed.limits
+        for measure, amount in listed.adds {
+          if full.adds.get(measure) is not some(more) or more < amount {
+            full.adds[measure] = amount
+          }
+        }
+      }
+
+      Frozen.of(full)
+    }))
+  }
+
+  Bike { ..bike, fitted: Build { ..bike.fitted, stacks } }
+}
+
 fn is_chain(bike: Bike, parts: [Frozen<Part>], at: Size, stack: Stack) -> Bool {
   connection = bike.connections[at]
   host = parts[connection.host].offers.get(connection.point) else return false

@@ -63,6 +63,24 @@ pub spec fn is_accounted_for(stack: Stack, fitted: Stack, stock: Stock) -> Bool 
   }
 }
 
+// No adapter of the rider's leaves out a limit or an addition of the stock's adapter of that name.
+pub spec fn heeds_the_stock(stacks: [Stack], stock: Stock) -> Bool {
+  every stack in stacks {
+    every adapter in stack {
+      every listed in stock.adapters {
+        if adapter.shelf is none and adapter.name == listed.name { is_as_strict(adapter, listed) }
+      }
+    }
+  }
+}
+
+spec fn is_as_strict(adapter: Adapter, other: Adapter) -> Bool {
+  every limit in other.limits { adapter.limits.has(limit) }
+    and every measure, amount in other.adds {
+      adapter.adds.get(measure) is some(added) and added >= amount
+    }
+}
+
 pub spec fn copies(stack: [Frozen<Adapter>], adapter: Frozen<Adapter>) -> Int {
   stack.count(each => identical(each, adapter))
 }

@@ -6,6 +6,7 @@ import ./fixtures {
   twin_brakes, wheel,
 }
 import ./job { Job }
+import ./model
 import ./parts { Part, Price }
 import ./reading
 import ./search
@@ -310,7 +311,7 @@ fn read_everything(shape: Shape, seed: u64, edit met: Map<Text, Int>) {
   (first, stock) = worlds.workshop(shape, seed)
   loaded = [first, worlds.workshop(shape, seed +% 1).0]
   var counter = Counter { app: App.new(stock, loaded), session: ui.Session.new((160, 50)) }
-  for bike in loaded {
+  for bike in loaded.map(each => model.in_full(each, stock)) {
     _ = counter.press("\r")
     for broken in 0..bike.components.size {
       findings = search.find(Frozen.of(bike), stock, Job.new(bike, [broken]))
@@ -925,7 +926,7 @@ fn read_crash(shape: Shape, seed: u64) -> Int {
     }
   }
 
-  opened = counter.read_lists(bike, stock, Job.new(bike, broken), [])
+  opened = counter.read_lists(model.in_full(bike, stock), stock, Job.new(bike, broken), [])
   expect counter.press(escape) == marked
   opened
 }
