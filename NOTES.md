@@ -1,12 +1,7 @@
 # Notes
 
 ## Open questions
-- Should kept repairs share the stock? The ticket doesn't say, but rule 4 needs them to, or "All
-  bikes" could ask for two of the last one. So whichever is kept first has it, and other bikes are
-  offered what's left. To give it to another bike, drop the first repair.
-- Should a kept repair improve when another is dropped or replaced? It may have a dearer adapter or
-  a second part only because the other had the last of something. For now it stays as it was chosen,
-  as rule 7 asks, and opening the bike again shows the better one.
+None.
 
 ## Rules that must always hold
 1. Whatever I'm offered bolts together: every connection matches, and no part is left with nothing
@@ -30,6 +25,8 @@
 11. A reason for ruling a spare out never rests on a component that's still to be chosen.
 12. Each bike's slip is the repair that I kept for it, at the price on its row.
 13. "All bikes" has just what the other slips have, and its total is the sum of theirs.
+14. A rider's adapter never gets a part past a limit by leaving out what our stock says of an
+    adapter of that name.
 
 ## Other rules
 - A repair replaces each broken component, and may force one other part, the second part, to change.
@@ -65,6 +62,8 @@
   parts are kept first. Among those, and then if there's only room for some of the rest, those
   nearest the host stay. If they have to change places, the work says so. For one to be replaced as
   the broken part, describe it as a component.
+- If a part is past both a limit of a rider's adapter and one that the adapter has from the stock,
+  the adapter's own is the one that's named.
 - The lowest price wins, even if a rider's spacer has to come off for it.
 - Parts that come off the bike aren't reused, and earn no credit.
 - A bike that's unsound as described still loads, and its first fault is shown above its components.

@@ -114,6 +114,11 @@ doesn't stop the file from loading, but other adapters and second parts are trie
 place. A slip that names another measure that the part does state can't be detected, and the
 addition then counts toward that one.
 
+A rider's adapter with exactly the name of one in the stock, even a sold-out one, has that adapter's
+`limits` as well as its own. It also `adds` what that adapter adds, and if both add to one measure,
+the larger amount counts. All else about it is as the bike's file says, and it's still free. An
+adapter of any other name has only what the bike's file gives it.
+
 A `stacks_on` name that matches nothing is accepted, and permits nothing.
 
 ## What's proved, and what isn't
@@ -135,6 +140,8 @@ It's also proved, of all that's offered:
   replaced in the same way. The rest are the bike's own.
 - It has the spare that it's listed under, and the one that was chosen on each list before.
 - Each adapter is the stock's, or else the rider's, used once and on its own connection.
+- A rider's adapter has every limit of the stock's adapter of that name, and adds at least as much,
+  so the check above counts those too.
 - A direct fit takes just the spares for the broken parts. A fit with adapters takes adapters too,
   but no second part. A fit that forces a change takes a second part.
 - Its list of bins has just what it takes, with the stock's own bins and prices and never more than
@@ -157,10 +164,10 @@ And of what the search finds for each list of spares:
   was loaded.
 
 The proofs start once the JSON is decoded, and show that none of a bike's parts, connections or
-limits is lost after that. They stop short of the screen and the slip. So it's only tested that a
-list shows every spare that the search found, under the right heading and in order, and that the
-words and prices that you read are right. The proofs don't rule out a crash, or a search that never
-ends.
+limits is lost after that, and that it gains only what the stock says of its adapters. They stop
+short of the screen and the slip. So it's only tested that a list shows every spare that the search
+found, under the right heading and in order, and that the words and prices that you read are right.
+The proofs don't rule out a crash, or a search that never ends.
 
 These are only tested:
 - **The rest of the search,** against a model that tries every combination in small random

@@ -87,12 +87,12 @@ pub fn App.new(take stock: Stock, bikes: [Bike]) -> App {
   require not bikes.is_empty()
   claim identical(result.stock.value, old stock)
   claim result.bikes.size == bikes.size
-    and every at, bike in bikes { identical(result.bikes[at].value, bike) }
+    and every at, bike in bikes { result.bikes[at].is_held_to(bike, old stock) }
 
   loaded = Frozen.of(stock)
   App {
     stock: loaded,
-    bikes: bikes.map(bike => Frozen.of(bike)),
+    bikes: bikes.map(bike => Frozen.of(bike.held_to(loaded))),
     screen: if bikes.size == 1 { :components } else { :bikes },
     kept: List.filled(bikes.size, none),
     left: loaded,

@@ -2,6 +2,7 @@
 import format { Flat }
 import json { Json }
 import ./parts { Adapter, Limit, Name, Part }
+import ./stock { Stock }
 
 // The guest is mounted on the host, at a point that both call by the same name. Each is a position
 // in the bike's components.
@@ -35,6 +36,37 @@ pub data Bike {
 
 pub fn Bike.has_shape_of(self, build: Build) -> Bool {
   build.parts.size == @components.size and build.stacks.size == @connections.size
+}
+
+// Returns the bike as it's judged. A rider's adapter with the name of one in the stock is the same
+// item, so what the stock says of its limits and additions holds too.
+pub fn Bike.held_to(self, stock: Stock) -> Bike {
+  claim result.is_held_to(self, stock)
+
+  stacks = @fitted.stacks.map(stack => stack.map(own => {
+    listed = stock.adapters.first_where(adapter => adapter.name == own.name) else return own
+    Frozen.of(own.held_to(listed))
+  }))
+
+  Bike { ..self, fitted: Build { ..@fitted, stacks } }
+}
+
+// This is the described bike, with no change but to the adapters that have a name of the stock's.
+pub spec fn Bike.is_held_to(self, described: Bike, stock: Stock) -> Bool {
+  @name == described.name
+    and @components == described.components
+    and @connections == described.connections
+    and @limits == described.limits
+    and identical(@fitted.parts, described.fitted.parts)
+    and every at, stack in described.fitted.stacks {
+      @fitted.stacks[at].size == stack.size and every level, own in stack {
+        if stock.adapters.first_where(adapter => adapter.name == own.name) is some(listed) {
+          @fitted.stacks[at][level].is_held_to(own, listed)
+        } else {
+          identical(@fitted.stacks[at][level], own)
+        }
+      }
+    }
 }
 
 pub type Mistake = no_such_component(Text) | mounted_on_itself(Text)

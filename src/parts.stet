@@ -59,6 +59,36 @@ pub Adapter is Json { skip shelf }
 
 pub fn Adapter.addition(self, measure: Str) -> Addition { @adds.get(measure) else 0 }
 
+// Returns the adapter with the other's limits after its own, and the larger of what the two add.
+pub fn Adapter.held_to(self, other: Adapter) -> Adapter {
+  claim result.is_held_to(self, other)
+
+  var adds = copy @adds
+  for measure, amount in other.adds {
+    invariant every each: Text {
+      adds.get(each)
+        == if other.adds.has(each) and not _rest.has(each) {
+          some(max(@addition(each), other.addition(each)))
+        } else {
+          @adds.get(each)
+        }
+    }
+
+    adds[measure] = max(@addition(measure), amount)
+  }
+
+  Adapter { ..self, adds, limits: @limits + other.limits }
+}
+
+pub spec fn Adapter.is_held_to(self, own: Adapter, other: Adapter) -> Bool {
+  identical(Adapter { ..self, adds: own.adds, limits: own.limits }, own)
+    and @limits == own.limits + other.limits
+    and every measure: Text {
+      @adds.has(measure) == (own.adds.has(measure) or other.adds.has(measure))
+        and @addition(measure) == max(own.addition(measure), other.addition(measure))
+    }
+}
+
 pub fn added_by(stack: [Frozen<Adapter>], measure: Str) -> Amount {
   stack.sum(adapter => adapter.addition(measure))
 }
