@@ -1,5 +1,6 @@
 #!/usr/bin/env python3
 """Runs the built program on stocks far larger than a workshop's, with its output piped."""
+import copy
 import fcntl
 import itertools
 import json
@@ -192,11 +193,16 @@ def ten_versions(items):
     ] + items
 
 
-def check_best_total(marks, stock, bike, time_limit):
-    """Takes the first spare on every list. Dearer versions don't change what that comes to."""
+def best_slip(marks, stock, bike, time_limit):
+    """Marks these components, and takes the first spare on every list."""
     keys = b"".join(b"\x1b[H" + b"\x1b[B" * mark + b" " for mark in marks) + b"\r" * 5 + b"pq"
-    total = slip_after(keys, stock, bike, time_limit)[-1:]
-    assert total == slip_after(keys, sample("stock"), bike, time_limit)[-1:], marks
+    return slip_after(keys, stock, bike, time_limit)
+
+
+def check_best_total(marks, stock, bike, time_limit):
+    """Dearer versions don't change what the best repair comes to."""
+    total = best_slip(marks, stock, bike, time_limit)[-1:]
+    assert total == best_slip(marks, sample("stock"), bike, time_limit)[-1:], marks
     return total
 
 
@@ -219,6 +225,37 @@ def unlike_versions():
     assert check_best_total([3, 4, 5, 9], stock, sample("trail"), time_limit=5)
 
 
+def weighed_stock(versions):
+    """Has this many versions of each sample part. Version n costs n more, and weighs n."""
+    stock = sample("stock")
+    stock["parts"] = [
+        {
+            **copy.deepcopy(spare),
+            "name": f"{spare['name']} v{n}",
+            "price": spare["price"] + n,
+            "measures": {**spare.get("measures", {}), "weight": n},
+        }
+        for n in range(versions)
+        for spare in stock["parts"]
+    ]
+    return stock
+
+
+def weighed_versions():
+    """The front rotor, the cassette and the derailleur are broken, and at first the rear rotor."""
+    bike = sample("trail")
+    rotor = "B1 1 180 mm 6-bolt rotor v0 28.00"
+    slip = best_slip([3, 5, 6, 7], weighed_stock(20), bike, time_limit=5)
+    assert rotor in slip and slip[-1] == "Total 240.00", slip
+    slip = best_slip([3, 6, 7], weighed_stock(68), bike, time_limit=5)
+    assert rotor in slip and slip[-1] == "Total 216.00", slip
+
+    bike["limits"].append({"component": "cassette", "measure": "weight", "min": 5})
+    slip = best_slip([3, 5, 6, 7], weighed_stock(20), bike, time_limit=5)
+    assert rotor in slip and slip[-1] == "Total 245.00", slip
+    assert "D1 1 12-speed 11-50 cassette, HG v5 84.00" in slip, slip
+
+
 many_parts()
 many_stacks(30)
 many_slips()
@@ -226,3 +263,4 @@ many_riders(200)
 many_versions(sample("trail"))
 many_versions(sample("downhill"))
 unlike_versions()
+weighed_versions()
