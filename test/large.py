@@ -6,6 +6,7 @@ import itertools
 import json
 import os
 import pty
+import random
 import select
 import struct
 import subprocess
@@ -256,6 +257,52 @@ def weighed_versions():
     assert "D1 1 12-speed 11-50 cassette, HG v5 84.00" in slip, slip
 
 
+def limited_workshop(seed, step):
+    """Has 60 versions of each part, each with its own weight, which is rounded down to a multiple
+    of `step`. The bike, its parts and the adapters may all limit it, and adapters may add to it."""
+    rng = random.Random(seed)
+    stock, bike = weighed_stock(60), sample(rng.choice(["trail", "downhill"]))
+    weights = rng.choice([range(60), range(59, -1, -1), rng.sample(range(60), 60)])
+    for spare in stock["parts"]:
+        spare["quantity"] = min(spare["quantity"], 1 + seed % 2)
+        spare["measures"]["weight"] = weights[spare["measures"]["weight"]] // step * step
+
+    def limit():
+        ends = rng.choice([{"min": 20}, {"max": 39}, {"min": 20, "max": 39}, {"max": 999}])
+        return {"measure": "weight", **ends}
+
+    for component, fitted in bike["components"].items():
+        fitted.setdefault("measures", {})["weight"] = 20
+        if rng.random() < 0.5:
+            bike["limits"].append({"component": component, **limit()})
+
+    on_points = {each["point"]: limit() for each in bike["connections"] if rng.random() < 0.4}
+    for each in stock["parts"] + list(bike["components"].values()):
+        for point, mount in each.get(["fits", "offers"][seed // 2 % 2], {}).items():
+            if point in on_points:
+                mount.setdefault("limits", []).append(on_points[point])
+
+    for each in stock["adapters"]:
+        if rng.random() < 0.4:
+            each.setdefault("limits", []).append(limit())
+        if rng.random() < 0.4 and each["name"] != "+20 mm brake adapter":
+            each.setdefault("adds", {})["weight"] = 20
+
+    marks = rng.choice([[3, 5, 6, 7], [4, 5, 6, 7], rng.sample(range(1, 10), 4)])
+    return marks, stock, bike
+
+
+def limited_versions(count):
+    """No limit tells a weight from that weight rounded down to 20, so the repair is the same."""
+    repaired = 0
+    for seed in range(count):
+        total = best_slip(*limited_workshop(seed, step=1), time_limit=10)[-1:]
+        assert total == best_slip(*limited_workshop(seed, step=20), time_limit=10)[-1:], seed
+        repaired += total != []
+
+    assert repaired >= count / 2
+
+
 many_parts()
 many_stacks(30)
 many_slips()
@@ -264,3 +311,4 @@ many_versions(sample("trail"))
 many_versions(sample("downhill"))
 unlike_versions()
 weighed_versions()
+limited_versions(12)
