@@ -103,6 +103,25 @@ test "the same holds in fixed crashes of each shape, which have every kind of an
   expect met.size == 5 and met.all((_, count) => count >= 50)
 }
 
+fn compare_versions_with_model(shape: Shape, seed: u64, edit met: Map<Text, Int>) {
+  (bike, stock, broken) = worlds.measured_crash(shape, seed)
+  _ = check_lists(bike, stock, Job.new(bike, broken), every_repair(bike, stock, broken), edit met)
+}
+
+test "the lists agree too if spares differ only in their measures" (shape: Shape, seed: u64) {
+  set_time_limit(120s)
+  var met = Map<Text, Int>()
+  compare_versions_with_model(shape, seed, edit met)
+}
+
+test "the same holds in fixed crashes with such spares, which have every kind of answer" {
+  set_time_limit(120s)
+  var met = Map<Text, Int>()
+  shape = each(Shape.all)
+  for seed in 0..300 { compare_versions_with_model(shape, u64(seed), edit met) }
+  expect met.size == 5 and met.all((_, count) => count >= 30)
+}
+
 test "a later spare can call for a change that an earlier one's adapter then isn't needed with" {
   stock = Stock.of(
     [

@@ -41,6 +41,31 @@ pub fn crash(shape: Shape, seed: u64) -> (Bike, Stock, List<Size>) {
   (reordered(bike, order), Stock.of(spares, adapters), broken)
 }
 
+// Returns a crash with up to three broken components, and a stock that has a few versions of a few
+// parts. Versions have the same mounts, but their own measures, and some leave one out.
+pub fn measured_crash(shape: Shape, seed: u64) -> (Bike, Stock, List<Size>) {
+  (bike, stock, broken) = crash(shape, seed)
+  var rng = random.new(seed *% 37 +% 11), spares = List<(Part, Shelf)>()
+  for kind in Set.of(bike.fitted.parts.map(each => each.kind)) {
+    originals = (stock.parts + bike.fitted.parts).filter(each => each.kind == kind)
+    for _ in 0..2 {
+      original = originals[rng.below(originals.size)]
+      for _ in 0..rng.between(1, 3) {
+        var version = Part { ..original.value, name: "part {spares.size}" }
+        for measure in measures {
+          version.measures[measure] = Measure.units([0, 0, 1000, 1000, 2000, 3000][rng.below(6)])
+        }
+
+        version.measures.retain((_, _) => rng.chance(0.93))
+        spares.push((version, shelf(edit rng)))
+      }
+    }
+  }
+
+  adapters = stock.adapters.map(each => (each.value, shelved(each.shelf)))
+  (bike, Stock.of(spares, adapters), copy broken.first_items(3))
+}
+
 fn reordered(bike: Bike, order: [Size]) -> Bike {
   var place = copy order
   for at, was in order { place[was] = at }
