@@ -9,7 +9,7 @@ part proofs/assembly
 
 import ./bike { Bike, Build, Stack }
 import ./offer { Cost, Offer }
-import ./parts { Adapter, Amount, Part, added_by }
+import ./parts { Adapter, Amount, Limit, Part, added_by }
 import ./repair
 import ./rules { Breach, Fault }
 import ./soundness
@@ -34,6 +34,16 @@ pub data Refusal {
   fault: Fault,
   // The components that had a hand in any fault. Changing another one can't help.
   suspects: Set<Size>,
+}
+
+// A limit that a component's part broke on the way to an answer, with the additions that were
+// blamed for it. Apart from which measures it states, this is all that its measures decide.
+pub data Obstacle { component: Size, limit: Limit, added: Amount }
+
+// Says whether this part would break the limit too, with those additions.
+pub fn Obstacle.stops(self, part: Part) -> Bool {
+  alone = part.measures.get(@limit.measure) else return true
+  not rules.allows(@limit, alone) or not rules.allows(@limit, alone + @added)
 }
 
 // What one connection's stack may not do. `banned` has positions in its list of choices.
@@ -67,6 +77,16 @@ pub fn Assembler.new(bike: Frozen<Bike>, stock: Stock) -> Assembler {
 
 // Fails with a Refusal if there's no sound build with these parts.
 pub fn Assembler.assemble(self, parts: [Frozen<Part>]) -> Offer {
+  var obstacles = Set<Obstacle>()
+  @assemble_noting(parts, edit obstacles)
+}
+
+// The same, and adds the obstacles that it met, whether or not it found a way round them.
+pub fn Assembler.assemble_noting(
+  self,
+  parts: [Frozen<Part>],
+  edit obstacles: Set<Obstacle>,
+) -> Offer {
   claim if succeeds {
     identical(result.bike, @bike) and @is_build_of(parts, result.build)
   }
@@ -93,6 +113,11 @@ pub fn Assembler.assemble(self, parts: [Frozen<Part>]) -> Offer {
       // There's only one way round an unstated measure, so it goes before faults that have several.
       tackled = rules.unstated_addition(@bike, candidate.build) else fault
       suspects.extend(components_in(@bike, tackled))
+      if tackled is :beyond_limit(breach) {
+        added = blamed_additions(@bike, candidate.build, breach).sum(((_, each)) => each)
+        obstacles.add(Obstacle { component: breach.component, limit: breach.limit, added })
+      }
+
       for (at, tighter) in @ways_round(candidate, tackled) {
         var restrictions = copy candidate.restrictions
         restrictions[at] = tighter
@@ -272,28 +297,36 @@ fn ways_to_take_fewer(candidate: Candidate, name: Str) -> List<(Size, Restrictio
   ways
 }
 
-// Takes the stacks that add most, until they break the limit. One of those has to add less.
+// One of the stacks that are to blame has to add less.
 fn ways_to_add_less(
   bike: Bike,
   candidate: Candidate,
   breach: Breach,
 ) -> List<(Size, Restrictions)> {
+  blamed_additions(bike, candidate.build, breach).map(((at, added)) => {
+    (at, candidate.restrictions[at].with_cap(Cap { measure: breach.limit.measure, below: added }))
+  })
+}
+
+// Takes the stacks that add most, until they break the limit. Returns each one's connection, and
+// what it adds.
+fn blamed_additions(bike: Bike, build: Build, breach: Breach) -> List<(Size, Amount)> {
   measure = breach.limit.measure
-  var amount: Amount = candidate.build.parts[breach.component].measures.get(measure) else return []
-  var additions = List<(Size, Amount)>(), ways = List<(Size, Restrictions)>()
+  var amount: Amount = build.parts[breach.component].measures.get(measure) else return []
+  var additions = List<(Size, Amount)>(), blamed = List<(Size, Amount)>()
   for at, connection in bike.connections {
     if connection.guest == breach.component {
-      additions.push((at, added_by(candidate.build.stacks[at], measure)))
+      additions.push((at, added_by(build.stacks[at], measure)))
     }
   }
 
   for (at, added) in additions.sorted_by(((_, each)) => -each) {
     if not rules.allows(breach.limit, amount) { break }
-    ways.push((at, candidate.restrictions[at].with_cap(Cap { measure, below: added })))
+    blamed.push((at, added))
     amount += added
   }
 
-  ways
+  blamed
 }
 
 // Returns the connection's restrictions, with a ban on the adapter that's now at this level.

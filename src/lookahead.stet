@@ -4,11 +4,14 @@
 // It adds one spare at a time, and assembles the rest of the bike after each. Later spares can't
 // cure a fault there, so if there is one, the change is forced at once or the attempt is dropped.
 // So is an attempt that couldn't beat the best so far, even with the cheapest of the later spares.
-import ./assembly { Refusal }
+//
+// Spares with the same mounts mostly fare alike, whatever their measures. So it notes which limits
+// got in the way of each spare that it tries, and skips a dearer one that they'd all stop too.
+import ./assembly { Obstacle, Refusal }
 import ./bike { Bike }
 import ./job { Job, swapped }
 import ./offer { Cost }
-import ./parts { Part, Shelf }
+import ./parts { Part, Price, Shelf }
 import ./repair
 import ./rest { Rest }
 import ./search { Group }
@@ -27,7 +30,7 @@ pub type Lookahead {
 }
   claim @spares.size == @bike.fitted.parts.size and every component, list in @spares {
     every versions in list {
-      every spare in versions {
+      every spare in versions.spares {
         repair.is_spare_for(spare, @bike.fitted.parts[component], @stock)
       }
     }
@@ -46,7 +49,19 @@ spec fn Lookahead.has_spares(self, parts: [Frozen<Part>], done: Int) -> Bool {
 
 // Spares that differ only in their names and shelves, so that no rule but the stock's can tell them
 // apart. The cheapest comes first, and is the only one worth trying until it runs out.
-type Versions = List<Frozen<Part>>
+data Versions {
+  spares: List<Frozen<Part>>,
+  // Among a component's spares, it's the same for those that only a limit could tell apart.
+  form: Size,
+}
+
+// A spare that was tried for a component, and the limits that got in its way in any attempt.
+data Trial { form: Size, price: Price, obstacles: List<Obstacle> }
+
+// Says whether each attempt would go no better with this spare in place of the one that was tried.
+fn Trial.rules_out(self, form: Size, spare: Part) -> Bool {
+  @form == form and @price <= shelf_of(spare).price and @obstacles.all(each => each.stops(spare))
+}
 
 // The earlier group is better, and then the lower cost.
 data Rank is Ordered { group: Int, cost: Cost }
@@ -60,21 +75,25 @@ pub fn Lookahead.new(bike: Bike, stock: Stock, job: Job) -> Lookahead {
   }
 
   later = job.later()
+  adapters = stock.adapters + bike.fitted.stacks.flat_map(stack => stack)
+  added_to = Set.of(adapters.flat_map(adapter => adapter.adds.keys()))
   var made = Lookahead {
     broken: job.broken,
     later,
     rests: List.filled_by(later.size + 1, done => Rest.new(bike, stock, later[done..])),
-    spares: bike.fitted.parts.map(fitted => versions_of(fitted, stock)),
+    spares: bike.fitted.parts.map(fitted => versions_of(fitted, stock, added_to)),
     bike: proof_only(bike),
     stock: proof_only(stock),
   }
 
-  // A cheap spare that can never be used would make every attempt look promising.
+  // A cheap spare that can never be used would make every attempt look promising. So each is first
+  // tried alone, without the other components that are still to be chosen.
+  var alone = Lookahead { ..made, later: [], rests: [] }
   for component in later {
-    rest = Rest.new(bike, stock, later.filter(each => each != component) + [job.current])
+    alone.rests = [Rest.new(bike, stock, later.filter(each => each != component) + [job.current])]
     made.spares[component] = made.spares[component].filter(versions => {
       cheapest_left(versions, job.parts) is some(spare)
-        and made.can_be_sound(rest, swapped(job.parts, component, spare))
+        and alone.completed(swapped(job.parts, component, spare)) is not none
     })
   }
 
@@ -90,8 +109,8 @@ pub fn Lookahead.completed(self, parts: [Frozen<Part>]) -> List<Frozen<Part>>? {
     }
   }
 
-  var best: Best? = none
-  @explore(parts, 0, is_forced: false, edit best)
+  var best: Best? = none, obstacles = Set<Obstacle>()
+  @explore(parts, 0, is_forced: false, edit best, edit obstacles)
   found = try best
   List.filled_by(parts.size, at => if @later.has(at) { found.parts[at] } else { parts[at] })
 }
@@ -100,16 +119,24 @@ pub fn Lookahead.completed(self, parts: [Frozen<Part>]) -> List<Frozen<Part>>? {
 pub fn Lookahead.refusal(self, parts: [Frozen<Part>]) -> Refusal? { @rests[0].refusal(parts) }
 
 // `parts` has spares for the first `done` of the later components.
-fn Lookahead.explore(self, parts: [Frozen<Part>], done: Size, is_forced: Bool, edit best: Best?) {
+fn Lookahead.explore(
+  self,
+  parts: [Frozen<Part>],
+  done: Size,
+  is_forced: Bool,
+  edit best: Best?,
+  edit obstacles: Set<Obstacle>,
+) {
   proved require @has_spares(parts, done)
   proved require best is not some(given) or @has_spares(given.parts, @later.size)
   claim best is not some(kept) or @has_spares(kept.parts, @later.size)
 
-  rest = @rests[done].assemble(parts) catch refusal {
+  rest = @rests[done].assemble_noting(parts, edit obstacles) catch refusal {
     has_unforced = best is some(found) and found.rank.group < Int(Group.forces_change)
     if is_forced or has_unforced { return }
-    for changed in @forced_changes(parts, refusal) {
-      @explore(changed, done, is_forced: true, edit best)
+    for component in refusal.suspects {
+      if @broken.has(component) { continue }
+      @explore_spares(component, parts, done, is_forced: true, edit best, edit obstacles)
     }
 
     return
@@ -118,7 +145,7 @@ fn Lookahead.explore(self, parts: [Frozen<Part>], done: Size, is_forced: Bool, e
   var cost = rest.cost()
   for component in @later[done..] {
     cheapest = @spares[component].first() else return
-    cost = Cost { price: cost.price + shelf_of(cheapest[0]).price, items: cost.items + 1 }
+    cost = Cost { price: cost.price + shelf_of(cheapest.spares[0]).price, items: cost.items + 1 }
   }
 
   group = if is_forced { Group.forces_change } else { search.unforced_group(rest) }
@@ -130,67 +157,75 @@ fn Lookahead.explore(self, parts: [Frozen<Part>], done: Size, is_forced: Bool, e
     return
   }
 
-  for changed in @changes(parts, next) { @explore(changed, done + 1, is_forced, edit best) }
+  @explore_spares(next, parts, done + 1, is_forced, edit best, edit obstacles)
 }
 
-// Says whether the rest has a sound build with these parts, if a change may be forced.
-fn Lookahead.can_be_sound(self, rest: Rest, parts: [Frozen<Part>]) -> Bool {
-  refusal = rest.refusal(parts) else return true
-  @forced_changes(parts, refusal).any(changed => rest.refusal(changed) is none)
-}
-
-fn Lookahead.forced_changes(
+// Explores with each spare that's worth trying for this component. `done` counts the component if
+// it's one of the later ones.
+fn Lookahead.explore_spares(
   self,
+  component: Size,
   parts: [Frozen<Part>],
-  refusal: Refusal,
-) -> List<List<Frozen<Part>>> {
-  claim every changed in result {
-    every at in @broken {
-      if at < parts.size { at < changed.size and identical(changed[at], parts[at]) }
-    }
+  done: Size,
+  is_forced: Bool,
+  edit best: Best?,
+  edit obstacles: Set<Obstacle>,
+) {
+  proved require every at, each in @later {
+    at >= done or each == component or @has_spare(parts, each)
   }
 
-  unmarked = refusal.suspects.keys().filter(component => not @broken.has(component))
-  unmarked.flat_map(component => @changes(parts, component))
-}
+  proved require best is not some(given) or @has_spares(given.parts, @later.size)
+  claim best is not some(kept) or @has_spares(kept.parts, @later.size)
 
-// Returns the parts with each spare that's worth trying for this component.
-fn Lookahead.changes(self, parts: [Frozen<Part>], component: Size) -> List<List<Frozen<Part>>> {
-  claim every changed in result {
-    @has_spare(changed, component)
-      and changed.size == parts.size
-      and every at, part in parts { at == component or identical(changed[at], part) }
+  // Another component of this kind may need the last of a spare that was tried here. So a spare is
+  // only skipped once it's ruled out by more trials than there could be such rivals.
+  kind = parts[component].kind
+  rivals = min(parts.count(part => part.shelf is none and part.kind == kind) - 1, @later.size)
+  var trials = List<Trial>()
+  for versions in @spares[component] {
+    spare = cheapest_left(versions, parts) else continue
+    if trials.count(trial => trial.rules_out(versions.form, spare)) > rivals { continue }
+
+    var met = Set<Obstacle>()
+    @explore(swapped(parts, component, spare), done, is_forced, edit best, edit met)
+    own = met.filter(each => each.component == component).keys()
+    trials.push(Trial { form: versions.form, price: shelf_of(spare).price, obstacles: own })
+    obstacles.add_all(met)
   }
-
-  @spares[component].filter_map(
-    versions => swapped(parts, component, try cheapest_left(versions, parts))
-  )
 }
 
-fn versions_of(fitted: Part, stock: Stock) -> List<Versions> {
+// `added_to` has the measures that any adapter adds to.
+fn versions_of(fitted: Part, stock: Stock, added_to: Set<Text>) -> List<Versions> {
   claim every versions in result {
-    every spare in versions { repair.is_spare_for(spare, fitted, stock) }
+    every spare in versions.spares { repair.is_spare_for(spare, fitted, stock) }
   }
 
   spares = stock.parts.filter(part => part.kind == fitted.kind and shelf_of(part).quantity > 0)
   var found = List<Versions>()
   for spare in spares.sorted_by(part => shelf_of(part).price) {
-    match found.find_where(versions => are_alike(versions[0], spare)) {
-      some(at) => found[at].push(spare)
-      none => found.push([spare])
+    form = found.find_where(each => have_one_form(each.spares[0], spare, added_to)) else found.size
+    match found.find_where(
+      each => each.form == form and each.spares[0].measures == spare.measures
+    ) {
+      some(at) => found[at].spares.push(spare)
+      none => found.push(Versions { spares: [spare], form })
     }
   }
 
   found
 }
 
-fn are_alike(a: Part, b: Part) -> Bool {
-  a.measures == b.measures and a.fits == b.fits and a.offers == b.offers
+// Says whether the same adapters can join both parts to the same others, with the same limits.
+fn have_one_form(a: Part, b: Part, added_to: Set<Text>) -> Bool {
+  a.fits == b.fits
+    and a.offers == b.offers
+    and added_to.all(measure => a.measures.has(measure) == b.measures.has(measure))
 }
 
 // Returns the cheapest version that these parts haven't taken the last of.
 fn cheapest_left(versions: Versions, parts: [Frozen<Part>]) -> Frozen<Part>? {
-  try versions.first_where(spare => {
+  try versions.spares.first_where(spare => {
     taken = parts.count(part => part.shelf is not none and part.name == spare.name)
     taken < shelf_of(spare).quantity
   })

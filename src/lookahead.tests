@@ -1,8 +1,9 @@
 // These go through the search, since what matters is the lists that the lookahead leads to.
+import ./bike { BikeLimit }
 import ./explain
 import ./fixtures { fork, front_end, rotor, shelf, the_fork, the_rotor, the_wheel, wheel }
 import ./model
-import ./parts { Money }
+import ./parts { Limit, Money }
 import ./search { Findings }
 import ./worlds { Shape }
 
@@ -154,6 +155,24 @@ test "a dearer version stands in once the cheapest has run out" {
     found => "{found.part.name}, then {found.ways[0].build.parts[rear_rotor].name}"
   )
   expect pairs.sorted() == ["cheap, then middling", "dear, then cheap", "middling, then cheap"]
+}
+
+test "the last of the cheapest version is left for a later component that can use no other" {
+  trail = Bike.read(fixtures.trail_file)
+  (front_wheel, front_rotor, rear_rotor) = (Size(2), Size(3), Size(5))
+  light_only = BikeLimit { component: rear_rotor, limit: Limit { measure: "weight", max: 0 } }
+  bike = Bike { ..trail, limits: trail.limits + [light_only] }
+  var light = Part { ..bike.fitted.parts[front_rotor].value, name: "light" }
+  light.measures["weight"] = 0
+  var heavy = Part { ..light, name: "heavy" }
+  heavy.measures["weight"] = 1
+  stock = Stock.of(
+    [(bike.fitted.parts[front_wheel].value, shelf(100)), (light, shelf(10)), (heavy, shelf(20))],
+    [(fixtures.adapter("brake mount", "PM 160", "PM 180"), shelf(5))],
+  )
+  job = Job.new(bike, [front_wheel, front_rotor, rear_rotor])
+  parts = search.find(Frozen.of(bike), stock, job).replacements[0].ways[0].build.parts
+  expect parts[front_rotor].name == "heavy" and parts[rear_rotor].name == "light"
 }
 
 test "of two repairs at the same price, the one with fewer items is shown" {

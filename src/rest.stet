@@ -2,7 +2,7 @@
 //
 // Their connections and limits go with them, and that only takes rules away. So whatever spares
 // they get, a fault of the rest remains, and the whole bike's adapters cost at least the rest's.
-import ./assembly { Assembler, Refusal }
+import ./assembly { Assembler, Obstacle, Refusal }
 import ./bike { Bike, Build, Connection }
 import ./offer { Offer }
 import ./parts { Part }
@@ -25,7 +25,14 @@ pub fn Rest.new(bike: Bike, stock: Stock, absent: [Size]) -> Rest {
 
 // Takes a part for every component, and ignores the absent ones. Fails with a Refusal if the others
 // have no sound build. What it returns is no repair, since it isn't for the whole bike.
-pub fn Rest.assemble(self, parts: [Frozen<Part>]) -> Offer {
+pub fn Rest.assemble(self, parts: [Frozen<Part>]) -> Offer { @assembler.assemble(@present(parts)) }
+
+// The same, and adds the obstacles that it met.
+pub fn Rest.assemble_noting(self, parts: [Frozen<Part>], edit obstacles: Set<Obstacle>) -> Offer {
+  @assembler.assemble_noting(@present(parts), edit obstacles)
+}
+
+fn Rest.present(self, parts: [Frozen<Part>]) -> List<Frozen<Part>> {
   var present = copy parts
   for component in @absent { present[component] = @assembler.bike.fitted.parts[component] }
   for Connection { point, guest, .. } in @loose {
@@ -34,7 +41,7 @@ pub fn Rest.assemble(self, parts: [Frozen<Part>]) -> Offer {
     }
   }
 
-  @assembler.assemble(present)
+  present
 }
 
 pub fn Rest.refusal(self, parts: [Frozen<Part>]) -> Refusal? {

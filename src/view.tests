@@ -7,7 +7,7 @@ import ./fixtures {
 }
 import ./job { Job }
 import ./model
-import ./parts { Part, Price }
+import ./parts { Measure, Part, Price, Shelf }
 import ./reading
 import ./search
 import ./stock { Stock }
@@ -825,6 +825,38 @@ test "four parts are repaired together, and a direct fit goes before a cheaper r
     "S1 1 x Dropper post, 30.9, 125 mm 139.00",
     "W1 1 x Front wheel, 15x100, 6-bolt 119.00",
     "Connections",
+  ]
+}
+
+// Has this many versions of each sample part. Version n costs n more, and weighs n.
+fn weighed_stock(versions: Size) -> Stock {
+  sample = Stock.read(stock_file)
+  var spares = List<(Part, Shelf)>()
+  for n in 0..versions {
+    for part in sample.parts {
+      var version = Part { ..part.value, name: "{part.name} v{n}" }
+      version.measures["weight"] = Measure.units(n * 1000)
+      listed = worlds.shelved(part.shelf)
+      spares.push((version, Shelf { ..listed, price: listed.price + Price.units(n * 100) }))
+    }
+  }
+
+  Stock.of(spares, sample.adapters.map(each => (each.value, worlds.shelved(each.shelf))))
+}
+
+test "a later spare is the cheapest version that a limit on its weight allows" {
+  last = `"max": 260}`
+  bike =
+    edited(trail_file, last, last + `, {"component": "cassette", "measure": "weight", "min": 5}`)
+  app = App.new(weighed_stock(20), [Bike.read(bike)])
+  var counter = Counter { app, session: ui.Session.new((160, 50)) }
+  _ = counter.mark([front_rotor, rear_rotor, cassette, derailleur])
+  expect counter.press("\r")[2..7] == [
+    "Direct fits (20)",
+    "180 mm 6-bolt rotor v0 245.00",
+    "Then 160 mm 6-bolt rotor v0 for the rear rotor.",
+    "Then 12-speed 11-50 cassette, HG v5 for the cassette.",
+    "Then Summit 12-speed derailleur v0 for the derailleur.",
   ]
 }
 

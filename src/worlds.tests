@@ -113,7 +113,7 @@ fn with_capitals(edit rng: Rng, take made: Part, chance: F64) -> Part {
   made
 }
 
-fn shelved(found: Shelf?) -> Shelf { found else panic("all that's in stock has a shelf") }
+pub fn shelved(found: Shelf?) -> Shelf { found else panic("all that's in stock has a shelf") }
 
 // A frame holds two arms by the same kind of point, and the first arm holds a tip.
 fn branching_workshop(seed: u64) -> (Bike, Stock) {
