@@ -9,7 +9,7 @@ part proofs/assembly
 
 import ./bike { Bike, Build, Stack }
 import ./offer { Cost, Offer }
-import ./parts { Adapter, Amount, Limit, Part, added_by }
+import ./parts { Adapter, Amount, Part, added_by }
 import ./repair
 import ./rules { Breach, Fault }
 import ./soundness
@@ -36,14 +36,15 @@ pub data Refusal {
   suspects: Set<Size>,
 }
 
-// A limit that a component's part broke on the way to an answer, with the additions that were
-// blamed for it. Apart from which measures it states, this is all that its measures decide.
-pub data Obstacle { component: Size, limit: Limit, added: Amount }
+// A limit that was broken on the way to an answer, with the additions that were blamed for it. The
+// answer rests on no other limit, and on no measure's amount but by these.
+pub data Obstacle { breach: Breach, added: Amount }
 
 // Says whether this part would break the limit too, with those additions.
 pub fn Obstacle.stops(self, part: Part) -> Bool {
-  alone = part.measures.get(@limit.measure) else return true
-  not rules.allows(@limit, alone) or not rules.allows(@limit, alone + @added)
+  limit = @breach.limit
+  alone = part.measures.get(limit.measure) else return true
+  not rules.allows(limit, alone) or not rules.allows(limit, alone + @added)
 }
 
 // What one connection's stack may not do. `banned` has positions in its list of choices.
@@ -115,7 +116,7 @@ pub fn Assembler.assemble_noting(
       suspects.extend(components_in(@bike, tackled))
       if tackled is :beyond_limit(breach) {
         added = blamed_additions(@bike, candidate.build, breach).sum(((_, each)) => each)
-        obstacles.add(Obstacle { component: breach.component, limit: breach.limit, added })
+        obstacles.add(Obstacle { breach, added })
       }
 
       for (at, tighter) in @ways_round(candidate, tackled) {

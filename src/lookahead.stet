@@ -5,13 +5,14 @@
 // cure a fault there, so if there is one, the change is forced at once or the attempt is dropped.
 // So is an attempt that couldn't beat the best so far, even with the cheapest of the later spares.
 //
-// Spares with the same mounts mostly fare alike, whatever their measures. So it notes which limits
-// got in the way of each spare that it tries, and skips a dearer one that they'd all stop too.
+// Spares with the same standards mostly fare alike, whatever their measures and limits. So it notes
+// which limits got in the way with each spare that it tries, and skips a dearer one if they all
+// would again.
 import ./assembly { Obstacle, Refusal }
 import ./bike { Bike }
 import ./job { Job, swapped }
 import ./offer { Cost }
-import ./parts { Part, Price, Shelf }
+import ./parts { Limit, Mount, Part, Shelf }
 import ./repair
 import ./rest { Rest }
 import ./search { Group }
@@ -55,12 +56,35 @@ data Versions {
   form: Size,
 }
 
-// A spare that was tried for a component, and the limits that got in its way in any attempt.
-data Trial { form: Size, price: Price, obstacles: List<Obstacle> }
+// A spare that was tried for a component. In the attempts with it, it broke the limits of
+// `obstacles`, and other parts broke those in `imposed`, which are its own.
+data Trial { spare: Frozen<Part>, form: Size, obstacles: List<Obstacle>, imposed: List<Limit> }
+
+fn Trial.new(component: Size, spare: Frozen<Part>, form: Size, met: [Obstacle]) -> Trial {
+  Trial {
+    spare,
+    form,
+    obstacles: met.filter(each => each.breach.component == component),
+    imposed: met
+      .filter(each => each.breach.stated_by == :part(component))
+      .map(each => each.breach.limit),
+  }
+}
 
 // Says whether each attempt would go no better with this spare in place of the one that was tried.
-fn Trial.rules_out(self, form: Size, spare: Part) -> Bool {
-  @form == form and @price <= shelf_of(spare).price and @obstacles.all(each => each.stops(spare))
+fn Trial.rules_out(self, spare: Part, form: Size) -> Bool {
+  @form == form
+    and shelf_of(@spare).price <= shelf_of(spare).price
+    and @obstacles.all(each => each.stops(spare))
+    and @imposed.all(
+      limit => share_limit(@spare.fits, spare.fits, limit)
+        and share_limit(@spare.offers, spare.offers, limit)
+    )
+}
+
+// Says whether the others have this limit at every point where the first mounts do.
+fn share_limit(mounts: Map<Text, Mount>, others: Map<Text, Mount>, limit: Limit) -> Bool {
+  mounts.all((point, mount) => not mount.limits.has(limit) or others[point].limits.has(limit))
 }
 
 // The earlier group is better, and then the lower cost.
@@ -185,12 +209,11 @@ fn Lookahead.explore_spares(
   var trials = List<Trial>()
   for versions in @spares[component] {
     spare = cheapest_left(versions, parts) else continue
-    if trials.count(trial => trial.rules_out(versions.form, spare)) > rivals { continue }
+    if trials.count(trial => trial.rules_out(spare, versions.form)) > rivals { continue }
 
     var met = Set<Obstacle>()
     @explore(swapped(parts, component, spare), done, is_forced, edit best, edit met)
-    own = met.filter(each => each.component == component).keys()
-    trials.push(Trial { form: versions.form, price: shelf_of(spare).price, obstacles: own })
+    trials.push(Trial.new(component, spare, versions.form, met.keys()))
     obstacles.add_all(met)
   }
 }
@@ -204,23 +227,30 @@ fn versions_of(fitted: Part, stock: Stock, added_to: Set<Text>) -> List<Versions
   spares = stock.parts.filter(part => part.kind == fitted.kind and shelf_of(part).quantity > 0)
   var found = List<Versions>()
   for spare in spares.sorted_by(part => shelf_of(part).price) {
-    form = found.find_where(each => have_one_form(each.spares[0], spare, added_to)) else found.size
-    match found.find_where(
-      each => each.form == form and each.spares[0].measures == spare.measures
-    ) {
-      some(at) => found[at].spares.push(spare)
-      none => found.push(Versions { spares: [spare], form })
+    if found.find_where(each => are_alike(each.spares[0], spare)) is some(at) {
+      found[at].spares.push(spare)
+    } else {
+      form = found.find_where(each => have_one_form(each.spares[0], spare, added_to))
+      found.push(Versions { spares: [spare], form: form else found.size })
     }
   }
 
   found
 }
 
-// Says whether the same adapters can join both parts to the same others, with the same limits.
+fn are_alike(a: Part, b: Part) -> Bool {
+  a.measures == b.measures and a.fits == b.fits and a.offers == b.offers
+}
+
+// Says whether, limits aside, the same adapters can join both parts to the same others.
 fn have_one_form(a: Part, b: Part, added_to: Set<Text>) -> Bool {
-  a.fits == b.fits
-    and a.offers == b.offers
+  have_same_standards(a.fits, b.fits)
+    and have_same_standards(a.offers, b.offers)
     and added_to.all(measure => a.measures.has(measure) == b.measures.has(measure))
+}
+
+fn have_same_standards(a: Map<Text, Mount>, b: Map<Text, Mount>) -> Bool {
+  a.size == b.size and a.all((point, mount) => b.get(point)?.standards == mount.standards)
 }
 
 // Returns the cheapest version that these parts haven't taken the last of.

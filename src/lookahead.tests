@@ -109,7 +109,7 @@ fn compare_versions_with_model(shape: Shape, seed: u64, edit met: Map<Text, Int>
   _ = check_lists(bike, stock, Job.new(bike, broken), every_repair(bike, stock, broken), edit met)
 }
 
-test "the lists agree too if spares differ only in their measures" (shape: Shape, seed: u64) {
+test "the lists agree too if spares differ only in measures and limits" (shape: Shape, seed: u64) {
   set_time_limit(120s)
   var met = Map<Text, Int>()
   compare_versions_with_model(shape, seed, edit met)
@@ -119,7 +119,7 @@ test "the same holds in fixed crashes with such spares, which have every kind of
   set_time_limit(120s)
   var met = Map<Text, Int>()
   shape = each(Shape.all)
-  for seed in 0..300 { compare_versions_with_model(shape, u64(seed), edit met) }
+  for seed in 0..500 { compare_versions_with_model(shape, u64(seed), edit met) }
   expect met.size == 5 and met.all((_, count) => count >= 30)
 }
 

@@ -42,7 +42,8 @@ pub fn crash(shape: Shape, seed: u64) -> (Bike, Stock, List<Size>) {
 }
 
 // Returns a crash with up to three broken components, and a stock that has a few versions of a few
-// parts. Versions have the same mounts, but their own measures, and some leave one out.
+// parts. Versions have the same standards, but their own measures. Some leave one out, and some
+// have limits of their own.
 pub fn measured_crash(shape: Shape, seed: u64) -> (Bike, Stock, List<Size>) {
   (bike, stock, broken) = crash(shape, seed)
   var rng = random.new(seed *% 37 +% 11), spares = List<(Part, Shelf)>()
@@ -57,13 +58,23 @@ pub fn measured_crash(shape: Shape, seed: u64) -> (Bike, Stock, List<Size>) {
         }
 
         version.measures.retain((_, _) => rng.chance(0.93))
+        version.fits = with_own_limits(edit rng, version.fits)
+        version.offers = with_own_limits(edit rng, version.offers)
         spares.push((version, shelf(edit rng)))
       }
     }
   }
 
-  adapters = stock.adapters.map(each => (each.value, shelved(each.shelf)))
-  (bike, Stock.of(spares, adapters), copy broken.first_items(3))
+  // With fewer adapters and fewer marks, more repairs force a change.
+  (stocked, marks) = if rng.chance(0.6) { (adapter_count, 3) } else { (2, 2) }
+  adapters = stock.adapters[..stocked].map(each => (each.value, shelved(each.shelf)))
+  (bike, Stock.of(spares, adapters), copy broken.first_items(marks))
+}
+
+fn with_own_limits(edit rng: Rng, mounts: Map<Text, Mount>) -> Map<Text, Mount> {
+  Map.of_pairs(mounts.map((point, mount) => {
+    (point, if rng.chance(0.3) { Mount { ..mount, limits: limits(edit rng, 0.6) } } else { mount })
+  }))
 }
 
 fn reordered(bike: Bike, order: [Size]) -> Bike {

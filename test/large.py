@@ -257,6 +257,19 @@ def weighed_versions():
     assert "D1 1 12-speed 11-50 cassette, HG v5 84.00" in slip, slip
 
 
+def self_limited_versions():
+    """Each version also has a limit of its own on the weight of whatever it's mounted on."""
+    stock, bike = weighed_stock(68), sample("trail")
+    for fitted in bike["components"].values():
+        fitted.setdefault("measures", {})["weight"] = 0
+    for spare in stock["parts"]:
+        own = {"measure": "weight", "max": 100 + spare["measures"]["weight"]}
+        for mount in spare["fits"].values():
+            mount.setdefault("limits", []).append(own)
+
+    assert best_slip([3, 5, 6, 7], stock, bike, time_limit=5)[-1] == "Total 240.00"
+
+
 def limited_workshop(seed, step):
     """Has 60 versions of each part, each with its own weight, which is rounded down to a multiple
     of `step`. The bike, its parts and the adapters may all limit it, and adapters may add to it."""
@@ -311,4 +324,5 @@ many_versions(sample("trail"))
 many_versions(sample("downhill"))
 unlike_versions()
 weighed_versions()
+self_limited_versions()
 limited_versions(12)
