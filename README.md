@@ -175,10 +175,11 @@ These are only tested:
   neither if it isn't needed, finding the lowest price and leaving the rider's adapters alone.
   That those nearest the host stay, if only some can, is tested on random stacks.
 - **Looking ahead to the later lists,** against the same model, for every list after every choice in
-  random crashes. That covers ruling out no spare that's in some repair, judging each by its best
-  repair, and that choosing it leads to a repair in that group and at that price. It also covers
-  that a reason names no component that's still to be chosen, and is "Nothing in stock completes the
-  repair with it." just if the rest of the bike can be made sound.
+  random crashes, including ones whose spares differ only in their measures and limits. That covers
+  ruling out no spare that's in some repair, judging each by its best repair, and that choosing it
+  leads to a repair in that group and at that price. It also covers that a reason names no component
+  that's still to be chosen, and is "Nothing in stock completes the repair with it." just if the
+  rest of the bike can be made sound.
 - **The screens and the printed slip,** including which spare and which way they show. In random
   workshops, each way is opened by keys, and its price, work, bins, chains and slip are compared
   with what the search found. Each list is checked for its headings, its spares, their order and
@@ -201,7 +202,22 @@ them, each spare can take a second.
 
 Keeping a repair for each of 200 bikes, from 6,000 spares, takes about two seconds in all.
 
-With ten versions of every sample part at different prices, and any four marks, each list takes
-under a tenth of a second. That's because spares with the same mounts and measures are tried as one.
-If no two of those versions have the same measures, the slowest list takes about three seconds, and
-that grows steeply with more of them.
+With several marks, spares that each state their own measures and limits are about as quick as ones
+that are all alike. Of those with the same standards, a dearer one is only tried if it could get past
+a limit that stopped a cheaper one. These are the times for all the lists together, on the trail bike
+with both rotors, the cassette and the derailleur marked, and a weight of its own on each version of
+each sample part. A limit on the weight makes little difference to them.
+
+| Spares | Time |
+|-|-|
+| 580 | 0.1 s |
+| 1,972 | 0.3 s |
+| 6,003 | 2 s |
+
+It's still slow, with several marks, where the spares really do fare differently:
+- If each has its own set of standards, 290 take four seconds, and 580 over a minute.
+- If each has its own limit, which rules out a different share of another marked part's spares,
+  1,972 take about ten seconds. That's with such limits on one kind of part, and more kinds multiply
+  it.
+- If 200 adapters each add their own amount to a limited measure, and the cheapest spares are the
+  nearest to that limit, 1,972 take up to about six seconds.
