@@ -828,6 +828,27 @@ test "four parts are repaired together, and a direct fit goes before a cheaper r
   ]
 }
 
+test "a spare that breaks a limit of the bike says so on every list, though nothing joins it" {
+  entry = `{"name": "+60 mm brake adapter", "point": "brake mount", "bin": "A2", "price": 19.00, `
+    + `"quantity": 1,`
+    + "\n"
+    + `      "fits": "PM 160", "offers": "PM 220"},`
+  var counter = counter_with(edited(stock_file, entry, ""), trail_file)
+  marks: List<Size> = each([front_rotor], [front_rotor, cassette], [front_wheel, front_rotor])
+  _ = counter.mark(marks)
+  var shown = counter.press("\r")
+  if marks[0] == front_wheel { shown = counter.press("\r") }
+  expect reason_for(shown, "220 mm 6-bolt rotor")
+    == "The front rotor's diameter is 220, and the bike allows 180 to 203."
+}
+
+test "Sold out comes before a limit of the bike, and the limit before a mismatch" {
+  shown = spares_for(front_rotor, emptied(stock_file, "B1", "24.00", 4), downhill_file)
+  expect reason_for(shown, "160 mm 6-bolt rotor") == "Sold out."
+  expect reason_for(shown, each("180 mm 6-bolt rotor", "180 mm Center Lock rotor"))
+    == "The front rotor's diameter is 180, and the bike allows no less than 203."
+}
+
 // Has this many versions of each sample part. Version n costs n more, and weighs n.
 fn weighed_stock(versions: Size) -> Stock {
   sample = Stock.read(stock_file)
@@ -1179,6 +1200,14 @@ test "a spare that's all kept says there isn't enough, and not that it needs ano
   _ = counter.keep(trail, [front_rotor], [name])
   expect counter.open_spares(downhill, [rear_rotor]).last_items(4)
     == [name, "Not enough in stock: {name}.", "203 mm Center Lock rotor", "Sold out."]
+}
+
+test "a spare that's all kept says so, even if it breaks a limit of the bike" {
+  var counter = two_bikes(edited(stock_file, `28.00, "quantity": 3`, `28.00, "quantity": 1`))
+  name = "180 mm 6-bolt rotor"
+  _ = counter.keep(trail, [front_rotor], [name])
+  expect reason_for(counter.open_spares(downhill, [front_rotor]), name)
+    == "Not enough in stock: {name}."
 }
 
 test "a marked kind that's all kept for another bike still opens its list" {
