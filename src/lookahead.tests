@@ -4,6 +4,7 @@ import ./explain
 import ./fixtures { fork, front_end, rotor, shelf, the_fork, the_rotor, the_wheel, wheel }
 import ./model
 import ./parts { Limit, Money }
+import ./reading
 import ./search { Findings }
 import ./worlds { Shape }
 
@@ -79,6 +80,11 @@ fn check_reasons(bike: Bike, stock: Stock, job: Job, findings: Findings, edit me
     expect (reason == "Nothing in stock completes the repair with it.") == has_no_fault
     expect (reason == "Sold out.") == (spare.part.shelf?.quantity == 0)
     expect not job.later().any(component => reason.contains(bike.components[component]))
+    if spare.part.shelf?.quantity != 0
+        and reading.broken_limits(bike, job.current, spare.part) is [first, ..] {
+      expect reason == first
+    }
+
     if not job.is_last() {
       met.increment(if has_no_fault { "incomplete" } else { "faulty" })
     }

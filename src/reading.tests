@@ -2,7 +2,7 @@
 // mustn't call the program's own lists or wording.
 import ./bike { Bike, Build, Stack }
 import ./model
-import ./parts { Money, Shelf }
+import ./parts { Limit, Measure, Money, Part, Shelf }
 import ./stock { Stock }
 
 pub data Item { bin: Text, count: Int, name: Text, price: Money }
@@ -50,6 +50,27 @@ fn shelf_after(name: Str, shelf: Shelf?, fetched: [Item]) -> Shelf {
 }
 
 pub fn total(build: Build) -> Money { items(build).sum(item => item.price) }
+
+// Returns a sentence for each limit that the bike puts on this component and the spare by itself
+// doesn't meet, in the bike's order.
+pub fn broken_limits(bike: Bike, component: Size, spare: Part) -> List<Text> {
+  bike.limits.filter(stated => stated.component == component).filter_map(stated => {
+    Limit { measure, min, max } = stated.limit
+    amount = spare.measures.get(measure)
+    if amount is some(it) and (min else it) <= it <= (max else it) { return none }
+
+    value = if amount is some(it) { "is {figure(it)}" } else { "isn't stated" }
+    allowed = match (min, max) {
+      (some(low), some(high)) => "{figure(low)} to {figure(high)}"
+      (some(low), none) => "no less than {figure(low)}"
+      (none, high) => "up to {figure(high else panic("a limit has a min or a max"))}"
+    }
+
+    "The {bike.components[component]}'s {measure} {value}, and the bike allows {allowed}."
+  })
+}
+
+fn figure(amount: Measure) -> Text { amount.text().without_trailing_zeros() }
 
 // Returns a sentence for each thing to do, in no particular order.
 pub fn work(bike: Bike, build: Build, broken: [Size]) -> List<Text> {
