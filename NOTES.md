@@ -27,6 +27,7 @@ None.
 13. "All bikes" has just what the other slips have, and its total is the sum of theirs.
 14. A rider's adapter never gets a part past a limit by leaving out what our stock says of an
     adapter of that name.
+15. A spare that we have left, and that by itself breaks a limit of the bike, always says so.
 
 ## Other rules
 - A repair replaces each broken component, and may force one other part, the second part, to change.
@@ -38,8 +39,9 @@ None.
 - Each group starts with the lowest total price. Of two sets of adapters that cost the same, the one
   that takes fewer from stock is chosen, and then the one that leaves more connections as they are.
 - Spares that can't be used, or are sold out, are listed last, in the stock's order, and can't be
-  opened. If there's one left, the reason shown is the first fault of the cheapest attempt, so there
-  may be others.
+  opened. If there's one left, the reason is the first of the bike's limits on that component that
+  the spare by itself breaks, or whose measure it doesn't state. Failing that, it's the first fault
+  of the cheapest attempt. Either way, there may be others.
 - Before the last list, that attempt leaves out the components that are still to be chosen, with
   their connections and limits. As on the last, it has no second part, so the fault may be one that
   a second part would cure. If adapters can make the rest of the bike sound, or it needs none, the

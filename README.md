@@ -162,6 +162,8 @@ And of what the search finds for each list of spares:
   earlier choices and nothing else touched.
 - A spare with none left is ruled out. The reason is "Sold out." just if the stock had none when it
   was loaded.
+- If a spare that's left is ruled out, and by itself breaks a limit that the bike puts on its
+  component or doesn't state that measure, the reason is the first such limit.
 
 The proofs start once the JSON is decoded, and show that none of a bike's parts, connections or
 limits is lost after that, and that it gains only what the stock says of its adapters. They stop
@@ -179,7 +181,7 @@ These are only tested:
   ruling out no spare that's in some repair, judging each by its best repair, and that choosing it
   leads to a repair in that group and at that price. It also covers that a reason names no component
   that's still to be chosen, and is "Nothing in stock completes the repair with it." just if the
-  rest of the bike can be made sound.
+  rest of the bike can be made sound. It checks the words for a broken limit of the bike too.
 - **The screens and the printed slip,** including which spare and which way they show. In random
   workshops, each way is opened by keys, and its price, work, bins, chains and slip are compared
   with what the search found. Each list is checked for its headings, its spares, their order and

@@ -1,9 +1,11 @@
 // Puts offers and faults in a mechanic's words.
 import ./bike { Bike, Build, Connection, Stack }
+import ./job { swapped }
 import ./offer { Offer }
 import ./parts { Amount, Limit, Mount, Part, Shelf }
 import ./rules { Breach, Fault }
 import ./search { RuledOut }
+import ./soundness
 import ./stock { Stock }
 
 // One connection, from the host through any adapters to the guest.
@@ -166,21 +168,46 @@ fn keeps_order(fitted: Stack, stack: Stack) -> Bool {
   found == kept.size
 }
 
-// Says why a spare can't be used. If there's none to be had, nothing else that's wrong with it
-// matters. `stock` is as it was loaded, while the spare's own shelf leaves out what's kept.
-pub fn reason(spare: RuledOut, stock: Stock) -> Text {
-  claim (result == "Sold out.") == any part in stock.parts {
-    part.name == spare.part.name and part.shelf is some(shelf) and shelf.quantity == 0
+// Says why a spare can't be used as this component. If there's none to be had, nothing else that's
+// wrong with it matters. Nor does anything else if it breaks a limit of the bike, since no adapter
+// or second part can cure that. `stock` is as it was loaded, while the spare's own shelf leaves out
+// what's kept.
+pub fn reason(spare: RuledOut, bike: Bike, component: Size, stock: Stock) -> Text {
+  claim (result == "Sold out.") == is_sold_out(spare.part, stock)
+  claim every at, stated in bike.limits {
+    if not is_sold_out(spare.part, stock)
+        and spare.part.shelf?.quantity != 0
+        and soundness.breaks_alone(spare.part, component, stated)
+        and every earlier in 0..at {
+          not soundness.breaks_alone(spare.part, component, bike.limits[earlier])
+        } {
+      result == beyond_bike_limit(bike, component, spare.part, stated.limit)
+    }
   }
 
   if stock.parts.any(part => part.shelf?.quantity == 0 and part.name == spare.part.name) {
     return "Sold out."
   }
 
-  refusal = spare.refusal else return "Nothing in stock completes the repair with it."
   is_all_kept = spare.part.shelf?.quantity == 0
-  found = if is_all_kept { Fault.too_few(spare.part.name) } else { refusal.fault }
-  fault(refusal.bike, refusal.build, found)
+  if is_all_kept { return fault(bike, bike.fitted, :too_few(spare.part.name)) }
+  if rules.first_broken_alone(bike, component, spare.part) is some(limit) {
+    return beyond_bike_limit(bike, component, spare.part, limit)
+  }
+
+  refusal = spare.refusal else return "Nothing in stock completes the repair with it."
+  fault(refusal.bike, refusal.build, refusal.fault)
+}
+
+spec fn is_sold_out(spare: Part, stock: Stock) -> Bool {
+  any part in stock.parts {
+    part.name == spare.name and part.shelf is some(shelf) and shelf.quantity == 0
+  }
+}
+
+fn beyond_bike_limit(bike: Bike, component: Size, spare: Frozen<Part>, limit: Limit) -> Text {
+  build = Build { ..bike.fitted, parts: swapped(bike.fitted.parts, component, spare) }
+  beyond_limit(bike, build, Breach { component, limit, stated_by: :bike })
 }
 
 pub fn fault(bike: Bike, build: Build, found: Fault) -> Text {

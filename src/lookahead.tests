@@ -74,7 +74,7 @@ fn check_lists(
 
 fn check_reasons(bike: Bike, stock: Stock, job: Job, findings: Findings, edit met: Map<Text, Int>) {
   for spare in findings.ruled_out {
-    reason = explain.reason(spare, stock)
+    reason = explain.reason(spare, bike, job.current, stock)
     parts = swapped(job.parts, job.current, spare.part)
     has_no_fault = model.has_sound_rest(bike, stock, parts, job.later())
     expect (reason == "Nothing in stock completes the repair with it.") == has_no_fault

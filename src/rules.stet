@@ -143,6 +143,18 @@ fn meets(bike: Bike, build: Build, component: Size, limit: Limit) -> Bool {
   allows(limit, alone) and allows(limit, alone + added(bike, build, component, limit.measure))
 }
 
+// Returns the first of the bike's limits on this component that the part fails without adapters.
+pub fn first_broken_alone(bike: Bike, component: Size, part: Part) -> Limit? {
+  broken = try bike.limits.first_where(
+    stated => stated.component == component and not meets_alone(part, stated.limit)
+  )
+  broken.limit
+}
+
+fn meets_alone(part: Part, limit: Limit) -> Bool {
+  part.measures.get(limit.measure) is some(amount) and allows(limit, amount)
+}
+
 pub fn allows(limit: Limit, amount: Amount) -> Bool {
   if limit.min is some(low) and amount < low { return false }
   if limit.max is some(high) and amount > high { return false }

@@ -1,6 +1,6 @@
 // What SPEC.md asks of a combination, in terms for claims. None of this runs. It shares no
 // function with src/rules.stet, so that one slip can't change both.
-import ./bike { Bike, Build, Connection, Stack }
+import ./bike { Bike, BikeLimit, Build, Connection, Stack }
 import ./parts { Adapter, Limit, Part, Shelf }
 
 pub spec fn is_sound(bike: Bike, build: Build) -> Bool {
@@ -67,6 +67,13 @@ pub spec fn holds(bike: Bike, build: Build, component: Int, limit: Limit) -> Boo
   alone = build.parts[component].measures.get(limit.measure) else return false
   with_adapters = alone.units + added_under(bike, build, component, limit.measure)
   is_within(limit, alone.units) and is_within(limit, with_adapters)
+}
+
+// The limit is on this component, and the part by itself isn't shown to be within it.
+pub spec fn breaks_alone(part: Part, component: Int, stated: BikeLimit) -> Bool {
+  stated.component == component
+    and (part.measures.get(stated.limit.measure) is not some(alone)
+      or not is_within(stated.limit, alone.units))
 }
 
 // Amounts here are in thousandths.

@@ -2,6 +2,7 @@
 import extra/term_ui as ui
 import extra/tui { Run, Style }
 import ./app { App, Notice, Row }
+import ./bike { Bike }
 import ./explain { Chain, Piece }
 import ./job { Job }
 import ./offer { Offer }
@@ -125,7 +126,7 @@ fn spares(edit app: App) {
       name,
       list.rows.size,
       list.row_at,
-      at => spare_row(app.stock, list.job, list.rows[at]),
+      at => spare_row(bike, app.stock, list.job, list.rows[at]),
     )
     if wanted != list.row_at { app.select_row(wanted) }
     help = if list.job.is_last() { "open" } else { "choose" }
@@ -133,7 +134,7 @@ fn spares(edit app: App) {
   })
 }
 
-fn spare_row(stock: Stock, job: Job, row: Row) {
+fn spare_row(bike: Bike, stock: Stock, job: Job, row: Row) {
   match row {
     :heading(group, count) => {
       ui.label("")
@@ -153,7 +154,7 @@ fn spare_row(stock: Stock, job: Job, row: Row) {
     }
     :ruled_out(spare) => ui.column(padding: (2, 0), () => {
       ui.label(spare.part.name, style: muted)
-      note(explain.reason(spare, stock))
+      note(explain.reason(spare, bike, job.current, stock))
     })
   }
 }

@@ -196,7 +196,7 @@ test "a reason for ruling a spare out is in the words of the bike that was opene
   app = App.new(Stock.read(stock_file), [twin_brakes(), Bike.read(downhill_file)])
   expect content(frame_after(app, [down, "\r", down.repeat(front_rotor)[..], "\r", end]))
     .join(" ")
-    .contains("At the brake mount, the fork has PM 203 and the front rotor has PM 180.")
+    .contains("The front rotor's diameter is 180, and the bike allows no less than 203.")
 }
 
 test "Right goes to the next dearer way, and Left to the one before" {
