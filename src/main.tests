@@ -141,6 +141,14 @@ test "a file with a mistake is named, with the place" {
   expect main() == 1 and Log.lines[0].contains(name) and Log.lines[0].contains("mesures")
 }
 
+test "a connection that's listed twice is refused, and named with its file" {
+  brake = `{"point": "brake mount", "host": "frame", "guest": "rear rotor"},`
+  Fs.files["trail.json"] = trail_file.replace(brake, brake + brake)
+  Stdin.after(1s, "q")
+  named = each("trail.json", "brake mount", "frame", "rear rotor", "listed twice")
+  expect main() == 1 and Log.lines[0].contains(named)
+}
+
 test "it needs a stock and a bike" {
   Env.arguments = ["stock.json"]
   expect main() == 2
