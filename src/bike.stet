@@ -99,6 +99,9 @@ fn Bike.of(file: BikeFile) -> Bike {
     result.has_parts_of(file) and result.has_connections_of(file) and result.has_limits_of(file)
   }
 
+  // No joint is there twice, to be fitted and paid for twice.
+  claim if succeeds { are_distinct(result.connections) }
+
   components = file.components.keys()
   Bike {
     name: file.name,
@@ -112,6 +115,12 @@ fn Bike.of(file: BikeFile) -> Bike {
       parts: file.components.map((_, part) => Frozen.of(part)),
       stacks: file.connections.map(entry => entry.adapters.map(adapter => Frozen.of(adapter))),
     },
+  }
+}
+
+spec fn are_distinct(connections: [Connection]) -> Bool {
+  every j, later in connections {
+    every i in 0..j { connections[i] != later }
   }
 }
 

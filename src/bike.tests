@@ -1,3 +1,4 @@
+import random
 import ./fixtures
 
 const small_bike = `
@@ -51,6 +52,30 @@ test "a connection or a limit has to name real components" {
 
 test "a component can't be described twice" {
   expect refusal(`"front rotor": {`, `"fork": {`).contains("twice")
+}
+
+test "a bike is refused just if two connections have one point, host and guest" (seed: u64) {
+  var rng = random.new(seed)
+  names: List<Name> = ["a", "b", "c"]
+  washer = Adapter { name: "washer", point: "a", fits: "a", offers: "a" }
+  connections = List.filled_by(Size(rng.below(7)), _ => {
+    host = rng.below(3)
+    ConnectionEntry {
+      point: names[rng.below(2)],
+      host: names[host],
+      guest: names[(host + rng.between(1, 2)) % 3],
+      adapters: List.filled(Size(rng.below(2)), washer),
+    }
+  })
+
+  joints = connections.map(each => (each.point, each.host, each.guest))
+  components = Map.of(names, name => (name, Part { name, kind: name }))
+  _ = Bike.of(BikeFile { name: "Bike", components, connections }) catch e {
+    expect "{e}".contains("listed twice") and Set.of(joints).size < joints.size
+    return
+  }
+
+  expect Set.of(joints).size == joints.size
 }
 
 test "a misspelled limit is refused, and not skipped" {
