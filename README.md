@@ -102,7 +102,8 @@ And a bike, on which that rotor fits with the adapter, for 40.00:
   `offers` points to others. A point may also have `limits` on the part at its other end.
 - **A connection** mounts a guest on a host. It matches if they share a standard at that point, or
   if adapters lead from one of the host's to one of the guest's. List any `adapters` that are on it
-  already, from the host's end, with no bin, price or quantity.
+  already, from the host's end, with no bin, price or quantity. A bike is refused if two of its
+  connections have the same point, host and guest, whatever their adapters.
 - **An adapter** may name the adapters that it `stacks_on`. It may also have `limits` on the part
   that it carries, and say what it `adds` to that part's measures, as in `{ "axle to crown": 3 }`.
 - **A limit** has a `measure`, and a `min`, a `max` or both. The bike's own stay when parts change.
@@ -165,11 +166,12 @@ And of what the search finds for each list of spares:
 - If a spare that's left is ruled out, and by itself breaks a limit that the bike puts on its
   component or doesn't state that measure, the reason is the first such limit.
 
-The proofs start once the JSON is decoded, and show that none of a bike's parts, connections or
-limits is lost after that, and that it gains only what the stock says of its adapters. They stop
-short of the screen and the slip. So it's only tested that a list shows every spare that the search
-found, under the right heading and in order, and that the words and prices that you read are right.
-The proofs don't rule out a crash, or a search that never ends.
+The proofs start once the JSON is decoded. They show that none of a bike's parts, connections or
+limits is lost after that, that no connection is there twice, and that the bike gains only what the
+stock says of its adapters. They stop short of the screen and the slip. So it's only tested that a
+list shows every spare that the search found, under the right heading and in order, and that the
+words and prices that you read are right. The proofs don't rule out a crash, or a search that never
+ends.
 
 These are only tested:
 - **The rest of the search,** against a model that tries every combination in small random

@@ -69,13 +69,18 @@ pub spec fn Bike.is_held_to(self, described: Bike, stock: Stock) -> Bool {
     }
 }
 
-pub type Mistake = no_such_component(Text) | mounted_on_itself(Text)
+pub type Mistake =
+  | no_such_component(Text)
+  | mounted_on_itself(Text)
+  | listed_twice(point: Text, host: Text, guest: Text)
 
 pub Mistake is Shown {
   fn text(self) -> LogLine {
     match self {
       :no_such_component(name) => "the bike has no component called {name}"
       :mounted_on_itself(name) => "{name} is mounted on itself"
+      :listed_twice(point, host, guest) =>
+        "the connection at {point} from {host} to {guest} is listed twice"
     }
   }
 }
@@ -103,10 +108,17 @@ fn Bike.of(file: BikeFile) -> Bike {
   claim if succeeds { are_distinct(result.connections) }
 
   components = file.components.keys()
+  connections = file.connections.map(entry => entry.connection(components))
+  for at, entry in file.connections {
+    if connections[..at].has(connections[at]) {
+      fail Mistake.listed_twice(entry.point, entry.host, entry.guest)
+    }
+  }
+
   Bike {
     name: file.name,
     components,
-    connections: file.connections.map(entry => entry.connection(components)),
+    connections,
     limits: file.limits.map(entry => BikeLimit {
       component: position(components, entry.component),
       limit: entry.limit.value,
