@@ -104,6 +104,22 @@ test "q and Ctrl-C print nothing that's kept" {
   expect Stdout.out.contains("kept 24.00") and not Stdout.out.contains("Qty")
 }
 
+test "Esc and an arrow that are typed ahead of a search each take effect" {
+  run_as_written()
+  Stdin.after(1s, "\r{"\x1b[B".repeat(3)}")
+  Stdin.after(2s, "\r\x1b\x1b[A\r")
+  Stdin.after(3s, "\rpq")
+  expect main() == 0 and Stdout.out.contains("Ana's trail bike: front wheel\n\nBin")
+}
+
+test "so do Esc and q" {
+  run_as_written()
+  Stdin.after(1s, "\r{"\x1b[B".repeat(3)}")
+  Stdin.after(2s, "\r\x1bq")
+  Stdin.after(3s, "\x03")  // This would end it with 130.
+  expect main() == 0 and not Stdout.out.contains("Qty")
+}
+
 test "a slip that can't be printed isn't a success" {
   run_as_written()
   Stdin.after(1s, "\r{"\x1b[B".repeat(3)}\r\r")
