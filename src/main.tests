@@ -1,4 +1,5 @@
 // These tests run the real main on a fake terminal. Time is simulated, so waiting takes no time.
+import random
 import sockets { FakeSignals }
 import system { FakeDisk, FakeEnv, FakeLog, FakeStdin, FakeStdout }
 import unix { FakeTerminal }
@@ -118,6 +119,30 @@ test "so do Esc and q" {
   Stdin.after(2s, "\r\x1bq")
   Stdin.after(3s, "\x03")  // This would end it with 130.
   expect main() == 0 and not Stdout.out.contains("Qty")
+}
+
+// None of these quits. The last does nothing.
+const keys: List<Text> = ["\r", "\x1b", "\x1b[A", "\x1b[B", "\x1b[C", "\x1bOB", " ", "k", "d", "x"]
+
+// Opens the trail bike's front rotor and types each group of keys, a second apart. Then keeps
+// the first repair from wherever that leads, and returns what's printed.
+fn printed_after(typed: [Text]) -> List<u8> {
+  Stdout.out = []
+  all_keys = ["\r{"\x1b[B".repeat(3)}\r"] + typed
+  for at, key in all_keys { Stdin.after(1s + 1s * at, key) }
+  Stdin.after(1m, "{"\r".repeat(7)}pq")
+  expect main() == 0
+
+  (_, after_screen) = Stdout.out.cut_bytes("\x1b[?1049l")
+  copy after_screen else panic("the screen wasn't closed")
+}
+
+test "any keys do the same typed ahead as one at a time" (seed: u64) {
+  run_as_written()
+  var rng = random.new(seed)
+  typed: List<Text> =
+    List.filled_by(8, _ => if rng.chance(0.25) { "\x1b" } else { keys[rng.below(keys.size)] })
+  expect printed_after([typed.join("")]) == printed_after(typed)
 }
 
 test "a slip that can't be printed isn't a success" {
