@@ -187,7 +187,8 @@ These are only tested:
 - **The screens and the printed slip,** including which spare and which way they show. In random
   workshops, each way is opened by keys, and its price, work, bins, chains and slip are compared
   with what the search found. Each list is checked for its headings, its spares, their order and
-  which say "Sold out." Marking and Esc are tested that way too, and by examples.
+  which say "Sold out." Marking and Esc are tested that way too, and by examples. Random keys that
+  are typed ahead have to lead to the same slip as they do one at a time.
 - **The rows and slips of kept repairs,** including their order, and that "All bikes" has one line
   for each item. Repairs for three bikes are kept, replaced and dropped by keys, in random
   workshops. Each list is compared with a search of what's left, and each row and slip with what was
