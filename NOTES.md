@@ -82,8 +82,8 @@ None.
   it. For an adapter that's kept, that's a fault like any other.
 - A file that's loaded twice is two bikes, each with its own kept repair.
 - `q` and Ctrl-C don't ask before they discard what's kept.
-- No key is read during a search, not even Ctrl-C. Keys that are typed meanwhile each take effect, in
-  order, once it ends.
+- No key is read during a search, not even Ctrl-C. Keys that are typed meanwhile each take effect,
+  in order, once it ends.
 - Alt with a key counts as Esc and then that key. But Esc with `[` or `O` straight after it is how a
   terminal begins a key such as an arrow, so it's read that way, even if they were typed ahead.
 - The files are read once, at the start. An unknown field or any other mistake stops the program

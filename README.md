@@ -208,10 +208,10 @@ them, each spare can take a second.
 Keeping a repair for each of 200 bikes, from 6,000 spares, takes about two seconds in all.
 
 With several marks, spares that each state their own measures and limits are about as quick as ones
-that are all alike. Of those with the same standards, a dearer one is only tried if it could get past
-a limit that stopped a cheaper one. These are the times for all the lists together, on the trail bike
-with both rotors, the cassette and the derailleur marked, and a weight of its own on each version of
-each sample part. A limit on the weight makes little difference to them.
+that are all alike. Of those with the same standards, a dearer one is only tried if it could get
+past a limit that stopped a cheaper one. These are the times for all the lists together, on the
+trail bike with both rotors, the cassette and the derailleur marked, and a weight of its own on each
+version of each sample part. A limit on the weight makes little difference to them.
 
 | Spares | Time |
 |-|-|
