@@ -18,10 +18,11 @@ Try the trail bike's front rotor, which has a spare in every group. The samples 
 | k | Keep the open repair, in place of any that the bike had, and go to the list of bikes |
 | d | On the list of bikes, drop the selected bike's kept repair |
 | p | Keep the open repair, if there is one, print all that's kept, and quit |
-| q | Quit, and print nothing |
+| q, Ctrl-C | Quit without asking, and print nothing |
 
 `p` works on an open repair, and on the list of bikes once something is kept. It prints on standard
-output, which may be a file or a pipe. Nothing is remembered after the program ends.
+output, which may be a file or a pipe. No file is changed, and nothing is remembered after the
+program ends.
 
 ## Repairing two parts together
 
