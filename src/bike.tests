@@ -1,5 +1,5 @@
 import random
-import ./fixtures
+import ./samples
 
 const small_bike = `
   {
@@ -33,7 +33,7 @@ test "a bike is read with its parts, adapters and limits" {
 }
 
 test "every limit is kept, and a stack is read from the host's end" {
-  trail = Bike.read(fixtures.trail_file)
+  trail = Bike.read(samples.trail_file)
   expect trail.limits.map(each => "{trail.components[each.component]} {each.limit.measure}")
     == ["fork axle to crown", "front rotor diameter", "rear rotor diameter", "seatpost insertion"]
 

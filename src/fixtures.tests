@@ -1,5 +1,4 @@
-// A bike that is just a fork, a wheel and a rotor, short ways to write spares for it, and the
-// samples.
+// A bike that is just a fork, a wheel and a rotor, and short ways to write spares for it.
 import ./bike { Bike, BikeLimit, Build, Connection }
 import ./parts { Adapter, Limit, Measure, Mount, Part, Price, Shelf }
 
@@ -108,8 +107,3 @@ pub fn restacked(take build: Build, connection: Size, stack: [Adapter]) -> Build
   build.stacks[connection] = stack.map(each => Frozen.of(each))
   build
 }
-
-// The files in samples/.
-pub const stock_file: [u8] = embed "../samples/stock.json"
-pub const trail_file: [u8] = embed "../samples/trail.json"
-pub const downhill_file: [u8] = embed "../samples/downhill.json"

@@ -5,6 +5,7 @@ import ./fixtures { fork, front_end, rotor, shelf, the_fork, the_rotor, the_whee
 import ./model
 import ./parts { Limit, Money }
 import ./reading
+import ./samples { front_rotor, front_wheel, rear_rotor }
 import ./search { Findings }
 import ./worlds { Shape }
 
@@ -146,8 +147,7 @@ test "a later spare can call for a change that an earlier one's adapter then isn
 }
 
 test "a dearer version stands in once the cheapest has run out" {
-  trail = Bike.read(fixtures.trail_file)
-  (front_rotor, rear_rotor) = (Size(3), Size(5))
+  trail = Bike.read(samples.trail_file)
   like_front = trail.fitted.parts[front_rotor].value
   spares: List<(Part, Shelf)> = [
     (Part { ..like_front, name: "dear" }, shelf(50)),
@@ -164,8 +164,7 @@ test "a dearer version stands in once the cheapest has run out" {
 }
 
 test "the last of the cheapest version is left for a later component that can use no other" {
-  trail = Bike.read(fixtures.trail_file)
-  (front_wheel, front_rotor, rear_rotor) = (Size(2), Size(3), Size(5))
+  trail = Bike.read(samples.trail_file)
   light_only = BikeLimit { component: rear_rotor, limit: Limit { measure: "weight", max: 0 } }
   bike = Bike { ..trail, limits: trail.limits + [light_only] }
   var light = Part { ..bike.fitted.parts[front_rotor].value, name: "light" }

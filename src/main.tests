@@ -3,7 +3,8 @@ import random
 import sockets { FakeSignals }
 import system { FakeDisk, FakeEnv, FakeLog, FakeStdin, FakeStdout }
 import unix { FakeTerminal }
-import ./fixtures { downhill_file, stock_file, trail_file }
+import ./keys { ctrl_c, down, enter, escape, right, up }
+import ./samples { downhill_file, front_rotor, rear_rotor, stock_file, trail_file }
 
 fn sample_disk() -> FakeDisk {
   var disk = FakeDisk.new()
@@ -24,7 +25,7 @@ with Env = FakeEnv { vars: Map(), arguments: ["stock.json", "trail.json", "downh
 test "q quits, and the terminal is put back" {
   // If the q were lost, the program would rightly keep running.
   run_as_written()
-  Stdin.after(1s, "\r")
+  Stdin.after(1s, enter)
   Stdin.after(2s, "q")
   expect main() == 0 and Terminal.mode is :normal
   expect Stdout.out.contains("front rotor")
@@ -32,8 +33,7 @@ test "q quits, and the terminal is put back" {
 
 test "p prints the bins of the open spare, once the screen has closed" {
   run_as_written()
-  down = "\x1b[B"
-  Stdin.after(1s, "p\r{down.repeat(3)}\rp{down}\r")
+  Stdin.after(1s, "p{enter}{down.repeat(front_rotor)}{enter}p{down}{enter}")
   Stdin.after(2s, "p")
   expect main() == 0 and Terminal.mode is :normal
   slip = """
@@ -50,8 +50,7 @@ test "p prints the bins of the open spare, once the screen has closed" {
 
 test "after Right, p prints the way that's on the screen" {
   run_as_written()
-  down = "\x1b[B"
-  Stdin.after(1s, "\r{down.repeat(3)}\r{down.repeat(2)}\r\x1b[C")
+  Stdin.after(1s, "{enter}{down.repeat(front_rotor)}{enter}{down.repeat(2)}{enter}{right}")
   Stdin.after(2s, "p")
   slip = """
     Ana's trail bike: front rotor
@@ -67,9 +66,8 @@ test "after Right, p prints the way that's on the screen" {
 
 test "p prints a slip for each bike, and then one for them all" {
   run_as_written()
-  down = "\x1b[B"
-  Stdin.after(1s, "\r{down.repeat(5)}\r{down}\rk")
-  Stdin.after(2s, "{down}\r{down.repeat(3)}\r\rp")
+  Stdin.after(1s, "{enter}{down.repeat(rear_rotor)}{enter}{down}{enter}k")
+  Stdin.after(2s, "{down}{enter}{down.repeat(front_rotor)}{enter}{enter}p")
   slips = """
     Ana's trail bike: rear rotor
 
@@ -98,8 +96,8 @@ test "p prints a slip for each bike, and then one for them all" {
 
 test "q and Ctrl-C print nothing that's kept" {
   run_as_written()
-  (key, code) = each(("q", 0), ("\x03", 130))
-  Stdin.after(1s, "\r{"\x1b[B".repeat(5)}\r\rk")
+  (key, code) = each(("q", 0), (ctrl_c, 130))
+  Stdin.after(1s, "{enter}{down.repeat(rear_rotor)}{enter}{enter}k")
   Stdin.after(2s, key)
   expect main() == code
   expect Stdout.out.contains("kept 24.00") and not Stdout.out.contains("Qty")
@@ -107,30 +105,30 @@ test "q and Ctrl-C print nothing that's kept" {
 
 test "Esc and an arrow that are typed ahead of a search each take effect" {
   run_as_written()
-  Stdin.after(1s, "\r{"\x1b[B".repeat(3)}")
-  Stdin.after(2s, "\r\x1b\x1b[A\r")
-  Stdin.after(3s, "\rpq")
+  Stdin.after(1s, "{enter}{down.repeat(front_rotor)}")
+  Stdin.after(2s, "{enter}{escape}{up}{enter}")
+  Stdin.after(3s, "{enter}pq")
   expect main() == 0 and Stdout.out.contains("Ana's trail bike: front wheel\n\nBin")
 }
 
 test "so do Esc and q" {
   run_as_written()
-  Stdin.after(1s, "\r{"\x1b[B".repeat(3)}")
-  Stdin.after(2s, "\r\x1bq")
-  Stdin.after(3s, "\x03")  // This would end it with 130.
+  Stdin.after(1s, "{enter}{down.repeat(front_rotor)}")
+  Stdin.after(2s, "{enter}{escape}q")
+  Stdin.after(3s, ctrl_c)  // This would end it with 130.
   expect main() == 0 and not Stdout.out.contains("Qty")
 }
 
-// None of these quits. The last does nothing.
-const keys: List<Text> = ["\r", "\x1b", "\x1b[A", "\x1b[B", "\x1b[C", "\x1bOB", " ", "k", "d", "x"]
+// None of these quits. One is Down as some terminals send it, and the last does nothing.
+const staying_keys: List<Text> = [enter, escape, up, down, right, "{escape}OB", " ", "k", "d", "x"]
 
 // Opens the trail bike's front rotor and types each group of keys, a second apart. Then keeps
 // the first repair from wherever that leads, and returns what's printed.
 fn printed_after(typed: [Text]) -> List<u8> {
   Stdout.out = []
-  all_keys = ["\r{"\x1b[B".repeat(3)}\r"] + typed
+  all_keys = ["{enter}{down.repeat(front_rotor)}{enter}"] + typed
   for at, key in all_keys { Stdin.after(1s + 1s * at, key) }
-  Stdin.after(1m, "{"\r".repeat(7)}pq")
+  Stdin.after(1m, "{enter.repeat(7)}pq")
   expect main() == 0
 
   (_, after_screen) = Stdout.out.cut_bytes("\x1b[?1049l")
@@ -140,14 +138,18 @@ fn printed_after(typed: [Text]) -> List<u8> {
 test "any keys do the same typed ahead as one at a time" (seed: u64) {
   run_as_written()
   var rng = random.new(seed)
-  typed: List<Text> =
-    List.filled_by(8, _ => if rng.chance(0.25) { "\x1b" } else { keys[rng.below(keys.size)] })
+  typed: List<Text> = List.filled_by(8, _ => if rng.chance(0.25) {
+    escape
+  } else {
+    staying_keys[rng.below(staying_keys.size)]
+  })
+
   expect printed_after([typed.join("")]) == printed_after(typed)
 }
 
 test "a slip that can't be printed isn't a success" {
   run_as_written()
-  Stdin.after(1s, "\r{"\x1b[B".repeat(3)}\r\r")
+  Stdin.after(1s, "{enter}{down.repeat(front_rotor)}{enter}{enter}")
   Stdin.after(2s, "p")
   Stdout.lost = true
   expect main() == 1 and Log.lines.any(line => line.contains("can't print the bins"))
@@ -155,7 +157,7 @@ test "a slip that can't be printed isn't a success" {
 
 test "Ctrl-C isn't a success" {
   run_as_written()
-  Stdin.after(1s, "\x03")
+  Stdin.after(1s, ctrl_c)
   expect main() == 130
 }
 

@@ -5,6 +5,7 @@ import ./fixtures {
 import ./model
 import ./parts { Adapter, Mount, Shelf }
 import ./rules
+import ./samples
 import ./worlds { Shape }
 
 // Returns a line for each way to replace the component, with its group and what it takes from
@@ -217,8 +218,8 @@ test "whatever is misspelled in adds, each offer is sound by what was meant" (se
 }
 
 test "the sample bikes are sound, and so is all that they're offered" {
-  bike = Bike.read(each(fixtures.trail_file, fixtures.downhill_file))
-  stock = Stock.read(fixtures.stock_file)
+  bike = Bike.read(each(samples.trail_file, samples.downhill_file))
+  stock = Stock.read(samples.stock_file)
   expect model.is_sound(bike, bike.fitted)
   for broken in 0..bike.components.size {
     for found in find(Frozen.of(bike), stock, Job.new(bike, [broken])).replacements {

@@ -1,4 +1,4 @@
-import ./fixtures
+import ./samples
 
 const small_stock = `
   {
@@ -32,7 +32,7 @@ test "parts and adapters are read with their shelves" {
 }
 
 test "every entry of a longer file is kept" {
-  stock = Stock.read(fixtures.stock_file)
+  stock = Stock.read(samples.stock_file)
   expect stock.parts.size == 29 and stock.adapters.size == 10
 }
 

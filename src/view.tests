@@ -1,24 +1,19 @@
 // A Session runs the view with no terminal.
 import random { Rng }
 import ./bike { Bike, Build }
-import ./fixtures {
-  adapter, downhill_file, fork, front_end, rotor, shelf, stock_file, the_rotor, trail_file,
-  twin_brakes, wheel,
-}
+import ./fixtures { adapter, fork, front_end, rotor, shelf, the_rotor, twin_brakes, wheel }
 import ./job { Job }
+import ./keys { down, end, enter, escape, home, left, right, up }
 import ./model
 import ./parts { Measure, Part, Price, Shelf }
 import ./reading
+import ./samples {
+  bike_fork, bike_frame, cassette, derailleur, downhill_file, edited, emptied, front_rotor,
+  front_wheel, rear_rotor, seatpost, shifter, stock_file, trail_file, with_quantity,
+}
 import ./search
 import ./stock { Stock }
 import ./worlds { Shape }
-
-const up = "\x1b[A"
-const end = "\x1b[F"
-const left = "\x1b[D"
-const right = "\x1b[C"
-const down = "\x1b[B"
-const escape = "\x1b"
 
 fn sample_app() -> App {
   App.new(Stock.read(stock_file), [Bike.read(trail_file), Bike.read(downhill_file)])
@@ -43,8 +38,8 @@ fn screen_after(groups: [Str]) -> Text { frame_after(sample_app(), groups).text(
 
 test "a bike opens to its components, and Esc goes back" {
   expect screen_after([]).contains("Hire bike 7")
-  expect screen_after([down, "\r"]).contains("Dual crown fork, 200 mm")
-  expect screen_after([down, "\r", escape, escape]).contains("Which bike?")
+  expect screen_after([down, enter]).contains("Dual crown fork, 200 mm")
+  expect screen_after([down, enter, escape, escape]).contains("Which bike?")
 }
 
 test "a single bike opens by itself" {
@@ -57,17 +52,17 @@ test "a bike that arrives beyond its limits is flagged" {
   expect frame_after(App.new(Stock.read(stock_file), [overforked]), [])
     .text()
     .contains("The fork's axle to crown is 581")
-  expect not screen_after(["\r"]).contains("put this right")
+  expect not screen_after([enter]).contains("put this right")
 
   both = App.new(Stock.read(stock_file), [Bike.read(trail_file), overforked])
-  expect frame_after(both, [down, "\r"]).text().contains("The fork's axle to crown is 581")
-  expect not frame_after(both, ["\r"]).text().contains("put this right")
+  expect frame_after(both, [down, enter]).text().contains("The fork's axle to crown is 581")
+  expect not frame_after(both, [enter]).text().contains("put this right")
 }
 
 // Opens the trail bike's component at this position, and then types the keys.
 fn trail_frame(component: Size, groups: [Str]) -> tui.Frame {
   moves = down.repeat(component)
-  frame_after(sample_app(), ["\r", moves[..], "\r"] + groups)
+  frame_after(sample_app(), [enter, moves[..], enter] + groups)
 }
 
 // Returns the lines inside the border, without the scroll bar, blank lines or runs of spaces.
@@ -76,9 +71,6 @@ fn content(frame: tui.Frame) -> List<Text> {
   lines = inside.lines().map(line => line.words().list().join(" "))
   lines[1..lines.size - 2].filter(line => not line.is_empty())
 }
-
-const front_rotor = 3
-const rear_rotor = 5
 
 test "spares are listed under their groups" {
   expect content(trail_frame(front_rotor, []))[..14] == [
@@ -109,7 +101,7 @@ test "the selection steps over headings, and stays on a spare at either end" {
 }
 
 test "it says so if the stock has nothing of the kind" {
-  expect trail_frame(0, [down, "\r"]).text().contains("The stock has no frame.")
+  expect trail_frame(bike_frame, [down, enter]).text().contains("The stock has no frame.")
 }
 
 test "going back keeps the place" {
@@ -117,7 +109,7 @@ test "going back keeps the place" {
 }
 
 test "opening a spare shows its price, its bins and its chain of connections" {
-  expect content(trail_frame(front_rotor, [down, "\r"])) == [
+  expect content(trail_frame(front_rotor, [down, enter])) == [
     "Total price 48.00",
     "Fit 203 mm 6-bolt rotor.",
     "Add +23 mm brake adapter.",
@@ -135,17 +127,17 @@ test "opening a spare shows its price, its bins and its chain of connections" {
 }
 
 test "Left and Right go round the second parts that would do" {
-  expect content(trail_frame(front_rotor, [down, down, "\r"]))[0] == "Total price 174.50"
-  expect content(trail_frame(front_rotor, [down, down, "\r", each(left, right)]))[0]
+  expect content(trail_frame(front_rotor, [down, down, enter]))[0] == "Total price 174.50"
+  expect content(trail_frame(front_rotor, [down, down, enter, each(left, right)]))[0]
     == "Total price 190.50"
-  expect content(trail_frame(front_rotor, [down, down, "\r", right, right]))[0]
+  expect content(trail_frame(front_rotor, [down, down, enter, right, right]))[0]
     == "Total price 174.50"
-  expect content(trail_frame(front_rotor, [down, down, "\r", right, escape, up, "\r"]))[0]
+  expect content(trail_frame(front_rotor, [down, down, enter, right, escape, up, enter]))[0]
     == "Total price 48.00"
 }
 
 test "after Right, the work, the bins and the chain are all the second way's" {
-  expect content(trail_frame(front_rotor, [down, down, "\r", right])) == [
+  expect content(trail_frame(front_rotor, [down, down, enter, right])) == [
     "Total price 190.50",
     "Way 2 of 2, each with a different second part",
     "Fit 180 mm Center Lock rotor.",
@@ -169,7 +161,7 @@ test "a line for two of an item has the count, and the price of both" {
     [(rotor(180, "6-bolt"), shelf(30))],
     [(adapter("brake", "PM160", "PM180"), shelf(12.25, quantity: 5))],
   )
-  shown = content(frame_after(App.new(stock, [twin_brakes()]), [down, down, "\r", "\r"]))
+  shown = content(frame_after(App.new(stock, [twin_brakes()]), [down, down, enter, enter]))
   expect shown[0] == "Total price 54.50"
   expect shown[4..8] == [
     "Bins to visit",
@@ -180,7 +172,7 @@ test "a line for two of an item has the count, and the price of both" {
 }
 
 test "the spares are those for the bike that was opened, even after another's" {
-  open_rotor = "\r{down.repeat(front_rotor)}\r"
+  open_rotor = "{enter}{down.repeat(front_rotor)}{enter}"
   before: List<Str> = each([], [open_rotor[..], escape, escape])
   expect content(frame_after(sample_app(), before + [down, open_rotor[..]]))[..6] == [
     "Replacing 203 mm 6-bolt rotor",
@@ -194,7 +186,7 @@ test "the spares are those for the bike that was opened, even after another's" {
 
 test "a reason for ruling a spare out is in the words of the bike that was opened" {
   app = App.new(Stock.read(stock_file), [twin_brakes(), Bike.read(downhill_file)])
-  expect content(frame_after(app, [down, "\r", down.repeat(front_rotor)[..], "\r", end]))
+  expect content(frame_after(app, [down, enter, down.repeat(front_rotor)[..], enter, end]))
     .join(" ")
     .contains("The front rotor's diameter is 180, and the bike allows no less than 203.")
 }
@@ -209,15 +201,15 @@ test "Right goes to the next dearer way, and Left to the one before" {
   )
   app = App.new(Stock.of(wheels + [(rotor(160, "centerlock"), shelf(20))], []), [twin_brakes()])
   (key, total) = each((right, 220), (left, 320))
-  expect content(frame_after(app, [down, down, "\r", "\r", key]))[0] == "Total price {total}.00"
+  expect content(frame_after(app, [down, down, enter, enter, key]))[0] == "Total price {total}.00"
 }
 
 test "a spare that's ruled out can't be opened" {
-  expect not trail_frame(front_rotor, [end, "\r"]).text().contains("Total price")
+  expect not trail_frame(front_rotor, [end, enter]).text().contains("Total price")
 }
 
 test "keys that arrive together each count" {
-  keys = "\r{down}{down}{down}\r{down}\r"
+  keys = "{enter}{down}{down}{down}{enter}{down}{enter}"
   expect frame_after(sample_app(), [keys[..]]).text().contains("Total price 48.00")
 }
 
@@ -227,7 +219,7 @@ test "no keys, at any size, leave a heading selected" (choices: List<u8>, column
   for choice in choices.first_items(60) {
     events = session.active_events()
     if choice % 3 == 0 {
-      session.send_keys("\r")
+      session.send_keys(enter)
     } else {
       session.send_event(events[choice % events.size])
     }
@@ -312,17 +304,17 @@ fn read_everything(shape: Shape, seed: u64, edit met: Map<Text, Int>) {
   loaded = [first, worlds.workshop(shape, seed +% 1).0]
   var counter = Counter { app: App.new(stock, loaded), session: ui.Session.new((160, 50)) }
   for bike in loaded.map(each => model.in_full(each, stock)) {
-    _ = counter.press("\r")
+    _ = counter.press(enter)
     for broken in 0..bike.components.size {
       findings = search.find(Frozen.of(bike), stock, Job.new(bike, [broken]))
-      shown = counter.press("\r")
+      shown = counter.press(enter)
       listed = shown.filter(line => line.starts_with("part ") or line.ends_with(")"))
       expect listed == listing(findings)
       check_sold_out(shown, stock, bike.fitted.parts[broken].kind)
 
       for found in findings.replacements.sorted_by(each => Int(each.group)) {
         for at, way in found.ways {
-          check_offer_screen(counter.press(if at == 0 { "\r" } else { right }), bike, way.build, [
+          check_offer_screen(counter.press(if at == 0 { enter } else { right }), bike, way.build, [
             broken,
           ])
           check_slip(counter.app, bike, way.build, [broken])
@@ -361,16 +353,6 @@ test "the same holds in fixed workshops, which have the rarer kinds of offer" {
   expect met.size == 3 and met.all((_, count) => count >= 5)
 }
 
-const trail_fork = 1
-const seatpost = 9
-
-// Returns a sample file with one piece of it changed.
-fn edited(file: [u8], from: Str, to: Str) -> List<u8> {
-  require file.contains(from)
-
-  file.replace(from, to)
-}
-
 fn counter_with(stock: [u8], bike: [u8]) -> Counter {
   Counter { app: App.new(Stock.read(stock), [Bike.read(bike)]), session: ui.Session.new((160, 50)) }
 }
@@ -378,7 +360,7 @@ fn counter_with(stock: [u8], bike: [u8]) -> Counter {
 // Returns the component's list of spares, from its first heading on.
 fn spares_for(component: Size, stock: [u8] = stock_file, bike: [u8] = trail_file) -> List<Text> {
   var counter = counter_with(stock, bike)
-  copy counter.press("{down.repeat(component)}\r")[1..]
+  copy counter.press("{down.repeat(component)}{enter}")[1..]
 }
 
 fn with_misspelled_race(amount: Int) -> List<u8> {
@@ -400,7 +382,7 @@ fn with_straight_steerer(adapters: Str) -> List<u8> {
 }
 
 test "an adapter with a misspelled measure carries no fork, even if it adds nothing" {
-  expect spares_for(trail_fork, with_misspelled_race(each(3, 0))) == [
+  expect spares_for(bike_fork, with_misspelled_race(each(3, 0))) == [
     "Direct fits (1)",
     "Trail fork, 150 mm 549.00",
     "Take off +20 mm brake adapter.",
@@ -418,7 +400,7 @@ test "a dearer adapter stands in for one with a misspelled measure" {
   steel = `{"name": "Steel crown race", "point": "steerer", "bin": "A11", "price": 20.00, `
     + `"quantity": 2, "fits": "tapered", "offers": "straight", "adds": {"axle to crown": 3}},`
   stock = edited(with_misspelled_race(3), `"adapters": [`, `"adapters": [` + steel)
-  expect spares_for(trail_fork, stock)[3..9] == [
+  expect spares_for(bike_fork, stock)[3..9] == [
     "Fits with adapters (1)",
     "Trail fork, 140 mm, straight steerer 349.00",
     "Add Steel crown race.",
@@ -436,7 +418,7 @@ test "a rider's adapter with a misspelled measure is flagged, and comes off in a
   expect counter.press("")[0]
     == "Any repair also has to put this right. "
       + "The fork's Axle To Crown isn't stated, and Old crown race adds to it."
-  expect spares_for(trail_fork, bike: bike)[..9] == [
+  expect spares_for(bike_fork, bike: bike)[..9] == [
     "Direct fits (1)",
     "Trail fork, 150 mm 549.00",
     "Take off Old crown race. Take off +20 mm brake adapter.",
@@ -453,22 +435,16 @@ test "a rider's adapter with a misspelled measure is flagged, and comes off in a
 test "a second part has to state what its adapter adds to, even if nothing limits that" {
   stock = edited(stock_file, `"offers": "15x100"`, `"offers": "15x100", "adds": {"width": 10}`)
   var counter = counter_with(stock, trail_file)
-  expect counter.press("{down.repeat(front_rotor)}\r")[6..9] == [
+  expect counter.press("{down.repeat(front_rotor)}{enter}")[6..9] == [
     "Fits that force another change (1)",
     "180 mm Center Lock rotor 190.50",
     "Change the front wheel to Front wheel, 15x110, Center Lock.",
   ]
 
   // There's no line about other ways.
-  expect counter.press("{down}{down}\r")[..2]
+  expect counter.press("{down}{down}{enter}")[..2]
     == ["Total price 190.50", "Fit 180 mm Center Lock rotor."]
   expect spares_for(seatpost, stock) == spares_for(seatpost)
-}
-
-// Returns the stock with none left of the item that's in this bin at this price.
-fn emptied(stock: [u8], bin: Str, price: Str, quantity: Int) -> List<u8> {
-  entry = "\"bin\": \"{bin}\", \"price\": {price}, \"quantity\":"
-  edited(stock, "{entry} {quantity}", "{entry} 0")
 }
 
 test "a spare that's sold out says so, and not that it needs another wheel" {
@@ -476,8 +452,8 @@ test "a spare that's sold out says so, and not that it needs another wheel" {
 }
 
 test "spares that are sold out keep their places, and an adapter's shortage is still named" {
-  stock =
-    emptied(emptied(emptied(stock_file, "B1", "28.00", 3), "B2", "45.00", 2), "A2", "14.00", 2)
+  fewer_rotors = emptied(emptied(stock_file, "180 mm 6-bolt rotor"), "220 mm 6-bolt rotor")
+  stock = emptied(fewer_rotors, "+23 mm brake adapter")
   expect spares_for(front_rotor, stock).last_items(11) == [
     "Ruled out (5)",
     "160 mm 6-bolt rotor",
@@ -504,7 +480,7 @@ test "if there's room for one of two spacers, the one that's nearer the frame st
       + spacer
       + `}`
   )
-  expect spares_for(trail_fork, bike: bike)[..3] == [
+  expect spares_for(bike_fork, bike: bike)[..3] == [
     "Direct fits (1)",
     "Trail fork, 150 mm 549.00",
     "Take off Upper spacer. Take off +20 mm brake adapter.",
@@ -523,7 +499,7 @@ fn with_own_rotor_adapter(name: Str) -> List<u8> {
 }
 
 test "a rider's adapter has the limits of the stock's of that name, even if that's sold out" {
-  stock = each(copy stock_file, emptied(stock_file, "A3", "16.50", 2))
+  stock = each(copy stock_file, emptied(stock_file, "Center Lock to 6-bolt adapter"))
   shown = spares_for(front_rotor, stock, with_own_rotor_adapter("Center Lock to 6-bolt adapter"))
   expect under(shown, "Direct fits") == ["203 mm 6-bolt rotor 34.00"]
   expect reason_for(shown, "220 mm 6-bolt rotor")
@@ -545,7 +521,7 @@ fn with_own_race(adds: Str) -> List<u8> {
 
 test "a rider's adapter adds what the stock's of that name does, or its own amount if that's more" {
   (adds, height) = each((`{}`, 574), (`{"axle to crown": 1}`, 574), (`{"axle to crown": 5}`, 576))
-  shown = spares_for(trail_fork, bike: with_own_race(adds))
+  shown = spares_for(bike_fork, bike: with_own_race(adds))
   expect under(shown, "Direct fits") == [
     "Trail fork, 140 mm, straight steerer 329.00",
     "Trail fork, 150 mm 549.00",
@@ -562,13 +538,6 @@ test "a bike is flagged if it arrives beyond a limit by what the stock says of i
       + "The fork's axle to crown is 574 with adapters, and the bike allows 541 to 571."
 }
 
-const the_frame = 0
-const front_wheel = 2
-const cassette = 6
-const derailleur = 7
-const shifter = 8
-const home = "\x1b[H"
-
 // Presses Space on each of these components in turn.
 fn Counter.mark(edit self, marked: [Size]) -> List<Text> {
   @press(marked.map(component => "{home}{down.repeat(component)} ").join(""))
@@ -582,7 +551,7 @@ fn Counter.highlighted(edit self) -> Text { ui.highlighted_text(render(edit @ses
 fn Counter.choose(edit self, name: Str) -> List<Text> {
   _ = @press(home)
   for _ in 0..@app.list().rows.size {
-    if @highlighted().trim().starts_with("{name}  ") { return @press("\r") }
+    if @highlighted().trim().starts_with("{name}  ") { return @press(enter) }
     _ = @press(down)
   }
 
@@ -603,16 +572,16 @@ fn reason_for(shown: [Text], name: Str) -> Text {
 
 test "Space marks and unmarks the selected component, and the key help says so" {
   var counter = counter_with(stock_file, trail_file)
-  expect screen_after(["\r"]).lines().last()?.contains("mark or unmark") == true
-  expect marked_rows(counter.mark([shifter, trail_fork]))
+  expect screen_after([enter]).lines().last()?.contains("mark or unmark") == true
+  expect marked_rows(counter.mark([shifter, bike_fork]))
     == ["fork Trail fork, 140 mm broken", "shifter Summit 12-speed shifter broken"]
-  expect marked_rows(counter.mark([trail_fork])) == ["shifter Summit 12-speed shifter broken"]
+  expect marked_rows(counter.mark([bike_fork])) == ["shifter Summit 12-speed shifter broken"]
 }
 
 test "one mark opens that component as if it were selected, whichever row is" {
-  component = each(the_frame, trail_fork, front_rotor)
-  after: List<Str> = each([], ["\r"])
-  keys = "\r{down.repeat(component)} {end}\r"
+  component = each(bike_frame, bike_fork, front_rotor)
+  after: List<Str> = each([], [enter])
+  keys = "{enter}{down.repeat(component)} {end}{enter}"
   expect frame_after(sample_app(), [keys[..]] + after).text()
     == trail_frame(component, after).text()
 }
@@ -620,7 +589,7 @@ test "one mark opens that component as if it were selected, whichever row is" {
 test "a derailleur and a shifter are chosen in turn, and Esc undoes a choice" {
   var counter = counter_with(stock_file, trail_file)
   _ = counter.mark([shifter, derailleur])
-  derailleurs = counter.press("{home}{down}\r")
+  derailleurs = counter.press("{home}{down}{enter}")
   expect derailleurs == [
     "Part 1 of 2",
     "Replacing Summit 12-speed derailleur, 2022",
@@ -652,7 +621,7 @@ test "a derailleur and a shifter are chosen in turn, and Esc undoes a choice" {
   shifters = counter.choose("Summit 12-speed derailleur")
   expect under(shifters, "Direct fits") == ["Summit 12-speed shifter 150.00"]
   expect under(shifters, "Ruled out")[0] == "Ridge 12-speed shifter"
-  expect counter.press("\r")[0] == "Total price 150.00" and counter.press(escape) == shifters
+  expect counter.press(enter)[0] == "Total price 150.00" and counter.press(escape) == shifters
   expect counter.press(escape) == derailleurs and counter.highlighted().contains("Summit")
   expect marked_rows(counter.press(escape)).size == 2
 }
@@ -660,7 +629,7 @@ test "a derailleur and a shifter are chosen in turn, and Esc undoes a choice" {
 test "a wheel isn't sold with an adapter for a rotor that's broken too" {
   var counter = counter_with(stock_file, trail_file)
   _ = counter.mark([front_wheel, front_rotor])
-  expect counter.press("\r")[2..] == [
+  expect counter.press(enter)[2..] == [
     "Direct fits (1)",
     "Front wheel, 15x110, Center Lock 190.50",
     "Then 180 mm Center Lock rotor for the front rotor.",
@@ -696,7 +665,7 @@ test "a wheel isn't sold with an adapter for a rotor that's broken too" {
 test "the same rotor at both ends is fitted twice, and fetched once" {
   var counter = counter_with(stock_file, trail_file)
   _ = counter.mark([front_rotor, rear_rotor])
-  expect under(counter.press("\r"), "Direct fits")
+  expect under(counter.press(enter), "Direct fits")
     == ["180 mm 6-bolt rotor 52.00", "Then 160 mm 6-bolt rotor for the rear rotor."]
   expect under(counter.choose("180 mm 6-bolt rotor"), "Fits with adapters")[0]
     == "180 mm 6-bolt rotor 68.00"
@@ -729,11 +698,11 @@ test "the same rotor at both ends is fitted twice, and fetched once" {
 }
 
 test "the last of a rotor or an adapter isn't sold twice" {
-  last_rotor = edited(stock_file, `28.00, "quantity": 3`, `28.00, "quantity": 1`)
-  stock = edited(last_rotor, `14.00, "quantity": 2`, `14.00, "quantity": 1`)
+  last_rotor = with_quantity(stock_file, "180 mm 6-bolt rotor", 1)
+  stock = with_quantity(last_rotor, "+23 mm brake adapter", 1)
   var counter = counter_with(stock, trail_file)
   _ = counter.mark([front_rotor, rear_rotor])
-  _ = counter.press("\r")
+  _ = counter.press(enter)
   after_180 = counter.choose("180 mm 6-bolt rotor")
   expect under(after_180, "Ruled out")[..2]
     == ["180 mm 6-bolt rotor", "Not enough in stock: 180 mm 6-bolt rotor."]
@@ -750,7 +719,7 @@ test "the last of a rotor or an adapter isn't sold twice" {
 test "a repair of two parts may force one more change, but not two" {
   var counter = counter_with(stock_file, downhill_file)
   _ = counter.mark([cassette, derailleur])
-  expect counter.press("\r")[2..] == [
+  expect counter.press(enter)[2..] == [
     "Direct fits (1)",
     "7-speed 11-25 cassette, HG 121.00",
     "Then Gravity 7-speed derailleur for the derailleur.",
@@ -779,7 +748,7 @@ test "a repair of two parts may force one more change, but not two" {
 
 test "a fifth mark is refused, and the message goes when the selection or the marks change" {
   var counter = counter_with(stock_file, trail_file)
-  four = counter.mark([trail_fork, front_wheel, front_rotor, seatpost])
+  four = counter.mark([bike_fork, front_wheel, front_rotor, seatpost])
   expect counter.mark([shifter]) == ["Four at most."] + four
   expect counter.press(down) == four
   expect marked_rows(counter.press(" ")).size == 3
@@ -788,8 +757,8 @@ test "a fifth mark is refused, and the message goes when the selection or the ma
 
 test "four parts are repaired together, and a direct fit goes before a cheaper repair" {
   var counter = counter_with(stock_file, trail_file)
-  _ = counter.mark([trail_fork, front_wheel, front_rotor, seatpost, shifter])
-  var shown = counter.press("\r")
+  _ = counter.mark([bike_fork, front_wheel, front_rotor, seatpost, shifter])
+  var shown = counter.press(enter)
   expect shown[0] == "Part 1 of 4"
   expect under(shown, "Direct fits") == [
     "Trail fork, 150 mm 908.50",
@@ -836,14 +805,14 @@ test "a spare that breaks a limit of the bike says so on every list, though noth
   var counter = counter_with(edited(stock_file, entry, ""), trail_file)
   marks: List<Size> = each([front_rotor], [front_rotor, cassette], [front_wheel, front_rotor])
   _ = counter.mark(marks)
-  var shown = counter.press("\r")
-  if marks[0] == front_wheel { shown = counter.press("\r") }
+  var shown = counter.press(enter)
+  if marks[0] == front_wheel { shown = counter.press(enter) }
   expect reason_for(shown, "220 mm 6-bolt rotor")
     == "The front rotor's diameter is 220, and the bike allows 180 to 203."
 }
 
 test "Sold out comes before a limit of the bike, and the limit before a mismatch" {
-  shown = spares_for(front_rotor, emptied(stock_file, "B1", "24.00", 4), downhill_file)
+  shown = spares_for(front_rotor, emptied(stock_file, "160 mm 6-bolt rotor"), downhill_file)
   expect reason_for(shown, "160 mm 6-bolt rotor") == "Sold out."
   expect reason_for(shown, each("180 mm 6-bolt rotor", "180 mm Center Lock rotor"))
     == "The front rotor's diameter is 180, and the bike allows no less than 203."
@@ -872,7 +841,7 @@ test "a later spare is the cheapest version that a limit on its weight allows" {
   app = App.new(weighed_stock(20), [Bike.read(bike)])
   var counter = Counter { app, session: ui.Session.new((160, 50)) }
   _ = counter.mark([front_rotor, rear_rotor, cassette, derailleur])
-  expect counter.press("\r")[2..7] == [
+  expect counter.press(enter)[2..7] == [
     "Direct fits (20)",
     "180 mm 6-bolt rotor v0 245.00",
     "Then 160 mm 6-bolt rotor v0 for the rear rotor.",
@@ -882,38 +851,38 @@ test "a later spare is the cheapest version that a limit on its weight allows" {
 }
 
 test "a spare that nothing completes is ruled out, and a kind that's sold out opens no list" {
-  no_ridge = emptied(stock_file, "D5", "32.00", 2)
+  no_ridge = emptied(stock_file, "Ridge 12-speed shifter")
   var counter = counter_with(no_ridge, trail_file)
   _ = counter.mark([derailleur, shifter])
-  expect under(counter.press("\r"), "Ruled out")[..2]
+  expect under(counter.press(enter), "Ruled out")[..2]
     == ["Ridge 12-speed derailleur", "Nothing in stock completes the repair with it."]
 
-  counter = counter_with(emptied(no_ridge, "D5", "41.00", 1), trail_file)
+  counter = counter_with(emptied(no_ridge, "Summit 12-speed shifter"), trail_file)
   marked = counter.mark([derailleur, shifter])
-  expect counter.press("\r") == ["The stock has no shifter."] + marked
+  expect counter.press(enter) == ["The stock has no shifter."] + marked
 
   // The frame is first on the bike, though it's marked last.
-  _ = counter.mark([the_frame])
-  expect counter.press("\r")[0] == "The stock has no frame."
+  _ = counter.mark([bike_frame])
+  expect counter.press(enter)[0] == "The stock has no frame."
 
   // By itself, the shifter opens as it always has.
-  _ = counter.mark([the_frame, derailleur])
-  expect counter.press("\r").last() == "Sold out."
+  _ = counter.mark([bike_frame, derailleur])
+  expect counter.press(enter).last() == "Sold out."
 }
 
 test "a kind that's unlisted opens no list, and leaving the bike clears its marks" {
   var counter = Counter { app: sample_app(), session: ui.Session.new((160, 50)) }
-  unmarked = counter.press("\r")
-  marked = counter.mark([the_frame, trail_fork])
+  unmarked = counter.press(enter)
+  marked = counter.mark([bike_frame, bike_fork])
   expect marked_rows(marked).size == 2
-  expect counter.press("\r") == ["The stock has no frame."] + marked
+  expect counter.press(enter) == ["The stock has no frame."] + marked
 
-  _ = counter.mark([the_frame])
-  expect counter.press("\r")[1..] == spares_for(trail_fork)
+  _ = counter.mark([bike_frame])
+  expect counter.press(enter)[1..] == spares_for(bike_fork)
   _ = counter.press(escape)
-  expect counter.press(" \r")[0] == "The stock has no frame."
+  expect counter.press(" {enter}")[0] == "The stock has no frame."
   _ = counter.press(escape)
-  expect counter.press("\r") == unmarked
+  expect counter.press(enter) == unmarked
 }
 
 // Reads the list that's shown and all that it leads to, and comes back to it each time by Esc.
@@ -950,12 +919,12 @@ fn Counter.read_lists(
     if later.is_empty() {
       for at, way in found.ways {
         expect job.broken.map(each => way.build.parts[each]) == chosen + [found.part]
-        check_offer_screen(@press(if at == 0 { "\r" } else { right }), bike, way.build, job.broken)
+        check_offer_screen(@press(if at == 0 { enter } else { right }), bike, way.build, job.broken)
         check_slip(@app, bike, way.build, job.broken)
         opened += 1
       }
     } else {
-      _ = @press("\r")
+      _ = @press(enter)
       opened += @read_lists(bike, stock, job.choosing(found.part), chosen + [found.part])
     }
 
@@ -970,7 +939,7 @@ fn read_crash(shape: Shape, seed: u64) -> Int {
   (bike, stock, broken) = worlds.crash(shape, seed)
   var counter = Counter { app: App.new(stock, [bike]), session: ui.Session.new((240, 80)) }
   marked = counter.mark(broken.reversed())
-  shown = counter.press("\r")
+  shown = counter.press(enter)
   for component in broken {
     kind = bike.fitted.parts[component].kind
     if not stock.parts.any(part => part.kind == kind and part.shelf?.quantity != 0) {
@@ -1008,10 +977,10 @@ fn two_bikes(stock: [u8] = stock_file) -> Counter {
 
 // From the list of bikes, opens the first list of spares for these components.
 fn Counter.open_spares(edit self, bike: Size, broken: [Size]) -> List<Text> {
-  _ = @press("{home}{down.repeat(bike)}\r")
-  if broken is [only] { return @press("{down.repeat(only)}\r") }
+  _ = @press("{home}{down.repeat(bike)}{enter}")
+  if broken is [only] { return @press("{down.repeat(only)}{enter}") }
   _ = @mark(broken)
-  @press("\r")
+  @press(enter)
 }
 
 // From the list of bikes, opens the repair that has these spares.
@@ -1047,7 +1016,7 @@ test "k goes to the list of bikes, where that bike is selected and has its total
 
 test "k keeps the way that's shown, and goes to the list even of one bike" {
   var counter = counter_with(stock_file, trail_file)
-  _ = counter.press("{down.repeat(front_rotor)}\r")
+  _ = counter.press("{down.repeat(front_rotor)}{enter}")
   _ = counter.choose("180 mm Center Lock rotor")
   expect counter.press("{right}k") == ["Ana's trail bike kept 190.50"]
   slip = """
@@ -1067,9 +1036,9 @@ test "keeping clears the marks, and a kept repair stays until another replaces i
   rows =
     counter.keep(trail, [front_rotor, rear_rotor], ["180 mm 6-bolt rotor", "160 mm 6-bolt rotor"])
   expect rows == ["Ana's trail bike kept 52.00", "Hire bike 7, downhill"]
-  expect marked_rows(counter.press("\r")).is_empty()
+  expect marked_rows(counter.press(enter)).is_empty()
 
-  _ = counter.press("{down.repeat(shifter)}\r")
+  _ = counter.press("{down.repeat(shifter)}{enter}")
   expect counter.choose("Summit 12-speed shifter")[0] == "Total price 41.00"
   for _ in 0..2 { _ = counter.press(escape) }
   expect counter.press(escape) == rows
@@ -1112,20 +1081,20 @@ test "d drops the selected bike's repair, and no other" {
 
 test "a long name leaves room for what's kept" {
   bike = Bike { ..Bike.read(trail_file), name: "long ".repeat(30) }
-  keys = "{down.repeat(rear_rotor)}\r\rk"
+  keys = "{down.repeat(rear_rotor)}{enter}{enter}k"
   expect content(frame_after(App.new(Stock.read(stock_file), [bike]), [keys[..]]))[0]
     .ends_with("… kept 24.00")
 }
 
 test "the key help has each key just where it does something, and fits in 80 columns" {
   expect key_help(frame_after(sample_app(), [])) == "enter open q quit"
-  expect key_help(trail_frame(front_rotor, [down, down, "\r"]))
+  expect key_help(trail_frame(front_rotor, [down, down, enter]))
     == "left previous way right next way k keep p print and quit escape back q quit"
-  expect key_help(trail_frame(front_rotor, ["\r", "k"]))
+  expect key_help(trail_frame(front_rotor, [enter, "k"]))
     == "enter open d drop p print and quit q quit"
-  expect key_help(trail_frame(front_rotor, ["\r", "k", down]))
+  expect key_help(trail_frame(front_rotor, [enter, "k", down]))
     == "enter open p print and quit q quit"
-  expect key_help(trail_frame(front_rotor, ["\r", "k", "d"])) == "enter open q quit"
+  expect key_help(trail_frame(front_rotor, [enter, "k", "d"])) == "enter open q quit"
 }
 
 // Goes back from a first list of spares to the list of bikes.
@@ -1135,7 +1104,7 @@ fn Counter.leave(edit self) -> List<Text> {
 }
 
 test "the last of a spare isn't offered while it's kept for another bike, and isn't sold out" {
-  var counter = two_bikes(edited(stock_file, `28.00, "quantity": 3`, `28.00, "quantity": 1`))
+  var counter = two_bikes(with_quantity(stock_file, "180 mm 6-bolt rotor", 1))
   _ = counter.keep(trail, [front_rotor], ["180 mm 6-bolt rotor"])
   shown = counter.open_spares(downhill, [rear_rotor])
   expect under(shown, "Direct fits").is_empty()
@@ -1145,7 +1114,7 @@ test "the last of a spare isn't offered while it's kept for another bike, and is
 }
 
 test "the last of a spare is still offered to the bike that it's kept for, and to all once it's free" {
-  var counter = two_bikes(edited(stock_file, `28.00, "quantity": 3`, `28.00, "quantity": 1`))
+  var counter = two_bikes(with_quantity(stock_file, "180 mm 6-bolt rotor", 1))
   offered: List<Text> = ["180 mm 6-bolt rotor 28.00"]
   _ = counter.keep(trail, [front_rotor], ["180 mm 6-bolt rotor"])
   expect under(counter.open_spares(trail, [front_rotor]), "Direct fits") == offered
@@ -1195,7 +1164,7 @@ test "a second part that's kept is no other bike's spare, second part or later c
 }
 
 test "a spare that's all kept says there isn't enough, and not that it needs another wheel" {
-  var counter = two_bikes(edited(stock_file, `31.50, "quantity": 2`, `31.50, "quantity": 1`))
+  var counter = two_bikes(with_quantity(stock_file, "180 mm Center Lock rotor", 1))
   name = "180 mm Center Lock rotor"
   _ = counter.keep(trail, [front_rotor], [name])
   expect counter.open_spares(downhill, [rear_rotor]).last_items(4)
@@ -1203,7 +1172,7 @@ test "a spare that's all kept says there isn't enough, and not that it needs ano
 }
 
 test "a spare that's all kept says so, even if it breaks a limit of the bike" {
-  var counter = two_bikes(edited(stock_file, `28.00, "quantity": 3`, `28.00, "quantity": 1`))
+  var counter = two_bikes(with_quantity(stock_file, "180 mm 6-bolt rotor", 1))
   name = "180 mm 6-bolt rotor"
   _ = counter.keep(trail, [front_rotor], [name])
   expect reason_for(counter.open_spares(downhill, [front_rotor]), name)
@@ -1211,7 +1180,7 @@ test "a spare that's all kept says so, even if it breaks a limit of the bike" {
 }
 
 test "a marked kind that's all kept for another bike still opens its list" {
-  app = App.new(Stock.read(emptied(stock_file, "D5", "32.00", 2)), [
+  app = App.new(Stock.read(emptied(stock_file, "Ridge 12-speed shifter")), [
     Bike.read(trail_file),
     Bike.read(trail_file),
   ])
