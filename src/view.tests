@@ -1,4 +1,3 @@
-// A Session runs the view with no terminal.
 import random { Rng }
 import ./bike { Bike, Build }
 import ./fixtures { adapter, fork, front_end, rotor, shelf, the_rotor, twin_brakes, wheel }
@@ -11,69 +10,40 @@ import ./samples {
   bike_fork, bike_frame, cassette, derailleur, downhill_file, edited, emptied, front_rotor,
   front_wheel, rear_rotor, seatpost, shifter, stock_file, trail_file, with_quantity,
 }
+import ./screens/mechanic {
+  Mechanic, downhill, marked_rows, one_bike, reason_for, small, trail, trail_spares, two_bikes,
+  under,
+}
 import ./search
 import ./stock { Stock }
 import ./worlds { Shape }
 
-fn sample_app() -> App {
-  App.new(Stock.read(stock_file), [Bike.read(trail_file), Bike.read(downhill_file)])
-}
-
-fn render(edit session: ui.Session, edit app: App) -> tui.Frame {
-  session.render((edit provider) => with ui.View = edit provider { show(edit app) })
-}
-
-// Returns the screen after each group of keys has been typed.
-fn frame_after(take app: App, groups: [Str]) -> tui.Frame {
-  var session = ui.Session.new((80, 24))
-  for keys in groups {
-    session.send_keys(keys)
-    _ = render(edit session, edit app)
-  }
-
-  render(edit session, edit app)
-}
-
-fn screen_after(groups: [Str]) -> Text { frame_after(sample_app(), groups).text() }
-
 test "a bike opens to its components, and Esc goes back" {
-  expect screen_after([]).contains("Hire bike 7")
-  expect screen_after([down, enter]).contains("Dual crown fork, 200 mm")
-  expect screen_after([down, enter, escape, escape]).contains("Which bike?")
+  var mechanic = two_bikes(size: small)
+  expect mechanic.text().contains("Hire bike 7")
+  expect mechanic.press_each([down, enter]).has("fork Dual crown fork, 200 mm")
+  _ = mechanic.press_each([escape, escape])
+  expect mechanic.title().contains("Which bike?")
 }
 
 test "a single bike opens by itself" {
-  app = App.new(Stock.read(stock_file), [Bike.read(trail_file)])
-  expect frame_after(app, []).text().contains("Ana's trail bike: what's broken?")
+  expect one_bike(size: small).title().contains("Ana's trail bike: what's broken?")
 }
 
 test "a bike that arrives beyond its limits is flagged" {
-  overforked = Bike.read(trail_file.replace("551", "581"))
-  expect frame_after(App.new(Stock.read(stock_file), [overforked]), [])
-    .text()
-    .contains("The fork's axle to crown is 581")
-  expect not screen_after([enter]).contains("put this right")
+  overforked = edited(trail_file, "551", "581")
+  warning = "The fork's axle to crown is 581"
+  expect one_bike(bike: overforked, size: small).lines()[0].contains(warning)
+  expect not two_bikes(size: small).press(enter).join(" ").contains("put this right")
 
-  both = App.new(Stock.read(stock_file), [Bike.read(trail_file), overforked])
-  expect frame_after(both, [down, enter]).text().contains("The fork's axle to crown is 581")
-  expect not frame_after(both, [enter]).text().contains("put this right")
-}
-
-// Opens the trail bike's component at this position, and then types the keys.
-fn trail_frame(component: Size, groups: [Str]) -> tui.Frame {
-  moves = down.repeat(component)
-  frame_after(sample_app(), [enter, moves[..], enter] + groups)
-}
-
-// Returns the lines inside the border, without the scroll bar, blank lines or runs of spaces.
-fn content(frame: tui.Frame) -> List<Text> {
-  inside = frame.text().replace("│", "").replace("┃", "")
-  lines = inside.lines().map(line => line.words().list().join(" "))
-  lines[1..lines.size - 2].filter(line => not line.is_empty())
+  both = [Bike.read(trail_file), Bike.read(overforked)]
+  var mechanic = Mechanic.new(Stock.read(stock_file), both, small)
+  expect not mechanic.press(enter).join(" ").contains("put this right")
+  expect mechanic.press_each([escape, down, enter])[0].contains(warning)
 }
 
 test "spares are listed under their groups" {
-  expect content(trail_frame(front_rotor, []))[..14] == [
+  expect trail_spares(front_rotor).lines()[..14] == [
     "Replacing 180 mm 6-bolt rotor",
     "Direct fits (1)",
     "180 mm 6-bolt rotor 28.00",
@@ -92,24 +62,31 @@ test "spares are listed under their groups" {
 }
 
 test "the selection steps over headings, and stays on a spare at either end" {
-  expect ui.highlighted_text(trail_frame(rear_rotor, [])).contains("160 mm 6-bolt rotor")
-  expect ui.highlighted_text(trail_frame(rear_rotor, [up])).contains("160 mm 6-bolt rotor")
-  expect ui.highlighted_text(trail_frame(rear_rotor, [down])).contains("180 mm 6-bolt rotor")
-  expect ui.highlighted_text(trail_frame(rear_rotor, [down, up])).contains("160 mm 6-bolt rotor")
-  expect ui.highlighted_text(trail_frame(rear_rotor, [end, down])).contains("203 mm Center Lock")
-  expect trail_frame(rear_rotor, [end, up.repeat(20)]).text().contains("Direct fits")
+  (keys, selected): (List<Text>, Str) = each(
+    ([], "160 mm 6-bolt rotor"),
+    ([up], "160 mm 6-bolt rotor"),
+    ([down], "180 mm 6-bolt rotor"),
+    ([down, up], "160 mm 6-bolt rotor"),
+    ([end, down], "203 mm Center Lock"),
+  )
+  var mechanic = trail_spares(rear_rotor)
+  _ = mechanic.press_each(keys)
+  expect mechanic.highlighted().contains(selected)
+  expect mechanic.press_each([end, up.repeat(20)]).has("Direct fits (1)")
 }
 
 test "it says so if the stock has nothing of the kind" {
-  expect trail_frame(bike_frame, [down, enter]).text().contains("The stock has no frame.")
+  expect trail_spares(bike_frame).press_each([down, enter]).has("The stock has no frame.")
 }
 
 test "going back keeps the place" {
-  expect ui.highlighted_text(trail_frame(rear_rotor, [escape])).contains("rear rotor")
+  var mechanic = trail_spares(rear_rotor)
+  mechanic.type_keys(escape)
+  expect mechanic.highlighted().contains("rear rotor")
 }
 
 test "opening a spare shows its price, its bins and its chain of connections" {
-  expect content(trail_frame(front_rotor, [down, enter])) == [
+  expect trail_spares(front_rotor).press_each([down, enter]) == [
     "Total price 48.00",
     "Fit 203 mm 6-bolt rotor.",
     "Add +23 mm brake adapter.",
@@ -127,17 +104,19 @@ test "opening a spare shows its price, its bins and its chain of connections" {
 }
 
 test "Left and Right go round the second parts that would do" {
-  expect content(trail_frame(front_rotor, [down, down, enter]))[0] == "Total price 174.50"
-  expect content(trail_frame(front_rotor, [down, down, enter, each(left, right)]))[0]
-    == "Total price 190.50"
-  expect content(trail_frame(front_rotor, [down, down, enter, right, right]))[0]
-    == "Total price 174.50"
-  expect content(trail_frame(front_rotor, [down, down, enter, right, escape, up, enter]))[0]
-    == "Total price 48.00"
+  var mechanic = trail_spares(front_rotor)
+  expect mechanic.press_each([down, down, enter])[0] == "Total price 174.50"
+  (keys, total): (List<Text>, Str) = each(
+    ([left], "190.50"),
+    ([right], "190.50"),
+    ([right, right], "174.50"),
+    ([right, escape, up, enter], "48.00"),
+  )
+  expect mechanic.press_each(keys)[0] == "Total price {total}"
 }
 
 test "after Right, the work, the bins and the chain are all the second way's" {
-  expect content(trail_frame(front_rotor, [down, down, enter, right])) == [
+  expect trail_spares(front_rotor).press_each([down, down, enter, right]) == [
     "Total price 190.50",
     "Way 2 of 2, each with a different second part",
     "Fit 180 mm Center Lock rotor.",
@@ -161,7 +140,7 @@ test "a line for two of an item has the count, and the price of both" {
     [(rotor(180, "6-bolt"), shelf(30))],
     [(adapter("brake", "PM160", "PM180"), shelf(12.25, quantity: 5))],
   )
-  shown = content(frame_after(App.new(stock, [twin_brakes()]), [down, down, enter, enter]))
+  shown = Mechanic.new(stock, [twin_brakes()], small).press_each([down, down, enter, enter])
   expect shown[0] == "Total price 54.50"
   expect shown[4..8] == [
     "Bins to visit",
@@ -173,8 +152,8 @@ test "a line for two of an item has the count, and the price of both" {
 
 test "the spares are those for the bike that was opened, even after another's" {
   open_rotor = "{enter}{down.repeat(front_rotor)}{enter}"
-  before: List<Str> = each([], [open_rotor[..], escape, escape])
-  expect content(frame_after(sample_app(), before + [down, open_rotor[..]]))[..6] == [
+  before: List<Text> = each([], [open_rotor, escape, escape])
+  expect two_bikes(size: small).press_each(before + [down, open_rotor])[..6] == [
     "Replacing 203 mm 6-bolt rotor",
     "Direct fits (1)",
     "203 mm 6-bolt rotor 34.00",
@@ -185,8 +164,10 @@ test "the spares are those for the bike that was opened, even after another's" {
 }
 
 test "a reason for ruling a spare out is in the words of the bike that was opened" {
-  app = App.new(Stock.read(stock_file), [twin_brakes(), Bike.read(downhill_file)])
-  expect content(frame_after(app, [down, enter, down.repeat(front_rotor)[..], enter, end]))
+  bikes = [twin_brakes(), Bike.read(downhill_file)]
+  var mechanic = Mechanic.new(Stock.read(stock_file), bikes, small)
+  _ = mechanic.open_spares(1, [front_rotor])
+  expect mechanic.press(end)
     .join(" ")
     .contains("The front rotor's diameter is 180, and the bike allows no less than 203.")
 }
@@ -199,44 +180,28 @@ test "Right goes to the next dearer way, and Left to the one before" {
       shelf(Price.units((n + 1) * 10_000)),
     ),
   )
-  app = App.new(Stock.of(wheels + [(rotor(160, "centerlock"), shelf(20))], []), [twin_brakes()])
+  stock = Stock.of(wheels + [(rotor(160, "centerlock"), shelf(20))], [])
+  var mechanic = Mechanic.new(stock, [twin_brakes()], small)
   (key, total) = each((right, 220), (left, 320))
-  expect content(frame_after(app, [down, down, enter, enter, key]))[0] == "Total price {total}.00"
+  expect mechanic.press_each([down, down, enter, enter, key])[0] == "Total price {total}.00"
 }
 
 test "a spare that's ruled out can't be opened" {
-  expect not trail_frame(front_rotor, [end, enter]).text().contains("Total price")
+  expect not trail_spares(front_rotor).press_each([end, enter]).join(" ").contains("Total price")
 }
 
 test "keys that arrive together each count" {
   keys = "{enter}{down}{down}{down}{enter}{down}{enter}"
-  expect frame_after(sample_app(), [keys[..]]).text().contains("Total price 48.00")
+  expect two_bikes(size: small).press(keys)[0] == "Total price 48.00"
 }
 
 test "no keys, at any size, leave a heading selected" (choices: List<u8>, columns: u8, rows: u8) {
-  var app = sample_app(), session = ui.Session.new((Int(columns), Int(rows)))
-  _ = render(edit session, edit app)
+  var mechanic = two_bikes(size: (Int(columns), Int(rows)))
+  _ = mechanic.draw()
   for choice in choices.first_items(60) {
-    events = session.active_events()
-    if choice % 3 == 0 {
-      session.send_keys(enter)
-    } else {
-      session.send_event(events[choice % events.size])
-    }
-
-    _ = render(edit session, edit app)
-    expect app.lists.all(list => list.rows.get(list.row_at) is not some(:heading(_, _)))
+    if choice % 3 == 0 { mechanic.type_keys(enter) } else { mechanic.send_active_event(choice) }
+    expect mechanic.app.lists.all(list => list.rows.get(list.row_at) is not some(:heading(_, _)))
   }
-}
-
-// A terminal that's large enough for nothing to wrap or scroll.
-type Counter { app: App, session: ui.Session }
-
-// Returns what's on the screen after the keys.
-fn Counter.press(edit self, keys: Str) -> List<Text> {
-  @session.send_keys(keys)
-  _ = render(edit @session, edit @app)
-  content(render(edit @session, edit @app))
 }
 
 fn check_offer_screen(shown: [Text], bike: Bike, build: Build, broken: [Size]) {
@@ -251,12 +216,6 @@ fn check_offer_screen(shown: [Text], bike: Bike, build: Build, broken: [Size]) {
   expect shown[chains_at + 1..] == reading.connections(bike, build)
 }
 
-// Pressing p ends a session, so this has one of its own.
-fn printed_lines(take app: App) -> List<Text> {
-  var counter = Counter { app, session: ui.Session.new((80, 24)) }
-  counter.print().lines().map(line => line.words().list().join(" "))
-}
-
 fn heading(bike: Bike, broken: [Size]) -> Text {
   "{bike.name}: {broken.map(at => bike.components[at]).join(", ")}"
 }
@@ -269,8 +228,8 @@ fn check_lines(lines: [Text], title: Str, items: [reading.Item]) {
   expect lines.last() == "Total {items.sum(item => item.price)}"
 }
 
-fn check_slip(app: App, bike: Bike, build: Build, broken: [Size]) {
-  check_lines(printed_lines(app), heading(bike, broken), reading.items(build))
+fn check_slip(mechanic: Mechanic, bike: Bike, build: Build, broken: [Size]) {
+  check_lines(mechanic.would_print(), heading(bike, broken), reading.items(build))
 }
 
 // Returns the headings and the spares that the list should have, without their notes.
@@ -302,22 +261,22 @@ fn check_sold_out(shown: [Text], stock: Stock, kind: Str) {
 fn read_everything(shape: Shape, seed: u64, edit met: Map<Text, Int>) {
   (first, stock) = worlds.workshop(shape, seed)
   loaded = [first, worlds.workshop(shape, seed +% 1).0]
-  var counter = Counter { app: App.new(stock, loaded), session: ui.Session.new((160, 50)) }
+  var mechanic = Mechanic.new(stock, loaded)
   for bike in loaded.map(each => model.in_full(each, stock)) {
-    _ = counter.press(enter)
+    _ = mechanic.press(enter)
     for broken in 0..bike.components.size {
       findings = search.find(Frozen.of(bike), stock, Job.new(bike, [broken]))
-      shown = counter.press(enter)
+      shown = mechanic.press(enter)
       listed = shown.filter(line => line.starts_with("part ") or line.ends_with(")"))
       expect listed == listing(findings)
       check_sold_out(shown, stock, bike.fitted.parts[broken].kind)
 
       for found in findings.replacements.sorted_by(each => Int(each.group)) {
         for at, way in found.ways {
-          check_offer_screen(counter.press(if at == 0 { enter } else { right }), bike, way.build, [
+          check_offer_screen(mechanic.press(if at == 0 { enter } else { right }), bike, way.build, [
             broken,
           ])
-          check_slip(counter.app, bike, way.build, [broken])
+          check_slip(mechanic, bike, way.build, [broken])
           if at > 0 { met.increment("another way") }
           if reading.items(way.build).any(item => item.count > 1) {
             met.increment("two of an item")
@@ -328,13 +287,13 @@ fn read_everything(shape: Shape, seed: u64, edit met: Map<Text, Int>) {
           }
         }
 
-        for keys in [escape, down] { _ = counter.press(keys) }
+        for keys in [escape, down] { _ = mechanic.press(keys) }
       }
 
-      for keys in [escape, down] { _ = counter.press(keys) }
+      for keys in [escape, down] { _ = mechanic.press(keys) }
     }
 
-    for keys in [escape, down] { _ = counter.press(keys) }
+    for keys in [escape, down] { _ = mechanic.press(keys) }
   }
 }
 
@@ -353,14 +312,10 @@ test "the same holds in fixed workshops, which have the rarer kinds of offer" {
   expect met.size == 3 and met.all((_, count) => count >= 5)
 }
 
-fn counter_with(stock: [u8], bike: [u8]) -> Counter {
-  Counter { app: App.new(Stock.read(stock), [Bike.read(bike)]), session: ui.Session.new((160, 50)) }
-}
-
 // Returns the component's list of spares, from its first heading on.
 fn spares_for(component: Size, stock: [u8] = stock_file, bike: [u8] = trail_file) -> List<Text> {
-  var counter = counter_with(stock, bike)
-  copy counter.press("{down.repeat(component)}{enter}")[1..]
+  var mechanic = one_bike(stock, bike)
+  copy mechanic.press("{down.repeat(component)}{enter}")[1..]
 }
 
 fn with_misspelled_race(amount: Int) -> List<u8> {
@@ -414,8 +369,8 @@ test "a rider's adapter with a misspelled measure is flagged, and comes off in a
   old_race = `{"name": "Old crown race", "point": "steerer", "fits": "tapered", `
     + `"offers": "straight", "adds": {"Axle To Crown": 3}}`
   bike = with_straight_steerer(old_race)
-  var counter = counter_with(stock_file, bike)
-  expect counter.press("")[0]
+  var mechanic = one_bike(bike: bike)
+  expect mechanic.lines()[0]
     == "Any repair also has to put this right. "
       + "The fork's Axle To Crown isn't stated, and Old crown race adds to it."
   expect spares_for(bike_fork, bike: bike)[..9] == [
@@ -434,15 +389,15 @@ test "a rider's adapter with a misspelled measure is flagged, and comes off in a
 
 test "a second part has to state what its adapter adds to, even if nothing limits that" {
   stock = edited(stock_file, `"offers": "15x100"`, `"offers": "15x100", "adds": {"width": 10}`)
-  var counter = counter_with(stock, trail_file)
-  expect counter.press("{down.repeat(front_rotor)}{enter}")[6..9] == [
+  var mechanic = one_bike(stock)
+  expect mechanic.press("{down.repeat(front_rotor)}{enter}")[6..9] == [
     "Fits that force another change (1)",
     "180 mm Center Lock rotor 190.50",
     "Change the front wheel to Front wheel, 15x110, Center Lock.",
   ]
 
   // There's no line about other ways.
-  expect counter.press("{down}{down}{enter}")[..2]
+  expect mechanic.press("{down}{down}{enter}")[..2]
     == ["Total price 190.50", "Fit 180 mm Center Lock rotor."]
   expect spares_for(seatpost, stock) == spares_for(seatpost)
 }
@@ -532,64 +487,35 @@ test "a rider's adapter adds what the stock's of that name does, or its own amou
 }
 
 test "a bike is flagged if it arrives beyond a limit by what the stock says of its adapter" {
-  var counter = counter_with(stock_file, edited(with_own_race(`{}`), "551", "571"))
-  expect counter.press("")[0]
+  var mechanic = one_bike(bike: edited(with_own_race(`{}`), "551", "571"))
+  expect mechanic.lines()[0]
     == "Any repair also has to put this right. "
       + "The fork's axle to crown is 574 with adapters, and the bike allows 541 to 571."
 }
 
-// Presses Space on each of these components in turn.
-fn Counter.mark(edit self, marked: [Size]) -> List<Text> {
-  @press(marked.map(component => "{home}{down.repeat(component)} ").join(""))
-}
-
-fn marked_rows(shown: [Text]) -> List<Text> { shown.filter(line => line.ends_with(" broken")) }
-
-fn Counter.highlighted(edit self) -> Text { ui.highlighted_text(render(edit @session, edit @app)) }
-
-// Goes down the list to this spare, and presses Enter.
-fn Counter.choose(edit self, name: Str) -> List<Text> {
-  _ = @press(home)
-  for _ in 0..@app.list().rows.size {
-    if @highlighted().trim().starts_with("{name}  ") { return @press(enter) }
-    _ = @press(down)
-  }
-
-  panic("{name} isn't on offer")
-}
-
-// Returns the lines under this heading, up to the next.
-fn under(shown: [Text], heading: Str) -> List<Text> {
-  at = shown.find_where(line => line.starts_with("{heading} (")) else panic("there's no {heading}")
-  below = shown[at + 1..]
-  copy below[..below.find_where(line => line.ends_with(")")) else below.size]
-}
-
-fn reason_for(shown: [Text], name: Str) -> Text {
-  spares = under(shown, "Ruled out")
-  spares[(spares.find(name) else panic("{name} isn't ruled out")) + 1]
-}
-
 test "Space marks and unmarks the selected component, and the key help says so" {
-  var counter = counter_with(stock_file, trail_file)
-  expect screen_after([enter]).lines().last()?.contains("mark or unmark") == true
-  expect marked_rows(counter.mark([shifter, bike_fork]))
+  var mechanic = one_bike()
+  expect one_bike(size: small).key_help().contains("mark or unmark")
+  expect marked_rows(mechanic.mark([shifter, bike_fork]))
     == ["fork Trail fork, 140 mm broken", "shifter Summit 12-speed shifter broken"]
-  expect marked_rows(counter.mark([bike_fork])) == ["shifter Summit 12-speed shifter broken"]
+  expect marked_rows(mechanic.mark([bike_fork])) == ["shifter Summit 12-speed shifter broken"]
 }
 
 test "one mark opens that component as if it were selected, whichever row is" {
   component = each(bike_frame, bike_fork, front_rotor)
-  after: List<Str> = each([], [enter])
-  keys = "{enter}{down.repeat(component)} {end}{enter}"
-  expect frame_after(sample_app(), [keys[..]] + after).text()
-    == trail_frame(component, after).text()
+  var marking = two_bikes(size: small), selecting = trail_spares(component)
+  marking.type_keys("{enter}{down.repeat(component)} {end}{enter}")
+  expect marking.text() == selecting.text()
+
+  marking.type_keys(enter)
+  selecting.type_keys(enter)
+  expect marking.text() == selecting.text()
 }
 
 test "a derailleur and a shifter are chosen in turn, and Esc undoes a choice" {
-  var counter = counter_with(stock_file, trail_file)
-  _ = counter.mark([shifter, derailleur])
-  derailleurs = counter.press("{home}{down}{enter}")
+  var mechanic = one_bike()
+  _ = mechanic.mark([shifter, derailleur])
+  derailleurs = mechanic.press("{home}{down}{enter}")
   expect derailleurs == [
     "Part 1 of 2",
     "Replacing Summit 12-speed derailleur, 2022",
@@ -604,7 +530,7 @@ test "a derailleur and a shifter are chosen in turn, and Esc undoes a choice" {
     "Gravity 7-speed derailleur",
     "At the gears, the cassette has 12-speed and the derailleur has 7-speed.",
   ]
-  expect counter.choose("Ridge 12-speed derailleur") == [
+  expect mechanic.choose("Ridge 12-speed derailleur") == [
     "Part 2 of 2",
     "Chosen: Ridge 12-speed derailleur for the derailleur.",
     "Replacing Summit 12-speed shifter",
@@ -616,20 +542,20 @@ test "a derailleur and a shifter are chosen in turn, and Esc undoes a choice" {
     "Summit 12-speed shifter",
     "At the cable, the derailleur has Ridge 12 and the shifter has Summit 12.",
   ]
-  expect counter.press(escape) == derailleurs and counter.highlighted().contains("Ridge")
+  expect mechanic.press(escape) == derailleurs and mechanic.highlighted().contains("Ridge")
 
-  shifters = counter.choose("Summit 12-speed derailleur")
+  shifters = mechanic.choose("Summit 12-speed derailleur")
   expect under(shifters, "Direct fits") == ["Summit 12-speed shifter 150.00"]
   expect under(shifters, "Ruled out")[0] == "Ridge 12-speed shifter"
-  expect counter.press(enter)[0] == "Total price 150.00" and counter.press(escape) == shifters
-  expect counter.press(escape) == derailleurs and counter.highlighted().contains("Summit")
-  expect marked_rows(counter.press(escape)).size == 2
+  expect mechanic.press(enter)[0] == "Total price 150.00" and mechanic.press(escape) == shifters
+  expect mechanic.press(escape) == derailleurs and mechanic.highlighted().contains("Summit")
+  expect marked_rows(mechanic.press(escape)).size == 2
 }
 
 test "a wheel isn't sold with an adapter for a rotor that's broken too" {
-  var counter = counter_with(stock_file, trail_file)
-  _ = counter.mark([front_wheel, front_rotor])
-  expect counter.press(enter)[2..] == [
+  var mechanic = one_bike()
+  _ = mechanic.mark([front_wheel, front_rotor])
+  expect mechanic.press(enter)[2..] == [
     "Direct fits (1)",
     "Front wheel, 15x110, Center Lock 190.50",
     "Then 180 mm Center Lock rotor for the front rotor.",
@@ -646,7 +572,7 @@ test "a wheel isn't sold with an adapter for a rotor that's broken too" {
     "At the axle, the fork has 15x110 and the front wheel has 20x110.",
   ]
 
-  rotors = counter.choose("Front wheel, 15x100, Center Lock")
+  rotors = mechanic.choose("Front wheel, 15x100, Center Lock")
   expect rotors[3..13] == [
     "Direct fits (0)",
     "Fits with adapters (3)",
@@ -663,13 +589,13 @@ test "a wheel isn't sold with an adapter for a rotor that's broken too" {
 }
 
 test "the same rotor at both ends is fitted twice, and fetched once" {
-  var counter = counter_with(stock_file, trail_file)
-  _ = counter.mark([front_rotor, rear_rotor])
-  expect under(counter.press(enter), "Direct fits")
+  var mechanic = one_bike()
+  _ = mechanic.mark([front_rotor, rear_rotor])
+  expect under(mechanic.press(enter), "Direct fits")
     == ["180 mm 6-bolt rotor 52.00", "Then 160 mm 6-bolt rotor for the rear rotor."]
-  expect under(counter.choose("180 mm 6-bolt rotor"), "Fits with adapters")[0]
+  expect under(mechanic.choose("180 mm 6-bolt rotor"), "Fits with adapters")[0]
     == "180 mm 6-bolt rotor 68.00"
-  expect counter.choose("180 mm 6-bolt rotor")[..8] == [
+  expect mechanic.choose("180 mm 6-bolt rotor")[..8] == [
     "Total price 68.00",
     "Fit 180 mm 6-bolt rotor as the front rotor.",
     "Fit 180 mm 6-bolt rotor as the rear rotor.",
@@ -679,12 +605,9 @@ test "the same rotor at both ends is fitted twice, and fetched once" {
     "B1 2 x 180 mm 6-bolt rotor 56.00",
     "Connections",
   ]
-  expect render(edit counter.session, edit counter.app)
-    .text()
-    .lines()[0]
-    .contains("Ana's trail bike: front rotor, rear rotor")
+  expect mechanic.title().contains("Ana's trail bike: front rotor, rear rotor")
 
-  _ = counter.press("p")
+  _ = mechanic.press("p")
   slip = """
     Ana's trail bike: front rotor, rear rotor
 
@@ -694,22 +617,22 @@ test "the same rotor at both ends is fitted twice, and fetched once" {
               Total                 68.00
 
     """
-  expect counter.app.printout == slip
+  expect mechanic.app.printout == slip
 }
 
 test "the last of a rotor or an adapter isn't sold twice" {
   last_rotor = with_quantity(stock_file, "180 mm 6-bolt rotor", 1)
   stock = with_quantity(last_rotor, "+23 mm brake adapter", 1)
-  var counter = counter_with(stock, trail_file)
-  _ = counter.mark([front_rotor, rear_rotor])
-  _ = counter.press(enter)
-  after_180 = counter.choose("180 mm 6-bolt rotor")
+  var mechanic = one_bike(stock)
+  _ = mechanic.mark([front_rotor, rear_rotor])
+  _ = mechanic.press(enter)
+  after_180 = mechanic.choose("180 mm 6-bolt rotor")
   expect under(after_180, "Ruled out")[..2]
     == ["180 mm 6-bolt rotor", "Not enough in stock: 180 mm 6-bolt rotor."]
   expect under(after_180, "Fits with adapters")[0] == "203 mm 6-bolt rotor 88.00"
 
-  _ = counter.press(escape)
-  after_203 = counter.choose("203 mm 6-bolt rotor")
+  _ = mechanic.press(escape)
+  after_203 = mechanic.choose("203 mm 6-bolt rotor")
   expect under(after_203, "Ruled out")[..2]
     == ["203 mm 6-bolt rotor", "Not enough in stock: +23 mm brake adapter."]
   expect under(after_203, "Fits with adapters").filter(line => not line.starts_with("Add "))
@@ -717,9 +640,9 @@ test "the last of a rotor or an adapter isn't sold twice" {
 }
 
 test "a repair of two parts may force one more change, but not two" {
-  var counter = counter_with(stock_file, downhill_file)
-  _ = counter.mark([cassette, derailleur])
-  expect counter.press(enter)[2..] == [
+  var mechanic = one_bike(bike: downhill_file)
+  _ = mechanic.mark([cassette, derailleur])
+  expect mechanic.press(enter)[2..] == [
     "Direct fits (1)",
     "7-speed 11-25 cassette, HG 121.00",
     "Then Gravity 7-speed derailleur for the derailleur.",
@@ -737,8 +660,8 @@ test "a repair of two parts may force one more change, but not two" {
   ]
 
   // There's no line about other ways.
-  _ = counter.choose("12-speed 11-50 cassette, HG")
-  expect counter.choose("Ridge 12-speed derailleur")[..4] == [
+  _ = mechanic.choose("12-speed 11-50 cassette, HG")
+  expect mechanic.choose("Ridge 12-speed derailleur")[..4] == [
     "Total price 185.00",
     "Fit 12-speed 11-50 cassette, HG as the cassette.",
     "Fit Ridge 12-speed derailleur as the derailleur.",
@@ -747,18 +670,18 @@ test "a repair of two parts may force one more change, but not two" {
 }
 
 test "a fifth mark is refused, and the message goes when the selection or the marks change" {
-  var counter = counter_with(stock_file, trail_file)
-  four = counter.mark([bike_fork, front_wheel, front_rotor, seatpost])
-  expect counter.mark([shifter]) == ["Four at most."] + four
-  expect counter.press(down) == four
-  expect marked_rows(counter.press(" ")).size == 3
-  expect marked_rows(counter.press("{up} ")).has("shifter Summit 12-speed shifter broken")
+  var mechanic = one_bike()
+  four = mechanic.mark([bike_fork, front_wheel, front_rotor, seatpost])
+  expect mechanic.mark([shifter]) == ["Four at most."] + four
+  expect mechanic.press(down) == four
+  expect marked_rows(mechanic.press(" ")).size == 3
+  expect marked_rows(mechanic.press("{up} ")).has("shifter Summit 12-speed shifter broken")
 }
 
 test "four parts are repaired together, and a direct fit goes before a cheaper repair" {
-  var counter = counter_with(stock_file, trail_file)
-  _ = counter.mark([bike_fork, front_wheel, front_rotor, seatpost, shifter])
-  var shown = counter.press(enter)
+  var mechanic = one_bike()
+  _ = mechanic.mark([bike_fork, front_wheel, front_rotor, seatpost, shifter])
+  var shown = mechanic.press(enter)
   expect shown[0] == "Part 1 of 4"
   expect under(shown, "Direct fits") == [
     "Trail fork, 150 mm 908.50",
@@ -780,7 +703,7 @@ test "four parts are repaired together, and a direct fit goes before a cheaper r
   ]
   for name in choices {
     expect under(shown, "Fits with adapters").has("{name} 655.50")
-    shown = counter.choose(name)
+    shown = mechanic.choose(name)
   }
 
   expect shown[0] == "Total price 655.50"
@@ -802,11 +725,11 @@ test "a spare that breaks a limit of the bike says so on every list, though noth
     + `"quantity": 1,`
     + "\n"
     + `      "fits": "PM 160", "offers": "PM 220"},`
-  var counter = counter_with(edited(stock_file, entry, ""), trail_file)
+  var mechanic = one_bike(edited(stock_file, entry, ""))
   marks: List<Size> = each([front_rotor], [front_rotor, cassette], [front_wheel, front_rotor])
-  _ = counter.mark(marks)
-  var shown = counter.press(enter)
-  if marks[0] == front_wheel { shown = counter.press(enter) }
+  _ = mechanic.mark(marks)
+  var shown = mechanic.press(enter)
+  if marks[0] == front_wheel { shown = mechanic.press(enter) }
   expect reason_for(shown, "220 mm 6-bolt rotor")
     == "The front rotor's diameter is 220, and the bike allows 180 to 203."
 }
@@ -838,10 +761,9 @@ test "a later spare is the cheapest version that a limit on its weight allows" {
   last = `"max": 260}`
   bike =
     edited(trail_file, last, last + `, {"component": "cassette", "measure": "weight", "min": 5}`)
-  app = App.new(weighed_stock(20), [Bike.read(bike)])
-  var counter = Counter { app, session: ui.Session.new((160, 50)) }
-  _ = counter.mark([front_rotor, rear_rotor, cassette, derailleur])
-  expect counter.press(enter)[2..7] == [
+  var mechanic = Mechanic.new(weighed_stock(20), [Bike.read(bike)])
+  _ = mechanic.mark([front_rotor, rear_rotor, cassette, derailleur])
+  expect mechanic.press(enter)[2..7] == [
     "Direct fits (20)",
     "180 mm 6-bolt rotor v0 245.00",
     "Then 160 mm 6-bolt rotor v0 for the rear rotor.",
@@ -852,42 +774,42 @@ test "a later spare is the cheapest version that a limit on its weight allows" {
 
 test "a spare that nothing completes is ruled out, and a kind that's sold out opens no list" {
   no_ridge = emptied(stock_file, "Ridge 12-speed shifter")
-  var counter = counter_with(no_ridge, trail_file)
-  _ = counter.mark([derailleur, shifter])
-  expect under(counter.press(enter), "Ruled out")[..2]
+  var mechanic = one_bike(no_ridge)
+  _ = mechanic.mark([derailleur, shifter])
+  expect under(mechanic.press(enter), "Ruled out")[..2]
     == ["Ridge 12-speed derailleur", "Nothing in stock completes the repair with it."]
 
-  counter = counter_with(emptied(no_ridge, "Summit 12-speed shifter"), trail_file)
-  marked = counter.mark([derailleur, shifter])
-  expect counter.press(enter) == ["The stock has no shifter."] + marked
+  mechanic = one_bike(emptied(no_ridge, "Summit 12-speed shifter"))
+  marked = mechanic.mark([derailleur, shifter])
+  expect mechanic.press(enter) == ["The stock has no shifter."] + marked
 
   // The frame is first on the bike, though it's marked last.
-  _ = counter.mark([bike_frame])
-  expect counter.press(enter)[0] == "The stock has no frame."
+  _ = mechanic.mark([bike_frame])
+  expect mechanic.press(enter)[0] == "The stock has no frame."
 
   // By itself, the shifter opens as it always has.
-  _ = counter.mark([bike_frame, derailleur])
-  expect counter.press(enter).last() == "Sold out."
+  _ = mechanic.mark([bike_frame, derailleur])
+  expect mechanic.press(enter).last() == "Sold out."
 }
 
 test "a kind that's unlisted opens no list, and leaving the bike clears its marks" {
-  var counter = Counter { app: sample_app(), session: ui.Session.new((160, 50)) }
-  unmarked = counter.press(enter)
-  marked = counter.mark([bike_frame, bike_fork])
+  var mechanic = two_bikes()
+  unmarked = mechanic.press(enter)
+  marked = mechanic.mark([bike_frame, bike_fork])
   expect marked_rows(marked).size == 2
-  expect counter.press(enter) == ["The stock has no frame."] + marked
+  expect mechanic.press(enter) == ["The stock has no frame."] + marked
 
-  _ = counter.mark([bike_frame])
-  expect counter.press(enter)[1..] == spares_for(bike_fork)
-  _ = counter.press(escape)
-  expect counter.press(" {enter}")[0] == "The stock has no frame."
-  _ = counter.press(escape)
-  expect counter.press(enter) == unmarked
+  _ = mechanic.mark([bike_frame])
+  expect mechanic.press(enter)[1..] == spares_for(bike_fork)
+  _ = mechanic.press(escape)
+  expect mechanic.press(" {enter}")[0] == "The stock has no frame."
+  _ = mechanic.press(escape)
+  expect mechanic.press(enter) == unmarked
 }
 
 // Reads the list that's shown and all that it leads to, and comes back to it each time by Esc.
 // `chosen` has the spares that were chosen by keys. Returns how many ways it opened.
-fn Counter.read_lists(
+fn Mechanic.read_lists(
   edit self,
   bike: Bike,
   stock: Stock,
@@ -895,7 +817,7 @@ fn Counter.read_lists(
   chosen: [Frozen<Part>],
 ) -> Int {
   findings = search.find(Frozen.of(bike), stock, job)
-  shown = @press("")
+  shown = @lines()
   step = chosen.size
   expect shown[..=step]
     == ["Part {step + 1} of {job.broken.size}"] + List.filled_by(
@@ -920,7 +842,7 @@ fn Counter.read_lists(
       for at, way in found.ways {
         expect job.broken.map(each => way.build.parts[each]) == chosen + [found.part]
         check_offer_screen(@press(if at == 0 { enter } else { right }), bike, way.build, job.broken)
-        check_slip(@app, bike, way.build, job.broken)
+        check_slip(self, bike, way.build, job.broken)
         opened += 1
       }
     } else {
@@ -937,9 +859,9 @@ fn Counter.read_lists(
 
 fn read_crash(shape: Shape, seed: u64) -> Int {
   (bike, stock, broken) = worlds.crash(shape, seed)
-  var counter = Counter { app: App.new(stock, [bike]), session: ui.Session.new((240, 80)) }
-  marked = counter.mark(broken.reversed())
-  shown = counter.press(enter)
+  var mechanic = Mechanic.new(stock, [bike], size: (240, 80))
+  marked = mechanic.mark(broken.reversed())
+  shown = mechanic.press(enter)
   for component in broken {
     kind = bike.fitted.parts[component].kind
     if not stock.parts.any(part => part.kind == kind and part.shelf?.quantity != 0) {
@@ -948,8 +870,8 @@ fn read_crash(shape: Shape, seed: u64) -> Int {
     }
   }
 
-  opened = counter.read_lists(model.in_full(bike, stock), stock, Job.new(bike, broken), [])
-  expect counter.press(escape) == marked
+  opened = mechanic.read_lists(model.in_full(bike, stock), stock, Job.new(bike, broken), [])
+  expect mechanic.press(escape) == marked
   opened
 }
 
@@ -967,58 +889,21 @@ test "the same holds in fixed crashes, where many repairs are opened" {
   expect List.filled_by(40, seed => read_crash(shape, u64(seed))).sum() >= 50
 }
 
-const trail = 0
-const downhill = 1
-
-fn two_bikes(stock: [u8] = stock_file) -> Counter {
-  app = App.new(Stock.read(stock), [Bike.read(trail_file), Bike.read(downhill_file)])
-  Counter { app, session: ui.Session.new((160, 50)) }
-}
-
-// From the list of bikes, opens the first list of spares for these components.
-fn Counter.open_spares(edit self, bike: Size, broken: [Size]) -> List<Text> {
-  _ = @press("{home}{down.repeat(bike)}{enter}")
-  if broken is [only] { return @press("{down.repeat(only)}{enter}") }
-  _ = @mark(broken)
-  @press(enter)
-}
-
-// From the list of bikes, opens the repair that has these spares.
-fn Counter.open_repair(edit self, bike: Size, broken: [Size], spares: [Str]) {
-  _ = @open_spares(bike, broken)
-  for name in spares { _ = @choose(name) }
-}
-
-fn Counter.keep(edit self, bike: Size, broken: [Size], spares: [Str]) -> List<Text> {
-  @open_repair(bike, broken, spares)
-  @press("k")
-}
-
-fn Counter.print(edit self) -> Text {
-  _ = @press("p")
-  expect @session.has_quit()
-  @app.printout else panic("nothing was printed")
-}
-
-fn key_help(frame: tui.Frame) -> Text {
-  frame.text().lines().last_items(1)[0].words().list().join(" ")
-}
-
 test "k goes to the list of bikes, where that bike is selected and has its total" {
-  var counter = two_bikes()
-  expect counter.keep(downhill, [front_rotor], ["203 mm 6-bolt rotor"])
+  var mechanic = two_bikes()
+  expect mechanic.keep(downhill, [front_rotor], ["203 mm 6-bolt rotor"])
     == ["Ana's trail bike", "Hire bike 7, downhill kept 34.00"]
-  expect counter.highlighted().contains("Hire bike 7")
-  expect counter.keep(trail, [rear_rotor], ["180 mm 6-bolt rotor"])
+  expect mechanic.highlighted().contains("Hire bike 7")
+  expect mechanic.keep(trail, [rear_rotor], ["180 mm 6-bolt rotor"])
     == ["Ana's trail bike kept 40.00", "Hire bike 7, downhill kept 34.00"]
-  expect counter.highlighted().contains("Ana's trail bike")
+  expect mechanic.highlighted().contains("Ana's trail bike")
 }
 
 test "k keeps the way that's shown, and goes to the list even of one bike" {
-  var counter = counter_with(stock_file, trail_file)
-  _ = counter.press("{down.repeat(front_rotor)}{enter}")
-  _ = counter.choose("180 mm Center Lock rotor")
-  expect counter.press("{right}k") == ["Ana's trail bike kept 190.50"]
+  var mechanic = one_bike()
+  _ = mechanic.press("{down.repeat(front_rotor)}{enter}")
+  _ = mechanic.choose("180 mm Center Lock rotor")
+  expect mechanic.press("{right}k") == ["Ana's trail bike kept 190.50"]
   slip = """
     Ana's trail bike: front rotor
 
@@ -1028,24 +913,24 @@ test "k keeps the way that's shown, and goes to the list even of one bike" {
               Total                             190.50
 
     """
-  expect counter.print() == slip
+  expect mechanic.print() == slip
 }
 
 test "keeping clears the marks, and a kept repair stays until another replaces it" {
-  var counter = two_bikes()
+  var mechanic = two_bikes()
   rows =
-    counter.keep(trail, [front_rotor, rear_rotor], ["180 mm 6-bolt rotor", "160 mm 6-bolt rotor"])
+    mechanic.keep(trail, [front_rotor, rear_rotor], ["180 mm 6-bolt rotor", "160 mm 6-bolt rotor"])
   expect rows == ["Ana's trail bike kept 52.00", "Hire bike 7, downhill"]
-  expect marked_rows(counter.press(enter)).is_empty()
+  expect marked_rows(mechanic.press(enter)).is_empty()
 
-  _ = counter.press("{down.repeat(shifter)}{enter}")
-  expect counter.choose("Summit 12-speed shifter")[0] == "Total price 41.00"
-  for _ in 0..2 { _ = counter.press(escape) }
-  expect counter.press(escape) == rows
+  _ = mechanic.press("{down.repeat(shifter)}{enter}")
+  expect mechanic.choose("Summit 12-speed shifter")[0] == "Total price 41.00"
+  for _ in 0..2 { _ = mechanic.press(escape) }
+  expect mechanic.press(escape) == rows
 
-  counter.open_repair(trail, [shifter], ["Summit 12-speed shifter"])
+  mechanic.open_repair(trail, [shifter], ["Summit 12-speed shifter"])
   if each(false, true) {
-    expect counter.press("k") == ["Ana's trail bike kept 41.00", "Hire bike 7, downhill"]
+    expect mechanic.press("k") == ["Ana's trail bike kept 41.00", "Hire bike 7, downhill"]
   }
 
   slip = """
@@ -1056,18 +941,18 @@ test "keeping clears the marks, and a kept repair stays until another replaces i
               Total                    41.00
 
     """
-  expect counter.print() == slip
+  expect mechanic.print() == slip
 }
 
 test "d drops the selected bike's repair, and no other" {
-  var counter = two_bikes()
-  expect counter.press("pd") == ["Ana's trail bike", "Hire bike 7, downhill"]
-  expect not counter.session.has_quit() and counter.app.printout is none
-  _ = counter.keep(trail, [rear_rotor], ["160 mm 6-bolt rotor"])
-  _ = counter.keep(downhill, [cassette], ["7-speed 11-25 cassette, HG"])
-  rows = counter.press("{up}d")
+  var mechanic = two_bikes()
+  expect mechanic.press("pd") == ["Ana's trail bike", "Hire bike 7, downhill"]
+  expect not mechanic.has_quit() and mechanic.app.printout is none
+  _ = mechanic.keep(trail, [rear_rotor], ["160 mm 6-bolt rotor"])
+  _ = mechanic.keep(downhill, [cassette], ["7-speed 11-25 cassette, HG"])
+  rows = mechanic.press("{up}d")
   expect rows == ["Ana's trail bike", "Hire bike 7, downhill kept 32.00"]
-  expect counter.press("d") == rows
+  expect mechanic.press("d") == rows
   slip = """
     Hire bike 7, downhill: cassette
 
@@ -1076,58 +961,56 @@ test "d drops the selected bike's repair, and no other" {
               Total                       32.00
 
     """
-  expect counter.print() == slip
+  expect mechanic.print() == slip
 }
 
 test "a long name leaves room for what's kept" {
   bike = Bike { ..Bike.read(trail_file), name: "long ".repeat(30) }
-  keys = "{down.repeat(rear_rotor)}{enter}{enter}k"
-  expect content(frame_after(App.new(Stock.read(stock_file), [bike]), [keys[..]]))[0]
-    .ends_with("… kept 24.00")
+  var mechanic = Mechanic.new(Stock.read(stock_file), [bike], small)
+  expect mechanic.press("{down.repeat(rear_rotor)}{enter}{enter}k")[0].ends_with("… kept 24.00")
 }
 
 test "the key help has each key just where it does something, and fits in 80 columns" {
-  expect key_help(frame_after(sample_app(), [])) == "enter open q quit"
-  expect key_help(trail_frame(front_rotor, [down, down, enter]))
-    == "left previous way right next way k keep p print and quit escape back q quit"
-  expect key_help(trail_frame(front_rotor, [enter, "k"]))
-    == "enter open d drop p print and quit q quit"
-  expect key_help(trail_frame(front_rotor, [enter, "k", down]))
-    == "enter open p print and quit q quit"
-  expect key_help(trail_frame(front_rotor, [enter, "k", "d"])) == "enter open q quit"
-}
-
-// Goes back from a first list of spares to the list of bikes.
-fn Counter.leave(edit self) -> List<Text> {
-  _ = @press(escape)
-  @press(escape)
+  expect two_bikes(size: small).key_help() == "enter open q quit"
+  (keys, help): (List<Text>, Str) = each(
+    (
+      [down, down, enter],
+      "left previous way right next way k keep p print and quit escape back q quit",
+    ),
+    ([enter, "k"], "enter open d drop p print and quit q quit"),
+    ([enter, "k", down], "enter open p print and quit q quit"),
+    ([enter, "k", "d"], "enter open q quit"),
+  )
+  var mechanic = trail_spares(front_rotor)
+  _ = mechanic.press_each(keys)
+  expect mechanic.key_help() == help
 }
 
 test "the last of a spare isn't offered while it's kept for another bike, and isn't sold out" {
-  var counter = two_bikes(with_quantity(stock_file, "180 mm 6-bolt rotor", 1))
-  _ = counter.keep(trail, [front_rotor], ["180 mm 6-bolt rotor"])
-  shown = counter.open_spares(downhill, [rear_rotor])
+  var mechanic = two_bikes(with_quantity(stock_file, "180 mm 6-bolt rotor", 1))
+  _ = mechanic.keep(trail, [front_rotor], ["180 mm 6-bolt rotor"])
+  shown = mechanic.open_spares(downhill, [rear_rotor])
   expect under(shown, "Direct fits").is_empty()
   expect under(shown, "Ruled out")[2..4]
     == ["180 mm 6-bolt rotor", "Not enough in stock: 180 mm 6-bolt rotor."]
-  check_sold_out(shown, counter.app.stock, "rotor")
+  check_sold_out(shown, mechanic.app.stock, "rotor")
 }
 
 test "the last of a spare is still offered to the bike that it's kept for, and to all once it's free" {
-  var counter = two_bikes(with_quantity(stock_file, "180 mm 6-bolt rotor", 1))
+  var mechanic = two_bikes(with_quantity(stock_file, "180 mm 6-bolt rotor", 1))
   offered: List<Text> = ["180 mm 6-bolt rotor 28.00"]
-  _ = counter.keep(trail, [front_rotor], ["180 mm 6-bolt rotor"])
-  expect under(counter.open_spares(trail, [front_rotor]), "Direct fits") == offered
-  _ = counter.leave()
+  _ = mechanic.keep(trail, [front_rotor], ["180 mm 6-bolt rotor"])
+  expect under(mechanic.open_spares(trail, [front_rotor]), "Direct fits") == offered
+  _ = mechanic.leave()
 
   is_dropped = each(true, false)
   _ = if is_dropped {
-    counter.press("d")
+    mechanic.press("d")
   } else {
-    counter.keep(trail, [shifter], ["Summit 12-speed shifter"])
+    mechanic.keep(trail, [shifter], ["Summit 12-speed shifter"])
   }
 
-  expect under(counter.open_spares(downhill, [rear_rotor]), "Direct fits") == offered
+  expect under(mechanic.open_spares(downhill, [rear_rotor]), "Direct fits") == offered
 }
 
 test "if the last adapter is kept, another bike gets a second part, which stays as it was kept" {
@@ -1135,65 +1018,64 @@ test "if the last adapter is kept, another bike gets a second part, which stays 
     [(rotor(180, "6-bolt"), shelf(30, quantity: 2)), (fork("boost", "PM180"), shelf(500))],
     [(adapter("brake", "PM160", "PM180"), shelf(12))],
   )
-  app = App.new(stock, [front_end(), front_end()])
-  var counter = Counter { app, session: ui.Session.new((160, 50)) }
-  for bike in 0..2 { _ = counter.keep(bike, [the_rotor], ["180 6-bolt rotor"]) }
-  expect counter.press("") == ["Front end kept 42.00", "Front end kept 530.00"]
-  expect counter.press("{up}d") == ["Front end", "Front end kept 530.00"]
-  expect counter.keep(1, [the_rotor], ["180 6-bolt rotor"]) == ["Front end", "Front end kept 42.00"]
+  var mechanic = Mechanic.new(stock, [front_end(), front_end()])
+  for bike in 0..2 { _ = mechanic.keep(bike, [the_rotor], ["180 6-bolt rotor"]) }
+  expect mechanic.lines() == ["Front end kept 42.00", "Front end kept 530.00"]
+  expect mechanic.press("{up}d") == ["Front end", "Front end kept 530.00"]
+  expect mechanic.keep(1, [the_rotor], ["180 6-bolt rotor"])
+    == ["Front end", "Front end kept 42.00"]
 }
 
 test "a second part that's kept is no other bike's spare, second part or later choice" {
-  app = App.new(
+  var mechanic = Mechanic.new(
     Stock.read(stock_file),
     [trail_file, trail_file, downhill_file].map(file => Bike.read(file)),
   )
-  var counter = Counter { app, session: ui.Session.new((160, 50)) }
-  expect counter.keep(0, [shifter], ["Ridge 12-speed shifter"])[0] == "Ana's trail bike kept 106.00"
+  expect mechanic.keep(0, [shifter], ["Ridge 12-speed shifter"])[0]
+    == "Ana's trail bike kept 106.00"
   ridge = "Ridge 12-speed derailleur"
-  expect under(counter.open_spares(1, [derailleur, shifter]), "Ruled out")[..2]
+  expect under(mechanic.open_spares(1, [derailleur, shifter]), "Ruled out")[..2]
     == [ridge, "Not enough in stock: {ridge}."]
-  _ = counter.leave()
-  expect under(counter.open_spares(1, [shifter]), "Ruled out")[0] == "Ridge 12-speed shifter"
-  _ = counter.leave()
+  _ = mechanic.leave()
+  expect under(mechanic.open_spares(1, [shifter]), "Ruled out")[0] == "Ridge 12-speed shifter"
+  _ = mechanic.leave()
   expect under(
-    counter.open_spares(2, [cassette, derailleur]),
+    mechanic.open_spares(2, [cassette, derailleur]),
     "Fits that force another change",
   )[..2]
     == ["12-speed 11-50 cassette, HG 229.00", "Then Summit 12-speed derailleur for the derailleur."]
 }
 
 test "a spare that's all kept says there isn't enough, and not that it needs another wheel" {
-  var counter = two_bikes(with_quantity(stock_file, "180 mm Center Lock rotor", 1))
+  var mechanic = two_bikes(with_quantity(stock_file, "180 mm Center Lock rotor", 1))
   name = "180 mm Center Lock rotor"
-  _ = counter.keep(trail, [front_rotor], [name])
-  expect counter.open_spares(downhill, [rear_rotor]).last_items(4)
+  _ = mechanic.keep(trail, [front_rotor], [name])
+  expect mechanic.open_spares(downhill, [rear_rotor]).last_items(4)
     == [name, "Not enough in stock: {name}.", "203 mm Center Lock rotor", "Sold out."]
 }
 
 test "a spare that's all kept says so, even if it breaks a limit of the bike" {
-  var counter = two_bikes(with_quantity(stock_file, "180 mm 6-bolt rotor", 1))
+  var mechanic = two_bikes(with_quantity(stock_file, "180 mm 6-bolt rotor", 1))
   name = "180 mm 6-bolt rotor"
-  _ = counter.keep(trail, [front_rotor], [name])
-  expect reason_for(counter.open_spares(downhill, [front_rotor]), name)
+  _ = mechanic.keep(trail, [front_rotor], [name])
+  expect reason_for(mechanic.open_spares(downhill, [front_rotor]), name)
     == "Not enough in stock: {name}."
 }
 
 test "a marked kind that's all kept for another bike still opens its list" {
-  app = App.new(Stock.read(emptied(stock_file, "Ridge 12-speed shifter")), [
+  var mechanic = Mechanic.new(Stock.read(emptied(stock_file, "Ridge 12-speed shifter")), [
     Bike.read(trail_file),
     Bike.read(trail_file),
   ])
-  var counter = Counter { app, session: ui.Session.new((160, 50)) }
-  _ = counter.keep(0, [shifter], ["Summit 12-speed shifter"])
-  expect under(counter.open_spares(1, [derailleur, shifter]), "Ruled out")[..2]
+  _ = mechanic.keep(0, [shifter], ["Summit 12-speed shifter"])
+  expect under(mechanic.open_spares(1, [derailleur, shifter]), "Ruled out")[..2]
     == ["Summit 12-speed derailleur", "Nothing in stock completes the repair with it."]
 }
 
 test "two bikes that take the same item have one line for it on the last slip" {
-  var counter = two_bikes()
-  _ = counter.keep(trail, [front_rotor], ["180 mm 6-bolt rotor"])
-  expect counter.keep(downhill, [rear_rotor], ["180 mm 6-bolt rotor"])
+  var mechanic = two_bikes()
+  _ = mechanic.keep(trail, [front_rotor], ["180 mm 6-bolt rotor"])
+  expect mechanic.keep(downhill, [rear_rotor], ["180 mm 6-bolt rotor"])
     == ["Ana's trail bike kept 28.00", "Hire bike 7, downhill kept 28.00"]
   last = """
     All bikes
@@ -1203,13 +1085,13 @@ test "two bikes that take the same item have one line for it on the last slip" {
               Total                56.00
 
     """
-  expect counter.print().ends_with(last)
+  expect mechanic.print().ends_with(last)
 }
 
 test "the slips are in the order of the bikes, and the last is in the order of the bins" {
-  var counter = two_bikes()
-  _ = counter.keep(downhill, [seatpost], ["Rigid post, 27.2"])
-  counter.open_repair(
+  var mechanic = two_bikes()
+  _ = mechanic.keep(downhill, [seatpost], ["Rigid post, 27.2"])
+  mechanic.open_repair(
     trail,
     [derailleur, shifter],
     ["Ridge 12-speed derailleur", "Ridge 12-speed shifter"],
@@ -1239,7 +1121,7 @@ test "the slips are in the order of the bikes, and the last is in the order of t
               Total                      138.50
 
     """
-  expect counter.print() == slips
+  expect mechanic.print() == slips
 }
 
 // A repair that was kept by keys.
@@ -1247,7 +1129,7 @@ data Choice { title: Text, build: Build }
 
 // From the list of bikes, tries a random repair and comes back. Returns it if there was one to
 // keep. Each list has to be what a workshop would show if it had only what's `available`.
-fn Counter.keep_any(
+fn Mechanic.keep_any(
   edit self,
   edit rng: Rng,
   bike_at: Size,
@@ -1284,7 +1166,7 @@ fn Counter.keep_any(
   none
 }
 
-fn check_slips(app: App, chosen: [Choice], edit met: Map<Text, Int>) {
+fn check_slips(mechanic: Mechanic, chosen: [Choice], edit met: Map<Text, Int>) {
   together = reading.all_items(chosen.map(each => each.build))
   var slips = chosen.map(each => (each.title, reading.items(each.build)))
   if chosen.size > 1 { slips.push(("All bikes", together)) }
@@ -1292,7 +1174,7 @@ fn check_slips(app: App, chosen: [Choice], edit met: Map<Text, Int>) {
     met.increment("an item for two bikes")
   }
 
-  var lines = printed_lines(app) + [""]
+  var lines = mechanic.would_print() + [""]
   for (title, items) in slips {
     check_lines(lines[..items.size + 4], title, items)
     expect lines[items.size + 4] == ""
@@ -1302,8 +1184,9 @@ fn check_slips(app: App, chosen: [Choice], edit met: Map<Text, Int>) {
   expect lines.is_empty()
 
   // Nobody is sent to a bin for more than it holds.
-  shelves = app.stock.parts.map(part => (part.name, part.shelf))
-    + app.stock.adapters.map(each => (each.name, each.shelf))
+  stock = mechanic.app.stock
+  shelves = stock.parts.map(part => (part.name, part.shelf))
+    + stock.adapters.map(each => (each.name, each.shelf))
   for item in together {
     expect shelves.any(((name, held)) => {
       name == item.name and held is some(it) and it.bin == item.bin and item.count <= it.quantity
@@ -1315,28 +1198,28 @@ fn check_slips(app: App, chosen: [Choice], edit met: Map<Text, Int>) {
 fn serve_riders(shape: Shape, seed: u64, edit met: Map<Text, Int>) {
   (first, stock, _) = worlds.crash(shape, seed)
   loaded = [first, worlds.workshop(shape, seed +% 1).0, Bike { ..first, name: "Twin" }]
-  var counter = Counter { app: App.new(stock, loaded), session: ui.Session.new((160, 50)) }
+  var mechanic = Mechanic.new(stock, loaded)
   var rng = random.new(seed), chosen: List<Choice?> = [none, none, none]
   for _ in 0..12 {
     at = rng.below(loaded.size)
     others = (chosen[..at] + chosen[at + 1..]).filter_map(each => each?.build)
     if rng.chance(0.15) {
-      _ = counter.press("{home}{down.repeat(at)}d")
+      _ = mechanic.press("{home}{down.repeat(at)}d")
       if chosen[at] is not none { met.increment("dropped") }
       chosen[at] = none
-    } else if counter.keep_any(edit rng, at, reading.stock_after(stock, others), edit met)
+    } else if mechanic.keep_any(edit rng, at, reading.stock_after(stock, others), edit met)
         is some(choice) {
       if chosen[at] is not none { met.increment("replaced") }
       chosen[at] = choice
     }
 
-    expect counter.press("") == List.filled_by(loaded.size, n => match chosen[n] {
+    expect mechanic.lines() == List.filled_by(loaded.size, n => match chosen[n] {
       some(choice) => "{loaded[n].name} kept {reading.total(choice.build)}"
       none => "{loaded[n].name}"
     })
 
     made = chosen.filter_map(each => each)
-    if not made.is_empty() { check_slips(counter.app, made, edit met) }
+    if not made.is_empty() { check_slips(mechanic, made, edit met) }
   }
 }
 
