@@ -1,11 +1,7 @@
-import random { Rng }
 import ./bike { Bike, Build }
 import ./fixtures { adapter, fork, front_end, rotor, shelf, the_rotor, twin_brakes, wheel }
-import ./job { Job }
 import ./keys { down, end, enter, escape, home, left, right, up }
-import ./model
 import ./parts { Measure, Part, Price, Shelf }
-import ./reading
 import ./samples {
   bike_fork, bike_frame, cassette, derailleur, downhill_file, edited, emptied, front_rotor,
   front_wheel, rear_rotor, seatpost, shifter, stock_file, trail_file, with_quantity,
@@ -14,7 +10,7 @@ import ./screens/mechanic {
   Mechanic, downhill, marked_rows, one_bike, reason_for, small, trail, trail_spares, two_bikes,
   under,
 }
-import ./search
+import ./screens/checks { check_sold_out }
 import ./stock { Stock }
 import ./worlds { Shape }
 
@@ -202,114 +198,6 @@ test "no keys, at any size, leave a heading selected" (choices: List<u8>, column
     if choice % 3 == 0 { mechanic.type_keys(enter) } else { mechanic.send_active_event(choice) }
     expect mechanic.app.lists.all(list => list.rows.get(list.row_at) is not some(:heading(_, _)))
   }
-}
-
-fn check_offer_screen(shown: [Text], bike: Bike, build: Build, broken: [Size]) {
-  work_at = shown.find_where(line => line.starts_with("Fit ")) else panic("there's no work")
-  bins_at = shown.find("Bins to visit") else panic("there are no bins")
-  chains_at = shown.find("Connections") else panic("there are no connections")
-  bins = reading.items(build).map(item => "{item.bin} {item.count} x {item.name} {item.price}")
-
-  expect shown[0] == "Total price {reading.total(build)}"
-  expect shown[work_at..bins_at].sorted() == reading.work(bike, build, broken).sorted()
-  expect shown[bins_at + 1..chains_at].sorted() == bins.sorted()
-  expect shown[chains_at + 1..] == reading.connections(bike, build)
-}
-
-fn heading(bike: Bike, broken: [Size]) -> Text {
-  "{bike.name}: {broken.map(at => bike.components[at]).join(", ")}"
-}
-
-fn check_lines(lines: [Text], title: Str, items: [reading.Item]) {
-  bins = items.map(item => "{item.bin} {item.count} {item.name} {item.price}")
-
-  expect lines[0] == title
-  expect lines[3..lines.size - 1].sorted() == bins.sorted()
-  expect lines.last() == "Total {items.sum(item => item.price)}"
-}
-
-fn check_slip(mechanic: Mechanic, bike: Bike, build: Build, broken: [Size]) {
-  check_lines(mechanic.would_print(), heading(bike, broken), reading.items(build))
-}
-
-// Returns the headings and the spares that the list should have, without their notes.
-fn listing(findings: search.Findings) -> List<Text> {
-  var lines = List<Text>()
-  if findings.replacements.is_empty() and findings.ruled_out.is_empty() { return lines }
-  for group in Group.all {
-    members = findings.replacements.filter(found => found.group == group)
-    lines.push("{group.title} ({members.size})")
-    lines += members.map(found => "{found.part.name} {reading.total(found.ways[0].build)}")
-  }
-
-  if not findings.ruled_out.is_empty() { lines.push("Ruled out ({findings.ruled_out.size})") }
-  lines + findings.ruled_out.map(spare => "{spare.part.name}")
-}
-
-// Just the spares that the stock has none of say so, on the line below their names.
-fn check_sold_out(shown: [Text], stock: Stock, kind: Str) {
-  var said = List<Text>()
-  for at, line in shown {
-    if line == "Sold out." { said.push(shown[at - 1]) }
-  }
-
-  gone = stock.parts.filter(part => part.kind == kind and part.shelf?.quantity == 0)
-  expect said == gone.map(part => "{part.name}")
-}
-
-// Opens every way to fit every spare on two bikes, and counts the rarer things that were read.
-fn read_everything(shape: Shape, seed: u64, edit met: Map<Text, Int>) {
-  (first, stock) = worlds.workshop(shape, seed)
-  loaded = [first, worlds.workshop(shape, seed +% 1).0]
-  var mechanic = Mechanic.new(stock, loaded)
-  for bike in loaded.map(each => model.in_full(each, stock)) {
-    _ = mechanic.press(enter)
-    for broken in 0..bike.components.size {
-      findings = search.find(Frozen.of(bike), stock, Job.new(bike, [broken]))
-      shown = mechanic.press(enter)
-      listed = shown.filter(line => line.starts_with("part ") or line.ends_with(")"))
-      expect listed == listing(findings)
-      check_sold_out(shown, stock, bike.fitted.parts[broken].kind)
-
-      for found in findings.replacements.sorted_by(each => Int(each.group)) {
-        for at, way in found.ways {
-          check_offer_screen(mechanic.press(if at == 0 { enter } else { right }), bike, way.build, [
-            broken,
-          ])
-          check_slip(mechanic, bike, way.build, [broken])
-          if at > 0 { met.increment("another way") }
-          if reading.items(way.build).any(item => item.count > 1) {
-            met.increment("two of an item")
-          }
-
-          if reading.work(bike, way.build, [broken]).any(each => each.starts_with("Take off")) {
-            met.increment("an adapter off")
-          }
-        }
-
-        for keys in [escape, down] { _ = mechanic.press(keys) }
-      }
-
-      for keys in [escape, down] { _ = mechanic.press(keys) }
-    }
-
-    for keys in [escape, down] { _ = mechanic.press(keys) }
-  }
-}
-
-test "every screen and slip says just what the search found" (shape: Shape, seed: u64) {
-  var met = Map<Text, Int>()
-  read_everything(shape, seed, edit met)
-}
-
-test "the same holds in fixed workshops, which have the rarer kinds of offer" {
-  set_time_limit(120s)
-  var met = Map<Text, Int>()
-  for seed in 0..40 {
-    for shape in Shape.all { read_everything(shape, u64(2 * seed), edit met) }
-  }
-
-  expect met.size == 3 and met.all((_, count) => count >= 5)
 }
 
 // Returns the component's list of spares, from its first heading on.
@@ -807,88 +695,6 @@ test "a kind that's unlisted opens no list, and leaving the bike clears its mark
   expect mechanic.press(enter) == unmarked
 }
 
-// Reads the list that's shown and all that it leads to, and comes back to it each time by Esc.
-// `chosen` has the spares that were chosen by keys. Returns how many ways it opened.
-fn Mechanic.read_lists(
-  edit self,
-  bike: Bike,
-  stock: Stock,
-  job: Job,
-  chosen: [Frozen<Part>],
-) -> Int {
-  findings = search.find(Frozen.of(bike), stock, job)
-  shown = @lines()
-  step = chosen.size
-  expect shown[..=step]
-    == ["Part {step + 1} of {job.broken.size}"] + List.filled_by(
-      step,
-      n => "Chosen: {chosen[n].name} for the {bike.components[job.broken[n]]}.",
-    )
-  expect shown.filter(line => line.starts_with("part ") or line.ends_with(")")) == listing(findings)
-  check_sold_out(shown, stock, bike.fitted.parts[job.broken[step]].kind)
-
-  var opened = 0
-  for found in findings.replacements.sorted_by(each => Int(each.group)) {
-    best = found.ways[0].build
-    line = "{found.part.name} {reading.total(best)}"
-    below = shown[(shown.find(line) else panic("{line} isn't listed")) + 1..]
-    later =
-      job.broken[step + 1..].map(at => "Then {best.parts[at].name} for the {bike.components[at]}.")
-    expect below[..later.size] == later and not below[later.size].starts_with("Then ")
-    work = reading.work(bike, best, job.broken).filter(each => not each.starts_with("Fit "))
-    expect work.all(sentence => below[later.size].contains(sentence))
-
-    if later.is_empty() {
-      for at, way in found.ways {
-        expect job.broken.map(each => way.build.parts[each]) == chosen + [found.part]
-        check_offer_screen(@press(if at == 0 { enter } else { right }), bike, way.build, job.broken)
-        check_slip(self, bike, way.build, job.broken)
-        opened += 1
-      }
-    } else {
-      _ = @press(enter)
-      opened += @read_lists(bike, stock, job.choosing(found.part), chosen + [found.part])
-    }
-
-    expect @press(escape) == shown and @highlighted().trim().starts_with("{found.part.name} ")
-    _ = @press(down)
-  }
-
-  opened
-}
-
-fn read_crash(shape: Shape, seed: u64) -> Int {
-  (bike, stock, broken) = worlds.crash(shape, seed)
-  var mechanic = Mechanic.new(stock, [bike], size: (240, 80))
-  marked = mechanic.mark(broken.reversed())
-  shown = mechanic.press(enter)
-  for component in broken {
-    kind = bike.fitted.parts[component].kind
-    if not stock.parts.any(part => part.kind == kind and part.shelf?.quantity != 0) {
-      expect shown.filter(line => line != "The stock has no {kind}.") == marked and shown != marked
-      return 0
-    }
-  }
-
-  opened = mechanic.read_lists(model.in_full(bike, stock), stock, Job.new(bike, broken), [])
-  expect mechanic.press(escape) == marked
-  opened
-}
-
-test "after any choices, every screen and slip says just what the search found" (
-  shape: Shape,
-  seed: u64,
-) {
-  set_time_limit(120s)
-  _ = read_crash(shape, seed)
-}
-
-test "the same holds in fixed crashes, where many repairs are opened" {
-  set_time_limit(120s)
-  shape = each(Shape.all)
-  expect List.filled_by(40, seed => read_crash(shape, u64(seed))).sum() >= 50
-}
-
 test "k goes to the list of bikes, where that bike is selected and has its total" {
   var mechanic = two_bikes()
   expect mechanic.keep(downhill, [front_rotor], ["203 mm 6-bolt rotor"])
@@ -1122,120 +928,4 @@ test "the slips are in the order of the bikes, and the last is in the order of t
 
     """
   expect mechanic.print() == slips
-}
-
-// A repair that was kept by keys.
-data Choice { title: Text, build: Build }
-
-// From the list of bikes, tries a random repair and comes back. Returns it if there was one to
-// keep. Each list has to be what a workshop would show if it had only what's `available`.
-fn Mechanic.keep_any(
-  edit self,
-  edit rng: Rng,
-  bike_at: Size,
-  available: Stock,
-  edit met: Map<Text, Int>,
-) -> Choice? {
-  (bike, stock) = (@app.bikes[bike_at], @app.stock)
-  broken = Set.of(List.filled_by(2, _ => Size(rng.below(bike.components.size)))).keys().sorted()
-  var job = Job.new(bike, broken), shown = @open_spares(bike_at, broken)
-  is_missing = broken.size > 1 and broken.any(at => {
-    stock.parts.all(part => part.kind != bike.fitted.parts[at].kind or part.shelf?.quantity == 0)
-  })
-
-  expect (@app.screen is :components) == is_missing
-  while @app.screen is :spares {
-    findings = search.find(bike, available, job)
-    expect shown.filter(line => line.starts_with("part ") or line.ends_with(")"))
-      == listing(findings)
-    check_sold_out(shown, stock, bike.fitted.parts[job.current].kind)
-    if listing(findings) != listing(search.find(bike, stock, job)) { met.increment("a shortage") }
-
-    found = rng.choice(findings.replacements) else break
-    shown = @choose(found.part.name)
-    if job.is_last() {
-      way = rng.below(found.ways.size)
-      _ = @press("{right.repeat(way)}k")
-      return Choice { title: heading(bike, broken), build: found.ways[way].build }
-    }
-
-    job = job.choosing(found.part)
-  }
-
-  while @app.screen is not :bikes { _ = @press(escape) }
-  none
-}
-
-fn check_slips(mechanic: Mechanic, chosen: [Choice], edit met: Map<Text, Int>) {
-  together = reading.all_items(chosen.map(each => each.build))
-  var slips = chosen.map(each => (each.title, reading.items(each.build)))
-  if chosen.size > 1 { slips.push(("All bikes", together)) }
-  if together.size < chosen.sum(each => reading.items(each.build).size) {
-    met.increment("an item for two bikes")
-  }
-
-  var lines = mechanic.would_print() + [""]
-  for (title, items) in slips {
-    check_lines(lines[..items.size + 4], title, items)
-    expect lines[items.size + 4] == ""
-    lines.remove_range(0, items.size + 5)
-  }
-
-  expect lines.is_empty()
-
-  // Nobody is sent to a bin for more than it holds.
-  stock = mechanic.app.stock
-  shelves = stock.parts.map(part => (part.name, part.shelf))
-    + stock.adapters.map(each => (each.name, each.shelf))
-  for item in together {
-    expect shelves.any(((name, held)) => {
-      name == item.name and held is some(it) and it.bin == item.bin and item.count <= it.quantity
-    })
-  }
-}
-
-// Keeps, replaces and drops repairs for three bikes, two of which want the same things.
-fn serve_riders(shape: Shape, seed: u64, edit met: Map<Text, Int>) {
-  (first, stock, _) = worlds.crash(shape, seed)
-  loaded = [first, worlds.workshop(shape, seed +% 1).0, Bike { ..first, name: "Twin" }]
-  var mechanic = Mechanic.new(stock, loaded)
-  var rng = random.new(seed), chosen: List<Choice?> = [none, none, none]
-  for _ in 0..12 {
-    at = rng.below(loaded.size)
-    others = (chosen[..at] + chosen[at + 1..]).filter_map(each => each?.build)
-    if rng.chance(0.15) {
-      _ = mechanic.press("{home}{down.repeat(at)}d")
-      if chosen[at] is not none { met.increment("dropped") }
-      chosen[at] = none
-    } else if mechanic.keep_any(edit rng, at, reading.stock_after(stock, others), edit met)
-        is some(choice) {
-      if chosen[at] is not none { met.increment("replaced") }
-      chosen[at] = choice
-    }
-
-    expect mechanic.lines() == List.filled_by(loaded.size, n => match chosen[n] {
-      some(choice) => "{loaded[n].name} kept {reading.total(choice.build)}"
-      none => "{loaded[n].name}"
-    })
-
-    made = chosen.filter_map(each => each)
-    if not made.is_empty() { check_slips(mechanic, made, edit met) }
-  }
-}
-
-test "whatever is kept, replaced or dropped, the lists, rows and slips agree with the stock" (
-  shape: Shape,
-  seed: u64,
-) {
-  set_time_limit(120s)
-  var met = Map<Text, Int>()
-  serve_riders(shape, seed, edit met)
-}
-
-test "the same holds for fixed groups of riders, who often want the same things" {
-  set_time_limit(120s)
-  var met = Map<Text, Int>()
-  shape = each(Shape.all)
-  for seed in 0..40 { serve_riders(shape, u64(seed), edit met) }
-  expect met.size == 4 and met.all((_, count) => count >= 5)
 }
