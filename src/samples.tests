@@ -15,6 +15,8 @@ pub const derailleur = 7
 pub const shifter = 8
 pub const seatpost = 9
 
+const digits = ascii_set("0123456789")
+
 // Returns a file with one piece of it changed.
 pub fn edited(file: [u8], from: Str, to: Str) -> List<u8> {
   require file.contains(from)
@@ -33,4 +35,23 @@ pub fn with_quantity(stock: [u8], name: Str, quantity: Int) -> List<u8> {
 
 pub fn emptied(stock: [u8], name: Str) -> List<u8> { with_quantity(stock, name, 0) }
 
-const digits = ascii_set("0123456789")
+// The trail bike, with these adapters of the rider's on its steerer.
+pub fn with_steerer_adapters(adapters: Str) -> List<u8> {
+  edited(trail_file, `"guest": "fork"`, `"guest": "fork", "adapters": ` + "[{adapters}]")
+}
+
+// The same, with a fork that needs them.
+pub fn with_straight_steerer(adapters: Str) -> List<u8> {
+  edited(
+    with_steerer_adapters(adapters),
+    `"fits": {"steerer": {"standards": ["tapered"]}}`,
+    `"fits": {"steerer": {"standards": ["straight"]}}`,
+  )
+}
+
+// The trail bike with a straight steerer, on the rider's own crown race that has these `adds`.
+pub fn with_own_race(adds: Str) -> List<u8> {
+  race = `{"name": "Reducer crown race", "point": "steerer", "fits": "tapered", `
+    + `"offers": "straight", "adds": `
+  with_straight_steerer(race + adds + "}")
+}

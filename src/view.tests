@@ -1,41 +1,18 @@
-import ./bike { Bike, Build }
+import ./bike { Bike }
 import ./fixtures { adapter, fork, front_end, rotor, shelf, the_rotor, twin_brakes, wheel }
 import ./keys { down, end, enter, escape, home, left, right, up }
 import ./parts { Measure, Part, Price, Shelf }
 import ./samples {
   bike_fork, bike_frame, cassette, derailleur, downhill_file, edited, emptied, front_rotor,
-  front_wheel, rear_rotor, seatpost, shifter, stock_file, trail_file, with_quantity,
+  front_wheel, rear_rotor, seatpost, shifter, stock_file, trail_file, with_own_race, with_quantity,
+  with_steerer_adapters, with_straight_steerer,
 }
-import ./screens/mechanic {
-  Mechanic, downhill, marked_rows, one_bike, reason_for, small, trail, trail_spares, two_bikes,
-  under,
-}
-import ./screens/checks { check_sold_out }
 import ./stock { Stock }
-import ./worlds { Shape }
-
-test "a bike opens to its components, and Esc goes back" {
-  var mechanic = two_bikes(size: small)
-  expect mechanic.text().contains("Hire bike 7")
-  expect mechanic.press_each([down, enter]).has("fork Dual crown fork, 200 mm")
-  _ = mechanic.press_each([escape, escape])
-  expect mechanic.title().contains("Which bike?")
-}
-
-test "a single bike opens by itself" {
-  expect one_bike(size: small).title().contains("Ana's trail bike: what's broken?")
-}
-
-test "a bike that arrives beyond its limits is flagged" {
-  overforked = edited(trail_file, "551", "581")
-  warning = "The fork's axle to crown is 581"
-  expect one_bike(bike: overforked, size: small).lines()[0].contains(warning)
-  expect not two_bikes(size: small).press(enter).join(" ").contains("put this right")
-
-  both = [Bike.read(trail_file), Bike.read(overforked)]
-  var mechanic = Mechanic.new(Stock.read(stock_file), both, small)
-  expect not mechanic.press(enter).join(" ").contains("put this right")
-  expect mechanic.press_each([escape, down, enter])[0].contains(warning)
+import ./worlds
+import ./screens/checks { check_sold_out }
+import ./screens/mechanic {
+  Mechanic, downhill, marked_rows, one_bike, reason_for, small, spares_for, trail, trail_spares,
+  two_bikes, under,
 }
 
 test "spares are listed under their groups" {
@@ -73,12 +50,6 @@ test "the selection steps over headings, and stays on a spare at either end" {
 
 test "it says so if the stock has nothing of the kind" {
   expect trail_spares(bike_frame).press_each([down, enter]).has("The stock has no frame.")
-}
-
-test "going back keeps the place" {
-  var mechanic = trail_spares(rear_rotor)
-  mechanic.type_keys(escape)
-  expect mechanic.highlighted().contains("rear rotor")
 }
 
 test "opening a spare shows its price, its bins and its chain of connections" {
@@ -200,28 +171,8 @@ test "no keys, at any size, leave a heading selected" (choices: List<u8>, column
   }
 }
 
-// Returns the component's list of spares, from its first heading on.
-fn spares_for(component: Size, stock: [u8] = stock_file, bike: [u8] = trail_file) -> List<Text> {
-  var mechanic = one_bike(stock, bike)
-  copy mechanic.press("{down.repeat(component)}{enter}")[1..]
-}
-
 fn with_misspelled_race(amount: Int) -> List<u8> {
   edited(stock_file, `"adds": {"axle to crown": 3}`, `"adds": {"Axle To Crown": ` + "{amount}}")
-}
-
-// The trail bike, with these adapters of the rider's on its steerer.
-fn with_steerer_adapters(adapters: Str) -> List<u8> {
-  edited(trail_file, `"guest": "fork"`, `"guest": "fork", "adapters": ` + "[{adapters}]")
-}
-
-// The same, with a fork that needs them.
-fn with_straight_steerer(adapters: Str) -> List<u8> {
-  edited(
-    with_steerer_adapters(adapters),
-    `"fits": {"steerer": {"standards": ["tapered"]}}`,
-    `"fits": {"steerer": {"standards": ["straight"]}}`,
-  )
 }
 
 test "an adapter with a misspelled measure carries no fork, even if it adds nothing" {
@@ -355,13 +306,6 @@ test "a rider's adapter of any other name has only what the bike's file gives it
     == ["220 mm 6-bolt rotor 59.00", "Add +17 mm brake adapter."]
 }
 
-// The trail bike with a straight steerer, on the rider's own crown race that has these `adds`.
-fn with_own_race(adds: Str) -> List<u8> {
-  race = `{"name": "Reducer crown race", "point": "steerer", "fits": "tapered", `
-    + `"offers": "straight", "adds": `
-  with_straight_steerer(race + adds + "}")
-}
-
 test "a rider's adapter adds what the stock's of that name does, or its own amount if that's more" {
   (adds, height) = each((`{}`, 574), (`{"axle to crown": 1}`, 574), (`{"axle to crown": 5}`, 576))
   shown = spares_for(bike_fork, bike: with_own_race(adds))
@@ -372,32 +316,6 @@ test "a rider's adapter adds what the stock's of that name does, or its own amou
   ]
   expect reason_for(shown, "Enduro fork, 160 mm, straight steerer")
     == "The fork's axle to crown is {height} with adapters, and the bike allows 541 to 571."
-}
-
-test "a bike is flagged if it arrives beyond a limit by what the stock says of its adapter" {
-  var mechanic = one_bike(bike: edited(with_own_race(`{}`), "551", "571"))
-  expect mechanic.lines()[0]
-    == "Any repair also has to put this right. "
-      + "The fork's axle to crown is 574 with adapters, and the bike allows 541 to 571."
-}
-
-test "Space marks and unmarks the selected component, and the key help says so" {
-  var mechanic = one_bike()
-  expect one_bike(size: small).key_help().contains("mark or unmark")
-  expect marked_rows(mechanic.mark([shifter, bike_fork]))
-    == ["fork Trail fork, 140 mm broken", "shifter Summit 12-speed shifter broken"]
-  expect marked_rows(mechanic.mark([bike_fork])) == ["shifter Summit 12-speed shifter broken"]
-}
-
-test "one mark opens that component as if it were selected, whichever row is" {
-  component = each(bike_frame, bike_fork, front_rotor)
-  var marking = two_bikes(size: small), selecting = trail_spares(component)
-  marking.type_keys("{enter}{down.repeat(component)} {end}{enter}")
-  expect marking.text() == selecting.text()
-
-  marking.type_keys(enter)
-  selecting.type_keys(enter)
-  expect marking.text() == selecting.text()
 }
 
 test "a derailleur and a shifter are chosen in turn, and Esc undoes a choice" {
@@ -557,15 +475,6 @@ test "a repair of two parts may force one more change, but not two" {
   ]
 }
 
-test "a fifth mark is refused, and the message goes when the selection or the marks change" {
-  var mechanic = one_bike()
-  four = mechanic.mark([bike_fork, front_wheel, front_rotor, seatpost])
-  expect mechanic.mark([shifter]) == ["Four at most."] + four
-  expect mechanic.press(down) == four
-  expect marked_rows(mechanic.press(" ")).size == 3
-  expect marked_rows(mechanic.press("{up} ")).has("shifter Summit 12-speed shifter broken")
-}
-
 test "four parts are repaired together, and a direct fit goes before a cheaper repair" {
   var mechanic = one_bike()
   _ = mechanic.mark([bike_fork, front_wheel, front_rotor, seatpost, shifter])
@@ -678,102 +587,6 @@ test "a spare that nothing completes is ruled out, and a kind that's sold out op
   // By itself, the shifter opens as it always has.
   _ = mechanic.mark([bike_frame, derailleur])
   expect mechanic.press(enter).last() == "Sold out."
-}
-
-test "a kind that's unlisted opens no list, and leaving the bike clears its marks" {
-  var mechanic = two_bikes()
-  unmarked = mechanic.press(enter)
-  marked = mechanic.mark([bike_frame, bike_fork])
-  expect marked_rows(marked).size == 2
-  expect mechanic.press(enter) == ["The stock has no frame."] + marked
-
-  _ = mechanic.mark([bike_frame])
-  expect mechanic.press(enter)[1..] == spares_for(bike_fork)
-  _ = mechanic.press(escape)
-  expect mechanic.press(" {enter}")[0] == "The stock has no frame."
-  _ = mechanic.press(escape)
-  expect mechanic.press(enter) == unmarked
-}
-
-test "k goes to the list of bikes, where that bike is selected and has its total" {
-  var mechanic = two_bikes()
-  expect mechanic.keep(downhill, [front_rotor], ["203 mm 6-bolt rotor"])
-    == ["Ana's trail bike", "Hire bike 7, downhill kept 34.00"]
-  expect mechanic.highlighted().contains("Hire bike 7")
-  expect mechanic.keep(trail, [rear_rotor], ["180 mm 6-bolt rotor"])
-    == ["Ana's trail bike kept 40.00", "Hire bike 7, downhill kept 34.00"]
-  expect mechanic.highlighted().contains("Ana's trail bike")
-}
-
-test "k keeps the way that's shown, and goes to the list even of one bike" {
-  var mechanic = one_bike()
-  _ = mechanic.press("{down.repeat(front_rotor)}{enter}")
-  _ = mechanic.choose("180 mm Center Lock rotor")
-  expect mechanic.press("{right}k") == ["Ana's trail bike kept 190.50"]
-  slip = """
-    Ana's trail bike: front rotor
-
-    Bin  Qty  Item                               Price
-    B3     1  180 mm Center Lock rotor           31.50
-    W1     1  Front wheel, 15x110, Center Lock  159.00
-              Total                             190.50
-
-    """
-  expect mechanic.print() == slip
-}
-
-test "keeping clears the marks, and a kept repair stays until another replaces it" {
-  var mechanic = two_bikes()
-  rows =
-    mechanic.keep(trail, [front_rotor, rear_rotor], ["180 mm 6-bolt rotor", "160 mm 6-bolt rotor"])
-  expect rows == ["Ana's trail bike kept 52.00", "Hire bike 7, downhill"]
-  expect marked_rows(mechanic.press(enter)).is_empty()
-
-  _ = mechanic.press("{down.repeat(shifter)}{enter}")
-  expect mechanic.choose("Summit 12-speed shifter")[0] == "Total price 41.00"
-  for _ in 0..2 { _ = mechanic.press(escape) }
-  expect mechanic.press(escape) == rows
-
-  mechanic.open_repair(trail, [shifter], ["Summit 12-speed shifter"])
-  if each(false, true) {
-    expect mechanic.press("k") == ["Ana's trail bike kept 41.00", "Hire bike 7, downhill"]
-  }
-
-  slip = """
-    Ana's trail bike: shifter
-
-    Bin  Qty  Item                     Price
-    D5     1  Summit 12-speed shifter  41.00
-              Total                    41.00
-
-    """
-  expect mechanic.print() == slip
-}
-
-test "d drops the selected bike's repair, and no other" {
-  var mechanic = two_bikes()
-  expect mechanic.press("pd") == ["Ana's trail bike", "Hire bike 7, downhill"]
-  expect not mechanic.has_quit() and mechanic.app.printout is none
-  _ = mechanic.keep(trail, [rear_rotor], ["160 mm 6-bolt rotor"])
-  _ = mechanic.keep(downhill, [cassette], ["7-speed 11-25 cassette, HG"])
-  rows = mechanic.press("{up}d")
-  expect rows == ["Ana's trail bike", "Hire bike 7, downhill kept 32.00"]
-  expect mechanic.press("d") == rows
-  slip = """
-    Hire bike 7, downhill: cassette
-
-    Bin  Qty  Item                        Price
-    D2     1  7-speed 11-25 cassette, HG  32.00
-              Total                       32.00
-
-    """
-  expect mechanic.print() == slip
-}
-
-test "a long name leaves room for what's kept" {
-  bike = Bike { ..Bike.read(trail_file), name: "long ".repeat(30) }
-  var mechanic = Mechanic.new(Stock.read(stock_file), [bike], small)
-  expect mechanic.press("{down.repeat(rear_rotor)}{enter}{enter}k")[0].ends_with("… kept 24.00")
 }
 
 test "the key help has each key just where it does something, and fits in 80 columns" {

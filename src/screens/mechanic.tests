@@ -44,6 +44,16 @@ pub fn trail_spares(component: Size) -> Mechanic {
   mechanic
 }
 
+// Returns the component's list of spares, from its first heading on.
+pub fn spares_for(
+  component: Size,
+  stock: [u8] = stock_file,
+  bike: [u8] = trail_file,
+) -> List<Text> {
+  var mechanic = one_bike(stock, bike)
+  copy mechanic.press("{down.repeat(component)}{enter}")[1..]
+}
+
 // Types the keys all at once, as src/main.stet reads them.
 pub fn Mechanic.type_keys(edit self, keys: Str) {
   @session.send_keys(keys, uses_alt: false)
