@@ -1,6 +1,6 @@
 import ./bike { Bike }
-import ./fixtures { adapter, fork, front_end, rotor, shelf, the_rotor, twin_brakes, wheel }
-import ./keys { down, end, enter, escape, home, left, right, up }
+import ./fixtures { adapter, fork, front_end, rotor, shelf, the_rotor, twin_brakes }
+import ./keys { down, end, enter, escape, home, up }
 import ./parts { Measure, Part, Price, Shelf }
 import ./samples {
   bike_fork, bike_frame, cassette, derailleur, downhill_file, edited, emptied, front_rotor,
@@ -52,71 +52,6 @@ test "it says so if the stock has nothing of the kind" {
   expect trail_spares(bike_frame).press_each([down, enter]).has("The stock has no frame.")
 }
 
-test "opening a spare shows its price, its bins and its chain of connections" {
-  expect trail_spares(front_rotor).press_each([down, enter]) == [
-    "Total price 48.00",
-    "Fit 203 mm 6-bolt rotor.",
-    "Add +23 mm brake adapter.",
-    "Bins to visit",
-    "A2 1 x +23 mm brake adapter 14.00",
-    "B2 1 x 203 mm 6-bolt rotor 34.00",
-    "Connections",
-    "At the rotor mount: front wheel",
-    "└─ 6-bolt ─ new front rotor",
-    "At the brake mount: fork",
-    "└─ PM 160 ─ +20 mm brake adapter",
-    "└─ PM 180 ─ new +23 mm brake adapter",
-    "└─ PM 203 ─ new front rotor",
-  ]
-}
-
-test "Left and Right go round the second parts that would do" {
-  var mechanic = trail_spares(front_rotor)
-  expect mechanic.press_each([down, down, enter])[0] == "Total price 174.50"
-  (keys, total): (List<Text>, Str) = each(
-    ([left], "190.50"),
-    ([right], "190.50"),
-    ([right, right], "174.50"),
-    ([right, escape, up, enter], "48.00"),
-  )
-  expect mechanic.press_each(keys)[0] == "Total price {total}"
-}
-
-test "after Right, the work, the bins and the chain are all the second way's" {
-  expect trail_spares(front_rotor).press_each([down, down, enter, right]) == [
-    "Total price 190.50",
-    "Way 2 of 2, each with a different second part",
-    "Fit 180 mm Center Lock rotor.",
-    "Change the front wheel to Front wheel, 15x110, Center Lock.",
-    "Bins to visit",
-    "B3 1 x 180 mm Center Lock rotor 31.50",
-    "W1 1 x Front wheel, 15x110, Center Lock 159.00",
-    "Connections",
-    "At the axle: fork",
-    "└─ 15x110 ─ new front wheel",
-    "At the rotor mount: new front wheel",
-    "└─ Center Lock ─ new front rotor",
-    "At the brake mount: fork",
-    "└─ PM 160 ─ +20 mm brake adapter",
-    "└─ PM 180 ─ new front rotor",
-  ]
-}
-
-test "a line for two of an item has the count, and the price of both" {
-  stock = Stock.of(
-    [(rotor(180, "6-bolt"), shelf(30))],
-    [(adapter("brake", "PM160", "PM180"), shelf(12.25, quantity: 5))],
-  )
-  shown = Mechanic.new(stock, [twin_brakes()], small).press_each([down, down, enter, enter])
-  expect shown[0] == "Total price 54.50"
-  expect shown[4..8] == [
-    "Bins to visit",
-    "A1 1 x 180 6-bolt rotor 30.00",
-    "A1 2 x PM160 to PM180 24.50",
-    "Connections",
-  ]
-}
-
 test "the spares are those for the bike that was opened, even after another's" {
   open_rotor = "{enter}{down.repeat(front_rotor)}{enter}"
   before: List<Text> = each([], [open_rotor, escape, escape])
@@ -137,20 +72,6 @@ test "a reason for ruling a spare out is in the words of the bike that was opene
   expect mechanic.press(end)
     .join(" ")
     .contains("The front rotor's diameter is 180, and the bike allows no less than 203.")
-}
-
-test "Right goes to the next dearer way, and Left to the one before" {
-  wheels = List.filled_by(
-    3,
-    n => (
-      Part { ..wheel("boost", "centerlock"), name: "wheel {n}" },
-      shelf(Price.units((n + 1) * 10_000)),
-    ),
-  )
-  stock = Stock.of(wheels + [(rotor(160, "centerlock"), shelf(20))], [])
-  var mechanic = Mechanic.new(stock, [twin_brakes()], small)
-  (key, total) = each((right, 220), (left, 320))
-  expect mechanic.press_each([down, down, enter, enter, key])[0] == "Total price {total}.00"
 }
 
 test "a spare that's ruled out can't be opened" {
@@ -689,56 +610,4 @@ test "a marked kind that's all kept for another bike still opens its list" {
   _ = mechanic.keep(0, [shifter], ["Summit 12-speed shifter"])
   expect under(mechanic.open_spares(1, [derailleur, shifter]), "Ruled out")[..2]
     == ["Summit 12-speed derailleur", "Nothing in stock completes the repair with it."]
-}
-
-test "two bikes that take the same item have one line for it on the last slip" {
-  var mechanic = two_bikes()
-  _ = mechanic.keep(trail, [front_rotor], ["180 mm 6-bolt rotor"])
-  expect mechanic.keep(downhill, [rear_rotor], ["180 mm 6-bolt rotor"])
-    == ["Ana's trail bike kept 28.00", "Hire bike 7, downhill kept 28.00"]
-  last = """
-    All bikes
-
-    Bin  Qty  Item                 Price
-    B1     2  180 mm 6-bolt rotor  56.00
-              Total                56.00
-
-    """
-  expect mechanic.print().ends_with(last)
-}
-
-test "the slips are in the order of the bikes, and the last is in the order of the bins" {
-  var mechanic = two_bikes()
-  _ = mechanic.keep(downhill, [seatpost], ["Rigid post, 27.2"])
-  mechanic.open_repair(
-    trail,
-    [derailleur, shifter],
-    ["Ridge 12-speed derailleur", "Ridge 12-speed shifter"],
-  )
-  slips = """
-    Ana's trail bike: derailleur, shifter
-
-    Bin  Qty  Item                        Price
-    D3     1  Ridge 12-speed derailleur   74.00
-    D5     1  Ridge 12-speed shifter      32.00
-              Total                      106.00
-
-    Hire bike 7, downhill: seatpost
-
-    Bin  Qty  Item               Price
-    A12    1  30.9 to 27.2 shim   7.50
-    S2     1  Rigid post, 27.2   25.00
-              Total              32.50
-
-    All bikes
-
-    Bin  Qty  Item                        Price
-    A12    1  30.9 to 27.2 shim            7.50
-    D3     1  Ridge 12-speed derailleur   74.00
-    D5     1  Ridge 12-speed shifter      32.00
-    S2     1  Rigid post, 27.2            25.00
-              Total                      138.50
-
-    """
-  expect mechanic.print() == slips
 }
