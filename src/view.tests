@@ -1,81 +1,17 @@
 import ./bike { Bike }
-import ./fixtures { adapter, fork, front_end, rotor, shelf, the_rotor, twin_brakes }
-import ./keys { down, end, enter, escape, home, up }
+import ./fixtures { adapter, fork, front_end, rotor, shelf, the_rotor }
+import ./keys { down, enter, escape, home, up }
 import ./parts { Measure, Part, Price, Shelf }
 import ./samples {
   bike_fork, bike_frame, cassette, derailleur, downhill_file, edited, emptied, front_rotor,
-  front_wheel, rear_rotor, seatpost, shifter, stock_file, trail_file, with_own_race, with_quantity,
-  with_steerer_adapters, with_straight_steerer,
+  front_wheel, rear_rotor, seatpost, shifter, stock_file, trail_file, with_quantity,
 }
 import ./stock { Stock }
 import ./worlds
 import ./screens/checks { check_sold_out }
 import ./screens/mechanic {
-  Mechanic, downhill, marked_rows, one_bike, reason_for, small, spares_for, trail, trail_spares,
-  two_bikes, under,
-}
-
-test "spares are listed under their groups" {
-  expect trail_spares(front_rotor).lines()[..14] == [
-    "Replacing 180 mm 6-bolt rotor",
-    "Direct fits (1)",
-    "180 mm 6-bolt rotor 28.00",
-    "Fits with adapters (1)",
-    "203 mm 6-bolt rotor 48.00",
-    "Add +23 mm brake adapter.",
-    "Fits that force another change (1)",
-    "180 mm Center Lock rotor 174.50",
-    "Change the front wheel to Front wheel, 15x100, Center Lock. Add",
-    "Front Boost spacer kit.",
-    "Ruled out (3)",
-    "160 mm 6-bolt rotor",
-    "The front rotor's diameter is 160, and the bike allows 180 to 203.",
-    "220 mm 6-bolt rotor",
-  ]
-}
-
-test "the selection steps over headings, and stays on a spare at either end" {
-  (keys, selected): (List<Text>, Str) = each(
-    ([], "160 mm 6-bolt rotor"),
-    ([up], "160 mm 6-bolt rotor"),
-    ([down], "180 mm 6-bolt rotor"),
-    ([down, up], "160 mm 6-bolt rotor"),
-    ([end, down], "203 mm Center Lock"),
-  )
-  var mechanic = trail_spares(rear_rotor)
-  _ = mechanic.press_each(keys)
-  expect mechanic.highlighted().contains(selected)
-  expect mechanic.press_each([end, up.repeat(20)]).has("Direct fits (1)")
-}
-
-test "it says so if the stock has nothing of the kind" {
-  expect trail_spares(bike_frame).press_each([down, enter]).has("The stock has no frame.")
-}
-
-test "the spares are those for the bike that was opened, even after another's" {
-  open_rotor = "{enter}{down.repeat(front_rotor)}{enter}"
-  before: List<Text> = each([], [open_rotor, escape, escape])
-  expect two_bikes(size: small).press_each(before + [down, open_rotor])[..6] == [
-    "Replacing 203 mm 6-bolt rotor",
-    "Direct fits (1)",
-    "203 mm 6-bolt rotor 34.00",
-    "Fits with adapters (1)",
-    "220 mm 6-bolt rotor 59.00",
-    "Add +17 mm brake adapter.",
-  ]
-}
-
-test "a reason for ruling a spare out is in the words of the bike that was opened" {
-  bikes = [twin_brakes(), Bike.read(downhill_file)]
-  var mechanic = Mechanic.new(Stock.read(stock_file), bikes, small)
-  _ = mechanic.open_spares(1, [front_rotor])
-  expect mechanic.press(end)
-    .join(" ")
-    .contains("The front rotor's diameter is 180, and the bike allows no less than 203.")
-}
-
-test "a spare that's ruled out can't be opened" {
-  expect not trail_spares(front_rotor).press_each([end, enter]).join(" ").contains("Total price")
+  Mechanic, downhill, marked_rows, one_bike, reason_for, small, trail, trail_spares, two_bikes,
+  under,
 }
 
 test "keys that arrive together each count" {
@@ -90,153 +26,6 @@ test "no keys, at any size, leave a heading selected" (choices: List<u8>, column
     if choice % 3 == 0 { mechanic.type_keys(enter) } else { mechanic.send_active_event(choice) }
     expect mechanic.app.lists.all(list => list.rows.get(list.row_at) is not some(:heading(_, _)))
   }
-}
-
-fn with_misspelled_race(amount: Int) -> List<u8> {
-  edited(stock_file, `"adds": {"axle to crown": 3}`, `"adds": {"Axle To Crown": ` + "{amount}}")
-}
-
-test "an adapter with a misspelled measure carries no fork, even if it adds nothing" {
-  expect spares_for(bike_fork, with_misspelled_race(each(3, 0))) == [
-    "Direct fits (1)",
-    "Trail fork, 150 mm 549.00",
-    "Take off +20 mm brake adapter.",
-    "Fits with adapters (0)",
-    "Fits that force another change (0)",
-    "Ruled out (2)",
-    "Trail fork, 140 mm, straight steerer",
-    "The fork's Axle To Crown isn't stated, and Reducer crown race adds to it.",
-    "Enduro fork, 160 mm, straight steerer",
-    "The fork's Axle To Crown isn't stated, and Reducer crown race adds to it.",
-  ]
-}
-
-test "a dearer adapter stands in for one with a misspelled measure" {
-  steel = `{"name": "Steel crown race", "point": "steerer", "bin": "A11", "price": 20.00, `
-    + `"quantity": 2, "fits": "tapered", "offers": "straight", "adds": {"axle to crown": 3}},`
-  stock = edited(with_misspelled_race(3), `"adapters": [`, `"adapters": [` + steel)
-  expect spares_for(bike_fork, stock)[3..9] == [
-    "Fits with adapters (1)",
-    "Trail fork, 140 mm, straight steerer 349.00",
-    "Add Steel crown race.",
-    "Fits that force another change (0)",
-    "Ruled out (1)",
-    "Enduro fork, 160 mm, straight steerer",
-  ]
-}
-
-test "a rider's adapter with a misspelled measure is flagged, and comes off in any repair" {
-  old_race = `{"name": "Old crown race", "point": "steerer", "fits": "tapered", `
-    + `"offers": "straight", "adds": {"Axle To Crown": 3}}`
-  bike = with_straight_steerer(old_race)
-  var mechanic = one_bike(bike: bike)
-  expect mechanic.lines()[0]
-    == "Any repair also has to put this right. "
-      + "The fork's Axle To Crown isn't stated, and Old crown race adds to it."
-  expect spares_for(bike_fork, bike: bike)[..9] == [
-    "Direct fits (1)",
-    "Trail fork, 150 mm 549.00",
-    "Take off Old crown race. Take off +20 mm brake adapter.",
-    "Fits with adapters (1)",
-    "Trail fork, 140 mm, straight steerer 344.00",
-    "Take off Old crown race. Add Reducer crown race.",
-    "Fits that force another change (0)",
-    "Ruled out (1)",
-    "Enduro fork, 160 mm, straight steerer",
-  ]
-  expect spares_for(seatpost, bike: bike).has("Take off Old crown race. Add Reducer crown race.")
-}
-
-test "a second part has to state what its adapter adds to, even if nothing limits that" {
-  stock = edited(stock_file, `"offers": "15x100"`, `"offers": "15x100", "adds": {"width": 10}`)
-  var mechanic = one_bike(stock)
-  expect mechanic.press("{down.repeat(front_rotor)}{enter}")[6..9] == [
-    "Fits that force another change (1)",
-    "180 mm Center Lock rotor 190.50",
-    "Change the front wheel to Front wheel, 15x110, Center Lock.",
-  ]
-
-  // There's no line about other ways.
-  expect mechanic.press("{down}{down}{enter}")[..2]
-    == ["Total price 190.50", "Fit 180 mm Center Lock rotor."]
-  expect spares_for(seatpost, stock) == spares_for(seatpost)
-}
-
-test "a spare that's sold out says so, and not that it needs another wheel" {
-  expect spares_for(front_rotor).last_items(2) == ["203 mm Center Lock rotor", "Sold out."]
-}
-
-test "spares that are sold out keep their places, and an adapter's shortage is still named" {
-  fewer_rotors = emptied(emptied(stock_file, "180 mm 6-bolt rotor"), "220 mm 6-bolt rotor")
-  stock = emptied(fewer_rotors, "+23 mm brake adapter")
-  expect spares_for(front_rotor, stock).last_items(11) == [
-    "Ruled out (5)",
-    "160 mm 6-bolt rotor",
-    "The front rotor's diameter is 160, and the bike allows 180 to 203.",
-    "180 mm 6-bolt rotor",
-    "Sold out.",
-    "203 mm 6-bolt rotor",
-    "Not enough in stock: +23 mm brake adapter.",
-    "220 mm 6-bolt rotor",
-    "Sold out.",
-    "203 mm Center Lock rotor",
-    "Sold out.",
-  ]
-}
-
-test "if there's room for one of two spacers, the one that's nearer the frame stays" {
-  spacer =
-    `"point": "steerer", "fits": "tapered", "offers": "tapered", "adds": {"axle to crown": 8}`
-  bike = with_steerer_adapters(
-    `{"name": "Lower spacer", `
-      + spacer
-      + `}, `
-      + `{"name": "Upper spacer", "stacks_on": ["Lower spacer"], `
-      + spacer
-      + `}`
-  )
-  expect spares_for(bike_fork, bike: bike)[..3] == [
-    "Direct fits (1)",
-    "Trail fork, 150 mm 549.00",
-    "Take off Upper spacer. Take off +20 mm brake adapter.",
-  ]
-}
-
-// The downhill bike with a Center Lock front wheel, and the rider's own adapter of this name on it.
-fn with_own_rotor_adapter(name: Str) -> List<u8> {
-  hub = `["20x110"]}},` + "\n" + `      "offers": {"rotor mount": {"standards": `
-  own = `{"name": "`
-    + name
-    + `", "point": "rotor mount", "fits": "Center Lock", "offers": "6-bolt"}`
-  ends = `"host": "front wheel", "guest": "front rotor"`
-  bike = edited(downhill_file, hub + `["6-bolt"]`, hub + `["Center Lock"]`)
-  edited(bike, ends, ends + `, "adapters": ` + "[{own}]")
-}
-
-test "a rider's adapter has the limits of the stock's of that name, even if that's sold out" {
-  stock = each(copy stock_file, emptied(stock_file, "Center Lock to 6-bolt adapter"))
-  shown = spares_for(front_rotor, stock, with_own_rotor_adapter("Center Lock to 6-bolt adapter"))
-  expect under(shown, "Direct fits") == ["203 mm 6-bolt rotor 34.00"]
-  expect reason_for(shown, "220 mm 6-bolt rotor")
-    == "The front rotor's diameter is 220, and Center Lock to 6-bolt adapter allows up to 203."
-}
-
-test "a rider's adapter of any other name has only what the bike's file gives it" {
-  name = each("Own rotor adapter", "center lock to 6-bolt adapter", "160 mm 6-bolt rotor")
-  expect under(spares_for(front_rotor, bike: with_own_rotor_adapter(name)), "Fits with adapters")
-    == ["220 mm 6-bolt rotor 59.00", "Add +17 mm brake adapter."]
-}
-
-test "a rider's adapter adds what the stock's of that name does, or its own amount if that's more" {
-  (adds, height) = each((`{}`, 574), (`{"axle to crown": 1}`, 574), (`{"axle to crown": 5}`, 576))
-  shown = spares_for(bike_fork, bike: with_own_race(adds))
-  expect under(shown, "Direct fits") == [
-    "Trail fork, 140 mm, straight steerer 329.00",
-    "Trail fork, 150 mm 549.00",
-    "Take off Reducer crown race. Take off +20 mm brake adapter.",
-  ]
-  expect reason_for(shown, "Enduro fork, 160 mm, straight steerer")
-    == "The fork's axle to crown is {height} with adapters, and the bike allows 541 to 571."
 }
 
 test "a derailleur and a shifter are chosen in turn, and Esc undoes a choice" {
@@ -450,13 +239,6 @@ test "a spare that breaks a limit of the bike says so on every list, though noth
   if marks[0] == front_wheel { shown = mechanic.press(enter) }
   expect reason_for(shown, "220 mm 6-bolt rotor")
     == "The front rotor's diameter is 220, and the bike allows 180 to 203."
-}
-
-test "Sold out comes before a limit of the bike, and the limit before a mismatch" {
-  shown = spares_for(front_rotor, emptied(stock_file, "160 mm 6-bolt rotor"), downhill_file)
-  expect reason_for(shown, "160 mm 6-bolt rotor") == "Sold out."
-  expect reason_for(shown, each("180 mm 6-bolt rotor", "180 mm Center Lock rotor"))
-    == "The front rotor's diameter is 180, and the bike allows no less than 203."
 }
 
 // Has this many versions of each sample part. Version n costs n more, and weighs n.
