@@ -22,6 +22,12 @@ with Env = FakeEnv { vars: Map(), arguments: ["stock.json", "trail.json", "downh
   Stdout, Console = FakeStdout.new(),
   Terminal = FakeTerminal.new()
 
+// Returns what was written after the screen had closed.
+fn printed() -> List<u8> {
+  (_, after_screen) = Stdout.out.cut_bytes("\x1b[?1049l")
+  copy after_screen else panic("the screen wasn't closed")
+}
+
 test "q quits, and the terminal is put back" {
   // If the q were lost, the program would rightly keep running.
   run_as_written()
@@ -103,6 +109,14 @@ test "q and Ctrl-C print nothing that's kept" {
   expect Stdout.out.contains("kept 24.00") and not Stdout.out.contains("Qty")
 }
 
+test "a bike with no components can be left, and q then prints nothing" {
+  run_as_written()
+  Fs.files["bare.json"] = copy `{"name": "Bare", "components": {}, "connections": []}`.bytes
+  Env.arguments = ["stock.json", "bare.json"]
+  for at, key in [" ", enter, down, escape, "q"] { Stdin.after(1s + 1s * at, key) }
+  expect main() == 0 and Stdout.out.contains("Bare: what's broken?") and printed().is_empty()
+}
+
 test "Esc and an arrow that are typed ahead of a search each take effect" {
   run_as_written()
   Stdin.after(1s, "{enter}{down.repeat(front_rotor)}")
@@ -130,9 +144,7 @@ fn printed_after(typed: [Text]) -> List<u8> {
   for at, key in all_keys { Stdin.after(1s + 1s * at, key) }
   Stdin.after(1m, "{enter.repeat(7)}pq")
   expect main() == 0
-
-  (_, after_screen) = Stdout.out.cut_bytes("\x1b[?1049l")
-  copy after_screen else panic("the screen wasn't closed")
+  printed()
 }
 
 test "any keys do the same typed ahead as one at a time" (seed: u64) {

@@ -75,3 +75,15 @@ test "a kind that's unlisted opens no list, and leaving the bike clears its mark
   _ = mechanic.press(escape)
   expect mechanic.press(enter) == unmarked
 }
+
+test "a bike with no components opens, and only Esc does anything there" {
+  var mechanic = one_bike(bike: `{"name": "Bare", "components": {}, "connections": []}`)
+  opened = mechanic.text()
+  expect mechanic.title().contains("Bare: what's broken?")
+  for key in [" ", enter, down] {
+    mechanic.type_keys(key)
+    expect mechanic.text() == opened
+  }
+
+  expect mechanic.press(escape) == ["Bare"] and mechanic.title().contains("Which bike?")
+}

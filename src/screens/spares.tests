@@ -2,9 +2,12 @@
 import ../bike { Bike }
 import ../fixtures { twin_brakes }
 import ../keys { down, end, enter, escape, up }
-import ../samples { bike_frame, downhill_file, emptied, front_rotor, rear_rotor, stock_file }
+import ../samples {
+  bike_frame, downhill_file, edited, emptied, front_rotor, rear_rotor, shifter, stock_file,
+  trail_file,
+}
 import ../stock { Stock }
-import ./mechanic { Mechanic, reason_for, small, spares_for, trail_spares, two_bikes }
+import ./mechanic { Mechanic, one_bike, reason_for, small, spares_for, trail_spares, two_bikes }
 
 test "spares are listed under their groups" {
   expect trail_spares(front_rotor).lines()[..14] == [
@@ -96,4 +99,30 @@ test "Sold out comes before a limit of the bike, and the limit before a mismatch
   expect reason_for(shown, "160 mm 6-bolt rotor") == "Sold out."
   expect reason_for(shown, each("180 mm 6-bolt rotor", "180 mm Center Lock rotor"))
     == "The front rotor's diameter is 180, and the bike allows no less than 203."
+}
+
+test "if the bike has two other faults, only a spare that cures one of them is offered" {
+  wrong_cable = edited(
+    trail_file,
+    `"fits": {"cable": {"standards": ["Summit 12"]}}`,
+    `"fits": {"cable": {"standards": ["Ridge 12"]}}`,
+  )
+  bike = edited(wrong_cable, `"insertion": 225`, `"insertion": 300`)
+  expect one_bike(bike: bike).lines()[0]
+    == "Any repair also has to put this right. "
+      + "At the cable, the derailleur has Summit 12 and the shifter has Ridge 12."
+  expect spares_for(front_rotor, bike: bike)[..4] == [
+    "Direct fits (0)",
+    "Fits with adapters (0)",
+    "Fits that force another change (0)",
+    "Ruled out (6)",
+  ]
+  expect spares_for(shifter, bike: bike)[..6] == [
+    "Direct fits (0)",
+    "Fits with adapters (0)",
+    "Fits that force another change (1)",
+    "Summit 12-speed shifter 187.50",
+    "Change the seatpost to Dropper post, 30.9, 125 mm. Add 31.6 to 30.9 shim.",
+    "Ruled out (1)",
+  ]
 }

@@ -11,11 +11,13 @@ fn with_misspelled_race(amount: Int) -> List<u8> {
 }
 
 // The downhill bike with a Center Lock front wheel, and the rider's own adapter of this name on it.
-fn with_own_rotor_adapter(name: Str) -> List<u8> {
+fn with_own_rotor_adapter(name: Str, limits: Str = "[]") -> List<u8> {
   hub = `["20x110"]}},` + "\n" + `      "offers": {"rotor mount": {"standards": `
   own = `{"name": "`
     + name
-    + `", "point": "rotor mount", "fits": "Center Lock", "offers": "6-bolt"}`
+    + `", "point": "rotor mount", "fits": "Center Lock", "offers": "6-bolt", "limits": `
+    + limits
+    + "}"
   ends = `"host": "front wheel", "guest": "front rotor"`
   bike = edited(downhill_file, hub + `["6-bolt"]`, hub + `["Center Lock"]`)
   edited(bike, ends, ends + `, "adapters": ` + "[{own}]")
@@ -111,6 +113,14 @@ test "a rider's adapter has the limits of the stock's of that name, even if that
   expect under(shown, "Direct fits") == ["203 mm 6-bolt rotor 34.00"]
   expect reason_for(shown, "220 mm 6-bolt rotor")
     == "The front rotor's diameter is 220, and Center Lock to 6-bolt adapter allows up to 203."
+}
+
+test "a rider's adapter's own limit is named first, and the stock's if only that is broken" {
+  (own, named) = each((210, 210), (230, 203))
+  name = "Center Lock to 6-bolt adapter"
+  bike = with_own_rotor_adapter(name, `[{"measure": "diameter", "max": ` + "{own}}]")
+  expect reason_for(spares_for(front_rotor, bike: bike), "220 mm 6-bolt rotor")
+    == "The front rotor's diameter is 220, and {name} allows up to {named}."
 }
 
 test "a rider's adapter of any other name has only what the bike's file gives it" {

@@ -1,0 +1,30 @@
+// Runs the examples in README.md.
+import ../keys { enter }
+import ./mechanic { one_bike, under }
+
+const readme: [u8] = embed "../../README.md"
+
+// Returns the JSON files that it prints, in order.
+fn printed_files() -> List<Text> {
+  text = readme.utf8() else panic("README.md isn't UTF-8")
+  text.split_text("```").filter_map(block => Text(try block.strip_prefix("json\n")))
+}
+
+test "the small stock's rotor fits the Hardtail with the adapter" {
+  [stock, bike] = printed_files() else panic("it should print a stock and a bike")
+  var mechanic = one_bike(stock, bike)
+  expect under(mechanic.press(enter), "Fits with adapters")
+    == ["180 mm rotor 40.00", "Add +20 mm adapter."]
+
+  mechanic.type_keys(enter)
+  slip = """
+    Hardtail: front rotor
+
+    Bin  Qty  Item            Price
+    A1     1  +20 mm adapter  12.00
+    B1     1  180 mm rotor    28.00
+              Total           40.00
+
+    """
+  expect mechanic.print() == slip
+}
