@@ -92,41 +92,40 @@ fn check_reasons(bike: Bike, stock: Stock, job: Job, findings: Findings, edit me
   }
 }
 
-fn compare_with_model(shape: Shape, seed: u64, edit met: Map<Text, Int>) {
-  (bike, stock, broken) = worlds.crash(shape, seed)
+// Takes a bike, a stock and the broken components.
+fn compare_with_model(crash: (Bike, Stock, List<Size>), edit met: Map<Text, Int>) {
+  (bike, stock, broken) = crash
   _ = check_lists(bike, stock, Job.new(bike, broken), every_repair(bike, stock, broken), edit met)
 }
 
 test "every list after every choice agrees with trying everything" (shape: Shape, seed: u64) {
   set_time_limit(120s)
   var met = Map<Text, Int>()
-  compare_with_model(shape, seed, edit met)
+  compare_with_model(worlds.crash(shape, seed), edit met)
 }
 
 test "the same holds in fixed crashes of each shape, which have every kind of answer" {
   set_time_limit(120s)
   var met = Map<Text, Int>()
   shape = each(Shape.all)
-  for seed in 0..500 { compare_with_model(shape, u64(seed), edit met) }
+  for seed in 0..500 { compare_with_model(worlds.crash(shape, u64(seed)), edit met) }
   expect met.size == 5 and met.all((_, count) => count >= 50)
-}
-
-fn compare_versions_with_model(shape: Shape, seed: u64, edit met: Map<Text, Int>) {
-  (bike, stock, broken) = worlds.measured_crash(shape, seed)
-  _ = check_lists(bike, stock, Job.new(bike, broken), every_repair(bike, stock, broken), edit met)
 }
 
 test "the lists agree too if spares differ only in measures and limits" (shape: Shape, seed: u64) {
   set_time_limit(120s)
   var met = Map<Text, Int>()
-  compare_versions_with_model(shape, seed, edit met)
+  compare_with_model(worlds.measured_crash(shape, seed), edit met)
 }
 
 test "the same holds in fixed crashes with such spares, which have every kind of answer" {
   set_time_limit(120s)
   var met = Map<Text, Int>()
   shape = each(Shape.all)
-  for seed in 0..500 { compare_versions_with_model(shape, u64(seed), edit met) }
+  for seed in 0..500 {
+    compare_with_model(worlds.measured_crash(shape, u64(seed)), edit met)
+  }
+
   expect met.size == 5 and met.all((_, count) => count >= 30)
 }
 
