@@ -76,15 +76,20 @@ pub fn front_end() -> Bike {
   }
 }
 
-// The rotor is held by this many brakes, so a larger one needs as many adapters.
+// The rotor is held by this many brakes, so a larger one needs as many adapters. The first is on
+// the fork, and each of the others is on a bracket of its own.
 pub fn with_brakes(count: Size) -> Bike {
   single = front_end()
-  connections = single.connections[..brake] + List.filled(count, single.connections[brake])
-  Bike {
-    ..single,
-    connections,
-    fitted: Build { ..single.fitted, stacks: connections.map(_ => []) },
+  var components = single.components, connections = single.connections, fitted = single.fitted
+  bracket = Part { name: "PM160 bracket", kind: "bracket", offers: mounts([("brake", "PM160")]) }
+  for number in 1..count {
+    connections.push(Connection { point: "brake", host: components.size, guest: the_rotor })
+    components.push("bracket {number}")
+    fitted.parts.push(Frozen.of(bracket))
+    fitted.stacks.push([])
   }
+
+  Bike { ..single, components, connections, fitted }
 }
 
 pub fn twin_brakes() -> Bike { with_brakes(2) }
