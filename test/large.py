@@ -16,6 +16,10 @@ import time
 TIME_LIMIT = 50
 SAMPLES = os.path.join(os.path.dirname(os.path.abspath(__file__)), "..", "samples")
 
+ENTER, DOWN, HOME = b"\r", b"\x1b[B", b"\x1b[H"
+TEN_DEAREST_FIRST = range(9, -1, -1)
+ROTORS_AND_GEARS = ["front rotor", "rear rotor", "cassette", "derailleur"]
+
 
 def part(name, kind, fits=None, offers=None, **fields):
     def mounts(standard):
@@ -30,6 +34,19 @@ def shelved(item, price):
 
 def adapter(name, fits, offers, **fields):
     return {"name": name, "point": "mount", "fits": fits, "offers": offers, **fields}
+
+
+def frame_and_post(name, standard, limits=(), **post_fields):
+    """Returns a bike that is just a post, mounted on a frame by this standard."""
+    return {
+        "name": name,
+        "components": {
+            "post": part("old post", "post", standard, **post_fields),
+            "frame": part("frame", "frame", None, standard),
+        },
+        "connections": [{"point": "mount", "host": "frame", "guest": "post"}],
+        "limits": [{"component": "post", **limit} for limit in limits],
+    }
 
 
 def slip_after(keys, stock, bike, time_limit, copies=1):
@@ -69,7 +86,7 @@ def slip_after(keys, stock, bike, time_limit, copies=1):
 def slip_for_first_spare(stock, bike):
     """Opens the first spare for the bike's first component, and returns what p prints."""
     started = time.monotonic()
-    slip = slip_after(b"\r\rp", stock, bike, TIME_LIMIT)
+    slip = slip_after(ENTER * 2 + b"p", stock, bike, TIME_LIMIT)
     print(f"{bike['name']}: {time.monotonic() - started:.1f} s")
     return slip
 
@@ -116,15 +133,8 @@ def many_stacks(sizes):
         for outer in range(sizes)
         for inner in range(outer)
     ]
-    bike = {
-        "name": "Many stacks",
-        "components": {
-            "post": part("old post", "post", f"{sizes - 1}", measures={"length": 100}),
-            "frame": part("frame", "frame", None, f"{sizes - 1}"),
-        },
-        "connections": [{"point": "mount", "host": "frame", "guest": "post"}],
-        "limits": [{"component": "post", "measure": "length", "max": 101}],
-    }
+    limits = [{"measure": "length", "max": 101}]
+    bike = frame_and_post("Many stacks", f"{sizes - 1}", limits, measures={"length": 100})
     parts = [shelved(part("thin post", "post", "0", measures={"length": 100}), 10)]
     assert slip_for_first_spare({"parts": parts, "adapters": adapters}, bike)[3:] == [
         "A1 1 thin post 10.00",
@@ -139,14 +149,7 @@ def many_slips():
         shelved(adapter(f"shim {n}", "a", "b", adds={"Length" if n < 499 else "length": 1}), n)
         for n in range(500)
     ]
-    bike = {
-        "name": "Many slips",
-        "components": {
-            "post": part("old post", "post", "a"),
-            "frame": part("frame", "frame", None, "a"),
-        },
-        "connections": [{"point": "mount", "host": "frame", "guest": "post"}],
-    }
+    bike = frame_and_post("Many slips", "a")
     parts = [
         shelved(part(f"post {n}", "post", "b", measures={"length": 1}), n) for n in range(6000)
     ]
@@ -159,17 +162,11 @@ def many_slips():
 
 def many_riders(count):
     """Has one each of 6,000 spares, so each bike gets the cheapest that those before it leave."""
-    bike = {
-        "name": "Rider",
-        "components": {
-            "post": part("old post", "post", "a"),
-            "frame": part("frame", "frame", None, "a"),
-        },
-        "connections": [{"point": "mount", "host": "frame", "guest": "post"}],
-    }
+    bike = frame_and_post("Rider", "a")
     stock = {"parts": [shelved(part(f"post {n}", "post", "a"), n) for n in range(6000)]}
     started = time.monotonic()
-    slips = slip_after(b"\r\r\rk\x1b[B" * count + b"p", stock, bike, TIME_LIMIT, copies=count)
+    keys = (ENTER * 3 + b"k" + DOWN) * count + b"p"
+    slips = slip_after(keys, stock, bike, TIME_LIMIT, copies=count)
     print(f"Many riders: {time.monotonic() - started:.1f} s")
 
     def slip(heading, posts):
@@ -185,18 +182,39 @@ def sample(name):
         return json.load(file)
 
 
-def ten_versions(items):
-    """The original is the cheapest, and comes last."""
-    return [
-        {**item, "name": f"{item['name']} v{n}", "price": item["price"] + n}
-        for n in range(9, 0, -1)
-        for item in items
-    ] + items
+def stock_of_versions(numbers, weigh=None):
+    """Has a version of each sample part for each number. Version n costs n more than the sample.
+    `weigh` gives each a weight, from its number and its position in the stock."""
+    stock = sample("stock")
+    versions = []
+    for n, original in itertools.product(numbers, stock["parts"]):
+        version = copy.deepcopy(original)
+        version["name"] += f" v{n}"
+        version["price"] += n
+        if weigh:
+            version.setdefault("measures", {})["weight"] = weigh(n, len(versions))
+        versions.append(version)
+
+    return {**stock, "parts": versions}
+
+
+def by_number(n, _position):
+    return n
+
+
+def by_position(_n, position):
+    return position
+
+
+def markable(bike):
+    """The samples' stock has no frame, so a repair that has it marked opens no list."""
+    return [component for component in bike["components"] if component != "frame"]
 
 
 def best_slip(marks, stock, bike, time_limit):
     """Marks these components, and takes the first spare on every list."""
-    keys = b"".join(b"\x1b[H" + b"\x1b[B" * mark + b" " for mark in marks) + b"\r" * 5 + b"pq"
+    rows = [list(bike["components"]).index(mark) for mark in marks]
+    keys = b"".join(HOME + DOWN * row + b" " for row in rows) + ENTER * 5 + b"pq"
     return slip_after(keys, stock, bike, time_limit)
 
 
@@ -209,57 +227,39 @@ def check_best_total(marks, stock, bike, time_limit):
 
 def many_versions(bike):
     """With any four marks, all four lists together take less time than one is allowed."""
-    stock = sample("stock")
-    stock["parts"] = ten_versions(stock["parts"])
-    every_four = itertools.combinations(range(1, len(bike["components"])), 4)
+    stock = stock_of_versions(TEN_DEAREST_FIRST)
+    every_four = itertools.combinations(markable(bike), 4)
     totals = [check_best_total(marks, stock, bike, time_limit=5) for marks in every_four]
     assert sum(total != [] for total in totals) >= 20
 
 
 def unlike_versions():
     """No two versions have the same measures, and the cheapest seatpost can't be used."""
-    stock = sample("stock")
-    stock["parts"] = [
-        {**spare, "measures": {**spare.get("measures", {}), "weight": n}}
-        for n, spare in enumerate(ten_versions(stock["parts"]))
-    ]
-    assert check_best_total([3, 4, 5, 9], stock, sample("trail"), time_limit=5)
-
-
-def weighed_stock(versions):
-    """Has this many versions of each sample part. Version n costs n more, and weighs n."""
-    stock = sample("stock")
-    stock["parts"] = [
-        {
-            **copy.deepcopy(spare),
-            "name": f"{spare['name']} v{n}",
-            "price": spare["price"] + n,
-            "measures": {**spare.get("measures", {}), "weight": n},
-        }
-        for n in range(versions)
-        for spare in stock["parts"]
-    ]
-    return stock
+    stock = stock_of_versions(TEN_DEAREST_FIRST, by_position)
+    marks = ["front rotor", "rear wheel", "rear rotor", "seatpost"]
+    assert check_best_total(marks, stock, sample("trail"), time_limit=5)
 
 
 def weighed_versions():
     """The front rotor, the cassette and the derailleur are broken, and at first the rear rotor."""
     bike = sample("trail")
+    stock = stock_of_versions(range(20), by_number)
     rotor = "B1 1 180 mm 6-bolt rotor v0 28.00"
-    slip = best_slip([3, 5, 6, 7], weighed_stock(20), bike, time_limit=5)
+    slip = best_slip(ROTORS_AND_GEARS, stock, bike, time_limit=5)
     assert rotor in slip and slip[-1] == "Total 240.00", slip
-    slip = best_slip([3, 6, 7], weighed_stock(68), bike, time_limit=5)
+    marks = ["front rotor", "cassette", "derailleur"]
+    slip = best_slip(marks, stock_of_versions(range(68), by_number), bike, time_limit=5)
     assert rotor in slip and slip[-1] == "Total 216.00", slip
 
     bike["limits"].append({"component": "cassette", "measure": "weight", "min": 5})
-    slip = best_slip([3, 5, 6, 7], weighed_stock(20), bike, time_limit=5)
+    slip = best_slip(ROTORS_AND_GEARS, stock, bike, time_limit=5)
     assert rotor in slip and slip[-1] == "Total 245.00", slip
     assert "D1 1 12-speed 11-50 cassette, HG v5 84.00" in slip, slip
 
 
 def self_limited_versions():
     """Each version also has a limit of its own on the weight of whatever it's mounted on."""
-    stock, bike = weighed_stock(68), sample("trail")
+    stock, bike = stock_of_versions(range(68), by_number), sample("trail")
     for fitted in bike["components"].values():
         fitted.setdefault("measures", {})["weight"] = 0
     for spare in stock["parts"]:
@@ -267,14 +267,15 @@ def self_limited_versions():
         for mount in spare["fits"].values():
             mount.setdefault("limits", []).append(own)
 
-    assert best_slip([3, 5, 6, 7], stock, bike, time_limit=5)[-1] == "Total 240.00"
+    assert best_slip(ROTORS_AND_GEARS, stock, bike, time_limit=5)[-1] == "Total 240.00"
 
 
 def limited_workshop(seed, step):
     """Has 60 versions of each part, each with its own weight, which is rounded down to a multiple
     of `step`. The bike, its parts and the adapters may all limit it, and adapters may add to it."""
     rng = random.Random(seed)
-    stock, bike = weighed_stock(60), sample(rng.choice(["trail", "downhill"]))
+    stock = stock_of_versions(range(60), by_number)
+    bike = sample(rng.choice(["trail", "downhill"]))
     weights = rng.choice([range(60), range(59, -1, -1), rng.sample(range(60), 60)])
     for spare in stock["parts"]:
         spare["quantity"] = min(spare["quantity"], 1 + seed % 2)
@@ -301,7 +302,8 @@ def limited_workshop(seed, step):
         if rng.random() < 0.4 and each["name"] != "+20 mm brake adapter":
             each.setdefault("adds", {})["weight"] = 20
 
-    marks = rng.choice([[3, 5, 6, 7], [4, 5, 6, 7], rng.sample(range(1, 10), 4)])
+    rear_end = ["rear wheel", "rear rotor", "cassette", "derailleur"]
+    marks = rng.choice([ROTORS_AND_GEARS, rear_end, rng.sample(markable(bike), 4)])
     return marks, stock, bike
 
 
