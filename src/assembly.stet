@@ -52,10 +52,11 @@ data Restrictions { banned: List<Size> = [], caps: List<Cap> = [] }
 
 spec fn Restrictions.is_empty(self) -> Bool { @banned.size == 0 and @caps.size == 0 }
 
-// Both lists have an item for each connection. `levels` says which choice each adapter is.
+// Both lists have an item for each connection. An adapter's level is its height in its stack, and
+// `positions` says for each level where that adapter is in the connection's list of choices.
 data Candidate {
   restrictions: List<Restrictions>,
-  levels: List<List<Size>>,
+  positions: List<List<Size>>,
   build: Build,
   cost: Cost,
   // How many connections have other adapters than they arrived with.
@@ -105,7 +106,7 @@ pub fn Assembler.assemble_noting(
     }
 
     invariant every each in open.items() {
-      @is_build_of(parts, each.build) and @are_selections(each.levels)
+      @is_build_of(parts, each.build) and @are_selections(each.positions)
     }
 
     offer = Offer.check(@bike, candidate.build) catch fault {
@@ -130,7 +131,7 @@ pub fn Assembler.assemble_noting(
       continue
     }
 
-    return @put_back(parts, offer, candidate.levels)
+    return @put_back(parts, offer, candidate.positions)
   }
 
   (build, fault) = first else panic("the first candidate had a fault")
@@ -142,28 +143,28 @@ pub spec fn Assembler.is_build_of(self, parts: [Frozen<Part>], build: Build) -> 
     and repair.adapters_are_accounted_for(@bike, @stock, build.stacks)
 }
 
-spec fn Assembler.are_selections(self, levels: [List<Size>]) -> Bool {
-  levels.size == @choices.size
-    and every at, each in levels { stacks.is_selection(each, @choices[at].size) }
+spec fn Assembler.are_selections(self, positions: [List<Size>]) -> Bool {
+  positions.size == @choices.size
+    and every at, each in positions { stacks.is_selection(each, @choices[at].size) }
 }
 
 // Puts the rider's adapters back on, for as long as the build stays sound. They're free, so its
-// cost stays the same. `levels` says which choice each of the offer's adapters is.
+// cost stays the same. `positions` says which choice each of the offer's adapters is.
 fn Assembler.put_back(
   self,
   parts: [Frozen<Part>],
   take offer: Offer,
-  levels: [List<Size>],
+  positions: [List<Size>],
 ) -> Offer {
   proved require identical(offer.bike, @bike) and @is_build_of(parts, offer.build)
-  proved require @are_selections(levels)
+  proved require @are_selections(positions)
   claim identical(result.bike, @bike) and @is_build_of(parts, result.build)
   claim if identical((old offer).build.stacks, @bike.fitted.stacks) { identical(result, old offer) }
 
   if offer.build.stacks == @bike.fitted.stacks { return offer }
   for at, fitted in @bike.fitted.stacks {
-    for stack in stacks.refilled(levels[at], fitted.size) {
-      var fuller = copy levels
+    for stack in stacks.refilled(positions[at], fitted.size) {
+      var fuller = copy positions
       fuller[at] = stack
       sound = Offer.check(@bike, @build(parts, fuller)) catch _ { continue }
       return @put_back(parts, sound, fuller)
@@ -181,37 +182,37 @@ fn Assembler.candidate(
   parts: [Frozen<Part>],
   take restrictions: List<Restrictions>,
 ) -> Candidate {
-  claim @is_build_of(parts, result.build) and @are_selections(result.levels)
+  claim @is_build_of(parts, result.build) and @are_selections(result.positions)
   claim if repair.needs_nothing_else(@bike, parts)
       and every each in restrictions { each.is_empty() } {
     identical(result.build.stacks, @bike.fitted.stacks)
   }
 
   // A connection that nothing joins is left bare, for the rules to report.
-  levels = List.filled_by(@choices.size, at => @best_stack(parts, at, restrictions[at]) else [])
-  build = @build(parts, levels)
+  positions = List.filled_by(@choices.size, at => @best_stack(parts, at, restrictions[at]) else [])
+  build = @build(parts, positions)
   var disturbed = 0
   for at, stack in build.stacks {
     if stack != @bike.fitted.stacks[at] { disturbed += 1 }
   }
 
-  Candidate { restrictions, levels, build, cost: Cost.of(build), disturbed }
+  Candidate { restrictions, positions, build, cost: Cost.of(build), disturbed }
 }
 
-fn Assembler.build(self, parts: [Frozen<Part>], levels: [List<Size>]) -> Build {
-  proved require @are_selections(levels)
+fn Assembler.build(self, parts: [Frozen<Part>], positions: [List<Size>]) -> Build {
+  proved require @are_selections(positions)
   claim @is_build_of(parts, result)
-  claim every at, stack in result.stacks { is_picked(stack, levels[at], @choices[at]) }
+  claim every at, stack in result.stacks { is_picked(stack, positions[at], @choices[at]) }
 
   build = Build {
     parts: copy parts,
-    stacks: List.filled_by(levels.size, at => levels[at].map(choice => @choices[at][choice])),
+    stacks: List.filled_by(positions.size, at => positions[at].map(choice => @choices[at][choice])),
   }
 
   prove every at, stack in build.stacks {
     repair.is_accounted_for(stack, @bike.fitted.stacks[at], @stock)
   } by {
-    picks_are_accounted_for(stack, levels[at], @choices[at], @bike.fitted.stacks[at], @stock)
+    picks_are_accounted_for(stack, positions[at], @choices[at], @bike.fitted.stacks[at], @stock)
   }
 
   build
@@ -224,12 +225,12 @@ fn Assembler.best_stack(
   at: Size,
   restrictions: Restrictions,
 ) -> List<Size>? {
-  claim if result is some(levels) { stacks.is_selection(levels, @choices[at].size) }
+  claim if result is some(positions) { stacks.is_selection(positions, @choices[at].size) }
   claim if restrictions.is_empty()
       and soundness.matches(@bike.connections[at], parts, @bike.fitted.stacks[at]) {
-    result is some(levels)
-      and levels.size == @bike.fitted.stacks[at].size
-      and every level, choice in levels { choice == level }
+    result is some(positions)
+      and positions.size == @bike.fitted.stacks[at].size
+      and every level, choice in positions { choice == level }
   }
 
   connection = @bike.connections[at]
@@ -332,7 +333,7 @@ fn blamed_additions(bike: Bike, build: Build, breach: Breach) -> List<(Size, Amo
 
 // Returns the connection's restrictions, with a ban on the adapter that's now at this level.
 fn Candidate.without(self, at: Size, level: Size) -> Restrictions {
-  @restrictions[at].with_bans([@levels[at][level]])
+  @restrictions[at].with_bans([@positions[at][level]])
 }
 
 // Both lists are kept sorted, so that restrictions that were added in another order are seen again.

@@ -8,7 +8,7 @@ pub data Cap { measure: Text, below: Amount } where below > 0
 // A stack that starts on the host, as positions in the list of choices. `room` is what's left of
 // each cap. `from_host` adds up the positions of the rider's adapters, so nearer ones win a tie.
 data Attempt {
-  levels: List<Size>,
+  positions: List<Size>,
   price: Money,
   from_stock: Int,
   from_host: Int,
@@ -28,21 +28,27 @@ pub fn cheapest(
   caps: [Cap],
   is_allowed: fn(Size) -> Bool,
 ) -> List<Size>? {
-  claim if result is some(levels) { is_selection(levels, choices.size) }
+  claim if result is some(positions) { is_selection(positions, choices.size) }
 
   if rules.shared_standard(host, guest) is not none { return [] }
 
   var open = Heap<Attempt>(), rooms_at = List.filled(choices.size, List<List<Amount>>())
   open.push(
-    Attempt { levels: [], price: 0, from_stock: 0, from_host: 0, room: caps.map(cap => cap.below) },
+    Attempt {
+      positions: [],
+      price: 0,
+      from_stock: 0,
+      from_host: 0,
+      room: caps.map(cap => cap.below),
+    },
     is_better,
   )
   while open.pop(is_better) is some(attempt) {
     // This is why no stack has an adapter twice.
     invariant every each in open.items() { is_recorded(each, rooms_at, caps.size) }
 
-    top = attempt.levels.last()
-    if top is some(at) and guest.standards.has(choices[at].offers) { return attempt.levels }
+    top = attempt.positions.last()
+    if top is some(at) and guest.standards.has(choices[at].offers) { return attempt.positions }
 
     for next, adapter in choices {
       invariant is_recorded(attempt, rooms_at, caps.size)
@@ -63,7 +69,7 @@ pub fn cheapest(
         prove has_as_much(attempt.room, room)
 
         // So it isn't there.
-        prove not attempt.levels.has(next)
+        prove not attempt.positions.has(next)
         rooms_at[next].push(copy room)
         taller = attempt.topped_with(next, adapter, room)
         prove has_as_much(rooms_at[next][rooms_at[next].size - 1], taller.room)
@@ -78,22 +84,22 @@ pub fn cheapest(
 
 // The first `own` choices are the rider's. Lists each way to put one that's off into this stack, or
 // a run of them, since some only stack together. It doesn't ask whether they fit.
-pub fn refilled(levels: [Size], own: Size) -> List<List<Size>> {
+pub fn refilled(positions: [Size], own: Size) -> List<List<Size>> {
   claim every size: Int {
-    if own <= size and is_selection(levels, size) {
+    if own <= size and is_selection(positions, size) {
       every each in result { is_selection(each, size) }
     }
   }
 
-  off = missing(levels, own)
+  off = missing(positions, own)
   var ways = List<List<Size>>()
   for start, first in off {
     // Start just above the rider's adapters that were below it, to keep their order if possible.
-    home = levels.find_last_where(level => level < first).map(below => below + 1) else 0
+    home = positions.find_last_where(position => position < first).map(below => below + 1) else 0
     for end in reverse start..off.size {
-      for step in 0..levels.size + 1 {
-        place = (home + step) % (levels.size + 1)
-        ways.push(levels[..place] + off[start..=end] + levels[place..])
+      for step in 0..positions.size + 1 {
+        place = (home + step) % (positions.size + 1)
+        ways.push(positions[..place] + off[start..=end] + positions[place..])
       }
     }
   }
@@ -101,21 +107,21 @@ pub fn refilled(levels: [Size], own: Size) -> List<List<Size>> {
   ways
 }
 
-fn missing(levels: [Size], own: Size) -> List<Size> {
-  claim is_selection(result, own) and every choice in result { not levels.has(choice) }
+fn missing(positions: [Size], own: Size) -> List<Size> {
+  claim is_selection(result, own) and every choice in result { not positions.has(choice) }
 
   var off = List<Size>()
   for choice in 0..own {
-    if not levels.has(choice) { off.push(choice) }
+    if not positions.has(choice) { off.push(choice) }
   }
 
   off
 }
 
 // Says whether these are positions in a list of this size, with none of them twice.
-pub spec fn is_selection(levels: [Size], size: Int) -> Bool {
-  every level in levels { level < size } and every i, a in levels {
-    every j, b in levels { i == j or a != b }
+pub spec fn is_selection(positions: [Size], size: Int) -> Bool {
+  every position in positions { position < size } and every i, a in positions {
+    every j, b in positions { i == j or a != b }
   }
 }
 
@@ -123,9 +129,9 @@ pub spec fn is_selection(levels: [Size], size: Int) -> Bool {
 // from being added again.
 spec fn is_recorded(attempt: Attempt, rooms_at: [List<List<Amount>>], caps: Int) -> Bool {
   attempt.room.size == caps
-    and is_selection(attempt.levels, rooms_at.size)
-    and every level in attempt.levels {
-      any earlier in rooms_at[level] { has_as_much(earlier, attempt.room) }
+    and is_selection(attempt.positions, rooms_at.size)
+    and every position in attempt.positions {
+      any earlier in rooms_at[position] { has_as_much(earlier, attempt.room) }
     }
 }
 
@@ -144,20 +150,20 @@ fn covers(room: [Amount], other: [Amount]) -> Bool {
 }
 
 fn Attempt.topped_with(self, position: Size, adapter: Adapter, take room: List<Amount>) -> Attempt {
-  levels = @levels + [position]
+  positions = @positions + [position]
   match adapter.shelf {
     some(shelf) => Attempt {
-      levels,
+      positions,
       price: @price + shelf.price,
       from_stock: @from_stock + 1,
       from_host: @from_host,
       room,
     }
-    none => Attempt { ..self, levels, from_host: @from_host + position, room }
+    none => Attempt { ..self, positions, from_host: @from_host + position, room }
   }
 }
 
 fn is_better(a: Attempt, b: Attempt) -> Bool {
-  (a.price, a.from_stock, a.levels.size, a.from_host)
-    < (b.price, b.from_stock, b.levels.size, b.from_host)
+  (a.price, a.from_stock, a.positions.size, a.from_host)
+    < (b.price, b.from_stock, b.positions.size, b.from_host)
 }

@@ -87,7 +87,7 @@ test "under caps on three measures, the stack is as cheap as any that keeps with
     })
 
     caps = measures.map(measure => Cap { measure, below: Amount.units(rng.between(2, 5)) })
-    stack = from_a_to_d(choices, caps: caps).map(levels => levels.map(at => choices[at]))
+    stack = from_a_to_d(choices, caps: caps).map(positions => positions.map(at => choices[at]))
     expect stack.map(found => lowest_price([], caps, found) else panic("it's over a cap"))
       == lowest_price(choices, caps, [])
     if stack is not none { joined += 1 }

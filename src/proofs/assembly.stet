@@ -10,20 +10,20 @@ spec fn are_choices(choices: Stack, fitted: Stack, stock: Stock) -> Bool {
     }
 }
 
-spec fn is_picked(stack: Stack, levels: [Size], choices: Stack) -> Bool {
-  stacks.is_selection(levels, choices.size)
-    and stack.size == levels.size
-    and every level, adapter in stack { identical(adapter, choices[levels[level]]) }
+spec fn is_picked(stack: Stack, positions: [Size], choices: Stack) -> Bool {
+  stacks.is_selection(positions, choices.size)
+    and stack.size == positions.size
+    and every level, adapter in stack { identical(adapter, choices[positions[level]]) }
 }
 
 proof fn picks_are_accounted_for(
   stack: Stack,
-  levels: [Size],
+  positions: [Size],
   choices: Stack,
   fitted: Stack,
   stock: Stock,
 ) {
-  require is_picked(stack, levels, choices), are_choices(choices, fitted, stock)
+  require is_picked(stack, positions, choices), are_choices(choices, fitted, stock)
   require every adapter in fitted { adapter.shelf is none }
   claim repair.is_accounted_for(stack, fitted, stock)
 
@@ -32,7 +32,7 @@ proof fn picks_are_accounted_for(
       repair.copies(stack, adapter) <= repair.copies(fitted, adapter)
     }
   } by {
-    no_more_copies(stack, levels, fitted, adapter)
+    no_more_copies(stack, positions, fitted, adapter)
   }
 }
 
