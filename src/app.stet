@@ -1,7 +1,7 @@
 // Where the mechanic is, and how they move about. This module knows nothing about the terminal.
 import ./bike { Bike }
 import ./job { Job }
-import ./kept { Kept, Repair }
+import ./kept { Kept, KeptRepair }
 import ./offer { Offer }
 import ./parts { Part }
 import ./pick_list
@@ -260,7 +260,7 @@ pub fn App.keep(edit self) {
     and chosen.broken == (old self).broken()
   claim every at, each in old @kept { at == @bike_at or identical(@kept[at], each) }
 
-  shown = Frozen.of(Repair { offer: @offer(), broken: @broken() })
+  shown = Frozen.of(KeptRepair { offer: @offer(), broken: @broken() })
   proof kept.keeping_stays_within(shown, @left, @bike_at, @stock, @kept)
   @kept[@bike_at] = shown
   @lists = []
@@ -270,8 +270,8 @@ pub fn App.keep(edit self) {
 
 pub fn App.has_kept(self) -> Bool { @kept.any(each => each is not none) }
 
-pub fn App.print_bins(edit self) {
-  require @has_kept()
+pub fn App.prepare_printout(edit self) {
+  proved require @has_kept()
 
   @printout = pick_list.printout(@kept)
 }

@@ -7,10 +7,10 @@ import ./soundness
 import ./stock { Stock }
 
 // An offer that was chosen, and the components that it was chosen for.
-pub data Repair { offer: Offer, broken: List<Size> }
+pub data KeptRepair { offer: Offer, broken: List<Size> }
 
 // Has a place for each bike, in the order of the list of bikes.
-pub type Kept = List<Frozen<Repair>?>
+pub type Kept = List<Frozen<KeptRepair>?>
 
 // Lists all that the repairs take from stock. Something that's used twice is listed twice.
 pub fn picks(kept: Kept) -> List<Pick> {
@@ -38,7 +38,12 @@ pub fn left_for(bike_at: Size, stock: Stock, kept: Kept) -> Stock {
   stock.without(picks(others).map(pick => pick.name))
 }
 
-pub spec fn is_left_for(left: Stock, bike_at: Int, stock: Stock, kept: [Frozen<Repair>?]) -> Bool {
+pub spec fn is_left_for(
+  left: Stock,
+  bike_at: Int,
+  stock: Stock,
+  kept: [Frozen<KeptRepair>?],
+) -> Bool {
   0 <= bike_at < kept.size
     and left.is_left_of(
       stock,
@@ -47,7 +52,7 @@ pub spec fn is_left_for(left: Stock, bike_at: Int, stock: Stock, kept: [Frozen<R
 }
 
 // Together, the repairs take no more than the stock holds, from its own bins and at its own prices.
-pub spec fn is_within(kept: [Frozen<Repair>?], stock: Stock) -> Bool {
+pub spec fn is_within(kept: [Frozen<KeptRepair>?], stock: Stock) -> Bool {
   every name: Text {
     every shelf: Shelf {
       if repair.is_listed(stock, name, shelf) { times_taken(kept, name) <= shelf.quantity }
@@ -55,18 +60,18 @@ pub spec fn is_within(kept: [Frozen<Repair>?], stock: Stock) -> Bool {
   }
     and every name: Text {
       every shelf: Shelf {
-        if takes(kept, name, shelf) { repair.is_sold(stock, name, shelf) }
+        if takes(kept, name, shelf) { repair.is_listed_in_any_quantity(stock, name, shelf) }
       }
     }
 }
 
 // A repair from what the others leave can be kept with theirs.
 pub proof fn keeping_stays_within(
-  chosen: Frozen<Repair>,
+  chosen: Frozen<KeptRepair>,
   left: Stock,
   bike_at: Int,
   stock: Stock,
-  kept: [Frozen<Repair>?],
+  kept: [Frozen<KeptRepair>?],
 ) {
   require is_within(kept, stock), is_left_for(left, bike_at, stock, kept)
   require repair.is_repair(chosen.offer.bike, left, chosen.broken, chosen.offer.build)
@@ -95,21 +100,21 @@ pub proof fn keeping_stays_within(
   }
 }
 
-pub spec fn times_taken(kept: [Frozen<Repair>?], name: Str) -> Int {
+pub spec fn times_taken(kept: [Frozen<KeptRepair>?], name: Str) -> Int {
   kept.sum(each => times_taken_by(each, name))
 }
 
-spec fn times_taken_by(place: Frozen<Repair>?, name: Str) -> Int {
+spec fn times_taken_by(place: Frozen<KeptRepair>?, name: Str) -> Int {
   if place is some(chosen) { soundness.times_taken(chosen.offer.build, name) } else { 0 }
 }
 
-pub spec fn takes(kept: [Frozen<Repair>?], name: Str, shelf: Shelf) -> Bool {
+pub spec fn takes(kept: [Frozen<KeptRepair>?], name: Str, shelf: Shelf) -> Bool {
   any each in kept {
     each is some(chosen) and soundness.takes(chosen.offer.build, name, shelf)
   }
 }
 
 // What all the repairs cost, in cents.
-pub spec fn price(kept: [Frozen<Repair>?]) -> Int {
+pub spec fn price(kept: [Frozen<KeptRepair>?]) -> Int {
   kept.sum(each => if each is some(chosen) { soundness.price(chosen.offer.build) } else { 0 })
 }

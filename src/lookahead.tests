@@ -12,11 +12,11 @@ import ./worlds { Shape }
 // A group's position, a price and a count of items.
 type Score = (Int, Money, Int)
 
-// A spare for each broken component, and how good the repair with those is.
-data Repair { spares: List<Frozen<Part>>, score: Score, ways: List<(Money, Int)> }
+// A spare for each broken component, and how good the model says that the repair with those is.
+data Verdict { spares: List<Frozen<Part>>, score: Score, ways: List<(Money, Int)> }
 
 // Asks the model about every choice of spares.
-fn every_repair(bike: Bike, stock: Stock, broken: [Size]) -> List<Repair> {
+fn every_verdict(bike: Bike, stock: Stock, broken: [Size]) -> List<Verdict> {
   var choices: List<List<Frozen<Part>>> = [[]]
   for component in broken {
     spares = stock.parts.filter(part => part.kind == bike.fitted.parts[component].kind)
@@ -26,17 +26,17 @@ fn every_repair(bike: Bike, stock: Stock, broken: [Size]) -> List<Repair> {
   choices.filter_map(spares => {
     (name, ways) = try model.verdict(bike, stock, broken, spares)
     group = Group.from_name(name) else panic("it's a group")
-    Repair { spares, score: (Int(group), ways[0].0, ways[0].1), ways }
+    Verdict { spares, score: (Int(group), ways[0].0, ways[0].1), ways }
   })
 }
 
-// Checks the job's list and every list that it leads to, against the repairs that have its choices.
-// Returns the best score on the list.
+// Checks the job's list and every list that it leads to, against the verdicts that have its
+// choices. Returns the best score on the list.
 fn check_lists(
   bike: Bike,
   stock: Stock,
   job: Job,
-  repairs: [Repair],
+  verdicts: [Verdict],
   edit met: Map<Text, Int>,
 ) -> Score? {
   step = job.broken.size - job.later().size - 1
@@ -46,7 +46,7 @@ fn check_lists(
 
   var scores = List<Score>()
   for spare in spares {
-    with_it = repairs.filter(each => each.spares[step] == spare)
+    with_it = verdicts.filter(each => each.spares[step] == spare)
     found = findings.replacements.first_where(each => each.part == spare) else {
       expect with_it.is_empty()
       continue
@@ -95,7 +95,7 @@ fn check_reasons(bike: Bike, stock: Stock, job: Job, findings: Findings, edit me
 // Takes a bike, a stock and the broken components.
 fn compare_with_model(crash: (Bike, Stock, List<Size>), edit met: Map<Text, Int>) {
   (bike, stock, broken) = crash
-  _ = check_lists(bike, stock, Job.new(bike, broken), every_repair(bike, stock, broken), edit met)
+  _ = check_lists(bike, stock, Job.new(bike, broken), every_verdict(bike, stock, broken), edit met)
 }
 
 test "every list after every choice agrees with trying everything" (shape: Shape, seed: u64) {

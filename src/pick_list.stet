@@ -70,7 +70,10 @@ pub fn all_lines(repairs: Kept) -> List<Line> {
 // price.
 pub proof fn all_lines_are_true_to_the_stock(repairs: Kept, stock: Stock) {
   require kept.is_within(repairs, stock)
-  claim every line in all_lines(repairs) { repair.is_sold(stock, line.pick.name, line.pick.shelf) }
+  claim every line in all_lines(repairs) {
+    repair.is_listed_in_any_quantity(stock, line.pick.name, line.pick.shelf)
+  }
+
   claim every name: Text {
     every shelf: Shelf {
       if repair.is_listed(stock, name, shelf) {

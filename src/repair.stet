@@ -92,7 +92,7 @@ pub spec fn is_listed(stock: Stock, name: Str, shelf: Shelf) -> Bool {
 }
 
 // The same, whatever the quantity.
-pub spec fn is_sold(stock: Stock, name: Str, shelf: Shelf) -> Bool {
+pub spec fn is_listed_in_any_quantity(stock: Stock, name: Str, shelf: Shelf) -> Bool {
   any part in stock.parts { part.name == name and has_bin_and_price(part.shelf, shelf) }
     or any adapter in stock.adapters {
       adapter.name == name and has_bin_and_price(adapter.shelf, shelf)

@@ -61,8 +61,8 @@ fn bikes(edit app: App) {
 fn bike_row(app: App, at: Size) {
   ui.row(gap: 2, () => {
     ui.label(app.bikes[at].name, width: :fill)
-    if app.kept[at] is some(repair) {
-      status = "kept {price_text(repair.offer.cost().price)}"
+    if app.kept[at] is some(chosen) {
+      status = "kept {price_text(chosen.offer.cost().price)}"
       ui.label(status, width: :fixed(status.size))
     }
   })
@@ -178,8 +178,11 @@ fn offer(edit app: App) {
   })
 }
 
+// src/main.stet does the printing, once the screen has closed.
 fn print_and_quit(edit app: App) {
-  app.print_bins()
+  proved require app.has_kept()
+
+  app.prepare_printout()
   ui.quit()
 }
 
