@@ -26,6 +26,9 @@ pub type Assembler {
   claim @choices.size == @bike.connections.size
     and every at, choices in @choices { are_choices(choices, @bike.fitted.stacks[at], @stock) }
 
+// The cheapest sound build, and the obstacles that it had to get round.
+pub data Assembled { offer: Offer, obstacles: List<Obstacle> }
+
 // Why no adapters will do.
 pub data Refusal {
   // The cheapest build of this bike, and what's wrong with it.
@@ -34,6 +37,7 @@ pub data Refusal {
   fault: Fault,
   // The components that had a hand in any fault. Changing another one can't help.
   suspects: Set<Size>,
+  obstacles: List<Obstacle>,
 }
 
 // A limit that was broken on the way to an answer, with the additions that were blamed for it. The
@@ -78,27 +82,17 @@ pub fn Assembler.new(bike: Frozen<Bike>, stock: Stock) -> Assembler {
 }
 
 // Fails with a Refusal if there's no sound build with these parts.
-pub fn Assembler.assemble(self, parts: [Frozen<Part>]) -> Offer {
-  var obstacles = Set<Obstacle>()
-  @assemble_noting(parts, edit obstacles)
-}
-
-// The same, and adds the obstacles that it met, whether or not it found a way round them.
-pub fn Assembler.assemble_noting(
-  self,
-  parts: [Frozen<Part>],
-  edit obstacles: Set<Obstacle>,
-) -> Offer {
+pub fn Assembler.assemble(self, parts: [Frozen<Part>]) -> Assembled {
   claim if succeeds {
-    identical(result.bike, @bike) and @is_build_of(parts, result.build)
+    identical(result.offer.bike, @bike) and @is_build_of(parts, result.offer.build)
   }
 
   claim if repair.needs_nothing_else(@bike, parts) {
-    succeeds and identical(result.build.stacks, @bike.fitted.stacks)
+    succeeds and identical(result.offer.build.stacks, @bike.fitted.stacks)
   }
 
   var open = Heap<Candidate>(), seen = Set<List<Restrictions>>()
-  var first: (Build, Fault)? = none, suspects = Set<Size>()
+  var first: (Build, Fault)? = none, suspects = Set<Size>(), obstacles = List<Obstacle>()
   open.push(@candidate(parts, List.filled(@choices.size, Restrictions {})), is_better)
   while open.pop(is_better) is some(candidate) {
     invariant if repair.needs_nothing_else(@bike, parts) {
@@ -117,7 +111,7 @@ pub fn Assembler.assemble_noting(
       suspects.extend(components_in(@bike, tackled))
       if tackled is :beyond_limit(breach) {
         added = blamed_additions(@bike, candidate.build, breach).sum(((_, each)) => each)
-        obstacles.add(Obstacle { breach, added })
+        obstacles.push(Obstacle { breach, added })
       }
 
       for (at, tighter) in @ways_round(candidate, tackled) {
@@ -131,11 +125,11 @@ pub fn Assembler.assemble_noting(
       continue
     }
 
-    return @put_back(parts, offer, candidate.positions)
+    return Assembled { offer: @put_back(parts, offer, candidate.positions), obstacles }
   }
 
   (build, fault) = first else panic("the first candidate had a fault")
-  fail Refusal { bike: @bike, build, fault, suspects }
+  fail Refusal { bike: @bike, build, fault, suspects, obstacles }
 }
 
 pub spec fn Assembler.is_build_of(self, parts: [Frozen<Part>], build: Build) -> Bool {

@@ -9,7 +9,7 @@ import ./parts { Adapter, Shelf }
 // Returns the names of the adapters on each connection, once the bike has this rotor.
 fn adapters_for(bike: Bike, spare: Part, adapters: [(Adapter, Shelf)]) -> List<List<Text>> {
   assembler = Assembler.new(Frozen.of(bike), Stock.of([], adapters))
-  offer = assembler.assemble(with_part(bike, the_rotor, spare).fitted.parts)
+  offer = assembler.assemble(with_part(bike, the_rotor, spare).fitted.parts).offer
   offer.build.stacks.map(stack => stack.map(each => "{each.name}"))
 }
 

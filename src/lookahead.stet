@@ -140,7 +140,10 @@ pub fn Lookahead.completed(self, parts: [Frozen<Part>]) -> List<Frozen<Part>>? {
 }
 
 // Returns what's wrong with the bike whatever the later components get, if anything is.
-pub fn Lookahead.refusal(self, parts: [Frozen<Part>]) -> Refusal? { @rests[0].refusal(parts) }
+pub fn Lookahead.refusal(self, parts: [Frozen<Part>]) -> Refusal? {
+  _ = @rests[0].estimate(parts) catch refusal { return refusal }
+  none
+}
 
 // `parts` has spares for the first `done` of the later components.
 fn Lookahead.explore(
@@ -155,7 +158,8 @@ fn Lookahead.explore(
   proved require best is not some(given) or @has_spares(given.parts, @later.size)
   claim best is not some(kept) or @has_spares(kept.parts, @later.size)
 
-  rest = @rests[done].assemble_noting(parts, edit obstacles) catch refusal {
+  estimate = @rests[done].estimate(parts) catch refusal {
+    obstacles.extend(refusal.obstacles)
     has_unforced = best is some(found) and found.rank.group < Int(Group.forces_change)
     if is_forced or has_unforced { return }
     for component in refusal.suspects {
@@ -166,13 +170,19 @@ fn Lookahead.explore(
     return
   }
 
-  var cost = rest.cost()
+  obstacles.extend(estimate.obstacles)
+  var cost = estimate.cost
   for component in @later[done..] {
     cheapest = @spares[component].first() else return
     cost = Cost { price: cost.price + shelf_of(cheapest.spares[0]).price, items: cost.items + 1 }
   }
 
-  group = if is_forced { Group.forces_change } else { search.unforced_group(rest) }
+  group = if is_forced {
+    Group.forces_change
+  } else {
+    search.unforced_group(estimate.takes_adapters)
+  }
+
   rank = Rank { group: Int(group), cost }
   if best is some(found) and found.rank <= rank { return }
 

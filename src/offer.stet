@@ -1,6 +1,8 @@
 // A combination that may be shown to a rider. The only way to get one is through the rules.
+// src/rest.stet has them judge part of a bike too, but lets no Offer for that out.
 import ./bike { Bike, Build }
 import ./parts { Money }
+import ./repair
 import ./rules
 import ./soundness
 
@@ -26,6 +28,13 @@ pub fn Offer.cost(self) -> Cost {
   claim result.price.units == soundness.price(@build)
 
   Cost.of(@build)
+}
+
+// Adapters that the rider brought don't count.
+pub fn Offer.takes_adapters(self) -> Bool {
+  claim result == repair.has_new_adapter(@build)
+
+  @build.stacks.any(stack => stack.any(adapter => adapter.shelf is not none))
 }
 
 pub fn Cost.of(build: Build) -> Cost {

@@ -2,9 +2,9 @@
 //
 // Their connections and limits go with them, and that only takes rules away. So whatever spares
 // they get, a fault of the rest remains, and the whole bike's adapters cost at least the rest's.
-import ./assembly { Assembler, Obstacle, Refusal }
+import ./assembly { Assembled, Assembler, Obstacle }
 import ./bike { Bike, Build, Connection }
-import ./offer { Offer }
+import ./offer { Cost }
 import ./parts { Part }
 import ./stock { Stock }
 
@@ -15,6 +15,10 @@ pub type Rest {
   loose: List<Connection>,
 }
 
+// What the rest's cheapest sound build takes from stock, and the obstacles that it had to get
+// round.
+pub data Estimate { cost: Cost, takes_adapters: Bool, obstacles: List<Obstacle> }
+
 pub fn Rest.new(bike: Bike, stock: Stock, absent: [Size]) -> Rest {
   rest = without(bike, absent)
   loose = bike.connections.filter(
@@ -24,12 +28,10 @@ pub fn Rest.new(bike: Bike, stock: Stock, absent: [Size]) -> Rest {
 }
 
 // Takes a part for every component, and ignores the absent ones. Fails with a Refusal if the others
-// have no sound build. What it returns is no repair, since it isn't for the whole bike.
-pub fn Rest.assemble(self, parts: [Frozen<Part>]) -> Offer { @assembler.assemble(@present(parts)) }
-
-// The same, and adds the obstacles that it met.
-pub fn Rest.assemble_noting(self, parts: [Frozen<Part>], edit obstacles: Set<Obstacle>) -> Offer {
-  @assembler.assemble_noting(@present(parts), edit obstacles)
+// have no sound build.
+pub fn Rest.estimate(self, parts: [Frozen<Part>]) -> Estimate {
+  Assembled { offer, obstacles } = @assembler.assemble(@present(parts))
+  Estimate { cost: offer.cost(), takes_adapters: offer.takes_adapters(), obstacles }
 }
 
 fn Rest.present(self, parts: [Frozen<Part>]) -> List<Frozen<Part>> {
@@ -42,11 +44,6 @@ fn Rest.present(self, parts: [Frozen<Part>]) -> List<Frozen<Part>> {
   }
 
   present
-}
-
-pub fn Rest.refusal(self, parts: [Frozen<Part>]) -> Refusal? {
-  _ = @assemble(parts) catch refusal { return refusal }
-  none
 }
 
 // An absent component keeps its position, but has a blank part that nothing is connected to.

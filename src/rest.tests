@@ -1,27 +1,28 @@
 import random
+import ./assembly { Refusal }
 import ./fixtures {
   adapter, brake, fork, front_end, rotor, shelf, the_fork, the_rotor, the_wheel, wheel, with_part,
 }
 import ./job { swapped }
 import ./worlds { Shape }
 
-fn assembled(bike: Bike, absent: [Size], stock: Stock = Stock.of([], [])) -> Offer {
-  Rest.new(bike, stock, absent).assemble(bike.fitted.parts)
+fn estimated(bike: Bike, absent: [Size], stock: Stock = Stock.of([], [])) -> Estimate {
+  Rest.new(bike, stock, absent).estimate(bike.fitted.parts)
 }
 
 test "an absent part has no fault, and needs no adapter" {
   bike = with_part(front_end(), the_rotor, each(rotor(220, "centerlock"), wheel("QR", "6-bolt")))
-  expect assembled(bike, [the_rotor]).cost().items == 0
+  expect estimated(bike, [the_rotor]).cost.items == 0
 }
 
 test "a part isn't short of a mount because its host is absent" {
-  expect assembled(front_end(), each([the_fork], [the_wheel])).cost().items == 0
+  expect estimated(front_end(), each([the_fork], [the_wheel])).cost.items == 0
 }
 
 test "a part is short of a mount that the whole bike doesn't have" {
   var heavy = wheel("boost", "6-bolt")
   heavy.fits["stand"] = heavy.fits["axle"]
-  expect assembled(with_part(front_end(), the_wheel, heavy), [the_fork]) fails Refusal {
+  expect estimated(with_part(front_end(), the_wheel, heavy), [the_fork]) fails Refusal {
     fault: :unmounted(the_wheel, "stand"),
     ..,
   }
@@ -31,8 +32,8 @@ test "a point that has two hosts still has to match the one that's there" {
   var twin = fixtures.twin_brakes().connections
   twin[brake].host = the_wheel
   bike = Bike { ..fixtures.twin_brakes(), connections: twin }
-  expect assembled(bike, [the_wheel]).cost().items == 0
-  expect assembled(with_part(bike, the_rotor, rotor(180, "6-bolt")), [the_wheel]) fails Refusal {
+  expect estimated(bike, [the_wheel]).cost.items == 0
+  expect estimated(with_part(bike, the_rotor, rotor(180, "6-bolt")), [the_wheel]) fails Refusal {
     fault: :mismatch(_),
     ..,
   }
@@ -41,8 +42,8 @@ test "a point that has two hosts still has to match the one that's there" {
 test "the rest gets the adapters that it needs, or has its own fault" {
   bike = with_part(front_end(), the_fork, fork("20mm", "PM203"))
   stock = Stock.of([], [(adapter("axle", "20mm", "boost"), shelf(9))])
-  expect assembled(bike, [the_rotor], stock).cost().price == 9
-  expect assembled(bike, [the_rotor]) fails Refusal { fault: :mismatch(fixtures.axle), .. }
+  expect estimated(bike, [the_rotor], stock).cost.price == 9
+  expect estimated(bike, [the_rotor]) fails Refusal { fault: :mismatch(fixtures.axle), .. }
 }
 
 test "the rest of a sound bike is sound, and costs no more" (shape: Shape, seed: u64) {
@@ -52,9 +53,9 @@ test "the rest of a sound bike is sound, and costs no more" (shape: Shape, seed:
   for component, fitted in bike.fitted.parts {
     for spare in stock.parts.filter(part => part.kind == fitted.kind) {
       parts = swapped(bike.fitted.parts, component, spare)
-      offer = whole.assemble(parts) catch _ { continue }
+      offer = whole.assemble(parts).offer catch _ { continue }
       absent = List.filled_by(parts.size, at => Size(at)).filter(_ => rng.chance(0.4))
-      expect Rest.new(bike, stock, absent).assemble(parts).cost() <= offer.cost()
+      expect Rest.new(bike, stock, absent).estimate(parts).cost <= offer.cost()
     }
   }
 }

@@ -112,7 +112,7 @@ pub fn find(bike: Frozen<Bike>, stock: Stock, job: Job) -> Findings {
     }
 
     prove job.is_filled_by(parts, bike, stock) and job.is_kept_by(parts, part)
-    offer = assembler.assemble(parts) catch refusal {
+    offer = assembler.assemble(parts).offer catch refusal {
       others = refusal.suspects.filter(component => not job.broken.has(component))
       ways = second_changes(assembler, parts, others.keys().sorted(), spares)
       prove every way in ways {
@@ -131,7 +131,11 @@ pub fn find(bike: Frozen<Bike>, stock: Stock, job: Job) -> Findings {
     }
 
     prove repair.is_repair(bike, stock, job.broken, offer.build)
-    replacements.push(Replacement { part, group: unforced_group(offer), ways: [offer] })
+    replacements.push(Replacement {
+      part,
+      group: unforced_group(offer.takes_adapters()),
+      ways: [offer],
+    })
   }
 
   replacements.sort_by(replacement => replacement.ways[0].cost())
@@ -170,7 +174,8 @@ fn second_changes(
     invariant every way in ways { is_second_change(way, assembler, parts, components, spares) }
 
     for spare in spares[component] {
-      ways.push(assembler.assemble(swapped(parts, component, spare)) catch Refusal(_) { continue })
+      changed = swapped(parts, component, spare)
+      ways.push(assembler.assemble(changed).offer catch Refusal(_) { continue })
     }
   }
 
@@ -191,14 +196,7 @@ spec fn is_second_change(
   }
 }
 
-// Returns the group of an offer that has no second part.
-pub fn unforced_group(offer: Offer) -> Group {
-  if takes_adapters(offer) { :with_adapters } else { :direct }
-}
-
-// Adapters that the rider brought don't count.
-fn takes_adapters(offer: Offer) -> Bool {
-  claim result == repair.has_new_adapter(offer.build)
-
-  offer.build.stacks.any(stack => stack.any(adapter => adapter.shelf is not none))
+// Returns the group of a repair that has no second part.
+pub fn unforced_group(takes_adapters: Bool) -> Group {
+  if takes_adapters { :with_adapters } else { :direct }
 }
