@@ -4,18 +4,16 @@
 // It adds one spare at a time, and assembles the rest of the bike after each. Later spares can't
 // cure a fault there, so if there is one, the change is forced at once or the attempt is dropped.
 // So is an attempt that couldn't beat the best so far, even with the cheapest of the later spares.
-//
-// Spares with the same standards mostly fare alike, whatever their measures and limits. So it notes
-// which limits got in the way with each spare that it tries, and skips a dearer one if they all
-// would again.
+// src/shortlist.stet says which spares needn't be tried at all.
 import ./assembly { Obstacle, Refusal }
 import ./bike { Bike }
 import ./job { Job, swapped }
 import ./offer { Cost }
-import ./parts { Limit, Mount, Part, Shelf }
+import ./parts { Part }
 import ./repair
 import ./rest { Rest }
 import ./search { Group }
+import ./shortlist { Shortlist, Trials }
 import ./stock { Stock }
 
 pub type Lookahead {
@@ -23,19 +21,14 @@ pub type Lookahead {
   pub readonly later: List<Size>,
   // The bike once it has spares for none of the later components, for one, and so on up to all.
   rests: List<Rest>,
-  // The spares that are worth trying for each component, from the cheapest.
-  spares: List<List<Versions>>,
+  // The spares that are worth trying for each component.
+  shortlists: List<Shortlist>,
   // Where those came from, for claims to name.
   pub readonly bike: ProofOnly<Bike>,
   pub readonly stock: ProofOnly<Stock>,
 }
-  claim @spares.size == @bike.fitted.parts.size and every component, list in @spares {
-    every versions in list {
-      every spare in versions.spares {
-        repair.is_spare_for(spare, @bike.fitted.parts[component], @stock)
-      }
-    }
-  }
+  claim @shortlists.size == @bike.fitted.parts.size
+    and every component, list in @shortlists { list.is_for(@bike.fitted.parts[component], @stock) }
   claim every component in @later { @broken.has(component) }
 
 pub spec fn Lookahead.has_spare(self, parts: [Frozen<Part>], component: Int) -> Bool {
@@ -46,45 +39,6 @@ pub spec fn Lookahead.has_spare(self, parts: [Frozen<Part>], component: Int) -> 
 
 spec fn Lookahead.has_spares(self, parts: [Frozen<Part>], done: Int) -> Bool {
   every at, component in @later { at >= done or @has_spare(parts, component) }
-}
-
-// Spares that differ only in their names and shelves, so that no rule but the stock's can tell them
-// apart. The cheapest comes first, and is the only one worth trying until it runs out.
-data Versions {
-  spares: List<Frozen<Part>>,
-  // Among a component's spares, it's the same for those that only a limit could tell apart.
-  form: Size,
-}
-
-// A spare that was tried for a component. In the attempts with it, it broke the limits of
-// `obstacles`, and other parts broke those in `imposed`, which are its own.
-data Trial { spare: Frozen<Part>, form: Size, obstacles: List<Obstacle>, imposed: List<Limit> }
-
-fn Trial.new(component: Size, spare: Frozen<Part>, form: Size, met: [Obstacle]) -> Trial {
-  Trial {
-    spare,
-    form,
-    obstacles: met.filter(each => each.breach.component == component),
-    imposed: met
-      .filter(each => each.breach.stated_by == :part(component))
-      .map(each => each.breach.limit),
-  }
-}
-
-// Says whether each attempt would go no better with this spare in place of the one that was tried.
-fn Trial.rules_out(self, spare: Part, form: Size) -> Bool {
-  @form == form
-    and shelf_of(@spare).price <= shelf_of(spare).price
-    and @obstacles.all(each => each.stops(spare))
-    and @imposed.all(
-      limit => share_limit(@spare.fits, spare.fits, limit)
-        and share_limit(@spare.offers, spare.offers, limit)
-    )
-}
-
-// Says whether the others have this limit at every point where the first mounts do.
-fn share_limit(mounts: Map<Text, Mount>, others: Map<Text, Mount>, limit: Limit) -> Bool {
-  mounts.all((point, mount) => not mount.limits.has(limit) or others[point].limits.has(limit))
 }
 
 // The earlier group is better, and then the lower cost.
@@ -105,7 +59,7 @@ pub fn Lookahead.new(bike: Bike, stock: Stock, job: Job) -> Lookahead {
     broken: job.broken,
     later,
     rests: List.filled_by(later.size + 1, done => Rest.new(bike, stock, later[done..])),
-    spares: bike.fitted.parts.map(fitted => versions_of(fitted, stock, added_to)),
+    shortlists: bike.fitted.parts.map(fitted => Shortlist.new(fitted, stock, added_to)),
     bike: proof_only(bike),
     stock: proof_only(stock),
   }
@@ -115,8 +69,8 @@ pub fn Lookahead.new(bike: Bike, stock: Stock, job: Job) -> Lookahead {
   var alone = Lookahead { ..made, later: [], rests: [] }
   for component in later {
     alone.rests = [Rest.new(bike, stock, later.filter(each => each != component) + [job.current])]
-    made.spares[component] = made.spares[component].filter(versions => {
-      cheapest_left(versions, job.parts) is some(spare)
+    made.shortlists[component].entries = made.shortlists[component].entries.filter(twins => {
+      twins.cheapest_left(job.parts) is some(spare)
         and alone.completed(swapped(job.parts, component, spare)) is not none
     })
   }
@@ -173,8 +127,8 @@ fn Lookahead.explore(
   obstacles.extend(estimate.obstacles)
   var cost = estimate.cost
   for component in @later[done..] {
-    cheapest = @spares[component].first() else return
-    cost = Cost { price: cost.price + shelf_of(cheapest.spares[0]).price, items: cost.items + 1 }
+    lowest = @shortlists[component].lowest_price() else return
+    cost = Cost { price: cost.price + lowest, items: cost.items + 1 }
   }
 
   group = if is_forced {
@@ -212,63 +166,14 @@ fn Lookahead.explore_spares(
   proved require best is not some(given) or @has_spares(given.parts, @later.size)
   claim best is not some(kept) or @has_spares(kept.parts, @later.size)
 
-  // Another component of this kind may need the last of a spare that was tried here. So a spare is
-  // only skipped once it's ruled out by more trials than there could be such rivals.
   kind = parts[component].kind
   rivals = min(parts.count(part => part.shelf is none and part.kind == kind) - 1, @later.size)
-  var trials = List<Trial>()
-  for versions in @spares[component] {
-    spare = cheapest_left(versions, parts) else continue
-    if trials.count(trial => trial.rules_out(spare, versions.form)) > rivals { continue }
-
+  var trials = Trials.new(@shortlists[component], component, rivals)
+  for twins in @shortlists[component].entries {
+    spare = trials.worth_trying(twins, parts) else continue
     var met = Set<Obstacle>()
     @explore(swapped(parts, component, spare), done, is_forced, edit best, edit met)
-    trials.push(Trial.new(component, spare, versions.form, met.keys()))
+    trials.note(twins, spare, met.keys())
     obstacles.add_all(met)
   }
 }
-
-// `added_to` has the measures that any adapter adds to.
-fn versions_of(fitted: Part, stock: Stock, added_to: Set<Text>) -> List<Versions> {
-  claim every versions in result {
-    every spare in versions.spares { repair.is_spare_for(spare, fitted, stock) }
-  }
-
-  spares = stock.parts.filter(part => part.kind == fitted.kind and shelf_of(part).quantity > 0)
-  var found = List<Versions>()
-  for spare in spares.sorted_by(part => shelf_of(part).price) {
-    if found.find_where(each => are_alike(each.spares[0], spare)) is some(at) {
-      found[at].spares.push(spare)
-    } else {
-      form = found.find_where(each => have_one_form(each.spares[0], spare, added_to))
-      found.push(Versions { spares: [spare], form: form else found.size })
-    }
-  }
-
-  found
-}
-
-fn are_alike(a: Part, b: Part) -> Bool {
-  a.measures == b.measures and a.fits == b.fits and a.offers == b.offers
-}
-
-// Says whether, limits aside, the same adapters can join both parts to the same others.
-fn have_one_form(a: Part, b: Part, added_to: Set<Text>) -> Bool {
-  have_same_standards(a.fits, b.fits)
-    and have_same_standards(a.offers, b.offers)
-    and added_to.all(measure => a.measures.has(measure) == b.measures.has(measure))
-}
-
-fn have_same_standards(a: Map<Text, Mount>, b: Map<Text, Mount>) -> Bool {
-  a.size == b.size and a.all((point, mount) => b.get(point)?.standards == mount.standards)
-}
-
-// Returns the cheapest version that these parts haven't taken the last of.
-fn cheapest_left(versions: Versions, parts: [Frozen<Part>]) -> Frozen<Part>? {
-  try versions.spares.first_where(spare => {
-    taken = parts.count(part => part.shelf is not none and part.name == spare.name)
-    taken < shelf_of(spare).quantity
-  })
-}
-
-fn shelf_of(spare: Part) -> read Shelf { spare.shelf else panic("all that's in stock has a shelf") }

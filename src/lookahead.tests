@@ -3,7 +3,7 @@ import ./bike { BikeLimit }
 import ./explain
 import ./fixtures { fork, front_end, rotor, shelf, the_fork, the_rotor, the_wheel, wheel }
 import ./model
-import ./parts { Limit, Money }
+import ./parts { Limit, Money, Shelf }
 import ./reading
 import ./samples { front_rotor, front_wheel, rear_rotor }
 import ./search { Findings }
