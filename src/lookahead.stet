@@ -53,29 +53,56 @@ pub fn Lookahead.new(bike: Bike, stock: Stock, job: Job) -> Lookahead {
   }
 
   later = job.later()
-  adapters = stock.adapters + bike.fitted.stacks.flat_map(stack => stack)
-  added_to = Set.of(adapters.flat_map(adapter => adapter.adds.keys()))
-  var made = Lookahead {
+  Lookahead {
     broken: job.broken,
     later,
     rests: List.filled_by(later.size + 1, done => Rest.new(bike, stock, later[done..])),
-    shortlists: bike.fitted.parts.map(fitted => Shortlist.new(fitted, stock, added_to)),
+    shortlists: shortlists_for(bike, stock, job),
     bike: proof_only(bike),
     stock: proof_only(stock),
   }
+}
 
-  // A cheap spare that can never be used would make every attempt look promising. So each is first
-  // tried alone, without the other components that are still to be chosen.
-  var alone = Lookahead { ..made, later: [], rests: [] }
-  for component in later {
-    alone.rests = [Rest.new(bike, stock, later.filter(each => each != component) + [job.current])]
-    made.shortlists[component].entries = made.shortlists[component].entries.filter(twins => {
-      twins.cheapest_left(job.parts) is some(spare)
-        and alone.completed(swapped(job.parts, component, spare)) is not none
+// A cheap spare that can never be used would make every attempt look promising. So each one for a
+// later component is first tried alone, without the other components that are still to be chosen.
+fn shortlists_for(bike: Bike, stock: Stock, job: Job) -> List<Shortlist> {
+  claim result.size == bike.fitted.parts.size
+    and every component, list in result { list.is_for(bike.fitted.parts[component], stock) }
+
+  adapters = stock.adapters + bike.fitted.stacks.flat_map(stack => stack)
+  added_to = Set.of(adapters.flat_map(adapter => adapter.adds.keys()))
+  var shortlists = bike.fitted.parts.map(fitted => Shortlist.new(fitted, stock, added_to))
+  for component in job.later() {
+    rest = Rest.new(bike, stock, job.later().filter(each => each != component) + [job.current])
+    shortlists[component].entries = shortlists[component].entries.filter(twins => {
+      spare = twins.cheapest_left(job.parts) else return false
+      can_be_sound(rest, swapped(job.parts, component, spare), job.broken, shortlists)
     })
   }
 
-  made
+  shortlists
+}
+
+// Says whether the rest has a sound build with these parts, as they are or with a second part.
+fn can_be_sound(
+  rest: Rest,
+  parts: [Frozen<Part>],
+  broken: [Size],
+  shortlists: [Shortlist],
+) -> Bool {
+  refusal = rest.refusal(parts) else return true
+  for component in refusal.suspects {
+    if broken.has(component) { continue }
+
+    var trials = Trials.new(shortlists[component], component, rivals: 0)
+    for twins in shortlists[component].entries {
+      second = trials.worth_trying(twins, parts) else continue
+      refused = rest.refusal(swapped(parts, component, second)) else return true
+      trials.note(twins, second, refused.obstacles)
+    }
+  }
+
+  false
 }
 
 // Returns the parts with the best repair's spares for the later components, or none if there's no
@@ -94,10 +121,7 @@ pub fn Lookahead.completed(self, parts: [Frozen<Part>]) -> List<Frozen<Part>>? {
 }
 
 // Returns what's wrong with the bike whatever the later components get, if anything is.
-pub fn Lookahead.refusal(self, parts: [Frozen<Part>]) -> Refusal? {
-  _ = @rests[0].estimate(parts) catch refusal { return refusal }
-  none
-}
+pub fn Lookahead.refusal(self, parts: [Frozen<Part>]) -> Refusal? { @rests[0].refusal(parts) }
 
 // `parts` has spares for the first `done` of the later components.
 fn Lookahead.explore(

@@ -2,7 +2,7 @@
 //
 // Their connections and limits go with them, and that only takes rules away. So whatever spares
 // they get, a fault of the rest remains, and the whole bike's adapters cost at least the rest's.
-import ./assembly { Assembled, Assembler, Obstacle }
+import ./assembly { Assembled, Assembler, Obstacle, Refusal }
 import ./bike { Bike, Build, Connection }
 import ./offer { Cost }
 import ./parts { Part }
@@ -32,6 +32,11 @@ pub fn Rest.new(bike: Bike, stock: Stock, absent: [Size]) -> Rest {
 pub fn Rest.estimate(self, parts: [Frozen<Part>]) -> Estimate {
   Assembled { offer, obstacles } = @assembler.assemble(@present(parts))
   Estimate { cost: offer.cost(), takes_adapters: offer.takes_adapters(), obstacles }
+}
+
+pub fn Rest.refusal(self, parts: [Frozen<Part>]) -> Refusal? {
+  _ = @assembler.assemble(@present(parts)) catch refusal { return refusal }
+  none
 }
 
 fn Rest.present(self, parts: [Frozen<Part>]) -> List<Frozen<Part>> {
