@@ -31,6 +31,12 @@ pub type Lookahead {
     and every component, list in @shortlists { list.is_for(@bike.fitted.parts[component], @stock) }
   claim every component in @later { @broken.has(component) }
 
+pub spec fn Lookahead.is_for(self, bike: Bike, stock: Stock, job: Job) -> Bool {
+  identical(@bike, bike)
+    and identical(@stock, stock)
+    and every at: Size { @later.has(at) == (job.broken.has(at) and at > job.current) }
+}
+
 pub spec fn Lookahead.has_spare(self, parts: [Frozen<Part>], component: Int) -> Bool {
   0 <= component < parts.size
     and component < @bike.fitted.parts.size
@@ -47,10 +53,7 @@ data Rank is Ordered { group: Int, cost: Cost }
 data Best { rank: Rank, parts: List<Frozen<Part>> }
 
 pub fn Lookahead.new(bike: Bike, stock: Stock, job: Job) -> Lookahead {
-  claim identical(result.bike, bike) and identical(result.stock, stock)
-  claim every at: Size {
-    result.later.has(at) == (job.broken.has(at) and at > job.current)
-  }
+  claim result.is_for(bike, stock, job)
 
   later = job.later()
   Lookahead {

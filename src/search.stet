@@ -43,6 +43,28 @@ pub data RuledOut { part: Frozen<Part>, refusal: Refusal? }
 
 pub data Findings { replacements: List<Replacement>, ruled_out: List<RuledOut> }
 
+// What each spare on one list is judged with.
+type Search {
+  job: Job,
+  assembler: Assembler,
+  // The stock's spares for each component.
+  spares: List<List<Frozen<Part>>>,
+  // None on the last list.
+  lookahead: Lookahead?,
+}
+  claim @job.is_for(@assembler.bike, @assembler.stock)
+  claim @spares.size == @job.parts.size and every component, list in @spares {
+    every spare in list {
+      repair.is_spare_for(spare, @assembler.bike.fitted.parts[component], @assembler.stock)
+    }
+  }
+  claim match @lookahead {
+    some(ahead) => ahead.is_for(@assembler.bike, @assembler.stock, @job) and not @job.is_last()
+    none => @job.is_last()
+  }
+
+type Outcome = fits(Replacement) | ruled_out(RuledOut)
+
 pub fn find(bike: Frozen<Bike>, stock: Stock, job: Job) -> Findings {
   proved require job.is_for(bike, stock)
   claim every found in result.replacements { found.is_for(bike, stock, job) }
@@ -75,27 +97,20 @@ pub fn find(bike: Frozen<Bike>, stock: Stock, job: Job) -> Findings {
     }
   }
 
-  assembler = Assembler.new(bike, stock)
-  spares = bike.fitted.parts.map(fitted => stock.parts.filter(part => part.kind == fitted.kind))
-  lookahead: Lookahead? = if job.is_last() { none } else { Lookahead.new(bike, stock, job) }
+  search = Search.new(bike, stock, job)
+  spares = search.spares[job.current]
   var replacements = List<Replacement>(), ruled_out = List<RuledOut>()
-  prove every component, list in spares {
-    every spare in list {
-      repair.is_spare_for(spare, bike.fitted.parts[component], stock)
-    }
-  }
-
-  for at, part in spares[job.current] {
+  for at, spare in spares {
     invariant every name: Text {
       replacements.count(found => found.part.name == name)
-          + ruled_out.count(spare => spare.part.name == name)
-        == spares[job.current][..at].count(spare => spare.name == name)
+          + ruled_out.count(each => each.part.name == name)
+        == spares[..at].count(each => each.name == name)
     }
 
     invariant every done in 0..at {
-      if job.goes_straight_on(bike, spares[job.current][done]) {
+      if job.goes_straight_on(bike, spares[done]) {
         any found in replacements {
-          identical(found.part, spares[job.current][done]) and found.group is :direct
+          identical(found.part, spares[done]) and found.group is :direct
         }
       }
     }
@@ -103,43 +118,93 @@ pub fn find(bike: Frozen<Bike>, stock: Stock, job: Job) -> Findings {
     invariant every found in replacements { found.is_for(bike, stock, job) }
     invariant every found in replacements { are_in_price_order(found.ways) }
 
-    var parts = swapped(job.parts, job.current, part)
-    if lookahead is some(ahead) {
-      parts = ahead.completed(parts) else {
-        ruled_out.push(RuledOut { part, refusal: ahead.refusal(parts) })
-        continue
-      }
+    match take search.judge(spare) {
+      :fits(found) => replacements.push(found)
+      :ruled_out(unfit) => ruled_out.push(unfit)
     }
-
-    prove job.is_filled_by(parts, bike, stock) and job.is_kept_by(parts, part)
-    offer = assembler.assemble(parts).offer catch refusal {
-      others = refusal.suspects.filter(component => not job.broken.has(component))
-      ways = second_changes(assembler, parts, others.keys().sorted(), spares)
-      prove every way in ways {
-        repair.is_repair(bike, stock, job.broken, way.build)
-          and job.is_kept_by(way.build.parts, part)
-          and repair.has_second_part(way.build, job.broken)
-      }
-
-      if ways.is_empty() {
-        ruled_out.push(RuledOut { part, refusal })
-      } else {
-        replacements.push(Replacement { part, group: :forces_change, ways })
-      }
-
-      continue
-    }
-
-    prove repair.is_repair(bike, stock, job.broken, offer.build)
-    replacements.push(Replacement {
-      part,
-      group: unforced_group(offer.takes_adapters()),
-      ways: [offer],
-    })
   }
 
   replacements.sort_by(replacement => replacement.ways[0].cost())
   Findings { replacements, ruled_out }
+}
+
+fn Search.new(bike: Frozen<Bike>, stock: Stock, job: Job) -> Search {
+  proved require job.is_for(bike, stock)
+  claim identical(result.job, job)
+    and identical(result.assembler.bike, bike)
+    and identical(result.assembler.stock, stock)
+
+  Search {
+    job,
+    assembler: Assembler.new(bike, stock),
+    spares: bike.fitted.parts.map(fitted => stock.parts.filter(part => part.kind == fitted.kind)),
+    lookahead: if job.is_last() { none } else { Lookahead.new(bike, stock, job) },
+  }
+}
+
+// Finds the best repair that has this spare. Any later components get their spares first. Then it
+// tries adapters alone, and last a second part.
+fn Search.judge(self, part: Frozen<Part>) -> Outcome {
+  proved require repair.is_spare_for(
+    part,
+    @assembler.bike.fitted.parts[@job.current],
+    @assembler.stock,
+  )
+  claim match result {
+    :fits(found) => identical(found.part, part)
+      and found.is_for(@assembler.bike, @assembler.stock, @job)
+      and are_in_price_order(found.ways)
+    :ruled_out(unfit) => identical(unfit.part, part)
+  }
+
+  claim if @job.goes_straight_on(@assembler.bike, part) {
+    result is :fits(found) and found.group is :direct
+  }
+
+  var parts = swapped(@job.parts, @job.current, part)
+  if @lookahead is some(ahead) {
+    parts = ahead.completed(parts)
+      else return :ruled_out(RuledOut { part, refusal: ahead.refusal(parts) })
+  }
+
+  offer = @assembler.assemble(parts).offer catch refusal {
+    ways = @ways_with_second_part(parts, refusal.suspects)
+    if ways.is_empty() { return :ruled_out(RuledOut { part, refusal }) }
+    return :fits(Replacement { part, group: :forces_change, ways })
+  }
+
+  :fits(Replacement { part, group: unforced_group(offer.takes_adapters()), ways: [offer] })
+}
+
+// Tries each spare for each of the suspects that isn't broken.
+fn Search.ways_with_second_part(self, parts: [Frozen<Part>], suspects: Set<Size>) -> List<Offer> {
+  proved require @job.is_filled_by(parts, @assembler.bike, @assembler.stock)
+  claim are_in_price_order(result)
+  claim every way in result { @is_second_change(way, parts) }
+
+  var ways = List<Offer>()
+  for component in suspects.keys().sorted() {
+    invariant every way in ways { @is_second_change(way, parts) }
+
+    if @job.broken.has(component) { continue }
+    for spare in @spares[component] {
+      changed = swapped(parts, component, spare)
+      ways.push(@assembler.assemble(changed).offer catch Refusal(_) { continue })
+    }
+  }
+
+  ways.sorted_by(way => way.cost())
+}
+
+// The way is a repair with these parts for the broken components, and a second part.
+spec fn Search.is_second_change(self, way: Offer, parts: [Frozen<Part>]) -> Bool {
+  identical(way.bike, @assembler.bike)
+    and repair.is_repair(way.bike, @assembler.stock, @job.broken, way.build)
+    and repair.has_second_part(way.build, @job.broken)
+    and way.build.parts.size == parts.size
+    and every at in @job.broken {
+      at < parts.size and identical(way.build.parts[at], parts[at])
+    }
 }
 
 // A spare that we have none of is always among those that are ruled out.
@@ -156,43 +221,6 @@ pub proof fn nothing_sold_out_is_offered(
 pub spec fn are_in_price_order(ways: [Offer]) -> Bool {
   every at in 1..ways.size {
     soundness.price(ways[at - 1].build) <= soundness.price(ways[at].build)
-  }
-}
-
-// Tries each spare for each of these components. `spares` has a list for every component.
-fn second_changes(
-  assembler: Assembler,
-  parts: [Frozen<Part>],
-  components: [Size],
-  spares: [List<Frozen<Part>>],
-) -> List<Offer> {
-  claim are_in_price_order(result)
-  claim every way in result { is_second_change(way, assembler, parts, components, spares) }
-
-  var ways = List<Offer>()
-  for component in components {
-    invariant every way in ways { is_second_change(way, assembler, parts, components, spares) }
-
-    for spare in spares[component] {
-      changed = swapped(parts, component, spare)
-      ways.push(assembler.assemble(changed).offer catch Refusal(_) { continue })
-    }
-  }
-
-  ways.sorted_by(way => way.cost())
-}
-
-spec fn is_second_change(
-  way: Offer,
-  assembler: Assembler,
-  parts: [Frozen<Part>],
-  components: [Size],
-  spares: [List<Frozen<Part>>],
-) -> Bool {
-  identical(way.bike, assembler.bike) and any component in components {
-    component < spares.size and component < parts.size and any spare in spares[component] {
-      assembler.is_build_of(parts.with_item_at(component, spare), way.build)
-    }
   }
 }
 
