@@ -154,23 +154,21 @@ pub fn App.open_spares(edit self) {
     return
   }
 
-  @lists.push(SpareList.new(@bike(), @left, Job.new(@bike(), @broken())))
+  @lists.push(SpareList.new(@bike(), @left, Job.new(@bike(), @broken()), loaded: @stock))
   @screen = :spares
 }
 
 // Returns the first marked kind that's unlisted or wholly sold out.
 fn App.first_missing_kind(self) -> Text? {
   kinds = @marks.map(component => @bike().fitted.parts[component].kind)
-  try kinds.first_where(
-    kind => @stock.parts.all(part => part.kind != kind or part.shelf?.quantity == 0)
-  )
+  try kinds.first_where(kind => not @stock.has_any(kind))
 }
 
-fn SpareList.new(bike: Frozen<Bike>, stock: Stock, job: Job) -> SpareList {
-  proved require job.is_for(bike, stock)
+fn SpareList.new(bike: Frozen<Bike>, stock: Stock, job: Job, loaded: Stock) -> SpareList {
+  proved require job.is_for(bike, stock) and stock.lacks_all_sold_out_in(loaded)
   claim result.is_for(bike, stock, job.broken) and identical(result.job, job)
 
-  var list = SpareList { job, rows: Frozen.of(rows_of(search.find(bike, stock, job))) }
+  var list = SpareList { job, rows: Frozen.of(rows_of(search.find(bike, stock, job, loaded))) }
   list.select(0)
   list
 }
@@ -225,7 +223,7 @@ pub fn App.open_row(edit self) {
     found = @replacement()
     prove repair.is_repair(@bike(), @left, job.broken, found.ways[0].build)
     prove repair.is_spare_for(found.part, @bike().fitted.parts[job.current], @left)
-    next = SpareList.new(@bike(), @left, job.choosing(found.part))
+    next = SpareList.new(@bike(), @left, job.choosing(found.part), loaded: @stock)
     @lists.push(next)
   }
 }

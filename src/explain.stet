@@ -1,12 +1,9 @@
 // Puts offers and faults in a mechanic's words.
 import ./bike { Bike, Build, Connection, Stack }
-import ./job { swapped }
 import ./offer { Offer }
 import ./parts { Amount, Limit, Mount, Part, Shelf }
 import ./rules { Breach, Fault }
 import ./search { RuledOut }
-import ./soundness
-import ./stock { Stock }
 
 // One connection, from the host through any adapters to the guest.
 pub data Chain { point: Text, host: Piece, links: List<Link> }
@@ -168,47 +165,27 @@ fn keeps_order(fitted: Stack, stack: Stack) -> Bool {
   found == kept.size
 }
 
-// Says why a spare can't be used as this component. If there's none to be had, nothing else that's
-// wrong with it matters. Nor does anything else if it breaks a limit of the bike, since no adapter
-// or second part can cure that. `stock` is as it was loaded, while the spare's own shelf leaves out
-// what's kept.
-pub fn reason(spare: RuledOut, bike: Bike, component: Size, stock: Stock) -> Text {
-  claim (result == "Sold out.") == is_sold_out(spare.part, stock)
-  claim every at, stated in bike.limits {
-    if not is_sold_out(spare.part, stock)
-        and spare.part.shelf?.quantity != 0
-        and soundness.breaks_alone(spare.part, component, stated)
-        and every earlier in 0..at {
-          not soundness.breaks_alone(spare.part, component, bike.limits[earlier])
-        } {
-      result == beyond_bike_limit(bike, component, spare.part, stated.limit)
-    }
+// Says why a spare can't be used as this component.
+pub fn reason(spare: RuledOut, bike: Bike, component: Size) -> Text {
+  claim (result == "Sold out.") == (spare.reason is :sold_out)
+  claim if spare.reason is :beyond_bike_limit(limit) {
+    result == beyond_bike_limit(bike, component, spare.part, limit)
   }
 
-  if stock.parts.any(part => part.shelf?.quantity == 0 and part.name == spare.part.name) {
-    return "Sold out."
-  }
-
-  is_all_kept = spare.part.shelf?.quantity == 0
-  if is_all_kept { return fault(bike, bike.fitted, :too_few(spare.part.name)) }
-  if rules.first_broken_alone(bike, component, spare.part) is some(limit) {
-    return beyond_bike_limit(bike, component, spare.part, limit)
-  }
-
-  refusal = spare.refusal else return "Nothing in stock completes the repair with it."
-  fault(refusal.bike, refusal.build, refusal.fault)
-}
-
-spec fn is_sold_out(spare: Part, stock: Stock) -> Bool {
-  any part in stock.parts {
-    part.name == spare.name and part.shelf is some(shelf) and shelf.quantity == 0
+  match spare.reason {
+    :sold_out => "Sold out."
+    :all_kept => not_enough(spare.part.name)
+    :beyond_bike_limit(limit) => beyond_bike_limit(bike, component, spare.part, limit)
+    :faulty(refusal) => fault(refusal.bike, refusal.build, refusal.fault)
+    :nothing_completes => "Nothing in stock completes the repair with it."
   }
 }
 
-fn beyond_bike_limit(bike: Bike, component: Size, spare: Frozen<Part>, limit: Limit) -> Text {
-  build = Build { ..bike.fitted, parts: swapped(bike.fitted.parts, component, spare) }
-  beyond_limit(bike, build, Breach { component, limit, stated_by: :bike })
+fn beyond_bike_limit(bike: Bike, component: Size, spare: Part, limit: Limit) -> Text {
+  limit_sentence(bike.components[component], spare, added: 0, limit, source: "the bike")
 }
+
+fn not_enough(name: Str) -> Text { "Not enough in stock: {name}." }
 
 pub fn fault(bike: Bike, build: Build, found: Fault) -> Text {
   match found {
@@ -216,7 +193,7 @@ pub fn fault(bike: Bike, build: Build, found: Fault) -> Text {
       "The {bike.components[component]} has nothing to mount on at its {point}."
     :mismatch(at) => mismatch(bike, build, at)
     :beyond_limit(breach) => beyond_limit(bike, build, breach)
-    :too_few(name) => "Not enough in stock: {name}."
+    :too_few(name) => not_enough(name)
     :unstated(at, level, measure) =>
       "The {bike.components[bike.connections[at].guest]}'s {measure} isn't stated,"
         + " and {build.stacks[at][level].name} adds to it."
@@ -246,13 +223,18 @@ fn beyond_limit(bike: Bike, build: Build, breach: Breach) -> Text {
   }
 
   added = rules.added(bike, build, component, limit.measure)
-  value = match build.parts[component].measures.get(limit.measure) {
+  limit_sentence(bike.components[component], build.parts[component], added, limit, source)
+}
+
+// `added` is what the adapters under the part add to the limit's measure.
+fn limit_sentence(component: Str, part: Part, added: Amount, limit: Limit, source: Str) -> Text {
+  value = match part.measures.get(limit.measure) {
     none => "isn't stated"
     some(alone) if rules.allows(limit, alone) => "is {number(alone + added)} with adapters"
     some(alone) => "is {number(alone)}"
   }
 
-  "The {bike.components[component]}'s {limit.measure} {value}, and {source} allows {range(limit)}."
+  "The {component}'s {limit.measure} {value}, and {source} allows {range(limit)}."
 }
 
 fn range(limit: Limit) -> Text {

@@ -1,6 +1,9 @@
 // A bike that is just a fork, a wheel and a rotor, and short ways to write spares for it.
 import ./bike { Bike, BikeLimit, Build, Connection }
+import ./job { Job }
 import ./parts { Adapter, Limit, Measure, Mount, Part, Price, Shelf }
+import ./search { Findings }
+import ./stock { Stock }
 
 // The components.
 pub const the_fork = 0
@@ -111,4 +114,9 @@ pub fn refitted(take build: Build, component: Size, part: Part) -> Build {
 pub fn restacked(take build: Build, connection: Size, stack: [Adapter]) -> Build {
   build.stacks[connection] = stack.map(each => Frozen.of(each))
   build
+}
+
+// Searches a stock of which nothing is kept for other bikes.
+pub fn searched(bike: Bike, stock: Stock, job: Job) -> Findings {
+  search.find(Frozen.of(bike), stock, job, loaded: stock)
 }

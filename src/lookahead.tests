@@ -1,7 +1,7 @@
 // These go through the search, since what matters is the lists that the lookahead leads to.
 import ./bike { BikeLimit }
 import ./explain
-import ./fixtures { fork, front_end, rotor, shelf, the_fork, the_rotor, the_wheel, wheel }
+import ./fixtures { fork, front_end, rotor, searched, shelf, the_fork, the_rotor, the_wheel, wheel }
 import ./model
 import ./parts { Limit, Money, Shelf }
 import ./reading
@@ -40,7 +40,7 @@ fn check_lists(
   edit met: Map<Text, Int>,
 ) -> Score? {
   step = job.broken.size - job.later().size - 1
-  findings = search.find(Frozen.of(bike), stock, job)
+  findings = searched(bike, stock, job)
   spares = stock.parts.filter(part => part.kind == bike.fitted.parts[job.current].kind)
   expect findings.replacements.size + findings.ruled_out.size == spares.size
 
@@ -75,7 +75,7 @@ fn check_lists(
 
 fn check_reasons(bike: Bike, stock: Stock, job: Job, findings: Findings, edit met: Map<Text, Int>) {
   for spare in findings.ruled_out {
-    reason = explain.reason(spare, bike, job.current, stock)
+    reason = explain.reason(spare, bike, job.current)
     parts = swapped(job.parts, job.current, spare.part)
     has_no_fault = model.has_sound_rest(bike, stock, parts, job.later())
     expect (reason == "Nothing in stock completes the repair with it.") == has_no_fault
@@ -140,7 +140,7 @@ test "a later spare can call for a change that an earlier one's adapter then isn
     [(fixtures.adapter("axle", "boost", "20mm"), shelf(900))],
   )
   job = Job.new(front_end(), [the_wheel, the_rotor])
-  found = search.find(Frozen.of(front_end()), stock, job).replacements[0]
+  found = searched(front_end(), stock, job).replacements[0]
   expect found.group is :forces_change and found.ways[0].cost().price == 440
   expect found.ways[0].build.parts[the_fork].name == "20mm PM180 fork"
 }
@@ -155,7 +155,7 @@ test "a dearer version stands in once the cheapest has run out" {
     (Part { ..like_front, name: "middling" }, shelf(20)),
   ]
   stock = Stock.of(spares, [(fixtures.adapter("brake mount", "PM 160", "PM 180"), shelf(5))])
-  findings = search.find(Frozen.of(trail), stock, Job.new(trail, [front_rotor, rear_rotor]))
+  findings = searched(trail, stock, Job.new(trail, [front_rotor, rear_rotor]))
   pairs = findings.replacements.map(
     found => "{found.part.name}, then {found.ways[0].build.parts[rear_rotor].name}"
   )
@@ -175,7 +175,7 @@ test "the last of the cheapest version is left for a later component that can us
     [(fixtures.adapter("brake mount", "PM 160", "PM 180"), shelf(5))],
   )
   job = Job.new(bike, [front_wheel, front_rotor, rear_rotor])
-  parts = search.find(Frozen.of(bike), stock, job).replacements[0].ways[0].build.parts
+  parts = searched(bike, stock, job).replacements[0].ways[0].build.parts
   expect parts[front_rotor].name == "heavy" and parts[rear_rotor].name == "light"
 }
 
@@ -193,6 +193,6 @@ test "of two repairs at the same price, the one with fewer items is shown" {
     ],
   )
   job = Job.new(front_end(), [the_fork, the_wheel, the_rotor])
-  found = search.find(Frozen.of(front_end()), stock, job).replacements[0]
+  found = searched(front_end(), stock, job).replacements[0]
   expect found.ways[0].cost() == Cost { price: 439, items: 4 }
 }

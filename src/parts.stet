@@ -57,6 +57,10 @@ pub Limit is Json
 pub Part is Json { skip shelf }
 pub Adapter is Json { skip shelf }
 
+// In the stock as it was loaded, such a part is sold out. In what's left for one bike, it may
+// instead be all kept for others.
+pub fn Part.has_none_left(self) -> Bool { @shelf?.quantity == 0 }
+
 pub fn Adapter.addition(self, measure: Str) -> Addition { @adds.get(measure) else 0 }
 
 // Returns the adapter with the other's limits after its own, and the larger of what the two add.

@@ -4,8 +4,9 @@ import ./bike { Bike }
 import ./job { Job, swapped }
 import ./lookahead { Lookahead }
 import ./offer { Offer }
-import ./parts { Part }
+import ./parts { Limit, Part }
 import ./repair
+import ./rules
 import ./soundness
 import ./stock { Stock }
 
@@ -37,9 +38,32 @@ pub spec fn Replacement.is_for(self, bike: Frozen<Bike>, stock: Stock, job: Job)
   }
 }
 
-// The refusal is from trying the part with no second change, and without any later components. It's
-// none if that works, so that the trouble is in finding spares for those.
-pub data RuledOut { part: Frozen<Part>, refusal: Refusal? }
+// Why a spare is ruled out. It gets the first of these that's true.
+pub type Reason =
+  | sold_out
+  | all_kept
+  // The first limit of the bike that the spare breaks by itself.
+  | beyond_bike_limit(Limit)
+  // The refusal is from trying the spare with no second part, and without any later components.
+  | faulty(Refusal)
+  // That works, so the trouble is in finding spares for those components.
+  | nothing_completes
+
+pub data RuledOut { part: Frozen<Part>, reason: Reason }
+
+// It's said to be sold out just if it is. If there's one left, and it breaks a limit of the bike by
+// itself, the reason is the first such limit.
+spec fn RuledOut.has_due_reason(self, bike: Bike, component: Int, is_sold_out: Bool) -> Bool {
+  (@reason is :sold_out) == is_sold_out and every at, stated in bike.limits {
+    if @part.shelf?.quantity != 0
+        and soundness.breaks_alone(@part, component, stated)
+        and every earlier in 0..at {
+          not soundness.breaks_alone(@part, component, bike.limits[earlier])
+        } {
+      @reason is :beyond_bike_limit(limit) and limit == stated.limit
+    }
+  }
+}
 
 pub data Findings { replacements: List<Replacement>, ruled_out: List<RuledOut> }
 
@@ -51,6 +75,8 @@ type Search {
   spares: List<List<Frozen<Part>>>,
   // None on the last list.
   lookahead: Lookahead?,
+  // The names of the parts that there were none of before anything was kept.
+  sold_out: Set<Text>,
 }
   claim @job.is_for(@assembler.bike, @assembler.stock)
   claim @spares.size == @job.parts.size and every component, list in @spares {
@@ -65,8 +91,9 @@ type Search {
 
 type Outcome = fits(Replacement) | ruled_out(RuledOut)
 
-pub fn find(bike: Frozen<Bike>, stock: Stock, job: Job) -> Findings {
-  proved require job.is_for(bike, stock)
+// `stock` is what's left for this bike. `loaded` is the whole, and only says what's sold out.
+pub fn find(bike: Frozen<Bike>, stock: Stock, job: Job, loaded: Stock) -> Findings {
+  proved require job.is_for(bike, stock) and stock.lacks_all_sold_out_in(loaded)
   claim every found in result.replacements { found.is_for(bike, stock, job) }
 
   // Each spare of the current component's kind is listed once, and nothing else is.
@@ -83,6 +110,10 @@ pub fn find(bike: Frozen<Bike>, stock: Stock, job: Job) -> Findings {
     repair.is_spare_for(spare.part, bike.fitted.parts[job.current], stock)
   }
 
+  claim every spare in result.ruled_out {
+    spare.has_due_reason(bike, job.current, loaded.is_sold_out(spare.part.name))
+  }
+
   // The lowest price comes first, among the spares and among each one's ways.
   claim every found in result.replacements { are_in_price_order(found.ways) }
   claim every at in 1..result.replacements.size {
@@ -97,7 +128,7 @@ pub fn find(bike: Frozen<Bike>, stock: Stock, job: Job) -> Findings {
     }
   }
 
-  search = Search.new(bike, stock, job)
+  search = Search.new(bike, stock, job, loaded)
   spares = search.spares[job.current]
   var replacements = List<Replacement>(), ruled_out = List<RuledOut>()
   for at, spare in spares {
@@ -128,52 +159,70 @@ pub fn find(bike: Frozen<Bike>, stock: Stock, job: Job) -> Findings {
   Findings { replacements, ruled_out }
 }
 
-fn Search.new(bike: Frozen<Bike>, stock: Stock, job: Job) -> Search {
+fn Search.new(bike: Frozen<Bike>, stock: Stock, job: Job, loaded: Stock) -> Search {
   proved require job.is_for(bike, stock)
   claim identical(result.job, job)
     and identical(result.assembler.bike, bike)
     and identical(result.assembler.stock, stock)
+  claim every name: Text { result.sold_out.has(name) == loaded.is_sold_out(name) }
 
   Search {
     job,
     assembler: Assembler.new(bike, stock),
     spares: bike.fitted.parts.map(fitted => stock.parts.filter(part => part.kind == fitted.kind)),
     lookahead: if job.is_last() { none } else { Lookahead.new(bike, stock, job) },
+    sold_out: loaded.sold_out(),
   }
 }
 
-// Finds the best repair that has this spare. Any later components get their spares first. Then it
-// tries adapters alone, and last a second part.
+// Finds the best repair that has this spare, or the reason that there's none. Any later components
+// get their spares first. Then it tries adapters alone, and last a second part.
 fn Search.judge(self, part: Frozen<Part>) -> Outcome {
   proved require repair.is_spare_for(
     part,
     @assembler.bike.fitted.parts[@job.current],
     @assembler.stock,
   )
+  proved require if @sold_out.has(part.name) { part.shelf?.quantity == 0 }
   claim match result {
     :fits(found) => identical(found.part, part)
       and found.is_for(@assembler.bike, @assembler.stock, @job)
       and are_in_price_order(found.ways)
     :ruled_out(unfit) => identical(unfit.part, part)
+      and unfit.has_due_reason(@assembler.bike, @job.current, @sold_out.has(part.name))
   }
 
   claim if @job.goes_straight_on(@assembler.bike, part) {
     result is :fits(found) and found.group is :direct
   }
 
+  if @sold_out.has(part.name) { return ruling_out(part, :sold_out) }
+  if part.has_none_left() { return ruling_out(part, :all_kept) }
+
+  // No adapter or second part can cure this.
+  if rules.first_broken_alone(@assembler.bike, @job.current, part) is some(limit) {
+    return ruling_out(part, :beyond_bike_limit(limit))
+  }
+
   var parts = swapped(@job.parts, @job.current, part)
   if @lookahead is some(ahead) {
-    parts = ahead.completed(parts)
-      else return :ruled_out(RuledOut { part, refusal: ahead.refusal(parts) })
+    parts = ahead.completed(parts) else {
+      refusal = ahead.refusal(parts) else return ruling_out(part, :nothing_completes)
+      return ruling_out(part, :faulty(refusal))
+    }
   }
 
   offer = @assembler.assemble(parts).offer catch refusal {
     ways = @ways_with_second_part(parts, refusal.suspects)
-    if ways.is_empty() { return :ruled_out(RuledOut { part, refusal }) }
+    if ways.is_empty() { return ruling_out(part, :faulty(refusal)) }
     return :fits(Replacement { part, group: :forces_change, ways })
   }
 
   :fits(Replacement { part, group: unforced_group(offer.takes_adapters()), ways: [offer] })
+}
+
+fn ruling_out(part: Frozen<Part>, take reason: Reason) -> Outcome {
+  :ruled_out(RuledOut { part, reason })
 }
 
 // Tries each spare for each of the suspects that isn't broken.

@@ -1,6 +1,6 @@
 import ./fixtures {
-  adapter, brake, diameter_up_to, fork, front_end, rotor, shelf, the_fork, the_rotor, the_wheel,
-  wheel, with_part, with_stack,
+  adapter, brake, diameter_up_to, fork, front_end, rotor, searched, shelf, the_fork, the_rotor,
+  the_wheel, wheel, with_part, with_stack,
 }
 import ./model
 import ./parts { Adapter, Mount, Shelf }
@@ -16,7 +16,7 @@ fn ways(
   spares: [(Part, Shelf)],
   adapters: [(Adapter, Shelf)] = [],
 ) -> List<Text> {
-  described(find(Frozen.of(bike), Stock.of(spares, adapters), Job.new(bike, [broken])))
+  described(searched(bike, Stock.of(spares, adapters), Job.new(bike, [broken])))
 }
 
 fn described(findings: Findings) -> List<Text> {
@@ -114,17 +114,17 @@ test "a spare that's sold out is ruled out, as a replacement and as a second par
     (rotor(160, "centerlock"), shelf(20)),
     (wheel("boost", "centerlock"), shelf(200, quantity: 0)),
   ]
-  findings = find(Frozen.of(front_end()), Stock.of(spares, []), Job.new(front_end(), [the_rotor]))
+  findings = searched(front_end(), Stock.of(spares, []), Job.new(front_end(), [the_rotor]))
   expect findings.replacements.is_empty()
-  expect findings.ruled_out.map(each => each.refusal?.fault)
-    == [some(:too_few("160 6-bolt rotor")), some(:mismatch(fixtures.hub))]
+  expect findings.ruled_out.map(each => each.reason)
+    is [:sold_out, :faulty(Refusal { fault: :mismatch(fixtures.hub), .. })]
 }
 
 // Returns the last list for a broken wheel and rotor, once the first of the spares is chosen.
 fn after_first(spares: [(Part, Shelf)], adapters: [(Adapter, Shelf)] = []) -> List<Text> {
   stock = Stock.of(spares, adapters)
   job = Job.new(front_end(), [the_wheel, the_rotor]).choosing(stock.parts[0])
-  described(find(Frozen.of(front_end()), stock, job))
+  described(searched(front_end(), stock, job))
 }
 
 test "the last spare is judged and priced with the earlier choice in place" {
@@ -157,7 +157,7 @@ fn compare_with_model(shape: Shape, seed: u64, edit met: Map<Text, Int>) {
   expect (rules.first_fault(bike, bike.fitted) is none) == model.is_sound(bike, bike.fitted)
 
   for broken, fitted in bike.fitted.parts {
-    findings = find(Frozen.of(bike), stock, Job.new(bike, [broken]))
+    findings = searched(bike, stock, Job.new(bike, [broken]))
     spares = stock.parts.filter(part => part.kind == fitted.kind)
     expect findings.replacements.size + findings.ruled_out.size == spares.size
 
@@ -200,9 +200,7 @@ test "whatever is misspelled in adds, each offer is sound by what was meant" (se
   (bike, stock) = worlds.workshop(each(:branching, :tight), seed)
   (typed_bike, typed_stock) = worlds.with_slips(bike, stock, seed, parts_too: false)
   for broken in 0..bike.components.size {
-    for found in find(Frozen.of(typed_bike), typed_stock, Job.new(typed_bike, [
-      broken,
-    ])).replacements {
+    for found in searched(typed_bike, typed_stock, Job.new(typed_bike, [broken])).replacements {
       for way in found.ways {
         var meant = copy way.build
         for at, stack in way.build.stacks {
@@ -222,7 +220,7 @@ test "the sample bikes are sound, and so is all that they're offered" {
   stock = Stock.read(samples.stock_file)
   expect model.is_sound(bike, bike.fitted)
   for broken in 0..bike.components.size {
-    for found in find(Frozen.of(bike), stock, Job.new(bike, [broken])).replacements {
+    for found in searched(bike, stock, Job.new(bike, [broken])).replacements {
       expect found.ways.all(way => model.is_sound(bike, way.build))
     }
   }

@@ -41,7 +41,7 @@ pub spec fn Shortlist.is_for(self, fitted: Part, stock: Stock) -> Bool {
 pub fn Shortlist.new(fitted: Part, stock: Stock, added_to: Set<Text>) -> Shortlist {
   claim result.is_for(fitted, stock)
 
-  spares = stock.parts.filter(part => part.kind == fitted.kind and shelf_of(part).quantity > 0)
+  spares = stock.parts.filter(part => part.kind == fitted.kind and not part.has_none_left())
   var entries = List<Twins>(), first_of_each_family = List<Frozen<Part>>()
   for spare in spares.sorted_by(part => shelf_of(part).price) {
     if entries.find_where(twins => are_twins(twins.spares[0], spare)) is some(at) {

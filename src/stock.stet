@@ -64,6 +64,35 @@ pub fn Stock.of(spares: [(Part, Shelf)], adapters: [(Adapter, Shelf)]) -> Stock 
   }
 }
 
+// These two are for the stock as it was loaded. This one returns the parts' names.
+pub fn Stock.sold_out(self) -> Set<Text> {
+  claim every name: Text { result.has(name) == @is_sold_out(name) }
+
+  var names = Set<Text>()
+  for part in @parts {
+    if part.has_none_left() { names.add(part.name) }
+  }
+
+  names
+}
+
+pub fn Stock.has_any(self, kind: Str) -> Bool {
+  @parts.any(part => part.kind == kind and not part.has_none_left())
+}
+
+pub spec fn Stock.is_sold_out(self, name: Str) -> Bool {
+  any part in @parts {
+    part.name == name and part.shelf is some(shelf) and shelf.quantity == 0
+  }
+}
+
+// This stock has none of any part that the loaded one was sold out of.
+pub spec fn Stock.lacks_all_sold_out_in(self, loaded: Stock) -> Bool {
+  every part in @parts {
+    if loaded.is_sold_out(part.name) { part.shelf?.quantity == 0 }
+  }
+}
+
 // Returns what would be left once these are fetched. `taken` has a name for each one.
 pub fn Stock.without(self, taken: [Text]) -> Stock {
   claim result.is_left_of(self, name => taken.count(each => each == name))

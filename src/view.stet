@@ -10,7 +10,6 @@ import ./parts { Money, price_text }
 import ./pick_list
 import ./rules
 import ./search { Group }
-import ./stock { Stock }
 
 const warning = Style { color: :red, bold: true }
 const strong = Style { bold: true }
@@ -122,19 +121,15 @@ fn spares(edit app: App) {
 
     // Each list has its own name, so that it doesn't start scrolled as far as the last one.
     name = "spares {list.job.current}"
-    wanted = ui.list(
-      name,
-      list.rows.size,
-      list.row_at,
-      at => spare_row(bike, app.stock, list.job, list.rows[at]),
-    )
+    wanted =
+      ui.list(name, list.rows.size, list.row_at, at => spare_row(bike, list.job, list.rows[at]))
     if wanted != list.row_at { app.select_row(wanted) }
     help = if list.job.is_last() { "open" } else { "choose" }
     if app.can_open_row() and ui.is_pressed(:enter, help: help) { app.open_row() }
   })
 }
 
-fn spare_row(bike: Bike, stock: Stock, job: Job, row: Row) {
+fn spare_row(bike: Bike, job: Job, row: Row) {
   match row {
     :heading(group, count) => {
       ui.label("")
@@ -154,7 +149,7 @@ fn spare_row(bike: Bike, stock: Stock, job: Job, row: Row) {
     }
     :ruled_out(spare) => ui.column(padding: (2, 0), () => {
       ui.label(spare.part.name, style: muted)
-      note(explain.reason(spare, bike, job.current, stock))
+      note(explain.reason(spare, bike, job.current))
     })
   }
 }

@@ -1,6 +1,7 @@
 // Opens every repair in a random workshop by keys, and compares what's read with what the search
 // found.
 import ../bike { Bike, Build }
+import ../fixtures { searched }
 import ../job { Job }
 import ../keys { down, enter, escape, right }
 import ../model
@@ -22,7 +23,7 @@ fn Mechanic.read_lists(
   edit met: Map<Text, Int>,
 ) {
   stock = @app.stock
-  findings = search.find(Frozen.of(bike), stock, job)
+  findings = searched(bike, stock, job)
   shown = @lines()
   check_list(shown, findings, bike, job, stock)
   if job.broken.size > 1 { check_progress(shown, bike, job.broken, chosen) }

@@ -2,6 +2,7 @@
 // what the stock has left.
 import random { Rng }
 import ../bike { Bike, Build }
+import ../fixtures { searched }
 import ../job { Job }
 import ../keys { down, escape, home, right }
 import ../reading
@@ -32,9 +33,9 @@ fn Mechanic.keep_any(
 
   expect (@app.screen is :components) == is_missing
   while @app.screen is :spares {
-    findings = search.find(bike, available, job)
+    findings = search.find(bike, available, job, loaded: stock)
     check_list(shown, findings, bike, job, stock)
-    if listing(findings) != listing(search.find(bike, stock, job)) { met.increment("a shortage") }
+    if listing(findings) != listing(searched(bike, stock, job)) { met.increment("a shortage") }
 
     found = rng.choice(findings.replacements) else break
     shown = @choose(found.part.name)
