@@ -77,8 +77,13 @@ pub fn Trials.worth_trying(self, twins: Twins, parts: [Frozen<Part>]) -> Frozen<
   spare = try twins.cheapest_left(parts)
 
   // A rival may need the last of a spare that was tried, so it takes one more that does as well.
-  as_good = @by_family[twins.family_number].count(trial => trial.did_as_well_as(spare))
-  if as_good > @rivals { none } else { spare }
+  var as_good = 0
+  for trial in @by_family[twins.family_number] {
+    if trial.did_as_well_as(spare) { as_good += 1 }
+    if as_good > @rivals { return none }
+  }
+
+  spare
 }
 
 // `met` has the obstacles from all the attempts with this spare.
