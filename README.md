@@ -1,13 +1,77 @@
 # Will It Fit This Bike
 
-Narrows a workshop's spare parts to those that fit a particular bike. Open the broken component, and
-the spares are grouped as direct fits, fits with adapters and fits that force another change. Open
-one to see its total price, the bins to visit and the chain of connections.
+This is a full-screen terminal program for the mechanic in a bike park's workshop. A rider arrives
+with a broken part, and it shows which of the workshop's spares will fit that bike, including those
+that need an adapter or a second part changed. Once you've chosen one, it prints a slip with the
+bins to visit and the total price.
+
+## Repairing one part
+
+Build the program, and start it with a stock and a bike. These samples are made up.
 
     stet build
-    tmp/main samples/stock.json samples/trail.json samples/downhill.json
+    tmp/main samples/stock.json samples/trail.json
 
-Try the trail bike's front rotor, which has a spare in every group. The samples are made up.
+1. It lists the bike's components, and asks what's broken. Press Down three times to select the
+   front rotor, and then press Enter. It lists the rotors in stock, each with the total price of its
+   repair:
+
+       Replacing 180 mm 6-bolt rotor
+
+       Direct fits (1)
+         180 mm 6-bolt rotor                                               28.00
+
+       Fits with adapters (1)
+         203 mm 6-bolt rotor                                               48.00
+           Add +23 mm brake adapter.
+
+       Fits that force another change (1)
+         180 mm Center Lock rotor                                         174.50
+           Change the front wheel to Front wheel, 15x100, Center Lock. Add
+           Front Boost spacer kit.
+
+       Ruled out (3)
+         160 mm 6-bolt rotor
+           The front rotor's diameter is 160, and the bike allows 180 to 203.
+         220 mm 6-bolt rotor
+           The front rotor's diameter is 220, and the bike allows 180 to 203.
+         203 mm Center Lock rotor
+           Sold out.
+
+2. Press Down once to select the 203 mm 6-bolt rotor, and press Enter to open its repair. The +20 mm
+   adapter isn't marked as new, because it came with the bike.
+
+       Total price 48.00
+
+       Fit 203 mm 6-bolt rotor.
+       Add +23 mm brake adapter.
+
+       Bins to visit
+         A2    1 x +23 mm brake adapter                                    14.00
+         B2    1 x 203 mm 6-bolt rotor                                     34.00
+
+       Connections
+         At the rotor mount: front wheel
+           └─ 6-bolt ─ new front rotor
+         At the brake mount: fork
+           └─ PM 160 ─ +20 mm brake adapter
+           └─ PM 180 ─ new +23 mm brake adapter
+           └─ PM 203 ─ new front rotor
+
+3. Press `p`. The program ends, and prints the slip:
+
+       Ana's trail bike: front rotor
+
+       Bin  Qty  Item                  Price
+       A2     1  +23 mm brake adapter  14.00
+       B2     1  203 mm 6-bolt rotor   34.00
+                 Total                 48.00
+
+A direct fit takes nothing from stock but the spare. A fit with adapters takes adapters too. A fit
+that forces another change also replaces a second part, which isn't broken. Each spare is listed
+once, in the first group that it can be in, and each group starts with the lowest total.
+
+## The keys
 
 | Key | What it does |
 |-|-|
@@ -26,7 +90,7 @@ program ends.
 
 ## Repairing two parts together
 
-1. Open the trail bike. Press Space on the front wheel and on the front rotor, and then Enter.
+1. Start the program as above. Press Space on the front wheel and on the front rotor, and then Enter.
 2. The wheels are "Part 1 of 2". Each has the group and the total of the best repair that it can be
    in, and under it the rotor that this would take:
 
@@ -46,10 +110,14 @@ program ends.
 
 ## One walk for several bikes
 
-1. Open the 180 mm 6-bolt rotor for the trail bike's rear rotor, and press `k`. The list of bikes
+If you give it several bikes, it starts with a list of them.
+
+    tmp/main samples/stock.json samples/trail.json samples/downhill.json
+
+1. Open the trail bike, its rear rotor and the 180 mm 6-bolt rotor, and press `k`. The list of bikes
    comes back, and that row says "kept 40.00".
-2. Open the 203 mm 6-bolt rotor for the downhill bike's front rotor, and press `p`. Each bike's slip
-   is printed, in the order of the list, and then the one to carry round:
+2. Open the downhill bike, its front rotor and the 203 mm 6-bolt rotor, and press `p`. Each bike's
+   slip is printed, in the order of the list, and then the one to carry round:
 
        All bikes
 
@@ -82,7 +150,7 @@ The first file is the stock, and each of the others is a bike. Here's a small st
 }
 ```
 
-And a bike, on which that rotor fits with the adapter, for 40.00:
+And here's a bike on which that rotor fits with the adapter, for 40.00:
 
 ```json
 {
@@ -118,101 +186,49 @@ addition then counts toward that one.
 
 A rider's adapter with exactly the name of one in the stock, even a sold-out one, has that adapter's
 `limits` as well as its own. It also `adds` what that adapter adds, and if both add to one measure,
-the larger amount counts. All else about it is as the bike's file says, and it's still free. An
-adapter of any other name has only what the bike's file gives it.
+the larger amount counts. All else about it is as the bike's file says, and it's free, as all the
+rider's adapters are. An adapter of any other name has only what the bike's file gives it.
 
 A `stacks_on` name that matches nothing is accepted, and permits nothing.
 
-## What's proved, and what isn't
+## What's proved, and what's only tested
 
-Each combination goes through one check before it can be offered. It's proved that the check passes
-just those where, by the files' data:
-- Every connection matches, and every part is connected at each point that it's mounted by.
-- Every limit of the bike, its parts and its adapters holds, for the part alone and with what its
-  adapters add. So no adapter gets a part past one of the bike's limits.
-- Each part states every measure that an adapter under it adds to.
-- An adapter only sits on one that it names.
-- No more of anything is taken than is in stock.
-
-It's also proved, of all that's offered:
-- It's a whole repair for the bike and the components that were marked or opened, even while some of
-  their spares are still to be chosen.
-- It comes from the stock that was loaded, less just what's kept for other bikes.
-- Each broken part is replaced by a spare of its kind. At most one other part, the second part, is
-  replaced in the same way. The rest are the bike's own.
-- It has the spare that it's listed under, and the one that was chosen on each list before.
-- Each adapter is the stock's, or else the rider's, used once and on its own connection.
-- A rider's adapter has every limit of the stock's adapter of that name, and adds at least as much,
-  so the check above counts those too.
-- A direct fit takes just the spares for the broken parts. A fit with adapters takes adapters too,
-  but no second part. A fit that forces a change takes a second part.
-- Its list of bins has just what it takes, with the stock's own bins and prices and never more than
-  the stock holds, and adds up to its price.
-- There's a chain for just those connections that get a new part or different adapters. It has their
-  pieces in order, each joined to the last by a standard that both have.
-
-And of what's kept:
-- Keeping stores the repair that's open, for that bike. It stays until it's replaced or dropped.
-- All the kept repairs together never take more of anything than the stock holds.
-- The list of bins for "All bikes" has as many of each item as the repairs take together, with the
-  stock's own bins and prices, and adds up to the sum of their prices.
-
-And of what the search finds for each list of spares:
-- Each spare of the right kind is either offered or ruled out, once.
-- The offers are in order of total price, from the lowest.
-- For the last or only broken part, a spare that's left is a direct fit if it goes on with the
-  earlier choices and nothing else touched.
-- A spare with none left is ruled out. The reason is "Sold out." just if the stock had none when it
-  was loaded.
-- If a spare that's left is ruled out, and by itself breaks a limit that the bike puts on its
-  component or doesn't state that measure, the reason is the first such limit.
-
-The proofs start once the JSON is decoded. They show that none of a bike's parts, connections or
-limits is lost after that, that no connection is there twice, and that the bike gains only what the
-stock says of its adapters. They stop short of the screen and the slip. So it's only tested that a
-list shows every spare that the search found, under the right heading and in order, and that the
-words and prices that you read are right. The proofs don't rule out a crash, or a search that never
-ends.
+These are proved, for any stock and bikes, once their JSON has been decoded:
+- **An offer fits.** Each goes through one check of the whole bike, which passes just those where
+  every part is mounted, every connection matches, adapters stack as permitted and every limit
+  holds. That counts what adapters add, and what the stock says of the rider's adapters.
+- **An offer is the repair that was asked for.** It has the spares that were chosen and at most one
+  second part, takes just what its group says, and uses only the stock and what came with the bike.
+  Its chains show just the connections that change.
+- **The bins and prices are right.** A list of bins has just what its repairs take, at the stock's
+  own bins and prices, and adds up to their total. All the kept repairs together never take more
+  than the stock holds, and each stays as it was kept until it's replaced or dropped.
+- **No spare goes unmentioned.** Each of the right kind is either offered, in order of price, or
+  ruled out. On the last or only list, one that goes on with nothing else touched is a direct fit.
+- **Two of the reasons are right.** The reason is "Sold out." just if the stock had none. If there's
+  one left, and it breaks a limit of the bike by itself, the reason is the first such limit.
 
 These are only tested:
-- **The rest of the search,** against a model that tries every combination in small random
-  workshops. That covers missing no spare that needs other adapters or a second part, selling
-  neither if it isn't needed, finding the lowest price and leaving the rider's adapters alone.
-  That those nearest the host stay, if only some can, is tested on random stacks.
-- **Looking ahead to the later lists,** against the same model, for every list after every choice in
-  random crashes, including ones whose spares differ only in their measures and limits. That covers
-  ruling out no spare that's in some repair, judging each by its best repair, and that choosing it
-  leads to a repair in that group and at that price. It also covers that a reason names no component
-  that's still to be chosen, and is "Nothing in stock completes the repair with it." just if the
-  rest of the bike can be made sound. It checks the words for a broken limit of the bike too.
-- **The screens and the printed slip,** including which spare and which way they show. In random
-  workshops, each way is opened by keys, and its price, work, bins, chains and slip are compared
-  with what the search found. Each list is checked for its headings, its spares, their order and
-  which say "Sold out." Marking and Esc are tested that way too, and by examples. Random keys that
-  are typed ahead have to lead to the same slip as they do one at a time.
-- **The rows and slips of kept repairs,** including their order, and that "All bikes" has one line
-  for each item. Repairs for three bikes are kept, replaced and dropped by keys, in random
-  workshops. Each list is compared with a search of what's left, and each row and slip with what was
-  chosen.
-- **Decoding the files,** passing on the stock's entries, the order of the bins and the other
-  reasons for ruling a spare out, by examples.
+- **The search finds the best repair.** It misses no spare that needs adapters or a second part,
+  finds the lowest price, sells nothing that isn't needed and leaves the rider's adapters alone
+  where it can. That's compared with a model that tries every combination in small random workshops.
+- **The screens and slips say what was found.** The proofs stop short of them. So tests open, keep
+  and drop repairs by keys in random workshops, and compare what they read with the search's answer.
+- **The files are decoded as written.** That's tested by examples, as are the order of the bins and
+  the other reasons for ruling a spare out.
 
-That nothing on a rider's bike has a bin or a price is checked as it's loaded. Nothing checks that
-the files are true to the real parts.
+The proofs don't rule out a crash, or a search that never ends. Nothing checks that the files are
+true to the real parts.
 
-The samples' stock, repeated to 2,000 parts and 200 adapters, is searched in under a second, and to
-6,000 and 500 in up to about 10 seconds. At that size it can take a minute if every adapter has a
-misspelled measure, since many more spares then need a second part. The search is exact, so it can
-also take far longer if many connections compete for the last of the same adapters: with eight of
-them, each spare can take a second.
+## Speed
 
-Keeping a repair for each of 200 bikes, from 6,000 spares, takes about two seconds in all.
+With one broken part, a stock of 2,000 parts and 200 adapters is searched in under a second, and one
+of 6,000 and 500 in up to about ten seconds. Keeping a repair for each of 200 bikes, from 6,000
+spares, takes about two seconds in all.
 
-With several marks, spares that each state their own measures and limits are about as quick as ones
-that are all alike. Of those with the same standards, a dearer one is only tried if it could get
-past a limit that stopped a cheaper one. These are the times for all the lists together, on the
-trail bike with both rotors, the cassette and the derailleur marked, and a weight of its own on each
-version of each sample part. A limit on the weight makes little difference to them.
+With four broken parts, these are the times for all four lists together. They're for the trail
+bike's rotors, cassette and derailleur, from many versions of each sample part that each have their
+own weight. A limit on the weight makes little difference.
 
 | Spares | Time |
 |-|-|
@@ -220,10 +236,13 @@ version of each sample part. A limit on the weight makes little difference to th
 | 1,972 | 0.3 s |
 | 6,003 | 2 s |
 
-It's still slow, with several marks, where the spares really do fare differently:
-- If each has its own set of standards, 290 take four seconds, and 580 over a minute.
-- If each has its own limit, which rules out a different share of another marked part's spares,
-  1,972 take about ten seconds. That's with such limits on one kind of part, and more kinds multiply
-  it.
-- If 200 adapters each add their own amount to a limited measure, and the cheapest spares are the
-  nearest to that limit, 1,972 take up to about six seconds.
+The search is exact, so some stocks take much longer:
+- If every adapter has a misspelled measure, many more spares need a second part, and 6,000 can take
+  a minute.
+- If eight connections compete for the last of the same adapters, each spare can take a second.
+- With several broken parts, if each spare has its own set of standards, 290 take four seconds, and
+  580 over a minute.
+- With several broken parts, if each spare of one kind has its own limit that rules out different
+  spares of another, 1,972 take about ten seconds. More such kinds multiply that.
+- With several broken parts, if 200 adapters each add their own amount to a limited measure, and the
+  cheapest spares are the nearest to that limit, 1,972 take up to about six seconds.

@@ -166,4 +166,5 @@ pub fn reason_for(shown: [Text], name: Str) -> Text {
 
 pub fn marked_rows(shown: [Text]) -> List<Text> { shown.filter(line => line.ends_with(" broken")) }
 
-fn squeezed(line: Str) -> Text { line.words().list().join(" ") }
+// Leaves one space between words.
+pub fn squeezed(text: Str) -> Text { text.words().list().join(" ") }

@@ -1,13 +1,24 @@
 // Runs the examples in README.md.
-import ../keys { enter }
-import ./mechanic { one_bike, under }
+import ../keys { down, enter }
+import ./mechanic { one_bike, squeezed, under }
 
-const readme: [u8] = embed "../../README.md"
+const readme_file: [u8] = embed "../../README.md"
+
+fn readme() -> Text { readme_file.utf8() else panic("README.md isn't UTF-8") }
+
+// Says whether it has these lines one after another, however they're spaced.
+fn readme_shows(lines: [Text]) -> Bool { squeezed(readme()).contains(squeezed(lines.join(" "))) }
 
 // Returns the JSON files that it prints, in order.
 fn printed_files() -> List<Text> {
-  text = readme.utf8() else panic("README.md isn't UTF-8")
-  text.split_text("```").filter_map(block => Text(try block.strip_prefix("json\n")))
+  readme().split_text("```").filter_map(block => Text(try block.strip_prefix("json\n")))
+}
+
+test "the repair of one part has the screens and the slip that are shown" {
+  var mechanic = one_bike(size: (80, 30))
+  expect readme_shows(mechanic.press_each([down, down, down, enter]))
+  expect readme_shows(mechanic.press_each([down, enter]))
+  expect readme_shows(mechanic.would_print())
 }
 
 test "the small stock's rotor fits the Hardtail with the adapter" {
