@@ -1,4 +1,4 @@
-// Runs the examples in README.md.
+// Runs examples from README.md.
 import ../keys { down, enter }
 import ./mechanic { one_bike, squeezed, under }
 
