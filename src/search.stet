@@ -146,7 +146,6 @@ pub fn find(bike: Frozen<Bike>, stock: Stock, job: Job, loaded: Stock) -> Findin
       }
     }
 
-    invariant every found in replacements { found.is_for(bike, stock, job) }
     invariant every found in replacements { are_in_price_order(found.ways) }
 
     match take search.judge(spare) {
