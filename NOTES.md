@@ -26,11 +26,10 @@
    2. "Not enough in stock: …", if all that we have of it is kept for other bikes.
    3. The first of the bike's limits on that component that the spare by itself breaks, or whose
       measure it doesn't state.
-   4. The first fault of the cheapest attempt to fit it. That attempt has no second part, so the
-      fault may be one that a second part would cure. It leaves out the components that are still to
-      be chosen, with their connections and limits.
-   5. "Nothing in stock completes the repair with it.", if the bike can be made sound without those
-      components.
+   4. The first fault of the cheapest attempt, if no adapters make the bike sound with it. That
+      attempt has no second part, so the fault may be one that a second part would cure. It leaves
+      out the components that are still to be chosen, with their connections and limits.
+   5. "Nothing in stock completes the repair with it."
 
 ## Other rules
 
@@ -38,8 +37,8 @@
 - A repair replaces each broken component, and may force one other part, the second part, to change.
   It also has to put right any fault elsewhere on the bike. If that would force two changes, nothing
   is offered.
-- Of two repairs in one group at one price, the one that takes fewer items from stock is shown. Of
-  two sets of adapters that tie on that too, the one that leaves more connections as they are is.
+- If two repairs in one group cost the same, the one that takes fewer items from stock is shown. If
+  two sets of adapters tie on that too, the one that leaves more connections as they are is chosen.
 - A second part is only offered if no adapters will do for the same spares, even where it would be
   cheaper.
 - Parts that come off the bike aren't reused, and earn no credit.

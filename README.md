@@ -203,15 +203,17 @@ These are proved, for any stock and bikes, once their JSON has been decoded:
 - **The bins and prices are right.** A list of bins has just what its repairs take, at the stock's
   own bins and prices, and adds up to their total. All the kept repairs together never take more
   than the stock holds, and each stays as it was kept until it's replaced or dropped.
-- **No spare goes unmentioned.** Each of the right kind is either offered, in order of price, or
-  ruled out. On the last or only list, one that goes on with nothing else touched is a direct fit.
+- **The search leaves no spare out.** It either offers or rules out each one of the right kind, and
+  puts the offers in order of price. On the last or only list, a spare that goes on with nothing
+  else touched is a direct fit.
 - **Two of the reasons are right.** The reason is "Sold out." just if the stock had none. If there's
   one left, and it breaks a limit of the bike by itself, the reason is the first such limit.
 
 These are only tested:
 - **The search finds the best repair.** It misses no spare that needs adapters or a second part,
   finds the lowest price, sells nothing that isn't needed and leaves the rider's adapters alone
-  where it can. That's compared with a model that tries every combination in small random workshops.
+  where it can. Every list is compared, after every choice, with a model that tries all the
+  combinations in small random workshops.
 - **The screens and slips say what was found.** The proofs stop short of them. So tests open, keep
   and drop repairs by keys in random workshops, and compare what they read with the search's answer.
 - **The files are decoded as written.** That's tested by examples, as are the order of the bins and
