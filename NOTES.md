@@ -65,7 +65,8 @@
 - Marks stay until the bike is left. With several, Enter stays among the components if we have none
   of a marked kind, and names the first in the bike's order. If we have some but too few, or they're
   kept for other bikes, the list opens and rules them out.
-- That message and "Four at most." stay until the selection moves, or Space, Enter or Esc is pressed.
+- That message and "Four at most." stay until the selection moves, or Space, Enter or Esc is
+  pressed.
 - Spares that are ruled out are listed last, in the stock's order, and can't be opened.
 - Bins are listed in counting order, so A2 comes before A10. On "All bikes", the items of one bin
   are in the order that the slips first have them.
